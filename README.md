@@ -1,0 +1,3 @@
+# trailcam
+
+A Stet package that learns what each pixel of a wildlife camera normally sees, so that waving ferns are ignored and frames with visitors are kept.
