@@ -1,0 +1,92 @@
+// What one pixel has learned, and the plain integer version of how it learns. This file defines the
+// answers that the vector code has to give.
+
+// How many typical values a pixel keeps.
+pub const slots = 4
+
+// The narrowest spread allows for sensor noise. The widest keeps a restless pixel from growing so
+// tolerant that it would hide a visitor.
+pub const min_spread = 8
+pub const first_spread = 12
+pub const max_spread = 24
+
+// A value with at least this weight is part of the background.
+pub const background_weight = 128
+const max_weight = 255
+
+// A brightness that a pixel has seen. It matches anything within `spread` of it. Its weight rises
+// when it's the best match and fades when it isn't, and a weight of 0 marks an empty slot.
+pub data TypicalValue { brightness: u8 = 0, spread: u8 = 0, weight: u8 = 0 }
+
+pub type Pixel = [TypicalValue; slots]
+
+// How much weight one frame adds to the value that it shows, and takes from each of the others.
+pub data Pace { gain: u8, fade: u8 }
+
+// Whether no background value of the pixel matches the brightness that's seen.
+pub fn is_unusual(pixel: Pixel, seen: u8) -> Bool {
+  not pixel.any(value => value.weight >= background_weight and value.matches(seen))
+}
+
+// The pixel after one more frame. The best match moves toward what's seen, or if nothing matches,
+// what's seen replaces the stalest value.
+pub fn learn(pixel: Pixel, seen: u8, pace: Pace) -> Pixel {
+  var next = pixel
+  for slot in 0..slots {
+    next[slot].weight = u8(max(Int(pixel[slot].weight) - pace.fade, 0))
+  }
+
+  if best_match(pixel, seen) is some(slot) {
+    next[slot] = pixel[slot].reinforced(seen, pace.gain)
+  } else {
+    next[stalest(pixel)] = TypicalValue {
+      brightness: seen,
+      spread: first_spread,
+      weight: pace.gain,
+    }
+  }
+
+  next
+}
+
+fn TypicalValue.matches(self, seen: u8) -> Bool {
+  @weight > 0 and (Int(seen) - @brightness).abs() <= @spread
+}
+
+// The first of the heaviest values that match. Choosing the nearest would let a value that came
+// from noise take sightings from the real one beside it, until one surface filled every slot.
+fn best_match(pixel: Pixel, seen: u8) -> Int? {
+  var best: Int? = none, heaviest = 0
+  for slot in 0..slots {
+    if pixel[slot].matches(seen) and pixel[slot].weight > heaviest {
+      best = slot
+      heaviest = pixel[slot].weight
+    }
+  }
+
+  best
+}
+
+// The first of the lightest values.
+fn stalest(pixel: Pixel) -> Int {
+  var lightest = 0
+  for slot in 1..slots {
+    if pixel[slot].weight < pixel[lightest].weight { lightest = slot }
+  }
+
+  lightest
+}
+
+// The brightness moves an eighth of the way, rounded up so that it gets there. The spread takes one
+// step toward four times the distance, and so settles near three standard deviations of the noise.
+fn TypicalValue.reinforced(self, seen: u8, gain: u8) -> TypicalValue {
+  difference = Int(seen) - @brightness
+  distance = difference.abs()
+  widening = (distance - Int(@spread) / 4).sign()
+
+  TypicalValue {
+    brightness: u8(@brightness + difference.sign() * distance.ceil_div(8)),
+    spread: u8((@spread + widening).clamp(min_spread, max_spread)),
+    weight: u8(min(Int(@weight) + gain, max_weight)),
+  }
+}

@@ -1,0 +1,59 @@
+const pace = Pace { gain: 8, fade: 1 }
+const empty = TypicalValue {}
+
+fn value(brightness: u8, spread: u8, weight: u8) -> TypicalValue {
+  TypicalValue { brightness, spread, weight }
+}
+
+fn only(first: TypicalValue) -> Pixel { [first, empty, empty, empty] }
+
+test "a brightness is usual up to the edge of a background value's spread" {
+  pixel = only(value(100, 10, 128))
+  seen = each(0..256)
+  expect is_unusual(pixel, u8(seen)) == (seen < 90 or seen > 110)
+}
+
+test "a value that's too light isn't background" {
+  expect is_unusual(only(value(100, 10, 127)), 100)
+}
+
+test "an empty slot doesn't match black" {
+  expect is_unusual(only(empty), 0)
+  expect learn(only(empty), 0, pace) == only(value(0, 12, 8))
+}
+
+test "the heaviest match is updated, and the others fade" {
+  pixel = [value(110, 12, 20), value(100, 12, 200), value(30, 8, 250), empty]
+  expect learn(pixel, 110, pace)
+    == [value(110, 12, 19), value(102, 13, 208), value(30, 8, 249), empty]
+}
+
+test "a new brightness replaces the stalest value" {
+  pixel = [value(10, 8, 200), value(50, 8, 90), value(90, 8, 3), value(130, 8, 140)]
+  expect learn(pixel, 220, pace)
+    == [value(10, 8, 199), value(50, 8, 89), value(220, 12, 8), value(130, 8, 139)]
+}
+
+test "a tie goes to the first slot" {
+  pixel = [value(100, 8, 50); slots]
+  expect learn(pixel, 100, pace).map(each => each.weight) == [58, 49, 49, 49]
+  expect learn(pixel, 200, pace).map(each => each.brightness) == [200, 100, 100, 100]
+}
+
+test "values stop at the ends of their ranges" {
+  expect learn(only(value(254, 8, 250)), 255, pace) == only(value(255, 8, 255))
+  expect learn(only(value(1, 8, 255)), 0, pace) == only(value(0, 8, 255))
+  expect learn(only(value(100, 24, 255)), 76, pace) == only(value(97, 24, 255))
+}
+
+test "the spread widens with noise, and narrows again without it" {
+  var pixel = only(value(100, 12, 255))
+  for frame in 0..40 {
+    pixel = learn(pixel, if frame % 2 == 0 { 92 } else { 108 }, pace)
+  }
+
+  expect pixel[0].spread == 24
+
+  for _ in 0..40 { pixel = learn(pixel, 100, pace) }
+  expect pixel == only(value(100, 8, 255))
+}
