@@ -1,0 +1,66 @@
+import random
+
+type Side = Int where 1 <= it <= 80
+
+fn draw(width: Size, height: Size, is_set: fn(Int, Int) -> Bool) -> Mask {
+  var words = List.filled((width * height).ceil_div(32), u32(0))
+  for i in 0..width * height {
+    if is_set(i % width, i / width) { words[i / 32] |= u32(1) << (i % 32) }
+  }
+
+  from_words(width, height, words)
+}
+
+test "bits after the last pixel are ignored" {
+  mask = from_words(3, 2, [0xffff_fff1])
+  expect mask.count() == 3
+  expect mask.to_bytes() == [255, 0, 0, 0, 255, 255]
+}
+
+test "a square the size of a cell is counted whole, wherever it is" {
+  for left in 0..=32 {
+    for top in 0..=8 {
+      mask = draw(37, 13, (x, y) => left <= x < left + 5 and top <= y < top + 5)
+      patch = busiest_patch(mask, 5)
+      expect patch.unusual_pixels == 25
+      expect patch.x <= left and left + 5 <= patch.x + patch.width <= 37
+      expect patch.y <= top and top + 5 <= patch.y + patch.height <= 13
+    }
+  }
+}
+
+test "a mask agrees with a plain list of points" (
+  width: Side,
+  height: Side,
+  side: Side,
+  seed: u32,
+) {
+  var rng = random.new(seed)
+  density = rng.float()
+  is_set = List.filled_by(width * height, _ => rng.chance(density))
+  mask = draw(width, height, (x, y) => is_set[y * width + x])
+  expect mask.count() == is_set.count(bit => bit)
+  expect List.filled_by(width * height, i => mask.is_unusual(i % width, i / width)) == is_set
+
+  var best: Patch? = none
+  for top in 0..height by side {
+    for left in 0..width by side {
+      (right, bottom) = (min(left + 2 * side, width), min(top + 2 * side, height))
+      var patch = Patch {
+        x: left,
+        y: top,
+        width: right - left,
+        height: bottom - top,
+        unusual_pixels: 0,
+      }
+
+      for y in top..bottom {
+        for x in left..right { patch.unusual_pixels += Int(is_set[y * width + x]) }
+      }
+
+      if patch.unusual_pixels > (best?.unusual_pixels else -1) { best = patch }
+    }
+  }
+
+  expect best == busiest_patch(mask, side)
+}
