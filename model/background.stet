@@ -1,0 +1,52 @@
+// What a camera normally sees in one kind of light, and how quickly it's learned.
+
+import ./block { Block, lanes }
+import ./mask { Mask }
+import ./pixel { Pace, Pixel }
+
+// A new brightness joins the background after 4 sightings while learning, and after 16 later on.
+const learning_gain = 32
+const settled_gain = 8
+
+// `age` counts the frames since learning last began. The blocks are made by the first of them, so a
+// camera that only works at night needs no memory for the day.
+pub type Background {
+  pub readonly learning_frames: Int,
+  pub readonly age: Size = 0,
+  blocks: List<Block> = [],
+}
+
+pub fn Background.new(learning_frames: Int) -> Background { Background { learning_frames } }
+
+pub fn Background.frames_to_learn(self) -> Int { max(@learning_frames - @age, 0) }
+
+// Returns the pixels that were unusual before this frame was learned.
+pub fn Background.learn(edit self, frame: [u8], width: Size, height: Size) -> Mask {
+  require frame.size == width * height
+
+  if @age == 0 { @blocks.grow_to(frame.size.ceil_div(lanes), Block {}) }
+  pace = @pace()
+  words = block.learn_frame(edit @blocks, frame, pace)
+  @age += 1
+  mask.from_words(width, height, words)
+}
+
+pub fn Background.forget(edit self) {
+  @blocks.clear()
+  @age = 0
+}
+
+// None until a frame has been learned.
+pub fn Background.pixel(self, index: Size) -> Pixel? {
+  if @age == 0 { return none }
+  @blocks[index / lanes].pixel(index % lanes)
+}
+
+// The first frame is background at once, so that the second has something to be compared with.
+// Weights fade on every other frame, so a settled value gains if it's in more than 1 frame in 17.
+fn Background.pace(self) -> Pace {
+  if @age == 0 { return Pace { gain: pixel.background_weight, fade: 0 } }
+
+  gain: u8 = if @frames_to_learn() > 0 { learning_gain } else { settled_gain }
+  Pace { gain, fade: u8(@age % 2) }
+}
