@@ -2,3 +2,121 @@
 // frames with visitors are kept.
 
 pub module
+
+import ./model/background { Background }
+import ./model/mask
+import ./model/pixel
+
+pub type Mask = mask.Mask
+pub type Patch = mask.Patch
+pub type TypicalValue = pixel.TypicalValue
+
+pub type Light = daylight | infrared
+
+pub data Settings {
+  // How many frames it takes to learn a background. All of them are kept.
+  learning_frames: Int = 32,
+
+  // The side, in pixels, of the smallest square visitor that has to be kept. If it's none, it's a
+  // 32nd of the frame's shorter side, rounded up.
+  visitor_side: Int? = none,
+}
+
+pub type SetupError = bad_size | bad_learning_frames | bad_visitor_side
+
+pub SetupError is Shown {
+  fn text(self) -> Text {
+    match self {
+      :bad_size => "a frame needs a positive width and height, and has to fit in a list"
+      :bad_learning_frames => "learning_frames has to be at least 1"
+      :bad_visitor_side => "visitor_side has to be from 1 to the frame's shorter side"
+    }
+  }
+}
+
+pub data WrongFrameSize { expected: Int, actual: Int }
+
+pub WrongFrameSize is Shown {
+  fn text(self) -> Text {
+    "the frame has {@actual} bytes, but the camera has {@expected} pixels"
+  }
+}
+
+// Why a frame deserves review, or with `background`, why it doesn't.
+pub type Reason = learning | visitor(Patch) | background
+
+pub Reason is Shown {
+  fn text(self) -> Text {
+    match self {
+      :learning => "still learning the background"
+      :visitor(patch) =>
+        "a visitor near ({patch.x + patch.width / 2}, {patch.y + patch.height / 2})"
+      :background => "only the usual background"
+    }
+  }
+}
+
+pub data Verdict { reason: Reason, mask: Mask }
+
+pub fn Verdict.should_keep(self) -> Bool { @reason is not :background }
+
+// What one camera, in one position, has learned.
+pub type Camera {
+  pub readonly width: Size,
+  pub readonly height: Size,
+  pub readonly visitor_side: Size,
+  daylight: Background,
+  infrared: Background,
+}
+
+pub fn Camera.new(width: Int, height: Int, settings: Settings = Settings {}) -> Camera
+    fails SetupError {
+  pixels = width.checked_mul(height) else fail :bad_size
+  if width < 1 or height < 1 or Size.of(pixels) is none { fail :bad_size }
+  if settings.learning_frames < 1 { fail :bad_learning_frames }
+
+  // A visitor that didn't fit in the frame might never be reported.
+  shorter_side = min(width, height)
+  visitor_side = settings.visitor_side else shorter_side.ceil_div(32)
+  if not (1 <= visitor_side <= shorter_side) { fail :bad_visitor_side }
+
+  unlearned = Background.new(settings.learning_frames)
+  Camera { width, height, visitor_side, daylight: unlearned, infrared: unlearned }
+}
+
+// Judges a frame against the background for its light, and then learns from it. A frame has one
+// byte of brightness for each pixel, row by row. Give them in the order that they were taken.
+pub fn Camera.observe(edit self, frame: [u8], light: Light) -> Verdict fails WrongFrameSize {
+  pixels = @width * @height
+  if frame.size != pixels { fail WrongFrameSize { expected: pixels, actual: frame.size } }
+
+  was_learning = @frames_to_learn(light) > 0
+  unusual = @background(light).learn(frame, @width, @height)
+  Verdict { reason: @judge(unusual, was_learning), mask: unusual }
+}
+
+// How many more frames in this light will be kept, whatever they show.
+pub fn Camera.frames_to_learn(self, light: Light) -> Int { @background(light).frames_to_learn() }
+
+// The values that a pixel has stored for this light, of which there are at most four.
+pub fn Camera.typical_values(self, light: Light, x: Int, y: Int) -> List<TypicalValue> {
+  require 0 <= x < @width, 0 <= y < @height
+
+  values = @background(light).pixel(y * @width + x) else return []
+  values.filter(value => value.weight > 0)
+}
+
+fn Camera.background(self, light: Light) -> edit Background {
+  match light {
+    :daylight => @daylight
+    :infrared => @infrared
+  }
+}
+
+// Noise and the tips of fronds are scattered, but a visitor's pixels are close together.
+fn Camera.judge(self, unusual: Mask, is_learning: Bool) -> Reason {
+  if is_learning { return :learning }
+
+  patch = mask.busiest_patch(unusual, @visitor_side)
+  if patch.unusual_pixels >= @visitor_side * @visitor_side { :visitor(patch) } else { :background }
+}

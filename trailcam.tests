@@ -1,0 +1,96 @@
+const width = 21
+const height = 10
+const settings = Settings { learning_frames: 5, visitor_side: 3 }
+
+fn flat(brightness: u8) -> List<u8> { List.filled(width * height, brightness) }
+
+// A frame of brightness 100, with the chosen pixels dark.
+fn with_dark(is_dark: fn(Int, Int) -> Bool) -> List<u8> {
+  List.filled_by(width * height, i => if is_dark(i % width, i / width) { u8(30) } else { u8(100) })
+}
+
+fn trained_camera() -> Camera {
+  var camera = Camera.new(width, height, settings)
+  for light in Light.all {
+    for _ in 0..5 { _ = camera.observe(flat(100), light) }
+  }
+
+  camera
+}
+
+test "each light's first frames are kept, and then empty ones aren't" {
+  var camera = Camera.new(width, height, settings)
+  for light in Light.all {
+    expect camera.typical_values(light, 0, 0) == []
+    for seen in 0..5 {
+      expect camera.frames_to_learn(light) == 5 - seen
+      verdict = camera.observe(flat(100), light)
+      expect verdict.should_keep() and verdict.reason == :learning
+    }
+
+    verdict = camera.observe(flat(100), light)
+    expect not verdict.should_keep() and verdict.mask.count() == 0
+  }
+}
+
+test "the smallest visitor is kept and masked, wherever it is" {
+  trained = trained_camera()
+  for left in 0..=width - 3 {
+    for top in 0..=height - 3 {
+      var camera = copy trained
+      frame = with_dark((x, y) => left <= x < left + 3 and top <= y < top + 3)
+      verdict = camera.observe(frame, :infrared)
+      expect verdict.should_keep() and verdict.reason is :visitor(_)
+      expect verdict.mask.to_bytes() == frame.map(seen => if seen == 30 { u8(255) } else { u8(0) })
+    }
+  }
+}
+
+test "scattered specks, and a patch that's one pixel too small, aren't visitors" {
+  var camera = trained_camera()
+  specks = camera.observe(with_dark((x, y) => x % 3 == 0 and y % 3 == 0), :daylight)
+  expect specks.reason == :background and specks.mask.count() == 28
+
+  small = camera.observe(with_dark((x, y) => x < 4 and y < 2), :daylight)
+  expect small.reason == :background and small.mask.count() == 8
+}
+
+test "a pixel's values can be read" {
+  var camera = trained_camera()
+  _ = camera.observe(with_dark((x, y) => x == 20 and y == 9), :daylight)
+  expect camera.typical_values(:daylight, 20, 9) == [
+    TypicalValue { brightness: 100, spread: 8, weight: 254 },
+    TypicalValue { brightness: 30, spread: 12, weight: 8 },
+  ]
+}
+
+test "night frames leave the daytime model alone" (shades: [u8]) {
+  var camera = trained_camera()
+  for shade in shades { _ = camera.observe(flat(shade), :infrared) }
+  expect camera.daylight == trained_camera().daylight
+}
+
+test "a frame of the wrong size is refused, and changes nothing" {
+  var camera = trained_camera()
+  frame = List.filled(each(0, 209, 211), u8(0))
+  expect camera.observe(frame, :daylight) fails WrongFrameSize { expected: 210, .. }
+  expect camera == trained_camera()
+}
+
+test "impossible sizes and settings are refused" {
+  expect Camera.new(each(0, -1, 1 << 55, Int.max_value()), 10) fails :bad_size
+  expect Camera.new(each(10, -10), each(0, -10)) fails :bad_size
+  expect Camera.new(20, 10, Settings { learning_frames: 0 }) fails :bad_learning_frames
+  expect Camera.new(20, 10, Settings { visitor_side: each(0, 11) }) fails :bad_visitor_side
+}
+
+test "the default visitor grows with the frame" {
+  expect Camera.new(1, 1).visitor_side == 1
+  expect Camera.new(1920, 1080).visitor_side == 34
+}
+
+test "a reason says where to look" {
+  var camera = trained_camera()
+  verdict = camera.observe(with_dark((x, y) => 13 <= x < 17 and 4 <= y < 8), :daylight)
+  expect "{verdict.reason}" == "a visitor near (15, 6)"
+}
