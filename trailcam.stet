@@ -3,7 +3,7 @@
 
 pub module
 
-import ./model/background { Background }
+import ./model/background { Background, Stage }
 import ./model/mask
 import ./model/pixel
 
@@ -20,9 +20,16 @@ pub data Settings {
   // The side, in pixels, of the smallest square visitor that has to be kept. If it's none, it's a
   // 32nd of the frame's shorter side, rounded up.
   visitor_side: Int? = none,
+
+  // A frame in which at least this percentage of the pixels is unusual is a lighting change.
+  lighting_change_percent: Int = 50,
 }
 
-pub type SetupError = bad_size | bad_learning_frames | bad_visitor_side
+pub type SetupError =
+  | bad_size
+  | bad_learning_frames
+  | bad_visitor_side
+  | bad_lighting_change_percent
 
 pub SetupError is Shown {
   fn text(self) -> Text {
@@ -30,6 +37,7 @@ pub SetupError is Shown {
       :bad_size => "a frame needs a positive width and height, and has to fit in a list"
       :bad_learning_frames => "learning_frames has to be at least 1"
       :bad_visitor_side => "visitor_side has to be from 1 to the frame's shorter side"
+      :bad_lighting_change_percent => "lighting_change_percent has to be from 1 to 100"
     }
   }
 }
@@ -43,12 +51,13 @@ pub WrongFrameSize is Shown {
 }
 
 // Why a frame deserves review, or with `background`, why it doesn't.
-pub type Reason = learning | visitor(Patch) | background
+pub type Reason = learning | lighting_change | visitor(Patch) | background
 
 pub Reason is Shown {
   fn text(self) -> Text {
     match self {
       :learning => "still learning the background"
+      :lighting_change => "the lighting changed, or something large filled the view"
       :visitor(patch) =>
         "a visitor near ({patch.x + patch.width / 2}, {patch.y + patch.height / 2})"
       :background => "only the usual background"
@@ -65,6 +74,7 @@ pub type Camera {
   pub readonly width: Size,
   pub readonly height: Size,
   pub readonly visitor_side: Size,
+  pub readonly lighting_change_percent: Int,
   daylight: Background,
   infrared: Background,
 }
@@ -74,6 +84,7 @@ pub fn Camera.new(width: Int, height: Int, settings: Settings = Settings {}) -> 
   pixels = width.checked_mul(height) else fail :bad_size
   if width < 1 or height < 1 or Size.of(pixels) is none { fail :bad_size }
   if settings.learning_frames < 1 { fail :bad_learning_frames }
+  if not (1 <= settings.lighting_change_percent <= 100) { fail :bad_lighting_change_percent }
 
   // A visitor that didn't fit in the frame might never be reported.
   shorter_side = min(width, height)
@@ -81,7 +92,14 @@ pub fn Camera.new(width: Int, height: Int, settings: Settings = Settings {}) -> 
   if not (1 <= visitor_side <= shorter_side) { fail :bad_visitor_side }
 
   unlearned = Background.new(settings.learning_frames)
-  Camera { width, height, visitor_side, daylight: unlearned, infrared: unlearned }
+  Camera {
+    width,
+    height,
+    visitor_side,
+    lighting_change_percent: settings.lighting_change_percent,
+    daylight: unlearned,
+    infrared: unlearned,
+  }
 }
 
 // Judges a frame against the background for its light, and then learns from it. A frame has one
@@ -90,9 +108,14 @@ pub fn Camera.observe(edit self, frame: [u8], light: Light) -> Verdict fails Wro
   pixels = @width * @height
   if frame.size != pixels { fail WrongFrameSize { expected: pixels, actual: frame.size } }
 
-  was_learning = @frames_to_learn(light) > 0
+  stage = @background(light).stage()
   unusual = @background(light).learn(frame, @width, @height)
-  Verdict { reason: @judge(unusual, was_learning), mask: unusual }
+  reason = @judge(unusual, stage)
+
+  // Values from the old lighting could hide a visitor, as a shadow's would a dark bird in the sun.
+  if reason is :lighting_change { @background(light).forget() }
+
+  Verdict { reason, mask: unusual }
 }
 
 // How many more frames in this light will be kept, whatever they show.
@@ -113,10 +136,17 @@ fn Camera.background(self, light: Light) -> edit Background {
   }
 }
 
-// Noise and the tips of fronds are scattered, but a visitor's pixels are close together.
-fn Camera.judge(self, unusual: Mask, is_learning: Bool) -> Reason {
-  if is_learning { return :learning }
+fn Camera.judge(self, unusual: Mask, stage: Stage) -> Reason {
+  // A blank background finds every pixel unusual, which says nothing about the lighting.
+  if stage is :blank { return :learning }
+  if @is_lighting_change(unusual) { return :lighting_change }
+  if stage is :learning { return :learning }
 
+  // Noise and the tips of fronds are scattered, but a visitor's pixels are close together.
   patch = mask.busiest_patch(unusual, @visitor_side)
   if patch.unusual_pixels >= @visitor_side * @visitor_side { :visitor(patch) } else { :background }
+}
+
+fn Camera.is_lighting_change(self, unusual: Mask) -> Bool {
+  unusual.count() * 100 >= @width * @height * @lighting_change_percent
 }

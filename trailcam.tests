@@ -55,6 +55,43 @@ test "scattered specks, and a patch that's one pixel too small, aren't visitors"
   expect small.reason == :background and small.mask.count() == 8
 }
 
+test "a lighting change is kept, and starts that light's learning again" {
+  var camera = trained_camera()
+  change = camera.observe(flat(180), :daylight)
+  expect change.should_keep() and change.reason == :lighting_change
+  expect camera.observe(flat(100), :infrared).reason == :background
+
+  for _ in 0..5 {
+    expect camera.observe(flat(180), :daylight).reason == :learning
+  }
+
+  expect camera.observe(flat(180), :daylight).reason == :background
+}
+
+test "a lighting change while learning starts the count again" {
+  var camera = Camera.new(width, height, settings)
+  for _ in 0..each(1..5) { _ = camera.observe(flat(100), :daylight) }
+  expect camera.observe(flat(20), :daylight).reason == :lighting_change
+  expect camera.frames_to_learn(:daylight) == 5
+}
+
+test "a lighting change takes half of the pixels" {
+  var camera = trained_camera()
+  dark = each(104, 105)
+  verdict = camera.observe(with_dark((x, y) => y * width + x < dark), :daylight)
+  expect verdict.should_keep()
+  expect (verdict.reason == :lighting_change) == (dark == 105)
+}
+
+test "the old lighting doesn't hide a visitor" {
+  var camera = Camera.new(width, height, settings)
+  for brightness in [u8(30), 100] {
+    for _ in 0..10 { _ = camera.observe(flat(brightness), :daylight) }
+  }
+
+  expect camera.observe(with_dark((x, y) => x < 3 and y < 3), :daylight).reason is :visitor(_)
+}
+
 test "a pixel's values can be read" {
   var camera = trained_camera()
   _ = camera.observe(with_dark((x, y) => x == 20 and y == 9), :daylight)
@@ -82,6 +119,9 @@ test "impossible sizes and settings are refused" {
   expect Camera.new(each(10, -10), each(0, -10)) fails :bad_size
   expect Camera.new(20, 10, Settings { learning_frames: 0 }) fails :bad_learning_frames
   expect Camera.new(20, 10, Settings { visitor_side: each(0, 11) }) fails :bad_visitor_side
+  expect Camera.new(20, 10, Settings {
+    lighting_change_percent: each(0, 101),
+  }) fails :bad_lighting_change_percent
 }
 
 test "the default visitor grows with the frame" {

@@ -8,6 +8,8 @@ import ./pixel { Pace, Pixel }
 const learning_gain = 32
 const settled_gain = 8
 
+pub type Stage = blank | learning | settled
+
 // `age` counts the frames since learning last began. The blocks are made by the first of them, so a
 // camera that only works at night needs no memory for the day.
 pub type Background {
@@ -19,6 +21,10 @@ pub type Background {
 pub fn Background.new(learning_frames: Int) -> Background { Background { learning_frames } }
 
 pub fn Background.frames_to_learn(self) -> Int { max(@learning_frames - @age, 0) }
+
+pub fn Background.stage(self) -> Stage {
+  if @age == 0 { :blank } else if @age < @learning_frames { :learning } else { :settled }
+}
 
 // Returns the pixels that were unusual before this frame was learned.
 pub fn Background.learn(edit self, frame: [u8], width: Size, height: Size) -> Mask {
@@ -45,8 +51,11 @@ pub fn Background.pixel(self, index: Size) -> Pixel? {
 // The first frame is background at once, so that the second has something to be compared with.
 // Weights fade on every other frame, so a settled value gains if it's in more than 1 frame in 17.
 fn Background.pace(self) -> Pace {
-  if @age == 0 { return Pace { gain: pixel.background_weight, fade: 0 } }
+  gain: u8 = match @stage() {
+    :blank => pixel.background_weight
+    :learning => learning_gain
+    :settled => settled_gain
+  }
 
-  gain: u8 = if @frames_to_learn() > 0 { learning_gain } else { settled_gain }
   Pace { gain, fade: u8(@age % 2) }
 }
