@@ -1,3 +1,5 @@
+import random
+
 const width = 21
 const height = 10
 const settings = Settings { learning_frames: 5, visitor_side: 3 }
@@ -81,6 +83,14 @@ test "a lighting change takes half of the pixels" {
   verdict = camera.observe(with_dark((x, y) => y * width + x < dark), :daylight)
   expect verdict.should_keep()
   expect (verdict.reason == :lighting_change) == (dark == 105)
+}
+
+test "heavy noise isn't taken for a lighting change" {
+  var camera = Camera.new(64, 64), rng = random.new(1)
+  for _ in 0..32 {
+    frame = List.filled_by(64 * 64, _ => u8(rng.between(85, 115)))
+    expect camera.observe(frame, :infrared).reason == :learning
+  }
 }
 
 test "the old lighting doesn't hide a visitor" {

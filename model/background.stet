@@ -4,6 +4,11 @@ import ./block { Block, lanes }
 import ./mask { Mask }
 import ./pixel { Pace, Pixel }
 
+// The first frame is background at once, so that the next ones have something to be compared with.
+// Without the margin, one miss would undo that, and a noisy sensor would look like a lighting
+// change.
+const first_gain = pixel.background_weight + 12
+
 // A new brightness joins the background after 4 sightings while learning, and after 16 later on.
 const learning_gain = 32
 const settled_gain = 8
@@ -48,11 +53,10 @@ pub fn Background.pixel(self, index: Size) -> Pixel? {
   @blocks[index / lanes].pixel(index % lanes)
 }
 
-// The first frame is background at once, so that the second has something to be compared with.
 // Weights fade on every other frame, so a settled value gains if it's in more than 1 frame in 17.
 fn Background.pace(self) -> Pace {
   gain: u8 = match @stage() {
-    :blank => pixel.background_weight
+    :blank => first_gain
     :learning => learning_gain
     :settled => settled_gain
   }
