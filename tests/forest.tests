@@ -1,0 +1,44 @@
+// Whole scenes, through the public interface.
+
+import trailcam { Camera, Light, Settings }
+import ../demo/forest { Forest, Scene }
+
+const width = 64
+const height = 48
+
+fn trained_camera(edit bush: Forest, scene: Scene) -> Camera {
+  var camera = Camera.new(width, height, Settings { visitor_side: 4 })
+  for _ in 0..32 { _ = camera.observe(bush.photograph(scene), scene.light) }
+  camera
+}
+
+test "waving ferns are skipped, and every frame with a kiwi is kept" {
+  scene = Scene { light: each(Light.all), noise: each(2.0, 5.0) }
+  var bush = Forest.new(width, height)
+  var camera = trained_camera(edit bush, scene)
+
+  var false_alarms = 0
+  for _ in 0..4 {
+    for _ in 0..25 {
+      false_alarms += Int(camera.observe(bush.photograph(scene), scene.light).should_keep())
+    }
+
+    // The kiwi takes the same path on each visit, in front of both ferns.
+    for at in [0.2, 0.5, 0.8] {
+      frame = bush.photograph(Scene { ..scene, kiwi_at: at })
+      expect camera.observe(frame, scene.light).reason is :visitor(_)
+    }
+  }
+
+  // The strongest gusts put fronds where they've seldom been.
+  expect false_alarms <= 5
+}
+
+test "a kiwi that stands still is kept for 16 frames" {
+  var bush = Forest.new(width, height)
+  var camera = trained_camera(edit bush, Scene { light: :infrared })
+  for _ in 0..16 {
+    frame = bush.photograph(Scene { light: :infrared, kiwi_at: 0.5 })
+    expect camera.observe(frame, :infrared).should_keep()
+  }
+}
