@@ -1,13 +1,14 @@
-// The vector version of pixel.stet. Each value is one byte, so a vector holds 32 pixels.
+// The vector version of pixel.stet. Each value is one byte, so a row of 64 pixels is one vector
+// with AVX-512, or two with AVX2.
 
 import ./pixel { Pace, Pixel, TypicalValue, slots }
 
-pub const lanes = 32
+pub const lanes = 64
 
 pub type Lane = Int where 0 <= it < lanes
 pub type Row = [u8; lanes]
 
-// What 32 consecutive pixels have learned. Each row is one field of one slot, for all of them.
+// What 64 consecutive pixels have learned. Each row is one field of one slot, for all of them.
 pub data Block {
   brightness: [Row; slots] = [[0; lanes]; slots],
   spread: [Row; slots] = [[0; lanes]; slots],
@@ -26,12 +27,12 @@ inline fn Block.value(self, slot: Int, lane: Lane) -> TypicalValue {
   }
 }
 
-// Compares a frame with the blocks, and updates them. Bit i % 32 of the result's word i / 32 is set
+// Compares a frame with the blocks, and updates them. Bit i % 64 of the result's word i / 64 is set
 // if pixel i was unusual. Lanes past the end of the frame see black, and their bits mean nothing.
-pub simd fn learn_frame(edit blocks: [Block], frame: [u8], pace: Pace) -> List<u32> {
+pub simd fn learn_frame(edit blocks: [Block], frame: [u8], pace: Pace) -> List<u64> {
   require blocks.size == frame.size.ceil_div(lanes)
 
-  var unusual = List.filled(blocks.size, u32(0))
+  var unusual = List.filled(blocks.size, u64(0))
   for index in 0..blocks.size {
     unusual[index] = blocks[index].learn(row_at(frame, index * lanes), pace)
   }
@@ -51,7 +52,7 @@ inline fn row_at(frame: [u8], start: Size) -> Row {
 }
 
 // Each loop over the lanes becomes a few vector instructions, and each `if` in one is a blend.
-inline fn Block.learn(edit self, seen: Row, pace: Pace) -> u32 {
+inline fn Block.learn(edit self, seen: Row, pace: Pace) -> u64 {
   choice = @choose(seen)
   next = choice.updated(seen, pace.gain)
   for slot in 0..slots {
@@ -66,9 +67,9 @@ inline fn Block.learn(edit self, seen: Row, pace: Pace) -> u32 {
     }
   }
 
-  var unusual: u32 = 0
+  var unusual: u64 = 0
   for lane in 0..lanes {
-    unusual |= if choice.weight[lane] < pixel.background_weight { u32(1) << lane } else { 0 }
+    unusual |= if choice.weight[lane] < pixel.background_weight { u64(1) << lane } else { 0 }
   }
 
   unusual

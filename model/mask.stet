@@ -1,16 +1,16 @@
 // The unusual pixels of a frame, and the search for a place where they crowd together.
 
 // One bit for each pixel, row by row. The bits after the last pixel are 0.
-pub type Mask { pub readonly width: Size, pub readonly height: Size, words: List<u32> }
+pub type Mask { pub readonly width: Size, pub readonly height: Size, words: List<u64> }
 
 // A rectangle of a frame, whose top left pixel is (x, y), and how many of its pixels are unusual.
 pub data Patch { x: Int, y: Int, width: Int, height: Int, unusual_pixels: Int }
 
-// Pixel i is bit i % 32 of word i / 32. Any bits after the last pixel are ignored.
-pub fn from_words(width: Size, height: Size, take words: List<u32>) -> Mask {
-  require words.size == (width * height).ceil_div(32)
+// Pixel i is bit i % 64 of word i / 64. Any bits after the last pixel are ignored.
+pub fn from_words(width: Size, height: Size, take words: List<u64>) -> Mask {
+  require words.size == (width * height).ceil_div(64)
 
-  used_bits = width * height % 32
+  used_bits = width * height % 64
   if used_bits > 0 { words[words.size - 1] &= low_bits(used_bits) }
   Mask { width, height, words }
 }
@@ -76,20 +76,20 @@ inline fn cell_counts(mask: Mask, top: Int, cell_side: Size) -> List<Int> {
 inline fn Mask.count_between(self, start: Size, end: Size) -> Int {
   require start < end
 
-  first = start / 32
-  last = (end - 1) / 32
+  first = start / 64
+  last = (end - 1) / 64
   var total = 0
   for word in @words[first..last + 1] { total += word.count_ones() }
 
-  before = @words[first] & low_bits(start % 32)
-  after = @words[last] & ~low_bits((end - 1) % 32 + 1)
+  before = @words[first] & low_bits(start % 64)
+  after = @words[last] & ~low_bits((end - 1) % 64 + 1)
   total - before.count_ones() - after.count_ones()
 }
 
-fn Mask.bit(self, index: Size) -> Bool { (@words[index / 32] >> (index % 32)) & 1 == 1 }
+fn Mask.bit(self, index: Size) -> Bool { (@words[index / 64] >> (index % 64)) & 1 == 1 }
 
-fn low_bits(count: Int) -> u32 {
-  require 0 <= count <= 32
+fn low_bits(count: Int) -> u64 {
+  require 0 <= count <= 64
 
-  u32((u64(1) << count) - 1)
+  if count == 64 { u64.max_value() } else { (u64(1) << count) - 1 }
 }

@@ -1,18 +1,18 @@
 import random
 
-type Side = Int where 1 <= it <= 80
+type Side = Int where 1 <= it <= 140
 
 fn draw(width: Size, height: Size, is_set: fn(Int, Int) -> Bool) -> Mask {
-  var words = List.filled((width * height).ceil_div(32), u32(0))
+  var words = List.filled((width * height).ceil_div(64), u64(0))
   for i in 0..width * height {
-    if is_set(i % width, i / width) { words[i / 32] |= u32(1) << (i % 32) }
+    if is_set(i % width, i / width) { words[i / 64] |= u64(1) << (i % 64) }
   }
 
   from_words(width, height, words)
 }
 
 test "bits after the last pixel are ignored" {
-  mask = from_words(3, 2, [0xffff_fff1])
+  mask = from_words(3, 2, [0xffff_ffff_ffff_fff1])
   expect mask.count() == 3
   expect mask.to_bytes() == [255, 0, 0, 0, 255, 255]
 }
