@@ -1,0 +1,13 @@
+#!/bin/sh
+# The other tests run vector code a lane at a time. This runs the processor's real instructions, at
+# both vector widths, and then 20-megapixel frames.
+set -e
+
+stet build bench/kernel.stet --quiet -o tmp/kernel
+tmp/kernel
+stet build bench/kernel.stet --quiet --no-avx512 -o tmp/kernel-narrow
+tmp/kernel-narrow
+
+# Only the 32 learning frames and the one with the kiwi should be kept.
+stet build bench/camera.stet --quiet -o tmp/camera
+tmp/camera 5472 3648 100 | grep '^Kept 33 of 100 frames'
