@@ -78,6 +78,7 @@ pub type Camera {
   daylight: Background,
   infrared: Background,
 }
+  claim @daylight.learning_frames == @infrared.learning_frames
 
 pub fn Camera.new(width: Int, height: Int, settings: Settings = Settings {}) -> Camera
     fails SetupError {
@@ -105,6 +106,24 @@ pub fn Camera.new(width: Int, height: Int, settings: Settings = Settings {}) -> 
 // Judges a frame against the background for its light, and then learns from it. A frame has one
 // byte of brightness for each pixel, row by row. Give them in the order that they were taken.
 pub fn Camera.observe(edit self, frame: [u8], light: Light) -> Verdict fails WrongFrameSize {
+  claim fails == (frame.size != @width * @height)
+  claim if fails { identical(self, old self) }
+
+  // A frame only alters the background for its own light.
+  claim if light is :infrared { identical(self, Camera { ..old self, infrared: @infrared }) }
+  claim if light is :daylight { identical(self, Camera { ..old self, daylight: @daylight }) }
+
+  claim @learning_frames() == (old self).learning_frames()
+  claim if succeeds and (old self).frames_to_learn(light) > 0 { result.should_keep() }
+  claim if succeeds {
+    @frames_to_learn(light)
+      == if result.reason is :lighting_change {
+        @learning_frames()
+      } else {
+        max((old self).frames_to_learn(light) - 1, 0)
+      }
+  }
+
   pixels = @width * @height
   if frame.size != pixels { fail WrongFrameSize { expected: pixels, actual: frame.size } }
 
@@ -117,6 +136,8 @@ pub fn Camera.observe(edit self, frame: [u8], light: Light) -> Verdict fails Wro
 
   Verdict { reason, mask: unusual }
 }
+
+pub fn Camera.learning_frames(self) -> Int { @daylight.learning_frames }
 
 // How many more frames in this light will be kept, whatever they show.
 pub fn Camera.frames_to_learn(self, light: Light) -> Int { @background(light).frames_to_learn() }

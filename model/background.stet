@@ -13,17 +13,18 @@ const first_gain = pixel.background_weight + 12
 const learning_gain = 32
 const settled_gain = 8
 
+pub type FrameCount = Int where it >= 1
 pub type Stage = blank | learning | settled
 
 // `age` counts the frames since learning last began. The blocks are made by the first of them, so a
 // camera that only works at night needs no memory for the day.
 pub type Background {
-  pub readonly learning_frames: Int,
+  pub readonly learning_frames: FrameCount,
   pub readonly age: Size = 0,
   blocks: List<Block> = [],
 }
 
-pub fn Background.new(learning_frames: Int) -> Background { Background { learning_frames } }
+pub fn Background.new(learning_frames: FrameCount) -> Background { Background { learning_frames } }
 
 pub fn Background.frames_to_learn(self) -> Int { max(@learning_frames - @age, 0) }
 
