@@ -1,6 +1,7 @@
 // The vector version of pixel.stet. Each value is one byte, so a row of 64 pixels is one vector
 // with AVX-512, or two with AVX2.
 
+import masks
 import ./pixel { Pace, Pixel, TypicalValue, slots }
 
 pub const lanes = 64
@@ -31,6 +32,16 @@ inline fn Block.value(self, slot: Int, lane: Lane) -> TypicalValue {
 // if pixel i was unusual. Lanes past the end of the frame see black, and their bits mean nothing.
 pub simd fn learn_frame(edit blocks: [Block], frame: [u8], pace: Pace) -> List<u64> {
   require blocks.size == frame.size.ceil_div(lanes)
+  claim result.size == blocks.size
+  claim every index in 0..blocks.size {
+    is_plain_step(
+      old blocks[index],
+      blocks[index],
+      row_at(frame, index * lanes),
+      pace,
+      result[index],
+    )
+  }
 
   var unusual = List.filled(blocks.size, u64(0))
   for index in 0..blocks.size {
@@ -41,6 +52,8 @@ pub simd fn learn_frame(edit blocks: [Block], frame: [u8], pace: Pace) -> List<u
 }
 
 inline fn row_at(frame: [u8], start: Size) -> Row {
+  claim every lane in 0..lanes { result[lane] == (frame.get(start + lane) else 0) }
+
   var row: Row = [0; lanes]
   if start + lanes <= frame.size {
     for lane in 0..lanes { row[lane] = frame[start + lane] }
@@ -51,89 +64,110 @@ inline fn row_at(frame: [u8], start: Size) -> Row {
   row
 }
 
-// Each loop over the lanes becomes a few vector instructions, and each `if` in one is a blend.
+spec fn is_plain_step(before: Block, after: Block, seen: Row, pace: Pace, unusual: u64) -> Bool {
+  every lane in 0..lanes {
+    after.pixel(lane) == pixel.learn(before.pixel(lane), seen[lane], pace)
+      and has_bit(unusual, lane) == pixel.is_unusual(before.pixel(lane), seen[lane])
+  }
+}
+
+// The loop over the lanes becomes vector instructions, and each `if` inside it becomes a blend.
 inline fn Block.learn(edit self, seen: Row, pace: Pace) -> u64 {
-  choice = @choose(seen)
-  next = choice.updated(seen, pace.gain)
-  for slot in 0..slots {
-    for lane in 0..lanes {
-      is_chosen = choice.slot[lane] == u8(slot)
-      brightness = @brightness[slot][lane]
-      spread = @spread[slot][lane]
-      faded = @weight[slot][lane].saturating_sub(pace.fade)
-      @brightness[slot][lane] = if is_chosen { next.brightness[lane] } else { brightness }
-      @spread[slot][lane] = if is_chosen { next.spread[lane] } else { spread }
-      @weight[slot][lane] = if is_chosen { next.weight[lane] } else { faded }
-    }
-  }
+  claim is_plain_step(old self, self, seen, pace, result)
 
-  var unusual: u64 = 0
+  var matched_weight: Row = [0; lanes]
   for lane in 0..lanes {
-    unusual |= if choice.weight[lane] < pixel.background_weight { u64(1) << lane } else { 0 }
-  }
-
-  unusual
-}
-
-// The one slot of each lane that a frame rewrites, with its value. Picking it out first means that
-// the update is worked out once, and not for every slot. The weight is 0 if nothing matched.
-data Choice {
-  slot: Row = [0; lanes],
-  brightness: Row = [0; lanes],
-  spread: Row = [0; lanes],
-  weight: Row = [0; lanes],
-}
-
-// Starts with the stalest slot, and lets each heavier match take its place.
-inline fn Block.choose(self, seen: Row) -> Choice {
-  var choice = Choice {}, lightest = @weight[0]
-  for slot in 1..slots {
-    for lane in 0..lanes {
-      weight = @weight[slot][lane]
-      choice.slot[lane] = if weight < lightest[lane] { u8(slot) } else { choice.slot[lane] }
-      lightest[lane] = min(weight, lightest[lane])
+    invariant every done in 0..lane {
+      @pixel(done) == pixel.learn((old self).pixel(done), seen[done], pace)
+        and (matched_weight[done] < pixel.background_weight)
+          == pixel.is_unusual((old self).pixel(done), seen[done])
     }
+
+    invariant every later in lane..lanes { @pixel(later) == (old self).pixel(later) }
+
+    (next, weight) = learn_lane(@pixel(lane), seen[lane], pace)
+    @store(0, lane, next[0])
+    @store(1, lane, next[1])
+    @store(2, lane, next[2])
+    @store(3, lane, next[3])
+    matched_weight[lane] = weight
   }
 
-  for slot in 0..slots {
-    for lane in 0..lanes {
-      brightness = @brightness[slot][lane]
-      spread = @spread[slot][lane]
-      weight = @weight[slot][lane]
-      distance = max(seen[lane], brightness) - min(seen[lane], brightness)
-      is_best = (distance <= spread) & (weight > choice.weight[lane])
-      choice.slot[lane] = if is_best { u8(slot) } else { choice.slot[lane] }
-      choice.brightness[lane] = if is_best { brightness } else { choice.brightness[lane] }
-      choice.spread[lane] = if is_best { spread } else { choice.spread[lane] }
-      choice.weight[lane] = if is_best { weight } else { choice.weight[lane] }
-    }
-  }
-
-  choice
+  masks.bitmask_x64(lane => matched_weight[lane] < pixel.background_weight)
 }
 
-inline fn Choice.updated(self, seen: Row, gain: u8) -> Choice {
-  var next = self
-  for lane in 0..lanes {
-    // At most one of these isn't 0.
-    above = seen[lane].saturating_sub(@brightness[lane])
-    below = @brightness[lane].saturating_sub(seen[lane])
-    moved = @brightness[lane] + eighth_rounded_up(above) - eighth_rounded_up(below)
+inline fn Block.store(edit self, slot: Int, lane: Lane, value: TypicalValue) {
+  @brightness[slot][lane] = value.brightness
+  @spread[slot][lane] = value.spread
+  @weight[slot][lane] = value.weight
+}
 
-    distance = max(above, below)
-    expected = @spread[lane] >> 2
-    wider = min(distance.saturating_sub(expected), 1)
-    narrower = min(expected.saturating_sub(distance), 1)
-    stepped = @spread[lane].saturating_add(wider).saturating_sub(narrower)
-    spread = min(max(stepped, pixel.min_spread), pixel.max_spread)
+// Returns the pixel's next values, and the weight that its best match had, or 0 if there was none.
+// From here down, everything has to stay in bytes and free of branches, or it won't be vectorized.
+inline fn learn_lane(values: Pixel, seen: u8, pace: Pace) -> (Pixel, u8) {
+  claim result.0 == pixel.learn(values, seen, pace)
+  claim (result.1 < pixel.background_weight) == pixel.is_unusual(values, seen)
 
-    is_match = @weight[lane] != 0
-    next.brightness[lane] = if is_match { moved } else { seen[lane] }
-    next.spread[lane] = if is_match { spread } else { pixel.first_spread }
-    next.weight[lane] = @weight[lane].saturating_add(gain)
+  choice = Choice { slot: stalest(values) }
+    .or_better(0, values[0], seen)
+    .or_better(1, values[1], seen)
+    .or_better(2, values[2], seen)
+    .or_better(3, values[3], seen)
+
+  chosen = updated(choice.value, seen, pace.gain)
+  next = [
+    if choice.slot == 0 { chosen } else { faded(values[0], pace.fade) },
+    if choice.slot == 1 { chosen } else { faded(values[1], pace.fade) },
+    if choice.slot == 2 { chosen } else { faded(values[2], pace.fade) },
+    if choice.slot == 3 { chosen } else { faded(values[3], pace.fade) },
+  ]
+
+  (next, choice.value.weight)
+}
+
+// The one slot of a pixel that a frame rewrites, with its value, which is empty if nothing matched.
+// Picking it out first means that the update is worked out once, and not for every slot.
+data Choice { slot: u8, value: TypicalValue = TypicalValue {} }
+
+inline fn Choice.or_better(self, slot: u8, value: TypicalValue, seen: u8) -> Choice {
+  distance = max(seen, value.brightness) - min(seen, value.brightness)
+  if (distance <= value.spread) & (value.weight > @value.weight) {
+    Choice { slot, value }
+  } else {
+    self
   }
+}
 
-  next
+inline fn stalest(values: Pixel) -> u8 {
+  (a, b, c, d) = (values[0].weight, values[1].weight, values[2].weight, values[3].weight)
+  left: u8 = if a <= b { 0 } else { 1 }
+  right: u8 = if c <= d { 2 } else { 3 }
+  if min(a, b) <= min(c, d) { left } else { right }
+}
+
+inline fn faded(value: TypicalValue, fade: u8) -> TypicalValue {
+  TypicalValue { ..value, weight: value.weight.saturating_sub(fade) }
+}
+
+inline fn updated(value: TypicalValue, seen: u8, gain: u8) -> TypicalValue {
+  // At most one of these isn't 0.
+  above = seen.saturating_sub(value.brightness)
+  below = value.brightness.saturating_sub(seen)
+  moved = value.brightness + eighth_rounded_up(above) - eighth_rounded_up(below)
+
+  distance = max(above, below)
+  expected = value.spread >> 2
+  wider = min(distance.saturating_sub(expected), 1)
+  narrower = min(expected.saturating_sub(distance), 1)
+  stepped = value.spread.saturating_add(wider).saturating_sub(narrower)
+  spread = min(max(stepped, pixel.min_spread), pixel.max_spread)
+
+  is_match = value.weight != 0
+  TypicalValue {
+    brightness: if is_match { moved } else { seen },
+    spread: if is_match { spread } else { pixel.first_spread },
+    weight: value.weight.saturating_add(gain),
+  }
 }
 
 // Adding 7 before the shift could overflow a byte.

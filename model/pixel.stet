@@ -1,6 +1,8 @@
 // What one pixel has learned, and the plain integer version of how it learns. This file defines the
 // answers that the vector code has to give.
 
+import arrays
+
 // How many typical values a pixel keeps.
 pub const slots = 4
 
@@ -31,11 +33,7 @@ pub fn is_unusual(pixel: Pixel, seen: u8) -> Bool {
 // The pixel after one more frame. The best match moves toward what's seen, or if nothing matches,
 // what's seen replaces the stalest value.
 pub fn learn(pixel: Pixel, seen: u8, pace: Pace) -> Pixel {
-  var next = pixel
-  for slot in 0..slots {
-    next[slot].weight = u8(max(Int(pixel[slot].weight) - pace.fade, 0))
-  }
-
+  var next = arrays.map(pixel, value => value.faded(pace.fade))
   if best_match(pixel, seen) is some(slot) {
     next[slot] = pixel[slot].reinforced(seen, pace.gain)
   } else {
@@ -53,9 +51,23 @@ fn TypicalValue.matches(self, seen: u8) -> Bool {
   @weight > 0 and (Int(seen) - @brightness).abs() <= @spread
 }
 
+fn TypicalValue.faded(self, fade: u8) -> TypicalValue {
+  TypicalValue { ..self, weight: u8(max(Int(@weight) - fade, 0)) }
+}
+
 // The first of the heaviest values that match. Choosing the nearest would let a value that came
 // from noise take sightings from the real one beside it, until one surface filled every slot.
 fn best_match(pixel: Pixel, seen: u8) -> Int? {
+  claim if result is some(found) {
+    0 <= found < slots and pixel[found].matches(seen) and every slot in 0..slots {
+      not pixel[slot].matches(seen)
+        or pixel[slot].weight < pixel[found].weight
+        or (pixel[slot].weight == pixel[found].weight and slot >= found)
+    }
+  } else {
+    every value in pixel { not value.matches(seen) }
+  }
+
   var best: Int? = none, heaviest = 0
   for slot in 0..slots {
     if pixel[slot].matches(seen) and pixel[slot].weight > heaviest {
@@ -69,6 +81,10 @@ fn best_match(pixel: Pixel, seen: u8) -> Int? {
 
 // The first of the lightest values.
 fn stalest(pixel: Pixel) -> Int {
+  claim 0 <= result < slots
+  claim every slot in 0..slots { pixel[result].weight <= pixel[slot].weight }
+  claim every slot in 0..result { pixel[result].weight < pixel[slot].weight }
+
   var lightest = 0
   for slot in 1..slots {
     if pixel[slot].weight < pixel[lightest].weight { lightest = slot }
