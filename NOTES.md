@@ -3,6 +3,7 @@
 ## Open questions
 - **How long may a visitor keep still?** Brightness alone can't tell a resting animal from a fallen branch, so anything that stays has to become background in the end. We chose 16 frames, which is longer than a camera's usual burst.
 - **Who says whether a frame is daylight or infrared?** We chose the caller, since a camera records it, and a guess from brightness could let a night frame alter the daytime model.
+- **Should a change of exposure be corrected for?** We took the spec to say no, and to learn again. A camera that takes only a few frames between large changes of light will then keep most of them.
 
 ## Rules that must always hold
 1. No frame is thrown away while the model is still learning.
@@ -12,3 +13,10 @@
 5. A visitor that stands out from the background is kept, wherever it is in the picture.
 6. Ferns that keep waving are ignored once they've been learned.
 7. A frame that's refused changes nothing.
+
+## Other rules
+- A lighting change wipes what was learned in that light, even partway through learning, and the next frame starts it again. An animal that fills the view counts as one.
+- Every pixel is unusual in the first frame of a spell of learning.
+- A visitor is `visitor_side` squared unusual pixels, of any shape, in a patch twice that wide. Patches start at multiples of `visitor_side`, and the reason names the busiest, or on a tie the topmost and then the leftmost.
+- A brightness that a pixel shows in more than about 1 frame in 17 becomes background in the end. One that's no longer seen stops being background within 256 frames.
+- Time is counted in frames of the same light, and never by the clock.

@@ -1,3 +1,76 @@
 # trailcam
 
 A Stet package that learns what each pixel of a wildlife camera normally sees, so that waving ferns are ignored and frames with visitors are kept.
+
+## Using it
+Add it with `stet add PATH/TO/THIS/FOLDER local/trailcam`. The package needs no permissions. This example reads files, so its own limits in package.stet need `may read args`.
+
+```stet
+import io
+import local/trailcam { Camera }
+
+// Each argument is a file that holds one 640 by 480 infrared frame.
+fn main() {
+  var camera = Camera.new(640, 480)
+  for path in Env.args() {
+    verdict = camera.observe(io.read("{path}"), :infrared)
+    if verdict.should_keep() { Console.print("{path}: {verdict.reason}") }
+  }
+}
+```
+
+It prints lines such as `031.gray: still learning the background` and `037.gray: a visitor near (315, 210)`.
+
+A frame is one byte of brightness for each pixel, row by row. Decode the pictures yourself, crop off any date strip, and pass them in the order that they were taken. Use a new `Camera` for each place that a camera is set up.
+
+| Call | What it gives |
+|-|-|
+| `camera.observe(frame, light)` | A verdict. `light` is `:daylight` or `:infrared`. It fails if the frame is the wrong size. |
+| `verdict.should_keep()` | True unless the reason is `:background` |
+| `verdict.reason` | `:learning`, `:lighting_change`, `:visitor(patch)` or `:background` |
+| `verdict.mask` | The unusual pixels, by `is_unusual(x, y)`, `count()` or `to_bytes()` |
+| `camera.frames_to_learn(light)` | How many more frames will be kept, whatever they show |
+| `camera.typical_values(light, x, y)` | A pixel's stored brightnesses, spreads and weights |
+
+To change a setting, write `Camera.new(640, 480, trailcam.Settings { visitor_side: 10 })`.
+
+| Setting | Default | Meaning |
+|-|-|-|
+| `learning_frames` | 32 | How many frames are kept at first, and after each lighting change |
+| `visitor_side` | A 32nd of the shorter side | A solid square of unusual pixels this wide is always kept. Lower it for mice, or raise it for a windy site. |
+| `lighting_change_percent` | 50 | The share of unusual pixels that counts as a lighting change. Raise it if a very noisy camera never finishes learning. |
+
+The demo sifts 1,000 made-up frames, and draws the mask of the kiwi that it finds:
+
+    stet build demo/main.stet -o tmp/demo && tmp/demo
+
+## How it works
+For each light, a pixel keeps four typical values, each with a spread and a weight. The heaviest value that matches a new frame moves toward it and gains weight, and the others fade. If none matches, the lightest is replaced. The pixel is unusual unless a heavy value matched. model/pixel.stet says this in plain integers, and model/block.stet does it for 64 pixels at a time.
+
+Whatever stays in one place becomes background, so an animal that keeps quite still is kept for 16 frames and then skipped. One that lingers during learning is learned in 4.
+
+Each light takes 12 bytes for each pixel. On one core of an AMD EPYC, bench/camera.stet judged 5,000 frames in these times. The plain version takes about 42 ms for one HD frame, which is some 30 to 50 times as long.
+
+| Frames | AVX-512 | AVX2 |
+|-|-|-|
+| 640 × 480 | 0.6 s | 1.1 s |
+| 1920 × 1080 | 4.3 s | 7.6 s |
+| 5472 × 3648 | 45 s | not timed |
+
+## What's proved
+The proofs are about calls that return. Some indexes and sums, including the `x` and `y` that you pass, are checked at run time, and panic if they're out of range.
+
+- A new camera keeps its first `learning_frames` frames in each light, however the lights are mixed.
+- A frame that's reported as a lighting change is kept, and so are the next `learning_frames` in that light. Noticing the change is only tested.
+- Night frames never alter the daytime model, and day frames never alter the night one.
+- From any stored values and any frame, the SIMD code gives exactly the plain version's mask bits and new values. Reading those out through `Mask` and `typical_values` is only tested.
+- A pixel is unusual if it's more than 24 levels darker or brighter than everything that it has learned from.
+- A frame is refused exactly when it's the wrong size, and then nothing changes.
+
+## What's only tested
+- The smallest visitor is kept at every position, and scattered specks aren't.
+- In the demo's forest, every frame with a kiwi is kept, and after learning, at least 95% of those with only ferns are skipped.
+- How quickly values are learned and go stale.
+- A whole camera's reasons, masks and values agree with a slow one's, and the kernel agrees with the plain version on real vector instructions.
+
+All of the test pictures are made up, so check the settings against a card that someone has already sorted.
