@@ -1,8 +1,6 @@
 // What one pixel has learned, and the plain integer version of how it learns. This file defines the
 // answers that the vector code has to give.
 
-import arrays
-
 // How many typical values a pixel keeps.
 pub const slots = 4
 
@@ -33,7 +31,8 @@ pub fn is_unusual(pixel: Pixel, seen: u8) -> Bool {
 // The pixel after one more frame. The best match moves toward what's seen, or if nothing matches,
 // what's seen replaces the stalest value.
 pub fn learn(pixel: Pixel, seen: u8, pace: Pace) -> Pixel {
-  var next = arrays.map(pixel, value => value.faded(pace.fade))
+  [a, b, c, d] = pixel
+  var next = [a.faded(pace.fade), b.faded(pace.fade), c.faded(pace.fade), d.faded(pace.fade)]
   if best_match(pixel, seen) is some(slot) {
     next[slot] = pixel[slot].reinforced(seen, pace.gain)
   } else {
