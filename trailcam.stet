@@ -164,8 +164,10 @@ fn Camera.judge(self, unusual: Mask, stage: Stage) -> Reason {
   if stage is :learning { return :learning }
 
   // Noise and the tips of fronds are scattered, but a visitor's pixels are close together.
+  visitor_pixels = @visitor_side * @visitor_side
+  if unusual.count() < visitor_pixels { return :background }
   patch = mask.busiest_patch(unusual, @visitor_side)
-  if patch.unusual_pixels >= @visitor_side * @visitor_side { :visitor(patch) } else { :background }
+  if patch.unusual_pixels >= visitor_pixels { :visitor(patch) } else { :background }
 }
 
 fn Camera.is_lighting_change(self, unusual: Mask) -> Bool {

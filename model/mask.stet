@@ -1,5 +1,14 @@
 // The unusual pixels of a frame, and the search for a place where they crowd together.
 
+import masks
+import parallel
+
+// Rows of cells are counted in batches, so that tiny cells don't need much memory.
+const rows_in_batch = 64
+
+// A smaller mask is searched sooner than other threads could be woken.
+const words_worth_threads = 8192
+
 // One bit for each pixel, row by row. The bits after the last pixel are 0.
 pub type Mask { pub readonly width: Size, pub readonly height: Size, words: List<u64> }
 
@@ -18,7 +27,8 @@ pub fn from_words(width: Size, height: Size, take words: List<u64>) -> Mask {
 pub fn Mask.is_unusual(self, x: Int, y: Int) -> Bool {
   require 0 <= x < @width, 0 <= y < @height
 
-  @bit(y * @width + x)
+  index = y * @width + x
+  (@words[index / 64] >> (index % 64)) & 1 == 1
 }
 
 // How many pixels are unusual.
@@ -29,27 +39,40 @@ pub simd fn Mask.count(self) -> Int {
 }
 
 // The mask as a picture, laid out like a frame: 255 where a pixel is unusual, and 0 elsewhere.
-pub fn Mask.to_bytes(self) -> List<u8> {
-  List.filled_by(@width * @height, index => if @bit(index) { u8(255) } else { u8(0) })
+pub simd fn Mask.to_bytes(self) -> List<u8> {
+  var bytes = List<u8>()
+  bytes.reserve_exact(@words.size * 64)
+  for word in @words {
+    var row = [u8(0); 64]
+    for bit in 0..64 {
+      row[bit] = if (word >> bit) & 1 == 1 { 255 } else { 0 }
+    }
+
+    bytes.extend(row)
+  }
+
+  bytes.truncate(@width * @height)
+  bytes
 }
 
 // Cuts the frame into square cells, and returns the first patch of two by two cells that has the
 // most unusual pixels. The patches overlap, so anything the size of a cell lies wholly inside one.
-pub simd fn busiest_patch(mask: Mask, cell_side: Size) -> Patch {
+pub fn busiest_patch(mask: Mask, cell_side: Size) -> Patch {
   require cell_side >= 1
 
   var left = 0, top = 0, most = 0
-  var upper = cell_counts(mask, 0, cell_side)
-  for row in 0..mask.height.ceil_div(cell_side) {
-    lower = cell_counts(mask, (row + 1) * cell_side, cell_side)
-    for column in 0..upper.size - 1 {
-      count = upper[column] + upper[column + 1] + lower[column] + lower[column + 1]
-      if count > most {
-        (left, top, most) = (column * cell_side, row * cell_side, count)
+  rows = mask.height.ceil_div(cell_side)
+  for first_row in 0..rows by rows_in_batch {
+    counts = cell_rows(mask, first_row, min(rows_in_batch, rows - first_row) + 1, cell_side)
+    for row in 0..counts.size - 1 {
+      (upper, lower) = (counts[row][..], counts[row + 1][..])
+      for column in 0..upper.size - 1 {
+        count = upper[column] + upper[column + 1] + lower[column] + lower[column + 1]
+        if count > most {
+          (left, top, most) = (column * cell_side, (first_row + row) * cell_side, count)
+        }
       }
     }
-
-    upper = lower
   }
 
   width = min(2 * cell_side, mask.width - left)
@@ -57,36 +80,59 @@ pub simd fn busiest_patch(mask: Mask, cell_side: Size) -> Patch {
   Patch { x: left, y: top, width, height, unusual_pixels: most }
 }
 
+fn cell_rows(mask: Mask, first_row: Size, rows: Size, cell_side: Size) -> List<List<Int>> {
+  if mask.words.size < words_worth_threads {
+    List.filled_by(rows, row => cell_counts(mask, first_row + row, cell_side))
+  } else {
+    parallel.filled_by(rows, row => cell_counts(mask, first_row + row, cell_side))
+  }
+}
+
 // Counts the unusual pixels in one row of cells. An empty cell follows the last, as its neighbor.
-inline fn cell_counts(mask: Mask, top: Int, cell_side: Size) -> List<Int> {
-  columns = mask.width.ceil_div(cell_side)
-  var counts = List.filled(columns + 1, 0)
-  for y in top..min(top + cell_side, mask.height) {
-    for column in 0..columns {
-      left = column * cell_side
-      right = min(left + cell_side, mask.width)
-      counts[column] += mask.count_between(y * mask.width + left, y * mask.width + right)
+// Most of a mask's words are 0, so this only visits the others.
+simd fn cell_counts(mask: Mask, row: Size, cell_side: Size) -> List<Int> {
+  var counts = List.filled(mask.width.ceil_div(cell_side) + 1, 0)
+  start = min(row * cell_side, mask.height) * mask.width
+  end = min((row + 1) * cell_side, mask.height) * mask.width
+  words = mask.words[..end.ceil_div(64)]
+  for group in start / 64..words.size by 64 {
+    var pending = nonzero_words(words[group..])
+    while pending != 0 {
+      index = group + masks.first_set_bit(pending)
+      pending = masks.clear_first_set_bit(pending)
+      inside = low_bits(min(end - index * 64, 64)) & ~low_bits(max(start - index * 64, 0))
+      add_word(edit counts, words[index] & inside, index * 64, mask.width, cell_side)
     }
   }
 
   counts
 }
 
-// Counts whole words, and then takes off the bits before `start` and those from `end` on.
-inline fn Mask.count_between(self, start: Size, end: Size) -> Int {
-  require start < end
+// A bit for each of the first 64 words that isn't 0.
+inline fn nonzero_words(words: [u64]) -> u64 {
+  if words.size >= 64 { return masks.bitmask_x64(index => words[index] != 0) }
 
-  first = start / 64
-  last = (end - 1) / 64
-  var total = 0
-  for word in @words[first..last + 1] { total += word.count_ones() }
-
-  before = @words[first] & low_bits(start % 64)
-  after = @words[last] & ~low_bits((end - 1) % 64 + 1)
-  total - before.count_ones() - after.count_ones()
+  var found: u64 = 0
+  for index, word in words { found |= u64(Int(word != 0)) << index }
+  found
 }
 
-fn Mask.bit(self, index: Size) -> Bool { (@words[index / 64] >> (index % 64)) & 1 == 1 }
+// Adds the bits of a word that begins at the pixel `start` to the counts of their columns.
+inline fn add_word(edit counts: [Int], word: u64, start: Size, width: Size, cell_side: Size) {
+  if word == 0 { return }
+
+  var bits = word >> word.trailing_zeros(), x = (start + word.trailing_zeros()) % width
+  var column = x / cell_side
+  loop {
+    right = min((column + 1) * cell_side, width)
+    if right - x >= bits.bit_width() { break }
+    counts[column] += (bits & low_bits(right - x)).count_ones()
+    bits >>= right - x
+    (x, column) = if right == width { (0, 0) } else { (right, column + 1) }
+  }
+
+  counts[column] += bits.count_ones()
+}
 
 fn low_bits(count: Int) -> u64 {
   require 0 <= count <= 64

@@ -64,3 +64,10 @@ test "a mask agrees with a plain list of points" (
 
   expect best == busiest_patch(mask, side)
 }
+
+test "a patch is found across two batches of a mask that's large enough for threads" {
+  mask = draw(1030, 520, (x, y) => 1022 <= x < 1026 and 254 <= y < 258)
+  expect mask.words.size >= words_worth_threads
+  expect busiest_patch(mask, 4)
+    == Patch { x: 1020, y: 252, width: 8, height: 8, unusual_pixels: 16 }
+}
