@@ -20,7 +20,8 @@ fn main() -> u8 {
     pace = Pace { gain: 48, fade: u8(number % 2 * 5) }
 
     start = Clock.monotonic()
-    mask = block.learn_frame(edit blocks, frame, pace)
+    var mask = List.filled(blocks.size, u64(0))
+    block.learn_frame(edit blocks, frame, pace, edit mask)
     middle = Clock.monotonic()
     for i, seen in frame {
       plain_mask[i] = pixel.is_unusual(plain[i], seen)

@@ -1,5 +1,6 @@
 // What a camera normally sees in one kind of light, and how quickly it's learned.
 
+import parallel
 import ./block { Block, lanes }
 import ./mask { Mask }
 import ./pixel { Pace, Pixel }
@@ -12,6 +13,9 @@ const first_gain = pixel.background_weight + 12
 // A new brightness joins the background after 4 sightings while learning, and after 16 later on.
 const learning_gain = 32
 const settled_gain = 8
+
+// A core takes one band of the frame at a time.
+const blocks_in_band = 1024
 
 pub type FrameCount = Int where it >= 1
 pub type Stage = blank | learning | settled
@@ -38,7 +42,18 @@ pub fn Background.learn(edit self, frame: [u8], width: Size, height: Size) -> Ma
 
   if @age == 0 { @blocks.grow_to(frame.size.ceil_div(lanes), Block {}) }
   pace = @pace()
-  words = block.learn_frame(edit @blocks, frame, pace)
+  var words = List.filled(@blocks.size, u64(0))
+  edit blocks = @blocks[..]
+  parallel.each_index(blocks.size.ceil_div(blocks_in_band), band => {
+    pixels = frame.chunk_up_to(band, blocks_in_band * lanes)
+    block.learn_frame(
+      edit blocks.chunk_up_to(band, blocks_in_band),
+      pixels,
+      pace,
+      edit words.chunk_up_to(band, blocks_in_band),
+    )
+  })
+
   @age += 1
   mask.from_words(width, height, words)
 }

@@ -28,27 +28,23 @@ inline fn Block.value(self, slot: Int, lane: Lane) -> TypicalValue {
   }
 }
 
-// Compares a frame with the blocks, and updates them. Bit i % 64 of the result's word i / 64 is set
-// if pixel i was unusual. Lanes past the end of the frame see black, and their bits mean nothing.
-pub simd fn learn_frame(edit blocks: [Block], frame: [u8], pace: Pace) -> List<u64> {
-  require blocks.size == frame.size.ceil_div(lanes)
-  claim result.size == blocks.size
-  claim every index in 0..blocks.size {
+// Compares pixels with the blocks, and updates them. Bit i % 64 of word i / 64 of `unusual` says
+// whether pixel i was unusual. Lanes past the last pixel see black, and their bits mean nothing.
+pub simd fn learn_frame(edit blocks: [Block], frame: [u8], pace: Pace, edit unusual: [u64]) {
+  require blocks.size == frame.size.ceil_div(lanes), unusual.size == blocks.size
+  tested claim every index in 0..blocks.size {
     is_plain_step(
       old blocks[index],
       blocks[index],
       row_at(frame, index * lanes),
       pace,
-      result[index],
+      unusual[index],
     )
   }
 
-  var unusual = List.filled(blocks.size, u64(0))
   for index in 0..blocks.size {
     unusual[index] = blocks[index].learn(row_at(frame, index * lanes), pace)
   }
-
-  unusual
 }
 
 inline fn row_at(frame: [u8], start: Size) -> Row {

@@ -30,7 +30,8 @@ test "masks and stored values match the plain version's, from any state" (
 
   for _ in 0..4 {
     frame = List.filled_by(size, _ => awkward_byte(edit rng))
-    unusual = learn_frame(edit blocks, frame, pace)
+    var unusual = List.filled(blocks.size, u64(0))
+    learn_frame(edit blocks, frame, pace, edit unusual)
     for i, seen in frame {
       expect ((unusual[i / lanes] >> (i % lanes)) & 1 == 1) == pixel.is_unusual(plain[i], seen)
       plain[i] = pixel.learn(plain[i], seen, pace)
