@@ -1,41 +1,52 @@
-// Times the vector code against the plain version on HD frames, and checks that they agree. An
-// optimized build of this runs the processor's real vector instructions.
+// Times the vector code against the plain version, and checks that they agree on every pixel of
+// every frame. An optimized build of this runs the real vector instructions, on several cores.
 
-import random
-import ../model/block { Block, lanes }
+import ../model/background { Background }
 import ../model/pixel { Pace, TypicalValue }
+import ./card { Card, Site }
 
-const size = 1920 * 1080 + 5  // The last block isn't full.
-const frames = 40
+// There are several bands, and the last block isn't full.
+const width = 1001
+const height = 301
+const frames = 140  // Night falls at 125, which one background sees as a change in every pixel.
 
 fn main() -> u8 {
-  var rng = random.new(1)
-  var blocks = List.filled(size.ceil_div(lanes), Block {})
-  var plain = List.filled(size, [TypicalValue {}; pixel.slots])
-  var plain_mask = List.filled(size, false)
+  forest = Site { width, height }
+  sites = [
+    forest,
+    Site { ..forest, noise: 4.0, fern_contrast: 40.0 },
+    Site { ..forest, noise: 80.0 },
+  ]
+  if sites.all(site => versions_agree(site)) { 0 } else { 1 }
+}
+
+fn versions_agree(site: Site) -> Bool {
+  var shots = Card.new(site), learned = Background.new(32)
+  var plain = List.filled(width * height, [TypicalValue {}; pixel.slots])
+  var plain_mask = List.filled(width * height, false)
   var vector_time = 0s, plain_time = 0s
 
   for number in 0..frames {
-    frame = rng.bytes(size)
-    pace = Pace { gain: 48, fade: u8(number % 2 * 5) }
+    shots.advance()
+    gain: u8 = if number == 0 { 140 } else if number < 32 { 32 } else { 8 }
 
     start = Clock.monotonic()
-    var mask = List.filled(blocks.size, u64(0))
-    block.learn_frame(edit blocks, frame, pace, edit mask)
+    mask = learned.learn(shots.frame, width, height)
     middle = Clock.monotonic()
-    for i, seen in frame {
+    for i, seen in shots.frame {
       plain_mask[i] = pixel.is_unusual(plain[i], seen)
-      plain[i] = pixel.learn(plain[i], seen, pace)
+      plain[i] = pixel.learn(plain[i], seen, Pace { gain, fade: u8(number % 2) })
     }
 
     vector_time += middle - start
     plain_time += Clock.monotonic() - middle
 
-    for i in 0..size {
-      is_unusual = (mask[i / lanes] >> (i % lanes)) & 1 == 1
-      if is_unusual != plain_mask[i] or blocks[i / lanes].pixel(i % lanes) != plain[i] {
+    for i in 0..width * height {
+      values = learned.pixel(i) else panic("a frame has been learned")
+      if mask.is_unusual(i % width, i / width) != plain_mask[i]
+          or not pixel.is_same(values, plain[i]) {
         Log.line("the versions differ at pixel {i} of frame {number}")
-        return 1
+        return false
       }
     }
   }
@@ -43,5 +54,5 @@ fn main() -> u8 {
   Console.print(
     "The versions agree. A frame takes {vector_time / frames}, or {plain_time / frames} in plain code."
   )
-  0
+  true
 }

@@ -1,7 +1,8 @@
 // What a camera normally sees in one kind of light, and how quickly it's learned.
 
 import parallel
-import ./block { Block, lanes }
+import ./band { Band }
+import ./block { Step, lanes }
 import ./mask { Mask }
 import ./pixel { Pace, Pixel }
 
@@ -16,16 +17,20 @@ const settled_gain = 8
 
 // A core takes one band of the frame at a time.
 const blocks_in_band = 1024
+const pixels_in_band = blocks_in_band * lanes
+
+const frames_between_tidying = 4
 
 pub type FrameCount = Int where it >= 1
 pub type Stage = blank | learning | settled
 
-// `age` counts the frames since learning last began. The blocks are made by the first of them, so a
+// `age` counts the frames since learning last began. The bands are made by the first of them, so a
 // camera that only works at night needs no memory for the day.
 pub type Background {
   pub readonly learning_frames: FrameCount,
   pub readonly age: Size = 0,
-  blocks: List<Block> = [],
+  steady_weight: u8 = 0,
+  bands: List<Band> = [],
 }
 
 pub fn Background.new(learning_frames: FrameCount) -> Background { Background { learning_frames } }
@@ -40,33 +45,58 @@ pub fn Background.stage(self) -> Stage {
 pub fn Background.learn(edit self, frame: [u8], width: Size, height: Size) -> Mask {
   require frame.size == width * height
 
-  if @age == 0 { @blocks.grow_to(frame.size.ceil_div(lanes), Block {}) }
-  pace = @pace()
-  var words = List.filled(@blocks.size, u64(0))
-  edit blocks = @blocks[..]
-  parallel.each_index(blocks.size.ceil_div(blocks_in_band), band => {
-    pixels = frame.chunk_up_to(band, blocks_in_band * lanes)
-    block.learn_frame(
-      edit blocks.chunk_up_to(band, blocks_in_band),
-      pixels,
-      pace,
-      edit words.chunk_up_to(band, blocks_in_band),
-    )
-  })
+  step = Step {
+    pace: @pace(),
+    steady_weight: @steady_weight,
+    is_tidying: (@age + 1) % frames_between_tidying == 0,
+  }
 
+  words = if @age == 0 { @learn_first(frame) } else { @learn_next(frame, step) }
+  @steady_weight = step.next_steady_weight()
   @age += 1
   mask.from_words(width, height, words)
 }
 
+fn Background.learn_first(edit self, frame: [u8]) -> List<u64> {
+  @bands = parallel.filled_by(frame.size.ceil_div(pixels_in_band), number => {
+    with_pixels(frame, number, pixels => Band.new(pixels))
+  })
+
+  List.filled(frame.size.ceil_div(lanes), u64.max_value())
+}
+
+fn Background.learn_next(edit self, frame: [u8], step: Step) -> List<u64> {
+  var words = List.filled(frame.size.ceil_div(lanes), u64(0))
+  edit bands = @bands[..]
+  parallel.each_index(bands.size, number => {
+    edit learned = bands[number]
+    edit unusual = words.chunk_up_to(number, blocks_in_band)
+    with_pixels(frame, number, pixels => learned.learn(pixels, step, edit unusual))
+  })
+
+  words
+}
+
+// Calls `work` with one band's part of a frame, which is padded with black to whole blocks.
+fn with_pixels<R: Owned>(frame: [u8], number: Size, work: fn([u8]) -> R) -> R {
+  pixels = frame.chunk_up_to(number, pixels_in_band)
+  if pixels.size % lanes == 0 { return work(pixels) }
+
+  var padded = List.filled(pixels.size.round_up(lanes), u8(0))
+  padded[..pixels.size].copy_from(pixels)
+  work(padded)
+}
+
 pub fn Background.forget(edit self) {
-  @blocks.clear()
+  @bands.clear()
+  @steady_weight = 0
   @age = 0
 }
 
 // None until a frame has been learned.
 pub fn Background.pixel(self, index: Size) -> Pixel? {
   if @age == 0 { return none }
-  @blocks[index / lanes].pixel(index % lanes)
+  @bands[index / pixels_in_band].pixel(index % pixels_in_band, @steady_weight)
 }
 
 // Weights fade on every other frame, so a settled value gains if it's in more than 1 frame in 17.

@@ -1,170 +1,254 @@
-// The vector version of pixel.stet. Each value is one byte, so a row of 64 pixels is one vector
-// with AVX-512, or two with AVX2.
+// The vector version of pixel.stet, for a block of 64 consecutive pixels. Each field of each slot
+// is a row of bytes, which is one vector with AVX-512, or two with AVX2.
+//
+// Memory is slower than the arithmetic, so a block only stores the slots that it uses. Slot n has
+// its brightness in row 3n, its spread in row 3n + 1 and its weight in row 3n + 2.
 
 import masks
 import ./pixel { Pace, Pixel, TypicalValue, slots }
 
 pub const lanes = 64
+pub const max_rows = 3 * slots
 
 pub type Lane = Int where 0 <= it < lanes
 pub type Row = [u8; lanes]
 
-// What 64 consecutive pixels have learned. Each row is one field of one slot, for all of them.
-pub data Block {
-  brightness: [Row; slots] = [[0; lanes]; slots],
-  spread: [Row; slots] = [[0; lanes]; slots],
-  weight: [Row; slots] = [[0; lanes]; slots],
+// How many slots a block stores. The others are empty in every lane.
+pub type Depth = u8 where 1 <= it <= slots
+
+// In a calm block, each pixel has one value, of the steady weight, so no weights are stored.
+pub const calm: Depth = 1
+
+// How one frame is learned. The steady weight is what a value would have had before this frame, if
+// it had been the best match in every earlier one. Only a tidying frame looks for blocks to shrink.
+pub data Step { pace: Pace, steady_weight: u8, is_tidying: Bool }
+
+pub inline fn Step.next_steady_weight(self) -> u8 { @steady_weight.saturating_add(@pace.gain) }
+
+pub inline fn row_count(depth: Depth) -> Size {
+  if depth == calm { 2 } else { 3 * depth }
 }
 
-pub fn Block.pixel(self, lane: Lane) -> Pixel {
-  [@value(0, lane), @value(1, lane), @value(2, lane), @value(3, lane)]
+// A lane's values. An empty slot's brightness and spread mean nothing.
+pub inline fn pixel_at(rows: [Row], depth: Depth, steady_weight: u8, lane: Lane) -> Pixel {
+  require rows.size >= max_rows
+
+  first = value_at(rows, 0, lane)
+  [
+    if depth == calm { TypicalValue { ..first, weight: steady_weight } } else { first },
+    if depth > 1 { value_at(rows, 1, lane) } else { TypicalValue {} },
+    if depth > 2 { value_at(rows, 2, lane) } else { TypicalValue {} },
+    if depth > 3 { value_at(rows, 3, lane) } else { TypicalValue {} },
+  ]
 }
 
-inline fn Block.value(self, slot: Int, lane: Lane) -> TypicalValue {
-  TypicalValue {
-    brightness: @brightness[slot][lane],
-    spread: @spread[slot][lane],
-    weight: @weight[slot][lane],
+// A bit for each lane that wouldn't fit in a shallower block.
+pub inline fn deepest_lanes(rows: [Row], depth: Depth, steady_weight: u8) -> u64 {
+  require rows.size >= max_rows, depth > calm
+
+  occupied = masks.bitmask_x64(lane => rows[3 * Int(depth) - 1][lane] != 0)
+  if depth > 2 { return occupied }
+  occupied | masks.bitmask_x64(lane => rows[2][lane] != steady_weight)
+}
+
+// Compares 64 pixels with a block, and writes the updated block to `after`. Returns a bit for each
+// pixel that was unusual, and the block's new depth.
+pub inline fn learn(
+  before: [Row],
+  edit after: [Row],
+  depth: Depth,
+  seen: Row,
+  step: Step,
+) -> (u64, Depth) {
+  require before.size >= max_rows, after.size >= max_rows
+  tested claim if step.steady_weight >= pixel.background_weight {
+    every lane in 0..lanes {
+      is_plain_step(
+        pixel_at(before, depth, step.steady_weight, lane),
+        pixel_at(after, result.1, step.next_steady_weight(), lane),
+        seen[lane],
+        step.pace,
+        has_bit(result.0, lane),
+      )
+    }
   }
+
+  if depth == calm { return learn_calm(before, edit after, seen, step) }
+
+  matched_weight = match depth {
+    2 => reinforce<2>(before, edit after, seen, step.pace)
+    3 => reinforce<3>(before, edit after, seen, step.pace)
+    else => reinforce<4>(before, edit after, seen, step.pace)
+  }
+
+  unusual = masks.bitmask_x64(lane => matched_weight[lane] < pixel.background_weight)
+  if unusual == 0 { return (0, depth) }
+  if masks.bitmask_x64(lane => matched_weight[lane] == 0) == 0 { return (unusual, depth) }
+  (unusual, replace_stalest(before, edit after, depth, seen, step.pace, matched_weight))
 }
 
-// Compares pixels with the blocks, and updates them. Bit i % 64 of word i / 64 of `unusual` says
-// whether pixel i was unusual. Lanes past the last pixel see black, and their bits mean nothing.
-pub simd fn learn_frame(edit blocks: [Block], frame: [u8], pace: Pace, edit unusual: [u64]) {
-  require blocks.size == frame.size.ceil_div(lanes), unusual.size == blocks.size
-  tested claim every index in 0..blocks.size {
-    is_plain_step(
-      old blocks[index],
-      blocks[index],
-      row_at(frame, index * lanes),
-      pace,
-      unusual[index],
+spec fn is_plain_step(before: Pixel, after: Pixel, seen: u8, pace: Pace, is_unusual: Bool) -> Bool {
+  is_unusual == pixel.is_unusual(before, seen)
+    and pixel.is_same(after, pixel.learn(before, seen, pace))
+}
+
+inline fn learn_calm(before: [Row], edit after: [Row], seen: Row, step: Step) -> (u64, Depth) {
+  for lane in 0..lanes {
+    (after[0][lane], after[1][lane]) = moved(before[0][lane], before[1][lane], seen[lane])
+  }
+
+  unusual = masks.bitmask_x64(lane => distance(seen[lane], before[0][lane]) > before[1][lane])
+  if unusual == 0 { return (0, calm) }
+
+  for lane in 0..lanes {
+    is_match = distance(seen[lane], before[0][lane]) <= before[1][lane]
+    missed = TypicalValue { ..value_at(before, 0, lane), weight: step.steady_weight }
+    matched = TypicalValue { ..value_at(after, 0, lane), weight: step.next_steady_weight() }
+    store(edit after, 0, lane, either(is_match, matched, faded(missed, step.pace)))
+    store(
+      edit after,
+      1,
+      lane,
+      first_sighting(seen[lane], if is_match { 0 } else { step.pace.gain }),
     )
   }
 
-  for index in 0..blocks.size {
-    unusual[index] = blocks[index].learn(row_at(frame, index * lanes), pace)
-  }
+  (unusual, 2)
 }
 
-inline fn row_at(frame: [u8], start: Size) -> Row {
-  claim every lane in 0..lanes { result[lane] == (frame.get(start + lane) else 0) }
-
-  var row: Row = [0; lanes]
-  if start + lanes <= frame.size {
-    for lane in 0..lanes { row[lane] = frame[start + lane] }
-  } else {
-    for lane in 0..lanes { row[lane] = frame.get(start + lane) else 0 }
-  }
-
-  row
-}
-
-spec fn is_plain_step(before: Block, after: Block, seen: Row, pace: Pace, unusual: u64) -> Bool {
-  every lane in 0..lanes {
-    after.pixel(lane) == pixel.learn(before.pixel(lane), seen[lane], pace)
-      and has_bit(unusual, lane) == pixel.is_unusual(before.pixel(lane), seen[lane])
-  }
-}
-
-// The loop over the lanes becomes vector instructions, and each `if` inside it becomes a blend.
-inline fn Block.learn(edit self, seen: Row, pace: Pace) -> u64 {
-  claim is_plain_step(old self, self, seen, pace, result)
-
+// Updates each lane's best match, and fades its other values. Returns the weights that the matches
+// had. A lane with no match gets 0, and what's written for it is left to replace_stalest to mend.
+inline fn reinforce<depth>(before: [Row], edit after: [Row], seen: Row, pace: Pace) -> Row {
   var matched_weight: Row = [0; lanes]
   for lane in 0..lanes {
-    invariant every done in 0..lane {
-      @pixel(done) == pixel.learn((old self).pixel(done), seen[done], pace)
-        and (matched_weight[done] < pixel.background_weight)
-          == pixel.is_unusual((old self).pixel(done), seen[done])
+    [a, b, c, d] = pixel_at(before, u8(depth), 0, lane)
+    var best = TypicalValue { ..a, weight: matching_weight(a, seen[lane]) }
+    b_lost = challenge(edit best, b, seen[lane])
+    c_lost = if depth > 2 { challenge(edit best, c, seen[lane]) } else { true }
+    d_lost = if depth > 3 { challenge(edit best, d, seen[lane]) } else { true }
+
+    (brightness, spread) = moved(best.brightness, best.spread, seen[lane])
+    next = TypicalValue { brightness, spread, weight: best.weight.saturating_add(pace.gain) }
+    store(edit after, 0, lane, either(b_lost & (c_lost & d_lost), next, faded(a, pace)))
+    store(edit after, 1, lane, either((not b_lost) & (c_lost & d_lost), next, faded(b, pace)))
+    if depth > 2 {
+      store(edit after, 2, lane, either((not c_lost) & d_lost, next, faded(c, pace)))
     }
 
-    invariant every later in lane..lanes { @pixel(later) == (old self).pixel(later) }
+    if depth > 3 {
+      store(edit after, 3, lane, either(not d_lost, next, faded(d, pace)))
+    }
 
-    (next, weight) = learn_lane(@pixel(lane), seen[lane], pace)
-    @store(0, lane, next[0])
-    @store(1, lane, next[1])
-    @store(2, lane, next[2])
-    @store(3, lane, next[3])
-    matched_weight[lane] = weight
+    matched_weight[lane] = best.weight
   }
 
-  masks.bitmask_x64(lane => matched_weight[lane] < pixel.background_weight)
+  matched_weight
 }
 
-inline fn Block.store(edit self, slot: Int, lane: Lane, value: TypicalValue) {
-  @brightness[slot][lane] = value.brightness
-  @spread[slot][lane] = value.spread
-  @weight[slot][lane] = value.weight
-}
-
-// Returns the pixel's next values, and the weight that its best match had, or 0 if there was none.
-// From here down, everything has to stay in bytes and free of branches, or it won't be vectorized.
-inline fn learn_lane(values: Pixel, seen: u8, pace: Pace) -> (Pixel, u8) {
-  claim result.0 == pixel.learn(values, seen, pace)
-  claim (result.1 < pixel.background_weight) == pixel.is_unusual(values, seen)
-
-  choice = Choice { slot: stalest(values) }
-    .or_better(0, values[0], seen)
-    .or_better(1, values[1], seen)
-    .or_better(2, values[2], seen)
-    .or_better(3, values[3], seen)
-
-  chosen = updated(choice.value, seen, pace.gain)
-  next = [
-    if choice.slot == 0 { chosen } else { faded(values[0], pace.fade) },
-    if choice.slot == 1 { chosen } else { faded(values[1], pace.fade) },
-    if choice.slot == 2 { chosen } else { faded(values[2], pace.fade) },
-    if choice.slot == 3 { chosen } else { faded(values[3], pace.fade) },
-  ]
-
-  (next, choice.value.weight)
-}
-
-// The one slot of a pixel that a frame rewrites, with its value, which is empty if nothing matched.
-// Picking it out first means that the update is worked out once, and not for every slot.
-data Choice { slot: u8, value: TypicalValue = TypicalValue {} }
-
-inline fn Choice.or_better(self, slot: u8, value: TypicalValue, seen: u8) -> Choice {
-  distance = max(seen, value.brightness) - min(seen, value.brightness)
-  if (distance <= value.spread) & (value.weight > @value.weight) {
-    Choice { slot, value }
-  } else {
-    self
+// Rewrites the lanes that had no match, and returns the depth that the block now needs. It's one
+// piece of code for every depth, since a copy beside each `reinforce` makes AVX2 spill registers.
+inline fn replace_stalest(
+  before: [Row],
+  edit after: [Row],
+  depth: Depth,
+  seen: Row,
+  pace: Pace,
+  matched_weight: Row,
+) -> Depth {
+  var lightest = before[2], stalest: Row = [0; lanes]
+  for slot in 1..Int(depth) {
+    for lane in 0..lanes {
+      weight = min(before[3 * slot + 2][lane], lightest[lane])
+      stalest[lane] = if weight == lightest[lane] { stalest[lane] } else { u8(slot) }
+      lightest[lane] = weight
+    }
   }
+
+  var next_depth = depth
+  if depth < slots
+      and masks.bitmask_x64(lane => (matched_weight[lane] == 0) & (lightest[lane] != 0)) != 0 {
+    next_depth = depth + 1
+    for lane in 0..lanes {
+      needs_slot = (matched_weight[lane] == 0) & (lightest[lane] != 0)
+      stalest[lane] = if needs_slot { slots } else { stalest[lane] }
+      store(
+        edit after,
+        depth,
+        lane,
+        first_sighting(seen[lane], if needs_slot { pace.gain } else { 0 }),
+      )
+    }
+  }
+
+  for slot in 0..Int(depth) {
+    for lane in 0..lanes {
+      kept = faded(value_at(before, slot, lane), pace)
+      mended = either(stalest[lane] == u8(slot), first_sighting(seen[lane], pace.gain), kept)
+      store(
+        edit after,
+        slot,
+        lane,
+        either(matched_weight[lane] == 0, mended, value_at(after, slot, lane)),
+      )
+    }
+  }
+
+  next_depth
 }
 
-inline fn stalest(values: Pixel) -> u8 {
-  (a, b, c, d) = (values[0].weight, values[1].weight, values[2].weight, values[3].weight)
-  left: u8 = if a <= b { 0 } else { 1 }
-  right: u8 = if c <= d { 2 } else { 3 }
-  if min(a, b) <= min(c, d) { left } else { right }
-}
+// The loops over lanes become vector instructions, and each `if` inside them becomes a blend. From
+// here down, everything has to stay in bytes and free of branches, or they won't be vectorized.
 
-inline fn faded(value: TypicalValue, fade: u8) -> TypicalValue {
-  TypicalValue { ..value, weight: value.weight.saturating_sub(fade) }
-}
-
-inline fn updated(value: TypicalValue, seen: u8, gain: u8) -> TypicalValue {
-  // At most one of these isn't 0.
-  above = seen.saturating_sub(value.brightness)
-  below = value.brightness.saturating_sub(seen)
-  moved = value.brightness + eighth_rounded_up(above) - eighth_rounded_up(below)
-
-  distance = max(above, below)
-  expected = value.spread >> 2
-  wider = min(distance.saturating_sub(expected), 1)
-  narrower = min(expected.saturating_sub(distance), 1)
-  stepped = value.spread.saturating_add(wider).saturating_sub(narrower)
-  spread = min(max(stepped, pixel.min_spread), pixel.max_spread)
-
-  is_match = value.weight != 0
+inline fn value_at(rows: [Row], slot: Int, lane: Lane) -> TypicalValue {
   TypicalValue {
-    brightness: if is_match { moved } else { seen },
-    spread: if is_match { spread } else { pixel.first_spread },
-    weight: value.weight.saturating_add(gain),
+    brightness: rows[3 * slot][lane],
+    spread: rows[3 * slot + 1][lane],
+    weight: rows[3 * slot + 2][lane],
   }
 }
 
-// Adding 7 before the shift could overflow a byte.
-inline fn eighth_rounded_up(n: u8) -> u8 { (n >> 3) + min(n & 7, 1) }
+inline fn store(edit rows: [Row], slot: Int, lane: Lane, value: TypicalValue) {
+  rows[3 * slot][lane] = value.brightness
+  rows[3 * slot + 1][lane] = value.spread
+  rows[3 * slot + 2][lane] = value.weight
+}
+
+// Unlike an `if`, this has both values worked out first, so neither is behind a branch.
+inline fn either(is_first: Bool, first: TypicalValue, second: TypicalValue) -> TypicalValue {
+  if is_first { first } else { second }
+}
+
+// Makes `value` the best if it's a heavier match. Returns true if it isn't one.
+inline fn challenge(edit best: TypicalValue, value: TypicalValue, seen: u8) -> Bool {
+  weight = max(matching_weight(value, seen), best.weight)
+  has_lost = weight == best.weight
+  best = TypicalValue { ..either(has_lost, best, value), weight }
+  has_lost
+}
+
+inline fn matching_weight(value: TypicalValue, seen: u8) -> u8 {
+  if distance(seen, value.brightness) <= value.spread { value.weight } else { 0 }
+}
+
+inline fn distance(a: u8, b: u8) -> u8 { max(a, b) - min(a, b) }
+
+inline fn first_sighting(seen: u8, weight: u8) -> TypicalValue {
+  TypicalValue { brightness: seen, spread: pixel.first_spread, weight }
+}
+
+inline fn faded(value: TypicalValue, pace: Pace) -> TypicalValue {
+  TypicalValue { ..value, weight: value.weight.saturating_sub(pace.fade) }
+}
+
+// A matching value's next brightness and spread.
+inline fn moved(brightness: u8, spread: u8, seen: u8) -> (u8, u8) {
+  apart = distance(seen, brightness)
+
+  // The first shift is one instruction, for an average, which can't overflow a byte.
+  eighth = u8((u16(apart) + 7) >> 1) >> 2
+  nearer = min(max(seen, brightness.saturating_sub(eighth)), brightness.saturating_add(eighth))
+
+  // The spread's step is -1, 0 or 1. It's worked out 1 too high, so that it's never negative.
+  stepped = spread.saturating_add(min(apart.saturating_add(1).saturating_sub(spread >> 2), 2))
+  (nearer, min(max(stepped, pixel.min_spread + 1), pixel.max_spread + 1) - 1)
+}

@@ -6,36 +6,36 @@ fn awkward_byte(edit rng: random.Rng) -> u8 {
   if rng.chance(0.6) { edges[rng.below(12)] } else { u8(rng.below(256)) }
 }
 
-fn awkward_block(edit rng: random.Rng) -> Block {
-  var block = Block {}
-  for slot in 0..slots {
-    for lane in 0..lanes {
-      block.brightness[slot][lane] = awkward_byte(edit rng)
-      block.spread[slot][lane] = awkward_byte(edit rng)
-      block.weight[slot][lane] = awkward_byte(edit rng)
-    }
-  }
+fn awkward_row(edit rng: random.Rng) -> Row {
+  var row: Row = [awkward_byte(edit rng); lanes]
 
-  block
+  // Some paths are only taken if every lane agrees.
+  for _ in 0..[0, 1, 200][rng.below(3)] { row[rng.below(lanes)] = awkward_byte(edit rng) }
+  row
 }
+
+type Heavy = u8 where it >= pixel.background_weight
 
 test "masks and stored values match the plain version's, from any state" (
   seed: u32,
-  size: u8,
+  first_depth: Depth,
+  steady_weight: Heavy,
   pace: Pace,
 ) {
   var rng = random.new(seed)
-  var blocks = List.filled_by(Int(size).ceil_div(lanes), _ => awkward_block(edit rng))
-  var plain = List.filled_by(size, i => blocks[i / lanes].pixel(i % lanes))
+  var rows = List.filled_by(max_rows, _ => awkward_row(edit rng)), depth = first_depth
+  var step = Step { pace, steady_weight, is_tidying: false }
+  var plain = List.filled_by(lanes, lane => pixel_at(rows, depth, steady_weight, lane))
 
   for _ in 0..4 {
-    frame = List.filled_by(size, _ => awkward_byte(edit rng))
-    var unusual = List.filled(blocks.size, u64(0))
-    learn_frame(edit blocks, frame, pace, edit unusual)
-    for i, seen in frame {
-      expect ((unusual[i / lanes] >> (i % lanes)) & 1 == 1) == pixel.is_unusual(plain[i], seen)
-      plain[i] = pixel.learn(plain[i], seen, pace)
-      expect blocks[i / lanes].pixel(i % lanes) == plain[i]
+    seen = if rng.chance(0.2) { rows[0] } else { awkward_row(edit rng) }
+    var after = List.filled_by(max_rows, _ => awkward_row(edit rng))
+    (unusual, next_depth) = learn(rows, edit after, depth, seen, step)
+    (rows, depth, step.steady_weight) = (after, next_depth, step.next_steady_weight())
+    for lane in 0..lanes {
+      expect ((unusual >> lane) & 1 == 1) == pixel.is_unusual(plain[lane], seen[lane])
+      plain[lane] = pixel.learn(plain[lane], seen[lane], pace)
+      expect pixel.is_same(pixel_at(rows, depth, step.steady_weight, lane), plain[lane])
     }
   }
 }

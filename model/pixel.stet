@@ -46,6 +46,12 @@ pub fn learn(pixel: Pixel, seen: u8, pace: Pace) -> Pixel {
   next
 }
 
+// Whether two pixels have the same values in the same slots. What's left in an empty slot is never
+// used or shown.
+pub fn is_same(a: Pixel, b: Pixel) -> Bool {
+  [0, 1, 2, 3].all(slot => a[slot] == b[slot] or (a[slot].weight == 0 and b[slot].weight == 0))
+}
+
 fn TypicalValue.matches(self, seen: u8) -> Bool {
   @weight > 0 and (Int(seen) - @brightness).abs() <= @spread
 }

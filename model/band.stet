@@ -1,0 +1,155 @@
+// What a run of consecutive pixels has learned. A core works on one band at a time.
+//
+// The blocks are packed end to end in pages. Since they grow and shrink, each frame rewrites them
+// all, onto the page that it has just finished reading. That one is still in the cache, so this
+// costs about as much as updating them in place, and leaves no gaps.
+
+import ./block { Depth, Row, Step, calm, lanes, max_rows }
+import ./pixel { Pixel }
+
+const rows_in_page = 256
+
+// How far ahead of its use a frame is fetched into the cache, in bytes.
+const frame_lookahead = 2048
+
+pub type Band { depths: List<Depth>, pages: List<Page> }
+
+// Holds the blocks from the previous page's `end` up to its own. Each starts at least max_rows
+// before the end of the page, so that it could have been of any depth.
+data Page { end: Size, rows: List<Row> }
+
+// How far a frame has got: the next block, its row in the old page, and its row in the new one.
+data Cursor { block: Size = 0, read: Size = 0, written: Size = 0 }
+
+// Learns the first frame, which gives every pixel one value.
+pub simd fn Band.new(pixels: [u8]) -> Band {
+  require pixels.size > 0, pixels.size % lanes == 0
+
+  blocks = pixels.size / lanes
+  page_size = min(blocks * max_rows, rows_in_page)
+  blocks_in_page = (page_size - max_rows) / 2 + 1
+  var pages = List<Page>()
+  for start in 0..blocks by blocks_in_page {
+    var page = Page { end: min(start + blocks_in_page, blocks), rows: blank_rows(page_size) }
+    for index in 0..page.end - start {
+      page.rows[2 * index] = row_at(pixels, start + index)
+      page.rows[2 * index + 1] = [pixel.first_spread; lanes]
+    }
+
+    pages.push(page)
+  }
+
+  Band { depths: List.filled(blocks, calm), pages }
+}
+
+// Learns a later frame. Sets bit i % 64 of word i / 64 of `unusual`, which has to start as zeros,
+// if pixel i was unusual.
+pub fn Band.learn(edit self, pixels: [u8], step: Step, edit unusual: [u64]) {
+  require pixels.size == @depths.size * lanes, unusual.size == @depths.size
+
+  // The work is done on locals, since the next band, on another core, shares this one's cache line.
+  var unread = @pages.take(), depths = @depths.take(), pages = List<Page>()
+  unread.reverse()
+  pages.reserve(unread.size + 1)
+
+  var output = blank_rows(unread[0].rows.size), spare: List<Row>? = none, at = Cursor {}
+  while unread.pop() is some(page) {
+    Page { end, rows } = take page
+    upcoming = if unread.last() is some(next) { next.rows[0][..] } else { rows[0][..] }
+    at.read = 0
+    while at.block < end {
+      if at.written + max_rows > output.size {
+        full = replace(edit output, spare.take() else blank_rows(rows.size))
+        pages.push(Page { end: at.block, rows: full })
+        at.written = 0
+      }
+
+      at = learn_blocks(
+        rows,
+        edit output,
+        upcoming,
+        edit depths[..end],
+        pixels,
+        step,
+        edit unusual,
+        at,
+      )
+    }
+
+    spare = rows
+  }
+
+  pages.push(Page { end: at.block, rows: output })
+  self = Band { depths, pages }
+}
+
+// Learns blocks until the input ends or the output is full. Meanwhile it fetches the next page,
+// which begins with `upcoming`, since the processor can't guess where that is.
+simd fn learn_blocks(
+  input: [Row],
+  edit output: [Row],
+  upcoming: [u8],
+  edit depths: [Depth],
+  pixels: [u8],
+  step: Step,
+  edit unusual: [u64],
+  start: Cursor,
+) -> Cursor {
+  require depths.size <= unusual.size, depths.size * lanes <= pixels.size
+
+  var at = start
+  while at.block < depths.size and at.written + max_rows <= output.size {
+    depth = depths[at.block]
+    pixels.prefetch(at.block * lanes + frame_lookahead)
+    prefetch_block(upcoming, at.read, depth)
+
+    edit after = output[at.written..at.written + max_rows]
+    before = input[at.read..at.read + max_rows]
+    (bits, next_depth) = block.learn(before, edit after, depth, row_at(pixels, at.block), step)
+    if bits != 0 { unusual[at.block] = bits }
+
+    var settled = next_depth
+    if step.is_tidying
+        and next_depth > calm
+        and block.deepest_lanes(after, next_depth, step.next_steady_weight()) == 0 {
+      settled -= 1
+    }
+
+    if settled != depth { depths[at.block] = settled }
+
+    at.block += 1
+    at.read += block.row_count(depth)
+    at.written += block.row_count(settled)
+  }
+
+  at
+}
+
+// Fetches as many rows as a block of this depth has. The counts are constant, so no loop is left.
+inline fn prefetch_block(page: [u8], row: Size, depth: Depth) {
+  for next in 0..2 { page.prefetch((row + next) * lanes) }
+  if depth == calm { return }
+  for next in 2..6 { page.prefetch((row + next) * lanes) }
+  if depth == 2 { return }
+  for next in 6..9 { page.prefetch((row + next) * lanes) }
+  if depth == 3 { return }
+  for next in 9..12 { page.prefetch((row + next) * lanes) }
+}
+
+pub fn Band.pixel(self, index: Size, steady_weight: u8) -> Pixel {
+  number = index / lanes
+  page = @pages.partition_point(each => each.end <= number)
+  start = if page == 0 { 0 } else { @pages[page - 1].end }
+  row = @depths[start..number].sum(depth => Int(block.row_count(depth)))
+  block.pixel_at(@pages[page].rows[row..], @depths[number], steady_weight, index % lanes)
+}
+
+fn blank_rows(count: Size) -> List<Row> { List.filled(count, [u8(0); lanes]) }
+
+inline fn row_at(pixels: [u8], number: Size) -> Row {
+  require (number + 1) * lanes <= pixels.size
+
+  var row: Row = [0; lanes]
+  for lane in 0..lanes { row[lane] = pixels[number * lanes + lane] }
+  row
+}
