@@ -7,7 +7,7 @@ import ./card { Card, Site }
 
 table Place | noise: F64 | fern_reach: F64 | fern_contrast: F64 {
   forest    | 2.0        | 0.18            | 10.0
-  clearing  | 1.5        | 0.06            | 10.0
+  clearing  | 3.0        | 0.06            | 10.0
   grainy    | 5.0        | 0.18            | 10.0
   dappled   | 3.0        | 0.18            | 40.0
   thicket   | 5.0        | 100.0           | 40.0

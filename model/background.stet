@@ -15,10 +15,6 @@ const first_gain = pixel.background_weight + 12
 const learning_gain = 32
 const settled_gain = 8
 
-// A core takes one band of the frame at a time.
-const blocks_in_band = 1024
-const pixels_in_band = blocks_in_band * lanes
-
 const frames_between_tidying = 4
 
 pub type FrameCount = Int where it >= 1
@@ -58,7 +54,7 @@ pub fn Background.learn(edit self, frame: [u8], width: Size, height: Size) -> Ma
 }
 
 fn Background.learn_first(edit self, frame: [u8]) -> List<u64> {
-  @bands = parallel.filled_by(frame.size.ceil_div(pixels_in_band), number => {
+  @bands = parallel.filled_by(frame.size.ceil_div(band.max_pixels), number => {
     with_pixels(frame, number, pixels => Band.new(pixels))
   })
 
@@ -70,7 +66,7 @@ fn Background.learn_next(edit self, frame: [u8], step: Step) -> List<u64> {
   edit bands = @bands[..]
   parallel.each_index(bands.size, number => {
     edit learned = bands[number]
-    edit unusual = words.chunk_up_to(number, blocks_in_band)
+    edit unusual = words.chunk_up_to(number, band.max_blocks)
     with_pixels(frame, number, pixels => learned.learn(pixels, step, edit unusual))
   })
 
@@ -79,7 +75,7 @@ fn Background.learn_next(edit self, frame: [u8], step: Step) -> List<u64> {
 
 // Calls `work` with one band's part of a frame, which is padded with black to whole blocks.
 fn with_pixels<R: Owned>(frame: [u8], number: Size, work: fn([u8]) -> R) -> R {
-  pixels = frame.chunk_up_to(number, pixels_in_band)
+  pixels = frame.chunk_up_to(number, band.max_pixels)
   if pixels.size % lanes == 0 { return work(pixels) }
 
   var padded = List.filled(pixels.size.round_up(lanes), u8(0))
@@ -96,7 +92,7 @@ pub fn Background.forget(edit self) {
 // None until a frame has been learned.
 pub fn Background.pixel(self, index: Size) -> Pixel? {
   if @age == 0 { return none }
-  @bands[index / pixels_in_band].pixel(index % pixels_in_band, @steady_weight)
+  @bands[index / band.max_pixels].pixel(index % band.max_pixels, @steady_weight)
 }
 
 // Weights fade on every other frame, so a settled value gains if it's in more than 1 frame in 17.

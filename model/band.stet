@@ -4,15 +4,25 @@
 // all, onto the page that it has just finished reading. That one is still in the cache, so this
 // costs about as much as updating them in place, and leaves no gaps.
 
+import masks
 import ./block { Depth, Row, Step, calm, lanes, max_rows }
 import ./pixel { Pixel }
+import ./stray { Strays }
+
+// A stray's position in its band has to fit in a u16.
+pub const max_blocks = 1024
+pub const max_pixels = max_blocks * lanes
 
 const rows_in_page = 256
+
+// A block gives up a slot if that leaves it with no more strays than this. With more, the slot is
+// the quicker way to store them.
+const max_strays = 6
 
 // How far ahead of its use a frame is fetched into the cache, in bytes.
 const frame_lookahead = 2048
 
-pub type Band { depths: List<Depth>, pages: List<Page> }
+pub type Band { depths: List<Depth>, pages: List<Page>, strays: Strays }
 
 // Holds the blocks from the previous page's `end` up to its own. Each starts at least max_rows
 // before the end of the page, so that it could have been of any depth.
@@ -23,7 +33,7 @@ data Cursor { block: Size = 0, read: Size = 0, written: Size = 0 }
 
 // Learns the first frame, which gives every pixel one value.
 pub simd fn Band.new(pixels: [u8]) -> Band {
-  require pixels.size > 0, pixels.size % lanes == 0
+  require 0 < pixels.size <= max_pixels, pixels.size % lanes == 0
 
   blocks = pixels.size / lanes
   page_size = min(blocks * max_rows, rows_in_page)
@@ -32,14 +42,14 @@ pub simd fn Band.new(pixels: [u8]) -> Band {
   for start in 0..blocks by blocks_in_page {
     var page = Page { end: min(start + blocks_in_page, blocks), rows: blank_rows(page_size) }
     for index in 0..page.end - start {
-      page.rows[2 * index] = row_at(pixels, start + index)
+      page.rows[2 * index] = block.row_at(pixels, start + index)
       page.rows[2 * index + 1] = [pixel.first_spread; lanes]
     }
 
     pages.push(page)
   }
 
-  Band { depths: List.filled(blocks, calm), pages }
+  Band { depths: List.filled(blocks, calm), pages, strays: Strays.new() }
 }
 
 // Learns a later frame. Sets bit i % 64 of word i / 64 of `unusual`, which has to start as zeros,
@@ -49,6 +59,7 @@ pub fn Band.learn(edit self, pixels: [u8], step: Step, edit unusual: [u64]) {
 
   // The work is done on locals, since the next band, on another core, shares this one's cache line.
   var unread = @pages.take(), depths = @depths.take(), pages = List<Page>()
+  var strays = replace(edit @strays, Strays.new())
   unread.reverse()
   pages.reserve(unread.size + 1)
 
@@ -72,6 +83,7 @@ pub fn Band.learn(edit self, pixels: [u8], step: Step, edit unusual: [u64]) {
         pixels,
         step,
         edit unusual,
+        edit strays,
         at,
       )
     }
@@ -80,7 +92,38 @@ pub fn Band.learn(edit self, pixels: [u8], step: Step, edit unusual: [u64]) {
   }
 
   pages.push(Page { end: at.block, rows: output })
-  self = Band { depths, pages }
+
+  // Strays are learned last, when the frame is in the cache and this frame's have joined them.
+  strays.learn(pixels, step, edit unusual)
+  if step.is_tidying {
+    bring_back(edit strays, edit pages, depths, step.next_steady_weight())
+  }
+
+  self = Band { depths, pages, strays }
+}
+
+// Returns the strays that would now fit in their own blocks.
+fn bring_back(edit strays: Strays, edit pages: [Page], depths: [Depth], steady_weight: u8) {
+  var places = List.filled(depths.size, (u16(0), u16(0))), start: Size = 0
+  for number, page in pages {
+    var row: u16 = 0
+    for index in start..page.end {
+      places[index] = (u16(number), row)
+      row += u16(block.row_count(depths[index]))
+    }
+
+    start = page.end
+  }
+
+  strays.release(depths, steady_weight, (position, values) => {
+    (page, row) = places[position / lanes]
+    block.set_pixel(
+      edit pages[page].rows[row..],
+      depths[position / lanes],
+      position % lanes,
+      values,
+    )
+  })
 }
 
 // Learns blocks until the input ends or the output is full. Meanwhile it fetches the next page,
@@ -93,6 +136,7 @@ simd fn learn_blocks(
   pixels: [u8],
   step: Step,
   edit unusual: [u64],
+  edit strays: Strays,
   start: Cursor,
 ) -> Cursor {
   require depths.size <= unusual.size, depths.size * lanes <= pixels.size
@@ -105,14 +149,20 @@ simd fn learn_blocks(
 
     edit after = output[at.written..at.written + max_rows]
     before = input[at.read..at.read + max_rows]
-    (bits, next_depth) = block.learn(before, edit after, depth, row_at(pixels, at.block), step)
+    (bits, next_depth) =
+      block.learn(before, edit after, depth, block.row_at(pixels, at.block), step)
     if bits != 0 { unusual[at.block] = bits }
 
     var settled = next_depth
-    if step.is_tidying
-        and next_depth > calm
-        and block.deepest_lanes(after, next_depth, step.next_steady_weight()) == 0 {
-      settled -= 1
+    if next_depth > calm and (next_depth > depth or step.is_tidying) {
+      deepest = block.deepest_lanes(after, next_depth, step.next_steady_weight())
+      if (deepest | block.vacant_lanes(after)).count_ones() <= max_strays {
+        if deepest != 0 {
+          move_out(before, edit after, at.block, depth, next_depth - 1, deepest, step, edit strays)
+        }
+
+        settled -= 1
+      }
     }
 
     if settled != depth { depths[at.block] = settled }
@@ -123,6 +173,28 @@ simd fn learn_blocks(
   }
 
   at
+}
+
+// Makes strays of the chosen lanes of a block, with the values that they had before this frame.
+fn move_out(
+  before: [Row],
+  edit after: [Row],
+  number: Size,
+  depth: Depth,
+  next_depth: Depth,
+  chosen: u64,
+  step: Step,
+  edit strays: Strays,
+) {
+  require before.size >= max_rows, after.size >= max_rows
+
+  var bits = chosen
+  while bits != 0 {
+    lane = masks.first_set_bit(bits)
+    bits = masks.clear_first_set_bit(bits)
+    strays.add(u16(number * lanes + lane), block.pixel_at(before, depth, step.steady_weight, lane))
+    block.vacate(edit after, next_depth, step.next_steady_weight(), lane)
+  }
 }
 
 // Fetches as many rows as a block of this depth has. The counts are constant, so no loop is left.
@@ -141,15 +213,8 @@ pub fn Band.pixel(self, index: Size, steady_weight: u8) -> Pixel {
   page = @pages.partition_point(each => each.end <= number)
   start = if page == 0 { 0 } else { @pages[page - 1].end }
   row = @depths[start..number].sum(depth => Int(block.row_count(depth)))
-  block.pixel_at(@pages[page].rows[row..], @depths[number], steady_weight, index % lanes)
+  values = block.pixel_at(@pages[page].rows[row..], @depths[number], steady_weight, index % lanes)
+  if values[0].spread == block.vacant_spread { @strays.pixel(u16(index)) } else { values }
 }
 
 fn blank_rows(count: Size) -> List<Row> { List.filled(count, [u8(0); lanes]) }
-
-inline fn row_at(pixels: [u8], number: Size) -> Row {
-  require (number + 1) * lanes <= pixels.size
-
-  var row: Row = [0; lanes]
-  for lane in 0..lanes { row[lane] = pixels[number * lanes + lane] }
-  row
-}

@@ -57,3 +57,21 @@ test "the memory that a commotion took is given back" {
   for _ in 0..6 { band.learn(flat, step, edit unusual) }
   expect band.depths.all(depth => depth == calm) and band.pages.size == 1
 }
+
+test "a few specks become strays, and more take a slot, until they've faded" {
+  flat = List.filled(lanes, u8(100))
+  var band = Band.new(flat), unusual = [u64(0)]
+  step = Step { pace: Pace { gain: 8, fade: 2 }, steady_weight: 255, is_tidying: true }
+
+  specks = each(1, max_strays, max_strays + 1)
+  band.learn(
+    List.filled_by(lanes, lane => if lane < specks { u8(0) } else { u8(100) }),
+    step,
+    edit unusual,
+  )
+  expect unusual[0].count_ones() == specks
+  expect (band.depths[0] == calm) == (specks <= max_strays)
+
+  for _ in 0..4 { band.learn(flat, step, edit unusual) }
+  expect band.depths[0] == calm and band.strays == Strays.new()
+}

@@ -19,6 +19,10 @@ pub type Depth = u8 where 1 <= it <= slots
 // In a calm block, each pixel has one value, of the steady weight, so no weights are stored.
 pub const calm: Depth = 1
 
+// A lane whose pixel is kept elsewhere is vacant. It has one value, of the steady weight and this
+// spread, so it matches every brightness, and is never unusual or in need of another slot.
+pub const vacant_spread = 255
+
 // How one frame is learned. The steady weight is what a value would have had before this frame, if
 // it had been the best match in every earlier one. Only a tidying frame looks for blocks to shrink.
 pub data Step { pace: Pace, steady_weight: u8, is_tidying: Bool }
@@ -27,6 +31,15 @@ pub inline fn Step.next_steady_weight(self) -> u8 { @steady_weight.saturating_ad
 
 pub inline fn row_count(depth: Depth) -> Size {
   if depth == calm { 2 } else { 3 * depth }
+}
+
+// The pixels of the block with this number.
+pub inline fn row_at(pixels: [u8], number: Size) -> Row {
+  require (number + 1) * lanes <= pixels.size
+
+  var row: Row = [0; lanes]
+  for lane in 0..lanes { row[lane] = pixels[number * lanes + lane] }
+  row
 }
 
 // A lane's values. An empty slot's brightness and spread mean nothing.
@@ -40,6 +53,42 @@ pub inline fn pixel_at(rows: [Row], depth: Depth, steady_weight: u8, lane: Lane)
     if depth > 2 { value_at(rows, 2, lane) } else { TypicalValue {} },
     if depth > 3 { value_at(rows, 3, lane) } else { TypicalValue {} },
   ]
+}
+
+// Stores as much of a pixel as a block of this depth holds.
+pub inline fn set_pixel(edit rows: [Row], depth: Depth, lane: Lane, values: Pixel) {
+  require rows.size >= max_rows
+
+  (rows[0][lane], rows[1][lane]) = (values[0].brightness, values[0].spread)
+  if depth == calm { return }
+  rows[2][lane] = values[0].weight
+  store(edit rows, 1, lane, values[1])
+  if depth > 2 { store(edit rows, 2, lane, values[2]) }
+  if depth > 3 { store(edit rows, 3, lane, values[3]) }
+}
+
+pub inline fn vacate(edit rows: [Row], depth: Depth, steady_weight: u8, lane: Lane) {
+  (anything, empty) =
+    (TypicalValue { spread: vacant_spread, weight: steady_weight }, TypicalValue {})
+  set_pixel(edit rows, depth, lane, [anything, empty, empty, empty])
+}
+
+pub inline fn vacant_lanes(rows: [Row]) -> u64 {
+  require rows.size >= max_rows
+
+  masks.bitmask_x64(lane => rows[1][lane] == vacant_spread)
+}
+
+// For each lane of a block with every slot, the least depth that would hold it.
+pub inline fn needed_depths(rows: [Row; max_rows], steady_weight: u8) -> Row {
+  var needed: Row = [0; lanes]
+  for lane in 0..lanes {
+    [a, b, c, d] = pixel_at(rows, slots, 0, lane)
+    shallow: u8 = if (a.weight == steady_weight) & (b.weight == 0) { calm } else { 2 }
+    needed[lane] = if d.weight != 0 { 4 } else if c.weight != 0 { 3 } else { shallow }
+  }
+
+  needed
 }
 
 // A bit for each lane that wouldn't fit in a shallower block.
@@ -87,9 +136,11 @@ pub inline fn learn(
   (unusual, replace_stalest(before, edit after, depth, seen, step.pace, matched_weight))
 }
 
+// No real value is as wide as a vacant lane's, so those are left out.
 spec fn is_plain_step(before: Pixel, after: Pixel, seen: u8, pace: Pace, is_unusual: Bool) -> Bool {
   is_unusual == pixel.is_unusual(before, seen)
-    and pixel.is_same(after, pixel.learn(before, seen, pace))
+    and (before.any(value => value.spread == vacant_spread)
+      or pixel.is_same(after, pixel.learn(before, seen, pace)))
 }
 
 inline fn learn_calm(before: [Row], edit after: [Row], seen: Row, step: Step) -> (u64, Depth) {
@@ -250,5 +301,6 @@ inline fn moved(brightness: u8, spread: u8, seen: u8) -> (u8, u8) {
 
   // The spread's step is -1, 0 or 1. It's worked out 1 too high, so that it's never negative.
   stepped = spread.saturating_add(min(apart.saturating_add(1).saturating_sub(spread >> 2), 2))
-  (nearer, min(max(stepped, pixel.min_spread + 1), pixel.max_spread + 1) - 1)
+  bounded = min(max(stepped, pixel.min_spread + 1), pixel.max_spread + 1) - 1
+  (nearer, if spread == vacant_spread { vacant_spread } else { bounded })
 }

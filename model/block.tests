@@ -24,6 +24,10 @@ test "masks and stored values match the plain version's, from any state" (
 ) {
   var rng = random.new(seed)
   var rows = List.filled_by(max_rows, _ => awkward_row(edit rng)), depth = first_depth
+  for slot in 0..slots {
+    for edit spread in rows[3 * slot + 1] { spread = min(spread, vacant_spread - 1) }
+  }
+
   var step = Step { pace, steady_weight, is_tidying: false }
   var plain = List.filled_by(lanes, lane => pixel_at(rows, depth, steady_weight, lane))
 
@@ -38,4 +42,23 @@ test "masks and stored values match the plain version's, from any state" (
       expect pixel.is_same(pixel_at(rows, depth, step.steady_weight, lane), plain[lane])
     }
   }
+}
+
+test "a vacant lane stays vacant, and is never unusual" (
+  seed: u32,
+  depth: Depth,
+  lane: Lane,
+  steady_weight: Heavy,
+  pace: Pace,
+) {
+  var rng = random.new(seed)
+  var before = List.filled_by(max_rows, _ => awkward_row(edit rng))
+  var after = List.filled_by(max_rows, _ => awkward_row(edit rng))
+  vacate(edit before, depth, steady_weight, lane)
+
+  step = Step { pace, steady_weight, is_tidying: false }
+  (unusual, next_depth) = learn(before, edit after, depth, awkward_row(edit rng), step)
+  expect (unusual >> lane) & 1 == 0 and (vacant_lanes(after) >> lane) & 1 == 1
+  expect pixel_at(after, next_depth, step.next_steady_weight(), lane).map(value => value.weight)
+    == [step.next_steady_weight(), 0, 0, 0]
 }
