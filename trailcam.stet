@@ -127,6 +127,11 @@ pub fn Camera.observe(edit self, frame: [u8], light: Light) -> Verdict fails Wro
   pixels = @width * @height
   if frame.size != pixels { fail WrongFrameSize { expected: pixels, actual: frame.size } }
 
+  if @obvious_lighting_change(frame, light) is some(changed) {
+    @background(light).forget()
+    return Verdict { reason: :lighting_change, mask: changed }
+  }
+
   stage = @background(light).stage()
   unusual = @background(light).learn(frame, @width, @height)
   reason = @judge(unusual, stage)
@@ -155,6 +160,17 @@ fn Camera.background(self, light: Light) -> edit Background {
     :daylight => @daylight
     :infrared => @infrared
   }
+}
+
+// Learning a lighting change would give every pixel another value, only for all of them to be
+// forgotten. So to save that memory, a frame that looks like one is first just compared, and its
+// mask is returned if it is. A wrong guess only costs time or memory, since `judge` checks again.
+fn Camera.obvious_lighting_change(self, frame: [u8], light: Light) -> Mask? {
+  guess = try @background(light).guess_percent_unusual(frame)
+  if guess < (@lighting_change_percent + 100) / 2 { return none }
+
+  unusual = @background(light).compare(frame, @width, @height)
+  if @is_lighting_change(unusual) { unusual } else { none }
 }
 
 fn Camera.judge(self, unusual: Mask, stage: Stage) -> Reason {

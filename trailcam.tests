@@ -144,3 +144,23 @@ test "a reason says where to look" {
   verdict = camera.observe(with_dark((x, y) => 13 <= x < 17 and 4 <= y < 8), :daylight)
   expect "{verdict.reason}" == "a visitor near (15, 6)"
 }
+
+// With these, the sample's guess is right, too low to act on, and too high.
+test "a frame that's large enough to be sampled is judged by all of its pixels" {
+  (percent, changed) = each((50, 60_000), (50, 33_000), (100, 65_999))
+  var camera = Camera.new(300, 220, Settings { lighting_change_percent: percent })
+  _ = camera.observe(List.filled(66_000, u8(100)), :daylight)
+
+  frame = List.filled_by(66_000, i => if i < changed { u8(200) } else { u8(100) })
+  guess = camera.daylight.guess_percent_unusual(frame) else panic("there are two bands")
+  expect (guess - changed / 660).abs() <= 5
+
+  verdict = camera.observe(frame, :daylight)
+  expect verdict.mask.to_bytes() == frame.map(seen => if seen == 200 { u8(255) } else { u8(0) })
+  if percent == 50 {
+    expect verdict.reason == :lighting_change and camera.daylight == camera.infrared
+  } else {
+    expect verdict.reason == :learning
+    expect camera.typical_values(:daylight, 0, 0).map(value => value.weight) == [139, 32]
+  }
+}
