@@ -3,7 +3,7 @@
 import parallel
 import ./band { Band }
 import ./block { Step, lanes }
-import ./mask { Mask }
+import ./mask { Mask, Strip }
 import ./pixel { Pace, Pixel }
 
 // The first frame is background at once, so that the next ones have something to be compared with.
@@ -45,31 +45,27 @@ pub fn Background.learn(edit self, frame: [u8], width: Size, height: Size) -> Ma
   require frame.size == width * height
 
   step = @step()
-  words = if @age == 0 { @learn_first(frame) } else { @learn_next(frame, step) }
+  strips = if @age == 0 { @learn_first(frame) } else { @learn_next(frame, step) }
   @steady_weight = step.next_steady_weight()
   @age += 1
-  mask.from_words(width, height, words)
+  mask.from_strips(width, height, strips)
 }
 
 // Returns the mask that `learn` would, but stores nothing.
 pub fn Background.compare(self, frame: [u8], width: Size, height: Size) -> Mask {
   require @age > 0, frame.size == width * height
 
-  var words = List.filled(frame.size.ceil_div(lanes), u64(0))
-  words.parallel_chunks(band.max_blocks, (start, edit unusual) => {
-    number = start / band.max_blocks
-    var trial = copy @bands[number]
-    with_pixels(frame, number, pixels => trial.learn(pixels, @step(), edit unusual))
+  strips = parallel.filled_by(@bands.size, number => {
+    @bands[number].compare(frame.chunk_up_to(number, band.max_pixels), @step())
   })
 
-  mask.from_words(width, height, words)
+  mask.from_strips(width, height, strips)
 }
 
 // A quick guess at the percentage of a frame's pixels that are unusual, if there's a sample.
 pub fn Background.guess_percent_unusual(self, frame: [u8]) -> Int? {
-  var trial = copy try @sample, unusual = [u64(0)]
-  trial.learn(sample_of(frame), @step(), edit unusual)
-  unusual[0].count_ones() * 100 / lanes
+  sample = try @sample
+  sample.compare(sample_of(frame), @step()).count * 100 / lanes
 }
 
 // Stepping by the golden ratio of the frame spreads the pixels evenly, whatever its width.
@@ -80,40 +76,25 @@ fn sample_of(frame: [u8]) -> List<u8> {
   List.filled_by(lanes, lane => frame[lane * stride % frame.size])
 }
 
-fn Background.learn_first(edit self, frame: [u8]) -> List<u64> {
-  @bands = parallel.filled_by(frame.size.ceil_div(band.max_pixels), number => {
-    with_pixels(frame, number, pixels => Band.new(pixels))
-  })
-
+fn Background.learn_first(edit self, frame: [u8]) -> List<Strip> {
+  parts = frame.chunks(band.max_pixels).list()
+  @bands = parallel.map(parts, pixels => Band.new(pixels))
   if @bands.size > 1 { @sample = Band.new(sample_of(frame)) }
-  List.filled(frame.size.ceil_div(lanes), u64.max_value())
+  parts.map(
+    pixels => Strip.new(pixels.size, List.filled(pixels.size.ceil_div(64), u64.max_value()))
+  )
 }
 
-fn Background.learn_next(edit self, frame: [u8], step: Step) -> List<u64> {
-  if edit @sample is some(sample) {
-    var unused = [u64(0)]
-    sample.learn(sample_of(frame), step, edit unused)
-  }
+fn Background.learn_next(edit self, frame: [u8], step: Step) -> List<Strip> {
+  if edit @sample is some(sample) { _ = sample.learn(sample_of(frame), step) }
 
-  var words = List.filled(frame.size.ceil_div(lanes), u64(0))
+  var strips = List.filled(@bands.size, Strip.new(0, []))
   edit bands = @bands[..]
   parallel.each_index(bands.size, number => {
-    edit learned = bands[number]
-    edit unusual = words.chunk_up_to(number, band.max_blocks)
-    with_pixels(frame, number, pixels => learned.learn(pixels, step, edit unusual))
+    strips[number] = bands[number].learn(frame.chunk_up_to(number, band.max_pixels), step)
   })
 
-  words
-}
-
-// Calls `work` with one band's part of a frame, which is padded with black to whole blocks.
-fn with_pixels<R: Owned>(frame: [u8], number: Size, work: fn([u8]) -> R) -> R {
-  pixels = frame.chunk_up_to(number, band.max_pixels)
-  if pixels.size % lanes == 0 { return work(pixels) }
-
-  var padded = List.filled(pixels.size.round_up(lanes), u8(0))
-  padded[..pixels.size].copy_from(pixels)
-  work(padded)
+  strips
 }
 
 pub fn Background.forget(edit self) { self = Background.new(@learning_frames) }

@@ -6,12 +6,12 @@
 
 import masks
 import ./block { Depth, Row, Step, calm, lanes, max_rows }
+import ./mask { Strip }
 import ./pixel { Pixel }
 import ./stray { Strays }
 
-// A stray's position in its band has to fit in a u16.
-pub const max_blocks = 1024
-pub const max_pixels = max_blocks * lanes
+// A band makes one strip of a mask. A stray's position in it has to fit in a u16.
+pub const max_pixels = mask.pixels_in_strip
 
 const rows_in_page = 256
 
@@ -32,9 +32,13 @@ data Page { end: Size, rows: List<Row> }
 data Cursor { block: Size = 0, read: Size = 0, written: Size = 0 }
 
 // Learns the first frame, which gives every pixel one value.
-pub simd fn Band.new(pixels: [u8]) -> Band {
-  require 0 < pixels.size <= max_pixels, pixels.size % lanes == 0
+pub fn Band.new(pixels: [u8]) -> Band {
+  require 0 < pixels.size <= max_pixels
 
+  with_padding(pixels, padded => from_blocks(padded))
+}
+
+simd fn from_blocks(pixels: [u8]) -> Band {
   blocks = pixels.size / lanes
   page_size = min(blocks * max_rows, rows_in_page)
   blocks_in_page = (page_size - max_rows) / 2 + 1
@@ -52,9 +56,29 @@ pub simd fn Band.new(pixels: [u8]) -> Band {
   Band { depths: List.filled(blocks, calm), pages, strays: Strays.new() }
 }
 
-// Learns a later frame. Sets bit i % 64 of word i / 64 of `unusual`, which has to start as zeros,
-// if pixel i was unusual.
-pub fn Band.learn(edit self, pixels: [u8], step: Step, edit unusual: [u64]) {
+// Learns a later frame, and returns the pixels that were unusual.
+pub fn Band.learn(edit self, pixels: [u8], step: Step) -> Strip {
+  var unusual = List.filled(pixels.size.ceil_div(lanes), u64(0))
+  with_padding(pixels, padded => @rewrite(padded, step, edit unusual))
+  Strip.new(pixels.size, unusual)
+}
+
+// Returns what `learn` would, but stores nothing.
+pub fn Band.compare(self, pixels: [u8], step: Step) -> Strip {
+  var trial = copy self
+  trial.learn(pixels, step)
+}
+
+// Calls `work` with the pixels, followed by enough black ones to fill the last block.
+fn with_padding<R: Owned>(pixels: [u8], work: fn([u8]) -> R) -> R {
+  if pixels.size % lanes == 0 { return work(pixels) }
+
+  var padded = List.filled(pixels.size.round_up(lanes), u8(0))
+  padded[..pixels.size].copy_from(pixels)
+  work(padded)
+}
+
+fn Band.rewrite(edit self, pixels: [u8], step: Step, edit unusual: [u64]) {
   require pixels.size == @depths.size * lanes, unusual.size == @depths.size
 
   // The work is done on locals, since the next band, on another core, shares this one's cache line.

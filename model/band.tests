@@ -23,12 +23,11 @@ fn compare_with_plain(blocks: Size, frames: Int, seed: u32) -> Band {
 
     pace = Pace { gain: u8(rng.between(20, 60)), fade: u8(rng.below(20)) }
     step = Step { pace, steady_weight, is_tidying: rng.chance(0.5) }
-    var unusual = List.filled(blocks, u64(0))
-    band.learn(frame, step, edit unusual)
+    unusual = mask.from_strips(frame.size, 1, [band.learn(frame, step)])
     steady_weight = step.next_steady_weight()
 
     for i, seen in frame {
-      expect ((unusual[i / lanes] >> (i % lanes)) & 1 == 1) == pixel.is_unusual(plain[i], seen)
+      expect unusual.is_unusual(i, 0) == pixel.is_unusual(plain[i], seen)
       plain[i] = pixel.learn(plain[i], seen, pace)
       expect pixel.is_same(band.pixel(i, steady_weight), plain[i])
     }
@@ -45,33 +44,27 @@ test "they also match across pages" { expect compare_with_plain(130, 16, 1).page
 
 test "the memory that a commotion took is given back" {
   flat = List.filled(40 * lanes, u8(100))
-  var band = Band.new(flat), unusual = List.filled(40, u64(0))
+  var band = Band.new(flat)
   step = Step { pace: Pace { gain: 8, fade: 2 }, steady_weight: 255, is_tidying: true }
-  for brightness in [u8(0), 50, 200] {
-    band.learn(List.filled(flat.size, brightness), step, edit unusual)
-  }
+  for brightness in [u8(0), 50, 200] { _ = band.learn(List.filled(flat.size, brightness), step) }
 
   expect band.depths.all(depth => depth == 4) and band.pages.size == 2
 
   // The last value fades in 4 frames, and a block gives up one slot at a time.
-  for _ in 0..6 { band.learn(flat, step, edit unusual) }
+  for _ in 0..6 { _ = band.learn(flat, step) }
   expect band.depths.all(depth => depth == calm) and band.pages.size == 1
 }
 
 test "a few specks become strays, and more take a slot, until they've faded" {
   flat = List.filled(lanes, u8(100))
-  var band = Band.new(flat), unusual = [u64(0)]
+  var band = Band.new(flat)
   step = Step { pace: Pace { gain: 8, fade: 2 }, steady_weight: 255, is_tidying: true }
 
   specks = each(1, max_strays, max_strays + 1)
-  band.learn(
-    List.filled_by(lanes, lane => if lane < specks { u8(0) } else { u8(100) }),
-    step,
-    edit unusual,
-  )
-  expect unusual[0].count_ones() == specks
+  speckled = List.filled_by(lanes, lane => if lane < specks { u8(0) } else { u8(100) })
+  expect band.learn(speckled, step).count == specks
   expect (band.depths[0] == calm) == (specks <= max_strays)
 
-  for _ in 0..4 { band.learn(flat, step, edit unusual) }
+  for _ in 0..4 { _ = band.learn(flat, step) }
   expect band.depths[0] == calm and band.strays == Strays.new()
 }

@@ -7,51 +7,66 @@ import parallel
 const rows_in_batch = 64
 
 // A smaller mask is searched sooner than other threads could be woken.
-const words_worth_threads = 8192
+const strips_worth_threads = 8
 
-// One bit for each pixel, row by row. The bits after the last pixel are 0.
-pub type Mask { pub readonly width: Size, pub readonly height: Size, words: List<u64> }
+const words_in_strip = 1024
+pub const pixels_in_strip = 64 * words_in_strip
+
+// One bit for each pixel, row by row. It's in strips so that each core can make its own, since
+// passing memory between cores is slow. Every strip but the last is full.
+pub type Mask { pub readonly width: Size, pub readonly height: Size, strips: List<Strip> }
+
+// Pixel i is bit i % 64 of word i / 64. The bits after the last pixel are 0.
+pub type Strip { words: List<u64>, pub readonly count: Int }
 
 // A rectangle of a frame, whose top left pixel is (x, y), and how many of its pixels are unusual.
 pub data Patch { x: Int, y: Int, width: Int, height: Int, unusual_pixels: Int }
 
-// Pixel i is bit i % 64 of word i / 64. Any bits after the last pixel are ignored.
-pub fn from_words(width: Size, height: Size, take words: List<u64>) -> Mask {
-  require words.size == (width * height).ceil_div(64)
+// Any bits after the last pixel are ignored.
+pub simd fn Strip.new(pixels: Size, take words: List<u64>) -> Strip {
+  require pixels <= pixels_in_strip, words.size == pixels.ceil_div(64)
 
-  used_bits = width * height % 64
-  if used_bits > 0 { words[words.size - 1] &= low_bits(used_bits) }
-  Mask { width, height, words }
+  if pixels % 64 > 0 { words[words.size - 1] &= low_bits(pixels % 64) }
+  var count = 0
+  for word in words { count += word.count_ones() }
+  Strip { words, count }
+}
+
+pub fn from_strips(width: Size, height: Size, take strips: List<Strip>) -> Mask {
+  require strips.size == (width * height).ceil_div(pixels_in_strip)
+
+  Mask { width, height, strips }
 }
 
 pub fn Mask.is_unusual(self, x: Int, y: Int) -> Bool {
   require 0 <= x < @width, 0 <= y < @height
 
   index = y * @width + x
-  (@words[index / 64] >> (index % 64)) & 1 == 1
+  word = @strips[index / pixels_in_strip].words[index / 64 % words_in_strip]
+  (word >> (index % 64)) & 1 == 1
 }
 
 // How many pixels are unusual.
-pub simd fn Mask.count(self) -> Int {
-  var total = 0
-  for word in @words { total += word.count_ones() }
-  total
-}
+pub fn Mask.count(self) -> Int { @strips.sum(strip => strip.count) }
 
 // The mask as a picture, laid out like a frame: 255 where a pixel is unusual, and 0 elsewhere.
 pub simd fn Mask.to_bytes(self) -> List<u8> {
   var bytes = List<u8>()
-  bytes.reserve_exact(@words.size * 64)
-  for word in @words {
-    var row = [u8(0); 64]
-    for bit in 0..64 {
-      row[bit] = if (word >> bit) & 1 == 1 { 255 } else { 0 }
-    }
-
-    bytes.extend(row)
+  bytes.reserve_exact((@width * @height).round_up(64))
+  for strip in @strips {
+    for word in strip.words { bytes.extend(unpacked(word)) }
   }
 
   bytes.truncate(@width * @height)
+  bytes
+}
+
+inline fn unpacked(word: u64) -> [u8; 64] {
+  var bytes = [u8(0); 64]
+  for bit in 0..64 {
+    bytes[bit] = if (word >> bit) & 1 == 1 { 255 } else { 0 }
+  }
+
   bytes
 }
 
@@ -81,7 +96,7 @@ pub fn busiest_patch(mask: Mask, cell_side: Size) -> Patch {
 }
 
 fn cell_rows(mask: Mask, first_row: Size, rows: Size, cell_side: Size) -> List<List<Int>> {
-  if mask.words.size < words_worth_threads {
+  if mask.strips.size < strips_worth_threads {
     List.filled_by(rows, row => cell_counts(mask, first_row + row, cell_side))
   } else {
     parallel.filled_by(rows, row => cell_counts(mask, first_row + row, cell_side))
@@ -94,14 +109,18 @@ simd fn cell_counts(mask: Mask, row: Size, cell_side: Size) -> List<Int> {
   var counts = List.filled(mask.width.ceil_div(cell_side) + 1, 0)
   start = min(row * cell_side, mask.height) * mask.width
   end = min((row + 1) * cell_side, mask.height) * mask.width
-  words = mask.words[..end.ceil_div(64)]
-  for group in start / 64..words.size by 64 {
-    var pending = nonzero_words(words[group..])
-    while pending != 0 {
-      index = group + masks.first_set_bit(pending)
-      pending = masks.clear_first_set_bit(pending)
-      inside = low_bits(min(end - index * 64, 64)) & ~low_bits(max(start - index * 64, 0))
-      add_word(edit counts, words[index] & inside, index * 64, mask.width, cell_side)
+  for number in start / pixels_in_strip..end.ceil_div(pixels_in_strip) {
+    origin = number * pixels_in_strip
+    words = mask.strips[number].words.first_items((end - origin).ceil_div(64))
+    for group in max(start - origin, 0) / 64..words.size by 64 {
+      var pending = nonzero_words(words[group..])
+      while pending != 0 {
+        index = group + masks.first_set_bit(pending)
+        pending = masks.clear_first_set_bit(pending)
+        first = origin + index * 64
+        inside = low_bits(min(end - first, 64)) & ~low_bits(max(start - first, 0))
+        add_word(edit counts, words[index] & inside, first, mask.width, cell_side)
+      }
     }
   }
 

@@ -8,11 +8,16 @@ fn draw(width: Size, height: Size, is_set: fn(Int, Int) -> Bool) -> Mask {
     if is_set(i % width, i / width) { words[i / 64] |= u64(1) << (i % 64) }
   }
 
-  from_words(width, height, words)
+  strips = List.filled_by(words.size.ceil_div(words_in_strip), number => {
+    pixels = min(width * height - number * pixels_in_strip, pixels_in_strip)
+    Strip.new(pixels, copy words.chunk_up_to(number, words_in_strip))
+  })
+
+  from_strips(width, height, strips)
 }
 
 test "bits after the last pixel are ignored" {
-  mask = from_words(3, 2, [0xffff_ffff_ffff_fff1])
+  mask = from_strips(3, 2, [Strip.new(6, [0xffff_ffff_ffff_fff1])])
   expect mask.count() == 3
   expect mask.to_bytes() == [255, 0, 0, 0, 255, 255]
 }
@@ -67,7 +72,7 @@ test "a mask agrees with a plain list of points" (
 
 test "a patch is found across two batches of a mask that's large enough for threads" {
   mask = draw(1030, 520, (x, y) => 1022 <= x < 1026 and 254 <= y < 258)
-  expect mask.words.size >= words_worth_threads
+  expect mask.strips.size >= strips_worth_threads
   expect busiest_patch(mask, 4)
     == Patch { x: 1020, y: 252, width: 8, height: 8, unusual_pixels: 16 }
 }
