@@ -181,7 +181,7 @@ fn Camera.judge(self, unusual: Mask, stage: Stage) -> Reason {
 
   // Noise and the tips of fronds are scattered, but a visitor's pixels are close together.
   visitor_pixels = @visitor_side * @visitor_side
-  if unusual.count() < visitor_pixels { return :background }
+  if mask.patch_limit(unusual, @visitor_side) < visitor_pixels { return :background }
   patch = mask.busiest_patch(unusual, @visitor_side)
   if patch.unusual_pixels >= visitor_pixels { :visitor(patch) } else { :background }
 }

@@ -13,7 +13,8 @@ import ./stray { Strays }
 // A band makes one strip of a mask. A stray's position in it has to fit in a u16.
 pub const max_pixels = mask.pixels_in_strip
 
-const rows_in_page = 256
+// Pages of 16 KB or more took up to a tenth longer, and smaller ones waste more at their ends.
+const rows_in_page = 192
 
 // A block gives up a slot if that leaves it with no more strays than this. With more, the slot is
 // the quicker way to store them.

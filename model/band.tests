@@ -48,7 +48,7 @@ test "the memory that a commotion took is given back" {
   step = Step { pace: Pace { gain: 8, fade: 2 }, steady_weight: 255, is_tidying: true }
   for brightness in [u8(0), 50, 200] { _ = band.learn(List.filled(flat.size, brightness), step) }
 
-  expect band.depths.all(depth => depth == 4) and band.pages.size == 2
+  expect band.depths.all(depth => depth == 4) and band.pages.size == 3
 
   // The last value fades in 4 frames, and a block gives up one slot at a time.
   for _ in 0..6 { _ = band.learn(flat, step) }

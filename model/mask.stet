@@ -70,6 +70,19 @@ inline fn unpacked(word: u64) -> [u8; 64] {
   bytes
 }
 
+// No patch has more unusual pixels than this, which is found from the strips' counts alone.
+pub fn patch_limit(mask: Mask, cell_side: Size) -> Int {
+  strips_in_patch = (2 * cell_side * mask.width).ceil_div(pixels_in_strip) + 1
+  var total = 0, most = 0
+  for number, strip in mask.strips {
+    total += strip.count
+    if number >= strips_in_patch { total -= mask.strips[number - strips_in_patch].count }
+    most = max(most, total)
+  }
+
+  most
+}
+
 // Cuts the frame into square cells, and returns the first patch of two by two cells that has the
 // most unusual pixels. The patches overlap, so anything the size of a cell lies wholly inside one.
 pub fn busiest_patch(mask: Mask, cell_side: Size) -> Patch {
@@ -136,17 +149,23 @@ inline fn nonzero_words(words: [u64]) -> u64 {
   found
 }
 
+// How many pixels are left in a cell's row.
+type Run = Int where it >= 1
+
 // Adds the bits of a word that begins at the pixel `start` to the counts of their columns.
 inline fn add_word(edit counts: [Int], word: u64, start: Size, width: Size, cell_side: Size) {
   if word == 0 { return }
 
   var bits = word >> word.trailing_zeros(), x = (start + word.trailing_zeros()) % width
-  var column = x / cell_side
+  var column = x / cell_side, remaining = bits.bit_width()
   loop {
+    decreases remaining
+
     right = min((column + 1) * cell_side, width)
-    if right - x >= bits.bit_width() { break }
-    counts[column] += (bits & low_bits(right - x)).count_ones()
-    bits >>= right - x
+    run: Run = right - x
+    if run >= remaining { break }
+    counts[column] += (bits & low_bits(run)).count_ones()
+    (bits, remaining) = (bits >> run, remaining - run)
     (x, column) = if right == width { (0, 0) } else { (right, column + 1) }
   }
 

@@ -76,3 +76,9 @@ test "a patch is found across two batches of a mask that's large enough for thre
   expect busiest_patch(mask, 4)
     == Patch { x: 1020, y: 252, width: 8, height: 8, unusual_pixels: 16 }
 }
+
+test "the limit counts a patch that lies across strips, but not one that's far off" {
+  top = each(61..=64)  // The second strip starts at row 64.
+  mask = draw(1024, 256, (x, y) => x < 4 and (top <= y < top + 4 or y == 255))
+  expect patch_limit(mask, 4) == 16
+}
