@@ -57,8 +57,12 @@ simd fn from_blocks(pixels: [u8]) -> Band {
   Band { depths: List.filled(blocks, calm), pages, strays: Strays.new() }
 }
 
+pub fn Band.blocks(self) -> Size { @depths.size }
+
 // Learns a later frame, and returns the pixels that were unusual.
 pub fn Band.learn(edit self, pixels: [u8], step: Step) -> Strip {
+  require pixels.size.ceil_div(lanes) == @blocks()
+
   var unusual = List.filled(pixels.size.ceil_div(lanes), u64(0))
   with_padding(pixels, padded => @rewrite(padded, step, edit unusual))
   Strip.new(pixels.size, unusual)
@@ -66,6 +70,8 @@ pub fn Band.learn(edit self, pixels: [u8], step: Step) -> Strip {
 
 // Returns what `learn` would, but stores nothing.
 pub fn Band.compare(self, pixels: [u8], step: Step) -> Strip {
+  require pixels.size.ceil_div(lanes) == @blocks()
+
   var trial = copy self
   trial.learn(pixels, step)
 }
@@ -79,6 +85,7 @@ fn with_padding<R: Owned>(pixels: [u8], work: fn([u8]) -> R) -> R {
   work(padded)
 }
 
+// `unusual` has to start as zeros.
 fn Band.rewrite(edit self, pixels: [u8], step: Step, edit unusual: [u64]) {
   require pixels.size == @depths.size * lanes, unusual.size == @depths.size
 
@@ -91,7 +98,7 @@ fn Band.rewrite(edit self, pixels: [u8], step: Step, edit unusual: [u64]) {
   var output = blank_rows(unread[0].rows.size), spare: List<Row>? = none, at = Cursor {}
   while unread.pop() is some(page) {
     Page { end, rows } = take page
-    upcoming = if unread.last() is some(next) { next.rows[0][..] } else { rows[0][..] }
+    upcoming = if unread.last() is some(later) { later.rows[0][..] } else { rows[0][..] }
     at.read = 0
     while at.block < end {
       if at.written + max_rows > output.size {
@@ -100,6 +107,7 @@ fn Band.rewrite(edit self, pixels: [u8], step: Step, edit unusual: [u64]) {
         at.written = 0
       }
 
+      first = at.block
       at = learn_blocks(
         rows,
         edit output,
@@ -111,6 +119,8 @@ fn Band.rewrite(edit self, pixels: [u8], step: Step, edit unusual: [u64]) {
         edit strays,
         at,
       )
+
+      if at.block <= first { panic("there was room for a block") }
     }
 
     spare = rows
@@ -127,7 +137,7 @@ fn Band.rewrite(edit self, pixels: [u8], step: Step, edit unusual: [u64]) {
   self = Band { depths, pages, strays }
 }
 
-// Returns the strays that would now fit in their own blocks.
+// Moves each stray back into its own block, if it would now fit there.
 fn bring_back(edit strays: Strays, edit pages: [Page], depths: [Depth], steady_weight: u8) {
   var places = List.filled(depths.size, (u16(0), u16(0))), start: Size = 0
   for number, page in pages {
@@ -178,6 +188,7 @@ simd fn learn_blocks(
       block.learn(before, edit after, depth, block.row_at(pixels, at.block), step)
     if bits != 0 { unusual[at.block] = bits }
 
+    // The deepest slot is given up if few enough lanes need it.
     var settled = next_depth
     if next_depth > calm and (next_depth > depth or step.is_tidying) {
       deepest = block.deepest_lanes(after, next_depth, step.next_steady_weight())
