@@ -64,6 +64,8 @@ pub fn Background.compare(self, frame: [u8], width: Size, height: Size) -> Mask 
 
 // A quick guess at the percentage of a frame's pixels that are unusual, if there's a sample.
 pub fn Background.guess_percent_unusual(self, frame: [u8]) -> Int? {
+  require frame.size > 0
+
   sample = try @sample
   sample.compare(sample_of(frame), @step()).count * 100 / lanes
 }
