@@ -49,13 +49,23 @@ For each light, a pixel keeps four typical values, each with a spread and a weig
 
 Whatever stays in one place becomes background, so an animal that keeps quite still is kept for 16 frames and then skipped. One that lingers during learning is learned in 4.
 
-Each light takes 12 bytes for each pixel. On one core of an AMD EPYC, bench/camera.stet judged 5,000 frames in these times. The plain version takes about 42 ms for one HD frame, which is some 30 to 50 times as long.
+## Speed and memory
+Memory is slower than the arithmetic, so a block of 64 pixels only stores the slots that it uses (model/band.stet), and its few noisy pixels are kept apart (model/stray.stet). Each light takes about 2 bytes for a pixel of still ground, and 6 to 12 for one with ferns or heavy noise. A frame is shared among all the cores, and `STET_CORES=1` keeps it to one.
 
-| Frames | AVX-512 | AVX2 |
-|-|-|-|
-| 640 × 480 | 0.6 s | 1.1 s |
-| 1920 × 1080 | 4.3 s | 7.6 s |
-| 5472 × 3648 | 45 s | not timed |
+bench/season.stet sifts a season's card in the demo's forest, by day and night, with visitors and lighting changes. It reads every reason, and takes each kept frame's mask as bytes.
+
+    stet build bench/season.stet -o tmp/season && tmp/season 1920 1080 5000
+
+These times are from a shared AMD EPYC, where they vary by about a quarter. They leave out drawing the frames. The memory is the whole program's peak.
+
+| Card | Cores | AVX-512 | AVX2 | Memory |
+|-|-|-|-|-|
+| 5,000 frames of 1920 × 1080 | 4 | 1.1 s | 1.4 s | 39 MB |
+| | 1 | 2.4 s | 3.0 s | 32 MB |
+| 500 frames of 5472 × 3648 | 4 | 1.4 s | 1.5 s | 280 MB |
+| | 1 | 3.7 s | 3.8 s | 272 MB |
+
+The sensor's noise there has a deviation of 2 levels. At 5, a card takes twice as long, and 59 or 460 MB.
 
 ## What's proved
 The proofs are about calls that return. Some indexes and sums, including the `x` and `y` that you pass, are checked at run time, and panic if they're out of range.
@@ -63,14 +73,14 @@ The proofs are about calls that return. Some indexes and sums, including the `x`
 - A new camera keeps its first `learning_frames` frames in each light, however the lights are mixed.
 - A frame that's reported as a lighting change is kept, and so are the next `learning_frames` in that light. Noticing the change is only tested.
 - Night frames never alter the daytime model, and day frames never alter the night one.
-- From any stored values and any frame, the SIMD code gives exactly the plain version's mask bits and new values. Reading those out through `Mask` and `typical_values` is only tested.
-- A pixel is unusual if it's more than 24 levels darker or brighter than everything that it has learned from.
+- In the plain version, a pixel is unusual if it's more than 24 levels darker or brighter than everything that it has learned from. That the camera's SIMD code does the same is only tested.
 - A frame is refused exactly when it's the wrong size, and then nothing changes.
 
 ## What's only tested
+- The SIMD code gives exactly the plain version's masks and stored values. The tests compare them from generated states and over runs of frames, and on real vector instructions of both widths.
 - The smallest visitor is kept at every position, and scattered specks aren't.
 - In the demo's forest, every frame with a kiwi is kept, and after learning, at least 95% of those with only ferns are skipped.
 - How quickly values are learned and go stale.
-- A whole camera's reasons, masks and values agree with a slow one's, and the kernel agrees with the plain version on real vector instructions.
+- A whole camera's reasons, masks and values agree with a slow one's.
 
 All of the test pictures are made up, so check the settings against a card that someone has already sorted.
