@@ -82,3 +82,20 @@ test "the limit counts a patch that lies across strips, but not one that's far o
   mask = draw(1024, 256, (x, y) => x < 4 and (top <= y < top + 4 or y == 255))
   expect patch_limit(mask, 4) == 16
 }
+
+// A wide mask has few rows in a strip, so a patch lies across many. Here that's up to 21.
+test "the limit allows for a visitor of any shape, in a 20-megapixel camera's rows" {
+  (wide, tall, top) = each((114, 114, 11), (57, 228, 0), (57, 228, 114), (228, 57, 113))
+  mask = draw(5472, top + tall, (x, y) => x < wide and y >= top)
+  expect busiest_patch(mask, 114).unusual_pixels == 114 * 114
+  expect patch_limit(mask, 114) == 114 * 114
+}
+
+test "the limit allows for both far corners of a patch, wherever the strips end" {
+  (width, side) = each((181, 181), (182, 181), (256, 128), (257, 128))
+  top = each(0..3) * side
+  right = min(2 * side, width) - 1
+  mask =
+    draw(width, 4 * side, (x, y) => (x, y) == (0, top) or (x, y) == (right, top + 2 * side - 1))
+  expect busiest_patch(mask, side).unusual_pixels == 2 and patch_limit(mask, side) == 2
+}
