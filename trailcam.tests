@@ -164,3 +164,23 @@ test "a frame that's large enough to be sampled is judged by all of its pixels" 
     expect camera.typical_values(:daylight, 0, 0).map(value => value.weight) == [139, 32]
   }
 }
+
+test "a guess that's as wrong as it could be doesn't alter the answer" {
+  var camera = Camera.new(300, 220, Settings { learning_frames: 1 })
+  _ = camera.observe(List.filled(66_000, u8(100)), :daylight)
+
+  // Either the sampled pixels change and no others, or all of the others do.
+  (sampled, others) = each((u8(200), u8(100)), (u8(100), u8(200)))
+  var frame = List.filled(66_000, others)
+  for lane in 0..64 { frame[lane * 40_260 % 66_000] = sampled }
+  guess = camera.daylight.guess_percent_unusual(frame)
+
+  verdict = camera.observe(frame, :daylight)
+  weights = camera.typical_values(:daylight, 0, 0).map(value => value.weight)
+  expect verdict.mask.to_bytes() == frame.map(seen => if seen == 200 { u8(255) } else { u8(0) })
+  if sampled == 200 {
+    expect guess == 100 and verdict.reason == :background and weights == [139, 8]
+  } else {
+    expect guess == 0 and verdict.reason == :lighting_change and weights == []
+  }
+}

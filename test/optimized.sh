@@ -17,6 +17,3 @@ for flag in '' --no-avx512; do
   stet build bench/season.stet --quiet $flag -o tmp/season
   tmp/season 1920 1080 500 | grep -x 'Kept 162 of 500 frames, with checksum c3356db7.'
 done
-
-stet build tests/visitors.stet --quiet -o tmp/visitors
-tmp/visitors

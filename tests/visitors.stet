@@ -1,4 +1,4 @@
-// Walks the smallest visitors down a 20-megapixel frame. It's run by test/optimized.sh.
+// Walks the smallest visitors down a 20-megapixel frame. It's run by test/large.sh.
 
 import trailcam { Camera, Settings }
 

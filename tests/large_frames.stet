@@ -1,0 +1,21 @@
+// Compares a Camera with a slow one, on frames that have several bands and so are sampled. It's run
+// by test/large.sh.
+
+import ./slow_camera
+
+// One pixel in the second band, exactly two bands, and enough bands to be searched by threads.
+const cameras = [(1, 65_537, 1), (512, 256, 3), (1031, 449, 40)]
+
+fn main() -> u8 {
+  for seed, (width, height, side) in cameras {
+    reasons = slow_camera.compare_long_run(width, height, side, seed)
+
+    // Where one pixel is a visitor, the specks leave no frame empty.
+    if side > 1 and not slow_camera.is_eventful(reasons) {
+      Log.line("the run of {width} by {height} missed something that it's meant to try")
+      return 1
+    }
+  }
+
+  0
+}

@@ -1,0 +1,134 @@
+// A slow camera, which has a list of plain pixels and no vectors, pages or bit sets, and a way to
+// compare a real one with it.
+
+import random
+import trailcam { Camera, Light, Patch, Reason, Settings }
+import ../model/pixel { Pace, Pixel, TypicalValue }
+
+// What the slow camera has learned in one light.
+type SlowModel {
+  width: Int,
+  height: Int,
+  settings: Settings,
+  age: Int = 0,
+  pixels: List<Pixel> = [],
+}
+
+fn SlowModel.observe(edit self, frame: [u8]) -> (Reason, List<Bool>) {
+  if @age == 0 { @pixels = List.filled(frame.size, [TypicalValue {}; 4]) }
+  is_learning = @age < @settings.learning_frames
+  gain: u8 = if @age == 0 { 140 } else if is_learning { 32 } else { 8 }
+
+  mask = List.filled_by(frame.size, i => pixel.is_unusual(@pixels[i], frame[i]))
+  for i, seen in frame {
+    @pixels[i] = pixel.learn(@pixels[i], seen, Pace { gain, fade: u8(@age % 2) })
+  }
+
+  if @age > 0 and mask.count(bit => bit) * 100 / frame.size >= @settings.lighting_change_percent {
+    @age = 0
+    @pixels = []
+    return (:lighting_change, mask)
+  }
+
+  @age += 1
+  if is_learning { return (:learning, mask) }
+  (if @visitor(mask) is some(patch) { :visitor(patch) } else { :background }, mask)
+}
+
+fn SlowModel.visitor(self, mask: [Bool]) -> Patch? {
+  side = @settings.visitor_side else panic("the tests always choose a side")
+  var busiest: Patch? = none
+  for y in 0..@height by side {
+    for x in 0..@width by side {
+      (width, height) = (min(2 * side, @width - x), min(2 * side, @height - y))
+      var count = 0
+      for row in y..y + height { count += mask[row * @width + x..][..width].count(bit => bit) }
+      if count >= side * side and count > (busiest?.unusual_pixels else 0) {
+        busiest = Patch { x, y, width, height, unusual_pixels: count }
+      }
+    }
+  }
+
+  busiest
+}
+
+fn SlowModel.values(self, index: Int) -> List<TypicalValue> {
+  if @age == 0 { [] } else { @pixels[index].filter(value => value.weight > 0) }
+}
+
+// A real camera and a slow one, which are shown the same frames.
+pub type Comparison { camera: Camera, models: List<SlowModel> }
+
+pub type Difference = reasons(Reason, Reason) | masks | values_at(Int)
+
+pub fn Comparison.new(width: Int, height: Int, settings: Settings) -> Comparison {
+  Comparison {
+    camera: Camera.new(width, height, settings),
+    models: List.filled(2, SlowModel { width, height, settings }),
+  }
+}
+
+// Returns the reason that both cameras gave.
+pub fn Comparison.observe(edit self, frame: [u8], light: Light) -> Reason {
+  verdict = @camera.observe(frame, light)
+  (reason, mask) = @models[Int(light)].observe(frame)
+  if verdict.mask.to_bytes() != mask.map(bit => u8(255 * Int(bit))) { fail Difference.masks }
+  if verdict.mask.count() != mask.count(bit => bit) { fail Difference.masks }
+  if verdict.reason != reason { fail Difference.reasons(verdict.reason, reason) }
+  reason
+}
+
+pub fn Comparison.check_values(self) {
+  width = @camera.width
+  for light in Light.all {
+    for i in 0..width * @camera.height {
+      if @camera.typical_values(light, i % width, i / width) != @models[Int(light)].values(i) {
+        fail Difference.values_at(i)
+      }
+    }
+  }
+}
+
+// Compares the cameras over 600 frames, and returns their reasons. A branch lies in the daytime
+// view for long enough that the ground behind it goes stale. There are also specks of noise and
+// rectangles of clutter, and at night the lighting changes, over all of the view or most of it.
+pub fn compare_long_run(width: Int, height: Int, side: Int, seed: Int) -> List<Reason> {
+  var rng = random.new(seed), reasons = List<Reason>()
+  var cameras = Comparison.new(width, height, Settings { learning_frames: 8, visitor_side: side })
+  ground = List.filled_by(width * height, _ => rng.between(60, 120))
+  for number in 0..600 {
+    light: Light = if number % 5 == 4 { :infrared } else { :daylight }
+    bright_rows = match light {
+      :daylight => if 100 <= number < 500 { height.ceil_div(4) } else { 0 }
+      :infrared => [0, height, height / 3, height, 0, 0][number / 100]
+    }
+
+    var frame = List.filled_by(ground.size, i => {
+      u8(ground[i] + rng.below(6) + if i < bright_rows * width { 100 } else { 0 })
+    })
+
+    for _ in 0..frame.size / 200 { frame[rng.below(frame.size)] = u8(rng.below(256)) }
+    if number % 100 != 0 and rng.chance(0.3) { add_clutter(edit frame, width, edit rng) }
+    reasons.push(cameras.observe(frame, light))
+    if number % 25 == 24 { cameras.check_values() }
+  }
+
+  reasons
+}
+
+fn add_clutter(edit frame: [u8], width: Int, edit rng: random.Rng) {
+  height = frame.size / width
+  (left, top, density) = (rng.below(width), rng.below(height), rng.float())
+  for y in top..min(top + height.ceil_div(3), height) {
+    for x in left..min(left + width.ceil_div(2), width) {
+      if rng.chance(density) { frame[y * width + x] = u8(rng.below(256)) }
+    }
+  }
+}
+
+// Whether a long run met what it's meant to. In frame 500, the stale ground looks like a visitor.
+pub fn is_eventful(reasons: [Reason]) -> Bool {
+  reasons[500] is :visitor(_)
+    and reasons.has(:background)
+    and reasons.count(reason => reason is :lighting_change) >= 4
+}
