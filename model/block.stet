@@ -4,6 +4,8 @@
 // Memory is slower than the arithmetic, so a block only stores the slots that it uses. Slot n has
 // its brightness in row 3n, its spread in row 3n + 1 and its weight in row 3n + 2.
 
+part proofs/block
+
 import masks
 import ./pixel { Pace, Pixel, TypicalValue, slots }
 
@@ -36,6 +38,7 @@ pub inline fn row_count(depth: Depth) -> Size {
 // The pixels of the block with this number.
 pub inline fn row_at(pixels: [u8], number: Size) -> Row {
   require (number + 1) * lanes <= pixels.size
+  claim every lane in 0..lanes { result[lane] == pixels[number * lanes + lane] }
 
   var row: Row = [0; lanes]
   for lane in 0..lanes { row[lane] = pixels[number * lanes + lane] }
@@ -110,13 +113,13 @@ pub inline fn learn(
   step: Step,
 ) -> (u64, Depth) {
   require before.size >= max_rows, after.size >= max_rows
-  tested claim if step.steady_weight >= pixel.background_weight {
+  claim if step.steady_weight >= pixel.background_weight {
     every lane in 0..lanes {
       is_plain_step(
         pixel_at(before, depth, step.steady_weight, lane),
         pixel_at(after, result.1, step.next_steady_weight(), lane),
         seen[lane],
-        step.pace,
+        step,
         has_bit(result.0, lane),
       )
     }
@@ -136,15 +139,62 @@ pub inline fn learn(
   (unusual, replace_stalest(before, edit after, depth, seen, step.pace, matched_weight))
 }
 
-// No real value is as wide as a vacant lane's, so those are left out.
-spec fn is_plain_step(before: Pixel, after: Pixel, seen: u8, pace: Pace, is_unusual: Bool) -> Bool {
-  is_unusual == pixel.is_unusual(before, seen)
-    and (before.any(value => value.spread == vacant_spread)
-      or pixel.is_same(after, pixel.learn(before, seen, pace)))
+// Whether a lane was judged and updated just as the plain version would, or else stayed vacant.
+pub spec fn is_plain_step(
+  before: Pixel,
+  after: Pixel,
+  seen: u8,
+  step: Step,
+  is_unusual: Bool,
+) -> Bool {
+  is_unusual == pixel.is_unusual(before, seen) and follows(before, after, seen, step.pace)
+}
+
+spec fn follows(before: Pixel, after: Pixel, seen: u8, pace: Pace) -> Bool {
+  opaque
+
+  (if is_real(before) { stands_for(after, pixel.learn(before, seen, pace)) })
+    and (if is_vacant(before, before[0].weight) and before[0].weight > 0 {
+      is_vacant(after, before[0].weight.saturating_add(pace.gain))
+    })
+}
+
+// No real value is as wide as a vacant lane's, so the two can't be confused.
+spec fn is_real(values: Pixel) -> Bool {
+  [a, b, c, d] = values
+  max(max(a.spread, b.spread), max(c.spread, d.spread)) < vacant_spread
+}
+
+pub spec fn stands_for(stored: Pixel, plain: Pixel) -> Bool {
+  is_real(stored) and pixel.is_same(stored, plain)
+}
+
+pub spec fn is_vacant(stored: Pixel, steady_weight: u8) -> Bool {
+  [a, b, c, d] = stored
+  a.spread == vacant_spread
+    and a.weight == steady_weight
+    and b.weight == 0
+    and c.weight == 0
+    and d.weight == 0
 }
 
 inline fn learn_calm(before: [Row], edit after: [Row], seen: Row, step: Step) -> (u64, Depth) {
+  proved require before.size >= max_rows, after.size >= max_rows
+  claim if step.steady_weight >= pixel.background_weight {
+    every lane in 0..lanes {
+      is_plain_step(
+        pixel_at(before, calm, step.steady_weight, lane),
+        pixel_at(after, result.1, step.next_steady_weight(), lane),
+        seen[lane],
+        step,
+        has_bit(result.0, lane),
+      )
+    }
+  }
+
   for lane in 0..lanes {
+    invariant every done in 0..lane { has_moved(before, after, seen, done) }
+
     (after[0][lane], after[1][lane]) = moved(before[0][lane], before[1][lane], seen[lane])
   }
 
@@ -152,6 +202,17 @@ inline fn learn_calm(before: [Row], edit after: [Row], seen: Row, step: Step) ->
   if unusual == 0 { return (0, calm) }
 
   for lane in 0..lanes {
+    invariant every later in lane..lanes { has_moved(before, after, seen, later) }
+    invariant every done in 0..lane {
+      step.steady_weight == 0
+        or follows(
+          pixel_at(before, calm, step.steady_weight, done),
+          pixel_at(after, 2, 0, done),
+          seen[done],
+          step.pace,
+        )
+    }
+
     is_match = distance(seen[lane], before[0][lane]) <= before[1][lane]
     missed = TypicalValue { ..value_at(before, 0, lane), weight: step.steady_weight }
     matched = TypicalValue { ..value_at(after, 0, lane), weight: step.next_steady_weight() }
@@ -170,8 +231,29 @@ inline fn learn_calm(before: [Row], edit after: [Row], seen: Row, step: Step) ->
 // Updates each lane's best match, and fades its other values. Returns the weights that the matches
 // had. A lane with no match gets 0, and what's written for it is left to replace_stalest to mend.
 inline fn reinforce<depth>(before: [Row], edit after: [Row], seen: Row, pace: Pace) -> Row {
+  proved require before.size >= max_rows, after.size >= max_rows
+  claim every lane in 0..lanes {
+    is_reinforced(
+      pixel_at(before, u8(depth), 0, lane),
+      pixel_at(after, u8(depth), 0, lane),
+      seen[lane],
+      pace,
+      result[lane],
+    )
+  }
+
   var matched_weight: Row = [0; lanes]
   for lane in 0..lanes {
+    invariant every done in 0..lane {
+      is_reinforced(
+        pixel_at(before, u8(depth), 0, done),
+        pixel_at(after, u8(depth), 0, done),
+        seen[done],
+        pace,
+        matched_weight[done],
+      )
+    }
+
     [a, b, c, d] = pixel_at(before, u8(depth), 0, lane)
     var best = TypicalValue { ..a, weight: matching_weight(a, seen[lane]) }
     b_lost = challenge(edit best, b, seen[lane])
@@ -206,20 +288,35 @@ inline fn replace_stalest(
   pace: Pace,
   matched_weight: Row,
 ) -> Depth {
-  var lightest = before[2], stalest: Row = [0; lanes]
-  for slot in 1..Int(depth) {
-    for lane in 0..lanes {
-      weight = min(before[3 * slot + 2][lane], lightest[lane])
-      stalest[lane] = if weight == lightest[lane] { stalest[lane] } else { u8(slot) }
-      lightest[lane] = weight
-    }
+  proved require before.size >= max_rows, after.size >= max_rows, depth > calm
+  claim result > calm
+  claim every lane in 0..lanes {
+    is_mended(
+      pixel_at(before, depth, 0, lane),
+      pixel_at(old after, depth, 0, lane),
+      pixel_at(after, result, 0, lane),
+      seen[lane],
+      pace,
+      matched_weight[lane],
+    )
   }
 
+  var (stalest, lightest) = stalest_slots(before, depth)
+  spec first_lightest = stalest
   var next_depth = depth
   if depth < slots
       and masks.bitmask_x64(lane => (matched_weight[lane] == 0) & (lightest[lane] != 0)) != 0 {
     next_depth = depth + 1
     for lane in 0..lanes {
+      invariant every row in 0..3 * Int(depth) { after[row] == old after[row] }
+      invariant every later in lane..lanes { stalest[later] == first_lightest[later] }
+      invariant every done in 0..lane {
+        is_new = matched_weight[done] == 0 and lightest[done] != 0
+        stalest[done] == (if is_new { slots } else { first_lightest[done] })
+          and value_at(after, depth, done)
+            == first_sighting(seen[done], if is_new { pace.gain } else { 0 })
+      }
+
       needs_slot = (matched_weight[lane] == 0) & (lightest[lane] != 0)
       stalest[lane] = if needs_slot { slots } else { stalest[lane] }
       store(
@@ -231,10 +328,116 @@ inline fn replace_stalest(
     }
   }
 
-  for slot in 0..Int(depth) {
+  mend(before, edit after, depth, seen, pace, matched_weight, stalest)
+  prove every lane in 0..lanes {
+    is_mended(
+      pixel_at(before, depth, 0, lane),
+      pixel_at(old after, depth, 0, lane),
+      pixel_at(after, next_depth, 0, lane),
+      seen[lane],
+      pace,
+      matched_weight[lane],
+    )
+  } by {
+    replacing_is_plain(
+      pixel_at(before, depth, 0, lane),
+      pixel_at(old after, depth, 0, lane),
+      pixel_at(after, next_depth, 0, lane),
+      seen[lane],
+      pace,
+      matched_weight[lane],
+      if stalest[lane] == slots { depth } else { stalest[lane] },
+    )
+  }
+
+  next_depth
+}
+
+// For each lane, the first of the lightest slots that the block stores, and its weight.
+inline fn stalest_slots(rows: [Row], depth: Depth) -> (Row, Row) {
+  proved require rows.size >= max_rows
+  claim every lane in 0..lanes {
+    is_stalest(pixel_at(rows, slots, 0, lane), depth, result.0[lane], result.1[lane])
+  }
+
+  var lightest = rows[2], stalest: Row = [0; lanes]
+  for slot in 1..Int(depth) {
+    invariant every lane in 0..lanes {
+      is_stalest(pixel_at(rows, slots, 0, lane), slot, stalest[lane], lightest[lane])
+    }
+
     for lane in 0..lanes {
+      invariant every other in 0..lanes {
+        is_stalest(
+          pixel_at(rows, slots, 0, other),
+          slot + Int(other < lane),
+          stalest[other],
+          lightest[other],
+        )
+      }
+
+      weight = min(rows[3 * slot + 2][lane], lightest[lane])
+      stalest[lane] = if weight == lightest[lane] { stalest[lane] } else { u8(slot) }
+      lightest[lane] = weight
+    }
+  }
+
+  (stalest, lightest)
+}
+
+// In each lane that had no match, puts what's seen in the chosen slot, and fades the others.
+inline fn mend(
+  before: [Row],
+  edit after: [Row],
+  depth: Depth,
+  seen: Row,
+  pace: Pace,
+  matched_weight: Row,
+  chosen: Row,
+) {
+  proved require before.size >= max_rows, after.size >= max_rows
+  claim every row in 3 * Int(depth)..max_rows { after[row] == old after[row] }
+  claim every slot in 0..Int(depth) {
+    every lane in 0..lanes {
+      value_at(after, slot, lane)
+        == if matched_weight[lane] == 0 {
+          replaced(value_at(before, slot, lane), chosen[lane] == slot, seen[lane], pace)
+        } else {
+          value_at(old after, slot, lane)
+        }
+    }
+  }
+
+  for slot in 0..Int(depth) {
+    invariant every row in 3 * slot..max_rows { after[row] == old after[row] }
+    invariant every done in 0..slot {
+      every lane in 0..lanes {
+        value_at(after, done, lane)
+          == if matched_weight[lane] == 0 {
+            replaced(value_at(before, done, lane), chosen[lane] == done, seen[lane], pace)
+          } else {
+            value_at(old after, done, lane)
+          }
+      }
+    }
+
+    spec start = after
+    for lane in 0..lanes {
+      invariant every row in 0..max_rows {
+        3 * slot <= row < 3 * slot + 3 or after[row] == start[row]
+      }
+
+      invariant every other in 0..lanes {
+        value_at(after, slot, other)
+          == if other < lane and matched_weight[other] == 0 {
+            replaced(value_at(before, slot, other), chosen[other] == slot, seen[other], pace)
+          } else {
+            value_at(start, slot, other)
+          }
+      }
+
       kept = faded(value_at(before, slot, lane), pace)
-      mended = either(stalest[lane] == u8(slot), first_sighting(seen[lane], pace.gain), kept)
+      mended = either(chosen[lane] == u8(slot), first_sighting(seen[lane], pace.gain), kept)
       store(
         edit after,
         slot,
@@ -243,8 +446,6 @@ inline fn replace_stalest(
       )
     }
   }
-
-  next_depth
 }
 
 // The loops over lanes become vector instructions, and each `if` inside them becomes a blend. From
@@ -293,6 +494,11 @@ inline fn faded(value: TypicalValue, pace: Pace) -> TypicalValue {
 
 // A matching value's next brightness and spread.
 inline fn moved(brightness: u8, spread: u8, seen: u8) -> (u8, u8) {
+  spec plain = TypicalValue { brightness, spread }.reinforced(seen, 0)
+
+  claim result.0 == plain.brightness
+  claim result.1 == if spread == vacant_spread { vacant_spread } else { plain.spread }
+
   apart = distance(seen, brightness)
 
   // The first shift is one instruction, for an average, which can't overflow a byte.

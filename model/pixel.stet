@@ -52,7 +52,7 @@ pub fn is_same(a: Pixel, b: Pixel) -> Bool {
   [0, 1, 2, 3].all(slot => a[slot] == b[slot] or (a[slot].weight == 0 and b[slot].weight == 0))
 }
 
-fn TypicalValue.matches(self, seen: u8) -> Bool {
+pub fn TypicalValue.matches(self, seen: u8) -> Bool {
   @weight > 0 and (Int(seen) - @brightness).abs() <= @spread
 }
 
@@ -100,7 +100,7 @@ fn stalest(pixel: Pixel) -> Int {
 
 // The brightness moves an eighth of the way, rounded up so that it gets there. The spread takes one
 // step toward four times the distance, and so settles near three standard deviations of the noise.
-fn TypicalValue.reinforced(self, seen: u8, gain: u8) -> TypicalValue {
+pub fn TypicalValue.reinforced(self, seen: u8, gain: u8) -> TypicalValue {
   difference = Int(seen) - @brightness
   distance = difference.abs()
   widening = (distance - Int(@spread) / 4).sign()
