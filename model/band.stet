@@ -8,7 +8,7 @@ import masks
 import ./block { Depth, Row, Step, calm, lanes, max_rows }
 import ./mask { Strip }
 import ./pixel { Pixel }
-import ./stray { Strays }
+import ./stray { Stray, Strays }
 
 // A band makes one strip of a mask. A stray's position in it has to fit in a u16.
 pub const max_pixels = mask.pixels_in_strip
@@ -150,7 +150,7 @@ fn bring_back(edit strays: Strays, edit pages: [Page], depths: [Depth], steady_w
     start = page.end
   }
 
-  strays.release(depths, steady_weight, (position, values) => {
+  for Stray { position, values } in strays.release(depths, steady_weight) {
     (page, row) = places[position / lanes]
     block.set_pixel(
       edit pages[page].rows[row..],
@@ -158,7 +158,7 @@ fn bring_back(edit strays: Strays, edit pages: [Page], depths: [Depth], steady_w
       position % lanes,
       values,
     )
-  })
+  }
 }
 
 // Learns blocks until the input ends or the output is full. Meanwhile it fetches the next page,

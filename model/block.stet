@@ -61,6 +61,18 @@ pub inline fn pixel_at(rows: [Row], depth: Depth, steady_weight: u8, lane: Lane)
 // Stores as much of a pixel as a block of this depth holds.
 pub inline fn set_pixel(edit rows: [Row], depth: Depth, lane: Lane, values: Pixel) {
   require rows.size >= max_rows
+  claim every steady_weight: u8 {
+    if fits(values, depth, steady_weight) {
+      is_copy(pixel_at(rows, depth, steady_weight, lane), values)
+    }
+  }
+
+  claim if depth == slots { pixel_at(rows, slots, 0, lane) == values }
+  claim every row in 0..rows.size {
+    every other in 0..lanes {
+      (row < row_count(depth) and other == lane) or rows[row][other] == old rows[row][other]
+    }
+  }
 
   (rows[0][lane], rows[1][lane]) = (values[0].brightness, values[0].spread)
   if depth == calm { return }
@@ -84,6 +96,10 @@ pub inline fn vacant_lanes(rows: [Row]) -> u64 {
 
 // For each lane of a block with every slot, the least depth that would hold it.
 pub inline fn needed_depths(rows: [Row; max_rows], steady_weight: u8) -> Row {
+  claim every lane in 0..lanes {
+    fits(pixel_at(rows, slots, 0, lane), result[lane], steady_weight)
+  }
+
   var needed: Row = [0; lanes]
   for lane in 0..lanes {
     [a, b, c, d] = pixel_at(rows, slots, 0, lane)
@@ -113,6 +129,7 @@ pub inline fn learn(
   step: Step,
 ) -> (u64, Depth) {
   require before.size >= max_rows, after.size >= max_rows
+  claim result.1 >= depth
   claim if step.steady_weight >= pixel.background_weight {
     every lane in 0..lanes {
       is_plain_step(
@@ -150,7 +167,7 @@ pub spec fn is_plain_step(
   is_unusual == pixel.is_unusual(before, seen) and follows(before, after, seen, step.pace)
 }
 
-spec fn follows(before: Pixel, after: Pixel, seen: u8, pace: Pace) -> Bool {
+pub spec fn follows(before: Pixel, after: Pixel, seen: u8, pace: Pace) -> Bool {
   opaque
 
   (if is_real(before) { stands_for(after, pixel.learn(before, seen, pace)) })
@@ -167,6 +184,20 @@ spec fn is_real(values: Pixel) -> Bool {
 
 pub spec fn stands_for(stored: Pixel, plain: Pixel) -> Bool {
   is_real(stored) and pixel.is_same(stored, plain)
+}
+
+// Whether a block of this depth can store all of a pixel's values.
+pub spec fn fits(values: Pixel, depth: Int, steady_weight: u8) -> Bool {
+  [a, b, c, d] = values
+  (depth > 3 or d.weight == 0)
+    and (depth > 2 or c.weight == 0)
+    and (depth > calm or (b.weight == 0 and a.weight == steady_weight))
+}
+
+pub spec fn is_copy(stored: Pixel, values: Pixel) -> Bool {
+  stored[0] == values[0]
+    and pixel.is_same(stored, values)
+    and (is_real(stored) or not is_real(values))
 }
 
 pub spec fn is_vacant(stored: Pixel, steady_weight: u8) -> Bool {
@@ -289,7 +320,7 @@ inline fn replace_stalest(
   matched_weight: Row,
 ) -> Depth {
   proved require before.size >= max_rows, after.size >= max_rows, depth > calm
-  claim result > calm
+  claim result >= depth
   claim every lane in 0..lanes {
     is_mended(
       pixel_at(before, depth, 0, lane),

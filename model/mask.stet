@@ -22,6 +22,19 @@ pub type Strip { words: List<u64>, pub readonly count: Int }
 // A rectangle of a frame, whose top left pixel is (x, y), and how many of its pixels are unusual.
 pub data Patch { x: Int, y: Int, width: Int, height: Int, unusual_pixels: Int }
 
+pub spec fn bit_at(words: [u64], index: Int) -> Bool {
+  0 <= index < 64 * words.size and has_bit(words[index / 64], index % 64)
+}
+
+pub inline fn set_bit(edit words: [u64], index: Size) {
+  claim every other in 0..64 * words.size {
+    bit_at(words, other) == (other == index or bit_at(old words, other))
+  }
+
+  proof set_bit_if(words.get(index / 64) else 0, index % 64, true)
+  words[index / 64] |= u64(1) << (index % 64)
+}
+
 // Any bits after the last pixel are ignored.
 pub simd fn Strip.new(pixels: Size, take words: List<u64>) -> Strip {
   require pixels <= pixels_in_strip, words.size == pixels.ceil_div(64)

@@ -20,6 +20,8 @@ pub data TypicalValue { brightness: u8 = 0, spread: u8 = 0, weight: u8 = 0 }
 
 pub type Pixel = [TypicalValue; slots]
 
+pub const blank: Pixel = [TypicalValue {}; slots]
+
 // How much weight one frame adds to the value that it shows, and takes from each of the others.
 pub data Pace { gain: u8, fade: u8 }
 
@@ -31,6 +33,8 @@ pub fn is_unusual(pixel: Pixel, seen: u8) -> Bool {
 // The pixel after one more frame. The best match moves toward what's seen, or if nothing matches,
 // what's seen replaces the stalest value.
 pub fn learn(pixel: Pixel, seen: u8, pace: Pace) -> Pixel {
+  claim never panics
+
   [a, b, c, d] = pixel
   var next = [a.faded(pace.fade), b.faded(pace.fade), c.faded(pace.fade), d.faded(pace.fade)]
   if best_match(pixel, seen) is some(slot) {
@@ -46,10 +50,27 @@ pub fn learn(pixel: Pixel, seen: u8, pace: Pace) -> Pixel {
   next
 }
 
+// A picture's pixels after one more frame.
+pub spec fn learn_each(pixels: [Pixel], frame: [u8], pace: Pace) -> List<Pixel> {
+  opaque
+
+  require frame.size == pixels.size
+  claim result.size == pixels.size
+  claim every i in 0..pixels.size { result[i] == learn(pixels[i], frame[i], pace) }
+
+  range_list(0, pixels.size).map(i => learn(pixels[i], frame[i], pace))
+}
+
 // Whether two pixels have the same values in the same slots. What's left in an empty slot is never
 // used or shown.
 pub fn is_same(a: Pixel, b: Pixel) -> Bool {
   [0, 1, 2, 3].all(slot => a[slot] == b[slot] or (a[slot].weight == 0 and b[slot].weight == 0))
+}
+
+pub proof fn empty_slots_are_ignored(a: Pixel, b: Pixel, seen: u8, pace: Pace) {
+  require is_same(a, b)
+  claim is_unusual(a, seen) == is_unusual(b, seen)
+  claim is_same(learn(a, seen, pace), learn(b, seen, pace))
 }
 
 pub fn TypicalValue.matches(self, seen: u8) -> Bool {

@@ -93,3 +93,13 @@ proof fn replacing_is_plain(
 
   claim is_mended(before, reinforced, after, seen, pace, matched_weight)
 }
+
+pub proof fn keeps_standing_for(before: Pixel, after: Pixel, plain: Pixel, seen: u8, pace: Pace) {
+  about stands_for(before, plain), follows(before, after, seen, pace)
+  claim if stands_for(before, plain) and follows(before, after, seen, pace) {
+    stands_for(after, pixel.learn(plain, seen, pace))
+      and pixel.is_unusual(before, seen) == pixel.is_unusual(plain, seen)
+  } by {
+    pixel.empty_slots_are_ignored(before, plain, seen, pace)
+  }
+}
