@@ -6,11 +6,6 @@ import ./block { Step, lanes }
 import ./mask { Mask, Strip }
 import ./pixel { Pace, Pixel }
 
-// The first frame is background at once, so that the next ones have something to be compared with.
-// Without the margin, one miss would undo that, and a noisy sensor would look like a lighting
-// change.
-const first_gain = pixel.background_weight + 12
-
 // A new brightness joins the background after 4 sightings while learning, and after 16 later on.
 const learning_gain = 32
 const settled_gain = 8
@@ -31,6 +26,23 @@ pub type Background {
   // A second copy of 64 scattered pixels, if there's more than one band.
   sample: Band? = none,
 }
+  claim every each in @bands { each.steady_weight == @steady_weight }
+  claim if @sample is some(sample) { sample.steady_weight == @steady_weight }
+
+// What the plain version has learned of a pixel from the same frames.
+pub spec fn Background.plain(self, index: Int) -> Pixel {
+  if @age == 0 { pixel.blank } else { plain_in(@bands, index) }
+}
+
+spec fn plain_in(bands: [Band], index: Int) -> Pixel {
+  each = bands.get(index / band.max_pixels) else return pixel.blank
+  each.plain.get(index % band.max_pixels) else pixel.blank
+}
+
+// Whether a mask has just the pixels that the plain version finds unusual.
+pub spec fn Background.finds(self, frame: [u8], unusual: Mask) -> Bool {
+  every i, seen in frame { unusual.has(i) == pixel.is_unusual(@plain(i), seen) }
+}
 
 pub fn Background.new(learning_frames: FrameCount) -> Background { Background { learning_frames } }
 
@@ -43,10 +55,14 @@ pub fn Background.stage(self) -> Stage {
 // Returns the pixels that were unusual before this frame was learned.
 pub fn Background.learn(edit self, frame: [u8], width: Size, height: Size) -> Mask {
   require frame.size == width * height
+  claim result.width == width, result.height == height, (old self).finds(frame, result)
+  claim every i, seen in frame {
+    @plain(i) == pixel.learn((old self).plain(i), seen, (old self).pace())
+  }
 
-  step = @step()
-  strips = if @age == 0 { @learn_first(frame) } else { @learn_next(frame, step) }
-  @steady_weight = step.next_steady_weight()
+  claim @age == old @age + 1, @learning_frames == old @learning_frames
+
+  strips = if @age == 0 { @learn_first(frame) } else { @learn_next(frame, @step()) }
   @age += 1
   mask.from_strips(width, height, strips)
 }
@@ -54,6 +70,7 @@ pub fn Background.learn(edit self, frame: [u8], width: Size, height: Size) -> Ma
 // Returns the mask that `learn` would, but stores nothing.
 pub fn Background.compare(self, frame: [u8], width: Size, height: Size) -> Mask {
   require @age > 0, frame.size == width * height
+  claim result.width == width, result.height == height, @finds(frame, result)
 
   strips = parallel.filled_by(@bands.size, number => {
     @bands[number].compare(frame.chunk_up_to(number, band.max_pixels), @step())
@@ -79,23 +96,54 @@ fn sample_of(frame: [u8]) -> List<u8> {
 }
 
 fn Background.learn_first(edit self, frame: [u8]) -> List<Strip> {
-  parts = frame.chunks(band.max_pixels).list()
-  @bands = parallel.map(parts, pixels => Band.new(pixels))
-  if @bands.size > 1 { @sample = Band.new(sample_of(frame)) }
-  parts.map(
-    pixels => Strip.new(pixels.size, List.filled(pixels.size.ceil_div(64), u64.max_value()))
-  )
+  claim every i, seen in frame { plain_in(@bands, i) == pixel.first_seen(seen) }
+  claim every i in 0..result.size * band.max_pixels {
+    mask.strips_have(result, i) == (i < frame.size)
+  }
+
+  count = frame.size.ceil_div(band.max_pixels)
+  @bands = parallel.filled_by(count, number => Band.new(frame.chunk_up_to(number, band.max_pixels)))
+  prove every number, each in @bands {
+    each.has_only_seen(frame.chunk_up_to(number, band.max_pixels))
+  }
+
+  prove every i, seen in frame { plain_in(@bands, i) == pixel.first_seen(seen) } by {
+    prove frame.chunk_up_to(i / band.max_pixels, band.max_pixels)[i % band.max_pixels] == seen
+  }
+
+  @sample = if count > 1 { Band.new(sample_of(frame)) } else { none }
+  @steady_weight = pixel.first_weight
+  List.filled_by(count, number => Strip.full(frame.chunk_up_to(number, band.max_pixels).size))
 }
 
 fn Background.learn_next(edit self, frame: [u8], step: Step) -> List<Strip> {
+  require @bands.size == frame.size.ceil_div(band.max_pixels)
+  proved require step.steady_weight == @steady_weight
+  claim every i, seen in frame {
+    plain_in(@bands, i) == pixel.learn(plain_in(old @bands, i), seen, step.pace)
+  }
+
+  claim every i in 0..result.size * band.max_pixels {
+    mask.strips_have(result, i)
+      == (i < frame.size and pixel.is_unusual(plain_in(old @bands, i), frame[i]))
+  }
+
   if edit @sample is some(sample) { _ = sample.learn(sample_of(frame), step) }
 
   var strips = List.filled(@bands.size, Strip.new(0, []))
+  spec before = @bands
   edit bands = @bands[..]
   parallel.each_index(bands.size, number => {
+    invariant every later in number..bands.size { identical(bands[later], before[later]) }
+    invariant every done in 0..number {
+      pixels = frame.chunk_up_to(done, band.max_pixels)
+      before[done].finds(pixels, strips[done]) and bands[done].follows(before[done], pixels, step)
+    }
+
     strips[number] = bands[number].learn(frame.chunk_up_to(number, band.max_pixels), step)
   })
 
+  @steady_weight = step.next_steady_weight()
   strips
 }
 
@@ -103,6 +151,8 @@ pub fn Background.forget(edit self) { self = Background.new(@learning_frames) }
 
 // None until a frame has been learned.
 pub fn Background.pixel(self, index: Size) -> Pixel? {
+  claim pixel.is_same(result else pixel.blank, @plain(index))
+
   if @age == 0 { return none }
   @bands[index / band.max_pixels].pixel(index % band.max_pixels, @steady_weight)
 }
@@ -113,9 +163,9 @@ fn Background.step(self) -> Step {
 }
 
 // Weights fade on every other frame, so a settled value gains if it's in more than 1 frame in 17.
-fn Background.pace(self) -> Pace {
+pub fn Background.pace(self) -> Pace {
   gain: u8 = match @stage() {
-    :blank => first_gain
+    :blank => pixel.first_weight
     :learning => learning_gain
     :settled => settled_gain
   }

@@ -113,6 +113,10 @@ pub inline fn needed_depths(rows: [Row; max_rows], steady_weight: u8) -> Row {
 // A bit for each lane that wouldn't fit in a shallower block.
 pub inline fn deepest_lanes(rows: [Row], depth: Depth, steady_weight: u8) -> u64 {
   require rows.size >= max_rows, depth > calm
+  claim every lane in 0..lanes {
+    has_bit(result, lane)
+      == not fits(pixel_at(rows, depth, steady_weight, lane), depth - 1, steady_weight)
+  }
 
   occupied = masks.bitmask_x64(lane => rows[3 * Int(depth) - 1][lane] != 0)
   if depth > 2 { return occupied }

@@ -22,6 +22,8 @@ pub type Strip { words: List<u64>, pub readonly count: Int }
 // A rectangle of a frame, whose top left pixel is (x, y), and how many of its pixels are unusual.
 pub data Patch { x: Int, y: Int, width: Int, height: Int, unusual_pixels: Int }
 
+pub spec fn Strip.has(self, index: Int) -> Bool { bit_at(@words, index) }
+
 pub spec fn bit_at(words: [u64], index: Int) -> Bool {
   0 <= index < 64 * words.size and has_bit(words[index / 64], index % 64)
 }
@@ -38,6 +40,7 @@ pub inline fn set_bit(edit words: [u64], index: Size) {
 // Any bits after the last pixel are ignored.
 pub simd fn Strip.new(pixels: Size, take words: List<u64>) -> Strip {
   require pixels <= pixels_in_strip, words.size == pixels.ceil_div(64)
+  claim every i in 0..pixels_in_strip { result.has(i) == (i < pixels and bit_at(words, i)) }
 
   if pixels % 64 > 0 { words[words.size - 1] &= low_bits(pixels % 64) }
   var count = 0
@@ -45,10 +48,25 @@ pub simd fn Strip.new(pixels: Size, take words: List<u64>) -> Strip {
   Strip { words, count }
 }
 
+pub fn Strip.full(pixels: Size) -> Strip {
+  require pixels <= pixels_in_strip
+  claim every i in 0..pixels_in_strip { result.has(i) == (i < pixels) }
+
+  Strip.new(pixels, List.filled(pixels.ceil_div(64), u64.max_value()))
+}
+
 pub fn from_strips(width: Size, height: Size, take strips: List<Strip>) -> Mask {
   require strips.size == (width * height).ceil_div(pixels_in_strip)
 
   Mask { width, height, strips }
+}
+
+// Whether the pixel at this index of a frame is unusual.
+pub spec fn Mask.has(self, index: Int) -> Bool { strips_have(@strips, index) }
+
+pub spec fn strips_have(strips: [Strip], index: Int) -> Bool {
+  0 <= index < strips.size * pixels_in_strip
+    and strips[index / pixels_in_strip].has(index % pixels_in_strip)
 }
 
 pub fn Mask.is_unusual(self, x: Int, y: Int) -> Bool {

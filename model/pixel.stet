@@ -14,6 +14,11 @@ pub const max_spread = 24
 pub const background_weight = 128
 const max_weight = 255
 
+// The first frame is background at once, so that the next ones have something to be compared with.
+// Without the margin, one miss would undo that, and a noisy sensor would look like a lighting
+// change.
+pub const first_weight = background_weight + 12
+
 // A brightness that a pixel has seen. It matches anything within `spread` of it. Its weight rises
 // when it's the best match and fades when it isn't, and a weight of 0 marks an empty slot.
 pub data TypicalValue { brightness: u8 = 0, spread: u8 = 0, weight: u8 = 0 }
@@ -48,6 +53,19 @@ pub fn learn(pixel: Pixel, seen: u8, pace: Pace) -> Pixel {
   }
 
   next
+}
+
+// A pixel after its first frame.
+pub spec fn first_seen(seen: u8) -> Pixel {
+  claim result == learn(blank, seen, Pace { gain: first_weight, fade: 0 })
+
+  empty = TypicalValue {}
+  [
+    TypicalValue { brightness: seen, spread: first_spread, weight: first_weight },
+    empty,
+    empty,
+    empty,
+  ]
 }
 
 // A picture's pixels after one more frame.
