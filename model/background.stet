@@ -97,6 +97,7 @@ fn sample_of(frame: [u8]) -> List<u8> {
 
 fn Background.learn_first(edit self, frame: [u8]) -> List<Strip> {
   claim every i, seen in frame { plain_in(@bands, i) == pixel.first_seen(seen) }
+  claim mask.strips_fit(result, frame.size)
   claim every i in 0..result.size * band.max_pixels {
     mask.strips_have(result, i) == (i < frame.size)
   }
@@ -123,6 +124,7 @@ fn Background.learn_next(edit self, frame: [u8], step: Step) -> List<Strip> {
     plain_in(@bands, i) == pixel.learn(plain_in(old @bands, i), seen, step.pace)
   }
 
+  claim mask.strips_fit(result, frame.size)
   claim every i in 0..result.size * band.max_pixels {
     mask.strips_have(result, i)
       == (i < frame.size and pixel.is_unusual(plain_in(old @bands, i), frame[i]))

@@ -138,7 +138,7 @@ pub fn Band.compare(self, pixels: [u8], step: Step) -> Strip {
 
 // Whether a strip has just the pixels that the plain version finds unusual.
 pub spec fn Band.finds(self, pixels: [u8], strip: Strip) -> Bool {
-  pixels.size <= @plain.size and every i in 0..max_pixels {
+  pixels.size <= @plain.size and strip.fits(pixels.size) and every i in 0..max_pixels {
     strip.has(i) == (i < pixels.size and pixel.is_unusual(@plain[i], pixels[i]))
   }
 }

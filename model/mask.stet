@@ -1,5 +1,7 @@
 // The unusual pixels of a frame, and the search for a place where they crowd together.
 
+part proofs/mask
+
 import masks
 import parallel
 
@@ -15,14 +17,27 @@ pub const pixels_in_strip = 64 * words_in_strip
 // One bit for each pixel, row by row. It's in strips so that each core can make its own, since
 // passing memory between cores is slow. Every strip but the last is full.
 pub type Mask { pub readonly width: Size, pub readonly height: Size, strips: List<Strip> }
+  claim @strips.size == (@width * @height).ceil_div(pixels_in_strip)
+  claim strips_fit(@strips, @width * @height)
 
 // Pixel i is bit i % 64 of word i / 64. The bits after the last pixel are 0.
 pub type Strip { words: List<u64>, pub readonly count: Int }
+  claim @count == range_list(0, pixels_in_strip).count(i => bit_at(@words, i))
 
 // A rectangle of a frame, whose top left pixel is (x, y), and how many of its pixels are unusual.
 pub data Patch { x: Int, y: Int, width: Int, height: Int, unusual_pixels: Int }
 
 pub spec fn Strip.has(self, index: Int) -> Bool { bit_at(@words, index) }
+
+pub spec fn Strip.fits(self, pixels: Int) -> Bool {
+  @words.size == pixels.ceil_div(64) and every i in pixels..pixels_in_strip { not @has(i) }
+}
+
+pub spec fn strips_fit(strips: [Strip], pixels: Int) -> Bool {
+  every number, strip in strips {
+    strip.fits(min(pixels - number * pixels_in_strip, pixels_in_strip))
+  }
+}
 
 pub spec fn bit_at(words: [u64], index: Int) -> Bool {
   0 <= index < 64 * words.size and has_bit(words[index / 64], index % 64)
@@ -40,16 +55,20 @@ pub inline fn set_bit(edit words: [u64], index: Size) {
 // Any bits after the last pixel are ignored.
 pub simd fn Strip.new(pixels: Size, take words: List<u64>) -> Strip {
   require pixels <= pixels_in_strip, words.size == pixels.ceil_div(64)
+  claim result.fits(pixels)
   claim every i in 0..pixels_in_strip { result.has(i) == (i < pixels and bit_at(words, i)) }
 
   if pixels % 64 > 0 { words[words.size - 1] &= low_bits(pixels % 64) }
   var count = 0
   for word in words { count += word.count_ones() }
+  proof counting_words(words, words.size)
+  proof range_list_join(0, 64 * words.size, pixels_in_strip)
   Strip { words, count }
 }
 
 pub fn Strip.full(pixels: Size) -> Strip {
   require pixels <= pixels_in_strip
+  claim result.fits(pixels)
   claim every i in 0..pixels_in_strip { result.has(i) == (i < pixels) }
 
   Strip.new(pixels, List.filled(pixels.ceil_div(64), u64.max_value()))
@@ -57,6 +76,7 @@ pub fn Strip.full(pixels: Size) -> Strip {
 
 pub fn from_strips(width: Size, height: Size, take strips: List<Strip>) -> Mask {
   require strips.size == (width * height).ceil_div(pixels_in_strip)
+  proved require strips_fit(strips, width * height)
 
   Mask { width, height, strips }
 }
@@ -69,8 +89,13 @@ pub spec fn strips_have(strips: [Strip], index: Int) -> Bool {
     and strips[index / pixels_in_strip].has(index % pixels_in_strip)
 }
 
+pub spec fn Mask.count_between(self, from: Int, to: Int) -> Int {
+  range_list(from, to).count(i => @has(i))
+}
+
 pub fn Mask.is_unusual(self, x: Int, y: Int) -> Bool {
   require 0 <= x < @width, 0 <= y < @height
+  claim result == @has(y * @width + x)
 
   index = y * @width + x
   word = @strips[index / pixels_in_strip].words[index / 64 % words_in_strip]
@@ -78,14 +103,39 @@ pub fn Mask.is_unusual(self, x: Int, y: Int) -> Bool {
 }
 
 // How many pixels are unusual.
-pub fn Mask.count(self) -> Int { @strips.sum(strip => strip.count) }
+pub fn Mask.count(self) -> Int {
+  claim result == @count_between(0, @width * @height)
+
+  proof counting_strips(self, 0, @strips.size)
+  proof range_list_join(0, @width * @height, @strips.size * pixels_in_strip)
+  prove every i in @width * @height..@strips.size * pixels_in_strip { not @has(i) }
+  @strips.sum(strip => strip.count)
+}
 
 // The mask as a picture, laid out like a frame: 255 where a pixel is unusual, and 0 elsewhere.
 pub simd fn Mask.to_bytes(self) -> List<u8> {
+  claim result.size == @width * @height
+  claim every i, byte in result {
+    byte == if @has(i) { 255 } else { 0 }
+  }
+
   var bytes = List<u8>()
   bytes.reserve_exact((@width * @height).round_up(64))
-  for strip in @strips {
-    for word in strip.words { bytes.extend(unpacked(word)) }
+  for number, strip in @strips {
+    invariant bytes.size == min(number * pixels_in_strip, (@width * @height).ceil_div(64) * 64)
+    invariant every i, byte in bytes {
+      byte == if @has(i) { 255 } else { 0 }
+    }
+
+    for index, word in strip.words {
+      invariant bytes.size == number * pixels_in_strip + 64 * index
+      invariant every i, byte in bytes {
+        byte == if @has(i) { 255 } else { 0 }
+      }
+
+      prove every i in bytes.size..bytes.size + 64 { @has(i) == has_bit(word, i - bytes.size) }
+      bytes.extend(unpacked(word))
+    }
   }
 
   bytes.truncate(@width * @height)
@@ -93,6 +143,10 @@ pub simd fn Mask.to_bytes(self) -> List<u8> {
 }
 
 inline fn unpacked(word: u64) -> [u8; 64] {
+  claim every bit in 0..64 {
+    result[bit] == if has_bit(word, bit) { 255 } else { 0 }
+  }
+
   var bytes = [u8(0); 64]
   for bit in 0..64 {
     bytes[bit] = if (word >> bit) & 1 == 1 { 255 } else { 0 }
