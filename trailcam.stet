@@ -5,7 +5,7 @@ pub module
 
 import ./model/background { Background, Stage }
 import ./model/mask
-import ./model/pixel
+import ./model/pixel { Pixel }
 
 pub type Mask = mask.Mask
 pub type Patch = mask.Patch
@@ -106,6 +106,8 @@ pub fn Camera.new(width: Int, height: Int, settings: Settings = Settings {}) -> 
 // Judges a frame against the background for its light, and then learns from it. A frame has one
 // byte of brightness for each pixel, row by row. Give them in the order that they were taken.
 pub fn Camera.observe(edit self, frame: [u8], light: Light) -> Verdict fails WrongFrameSize {
+  spec before = (old self).background(light)
+
   claim fails == (frame.size != @width * @height)
   claim if fails { identical(self, old self) }
 
@@ -122,6 +124,31 @@ pub fn Camera.observe(edit self, frame: [u8], light: Light) -> Verdict fails Wro
       } else {
         max((old self).frames_to_learn(light) - 1, 0)
       }
+  }
+
+  // The mask and the stored values are the plain version's. Nothing here depends on the sample, so
+  // its guess can't alter an answer.
+  claim if succeeds {
+    result.mask.width == @width
+      and result.mask.height == @height
+      and before.finds(frame, result.mask)
+  }
+
+  claim if succeeds and result.reason is not :lighting_change {
+    every i, seen in frame {
+      @plain(light, i) == pixel.learn(before.plain(i), seen, before.pace())
+    }
+  }
+
+  // A lighting change is always noticed, and wipes what was learned.
+  claim if succeeds {
+    (result.reason is :lighting_change)
+      == (before.age > 0
+        and result.mask.count_between(0, frame.size) * 100 >= frame.size * @lighting_change_percent)
+  }
+
+  claim if succeeds {
+    @age(light) == if result.reason is :lighting_change { 0 } else { before.age + 1 }
   }
 
   pixels = @width * @height
@@ -150,10 +177,19 @@ pub fn Camera.frames_to_learn(self, light: Light) -> Int { @background(light).fr
 // The values that a pixel has stored for this light, of which there are at most four.
 pub fn Camera.typical_values(self, light: Light, x: Int, y: Int) -> List<TypicalValue> {
   require 0 <= x < @width, 0 <= y < @height
+  claim result == @plain(light, y * @width + x).filter(value => value.weight > 0)
 
   values = @background(light).pixel(y * @width + x) else return []
   values.filter(value => value.weight > 0)
 }
+
+// What the plain version has learned of a pixel, from the frames in this light.
+internal spec fn Camera.plain(self, light: Light, index: Int) -> Pixel {
+  @background(light).plain(index)
+}
+
+// How many frames in this light have been learned, since the start or the last lighting change.
+internal spec fn Camera.age(self, light: Light) -> Int { @background(light).age }
 
 fn Camera.background(self, light: Light) -> edit Background {
   match light {
