@@ -1,6 +1,6 @@
 // The unusual pixels of a frame, and the search for a place where they crowd together.
 
-part proofs/mask
+part proofs/mask, proofs/cells
 
 import masks
 import parallel
@@ -91,6 +91,27 @@ pub spec fn strips_have(strips: [Strip], index: Int) -> Bool {
 
 pub spec fn Mask.count_between(self, from: Int, to: Int) -> Int {
   range_list(from, to).count(i => @has(i))
+}
+
+// How many pixels of a rectangle are unusual, leaving out any that are past the frame's edges.
+pub spec fn Mask.count_in(self, left: Int, top: Int, width: Int, height: Int) -> Int {
+  opaque
+
+  @count_in_rows(
+    min(top, @height),
+    min(top + height, @height),
+    min(left, @width),
+    min(left + width, @width),
+  )
+}
+
+spec fn Mask.count_in_rows(self, top: Int, bottom: Int, left: Int, right: Int) -> Int {
+  decreases max(bottom - top, 0)
+  claim result >= 0
+
+  if bottom <= top { return 0 }
+  start = (bottom - 1) * @width
+  @count_in_rows(top, bottom - 1, left, right) + @count_between(start + left, start + right)
 }
 
 pub fn Mask.is_unusual(self, x: Int, y: Int) -> Bool {
@@ -204,33 +225,73 @@ fn cell_rows(mask: Mask, first_row: Size, rows: Size, cell_side: Size) -> List<L
 // Counts the unusual pixels in one row of cells. An empty cell follows the last, as its neighbor.
 // Most of a mask's words are 0, so this only visits the others.
 simd fn cell_counts(mask: Mask, row: Size, cell_side: Size) -> List<Int> {
+  require cell_side >= 1
+  claim is_cell_row(result, mask, row, cell_side)
+
   var counts = List.filled(mask.width.ceil_div(cell_side) + 1, 0)
   start = min(row * cell_side, mask.height) * mask.width
   end = min((row + 1) * cell_side, mask.height) * mask.width
+  spec cells = Cells { mask, side: cell_side, start, end }
+  proof skipping(counts, cells, 0, start / pixels_in_strip * pixels_in_strip)
   for number in start / pixels_in_strip..end.ceil_div(pixels_in_strip) {
+    invariant cells.are_counted(counts, number * pixels_in_strip)
+
     origin = number * pixels_in_strip
     words = mask.strips[number].words.first_items((end - origin).ceil_div(64))
+    prove cells.are_in(words, origin)
+    spec var done = max(start - origin, 0) / 64
+    proof skipping(counts, cells, origin, origin + 64 * done)
     for group in max(start - origin, 0) / 64..words.size by 64 {
+      invariant done == min(group, words.size), cells.are_counted(counts, origin + 64 * done)
+
       var pending = nonzero_words(words[group..])
       while pending != 0 {
+        invariant group <= done <= min(group + 64, words.size),
+          cells.are_counted(counts, origin + 64 * done)
+        invariant every k in 0..64 {
+          has_bit(pending, k) == (done <= group + k < words.size and words[group + k] != 0)
+        }
+
         index = group + masks.first_set_bit(pending)
+        prove every k in done..index { words[k] == 0 } by { prove not has_bit(pending, k - group) }
+        proof skipping_words(counts, cells, words, origin, done, index)
         pending = masks.clear_first_set_bit(pending)
         first = origin + index * 64
-        inside = low_bits(min(end - first, 64)) & ~low_bits(max(start - first, 0))
-        add_word(edit counts, words[index] & inside, first, mask.width, cell_side)
+        word = bits_between(words[index], max(start - first, 0), min(end - first, 64))
+        spec earlier = counts
+        add_word(edit counts, word, first, mask.width, cell_side)
+        proof adding_a_word(earlier, counts, cells, words, origin, index, word)
+        spec done = index + 1
       }
+
+      prove every k in done..min(group + 64, words.size) { words[k] == 0 } by {
+        prove not has_bit(pending, k - group)
+      }
+
+      proof skipping_words(counts, cells, words, origin, done, min(group + 64, words.size))
+      spec done = min(group + 64, words.size)
     }
+
+    proof skipping(counts, cells, origin + 64 * done, origin + pixels_in_strip)
   }
 
+  proof finishing_a_row(counts, cells, row, end.ceil_div(pixels_in_strip) * pixels_in_strip)
   counts
 }
 
 // A bit for each of the first 64 words that isn't 0.
 inline fn nonzero_words(words: [u64]) -> u64 {
+  claim every k in 0..64 { has_bit(result, k) == (k < words.size and words[k] != 0) }
+
   if words.size >= 64 { return masks.bitmask_x64(index => words[index] != 0) }
 
   var found: u64 = 0
-  for index, word in words { found |= u64(Int(word != 0)) << index }
+  for index, word in words {
+    invariant every k in 0..64 { has_bit(found, k) == (k < index and words[k] != 0) }
+
+    found |= u64(Int(word != 0)) << index
+  }
+
   found
 }
 
@@ -239,22 +300,49 @@ type Run = Int where it >= 1
 
 // Adds the bits of a word that begins at the pixel `start` to the counts of their columns.
 inline fn add_word(edit counts: [Int], word: u64, start: Size, width: Size, cell_side: Size) {
+  spec placed = PlacedWord { word, start, width, side: cell_side }
+
+  claim placed.is_added(old counts, counts, 64)
+
+  proof starting_a_word(placed, counts, word.trailing_zeros())
   if word == 0 { return }
 
   var bits = word >> word.trailing_zeros(), x = (start + word.trailing_zeros()) % width
   var column = x / cell_side, remaining = bits.bit_width()
+  spec var done = word.trailing_zeros()
+  proof shifting(word, done)
+  proof highest_bit(bits)
   loop {
     decreases remaining
+    invariant done >= 0, remaining >= 0, done + remaining <= 64, width > 0, cell_side > 0
+    invariant x == (start + done) % width, column == x / cell_side
+    invariant every k in 0..64 { has_bit(bits, k) == has_bit(word, done + k) }
+    invariant every k in remaining..64 { not has_bit(bits, k) }
+    invariant placed.is_added(old counts, counts, done)
 
     right = min((column + 1) * cell_side, width)
     run: Run = right - x
+    proof crossing_a_cell(start + done, width, cell_side)
     if run >= remaining { break }
-    counts[column] += (bits & low_bits(run)).count_ones()
+    spec earlier = counts
+    part = bits_between(bits, 0, run)
+    counts[column] += part.count_ones()
+    proof adding_a_run(placed, old counts, earlier, counts, done, run, part, column)
+    proof shifting(bits, run)
+    spec done += run
     (bits, remaining) = (bits >> run, remaining - run)
     (x, column) = if right == width { (0, 0) } else { (right, column + 1) }
   }
 
+  spec earlier = counts
   counts[column] += bits.count_ones()
+  proof adding_a_run(placed, old counts, earlier, counts, done, 64 - done, bits, column)
+}
+
+inline fn bits_between(word: u64, from: Int, to: Int) -> u64 {
+  claim every k in 0..64 { has_bit(result, k) == (from <= k < to and has_bit(word, k)) }
+
+  word & low_bits(to) & ~low_bits(from)
 }
 
 fn low_bits(count: Int) -> u64 {
