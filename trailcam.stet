@@ -79,6 +79,7 @@ pub type Camera {
   infrared: Background,
 }
   claim @daylight.learning_frames == @infrared.learning_frames
+  claim @visitor_side >= 1
 
 pub fn Camera.new(width: Int, height: Int, settings: Settings = Settings {}) -> Camera
     fails SetupError {
@@ -149,6 +150,19 @@ pub fn Camera.observe(edit self, frame: [u8], light: Light) -> Verdict fails Wro
 
   claim if succeeds {
     @age(light) == if result.reason is :lighting_change { 0 } else { before.age + 1 }
+  }
+
+  // A frame is only thrown away if no patch has a visitor's worth of unusual pixels. Once learning
+  // is over, it's only kept for a lighting change or for such a patch, and the busiest is named.
+  claim if succeeds {
+    match result.reason {
+      :background => result.mask.no_patch_exceeds(@visitor_side * @visitor_side - 1, @visitor_side)
+      :visitor(patch) => result.mask.shows(patch, @visitor_side)
+        and patch.unusual_pixels >= @visitor_side * @visitor_side
+        and result.mask.no_patch_exceeds(patch.unusual_pixels, @visitor_side)
+      :learning => before.frames_to_learn() > 0
+      :lighting_change => true
+    }
   }
 
   pixels = @width * @height

@@ -1,6 +1,6 @@
 // The unusual pixels of a frame, and the search for a place where they crowd together.
 
-part proofs/mask, proofs/cells
+part proofs/mask, proofs/cells, proofs/patches
 
 import masks
 import parallel
@@ -83,6 +83,12 @@ pub fn from_strips(width: Size, height: Size, take strips: List<Strip>) -> Mask 
 
 // Whether the pixel at this index of a frame is unusual.
 pub spec fn Mask.has(self, index: Int) -> Bool { strips_have(@strips, index) }
+
+pub spec fn Mask.has_point(self, x: Int, y: Int) -> Bool {
+  opaque
+
+  @has(y * @width + x)
+}
 
 pub spec fn strips_have(strips: [Strip], index: Int) -> Bool {
   0 <= index < strips.size * pixels_in_strip
@@ -176,16 +182,54 @@ inline fn unpacked(word: u64) -> [u8; 64] {
   bytes
 }
 
+// How many pixels are unusual in the patch of two by two cells that starts with this one.
+pub spec fn Mask.count_in_patch(self, column: Int, row: Int, cell_side: Int) -> Int {
+  opaque
+
+  @count_in(column * cell_side, row * cell_side, 2 * cell_side, 2 * cell_side)
+}
+
+pub spec fn Mask.no_patch_exceeds(self, limit: Int, cell_side: Int) -> Bool {
+  cell_side >= 1 and every row in 0..@height.ceil_div(cell_side) {
+    every column in 0..@width.ceil_div(cell_side) {
+      @count_in_patch(column, row, cell_side) <= limit
+    }
+  }
+}
+
+// Whether a patch lies in the frame, is at most two cells each way, and has the count that it says.
+pub spec fn Mask.shows(self, patch: Patch, cell_side: Int) -> Bool {
+  0 <= patch.x
+    and patch.width == min(2 * cell_side, @width - patch.x)
+    and 0 <= patch.y
+    and patch.height == min(2 * cell_side, @height - patch.y)
+    and patch.unusual_pixels == @count_in(patch.x, patch.y, patch.width, patch.height)
+}
+
+// Whether a square lies in the frame, and all of its pixels are unusual.
+pub spec fn Mask.has_square(self, left: Int, top: Int, side: Int) -> Bool {
+  0 <= left <= @width - side and 0 <= top <= @height - side and every y in top..top + side {
+    every x in left..left + side { @has_point(x, y) }
+  }
+}
+
 // No patch has more unusual pixels than this, which is found from the strips' counts alone.
 pub fn patch_limit(mask: Mask, cell_side: Size) -> Int {
+  require cell_side >= 1
+  claim mask.no_patch_exceeds(result, cell_side)
+
   strips_in_patch = (2 * cell_side * mask.width).ceil_div(pixels_in_strip) + 1
   var total = 0, most = 0
   for number, strip in mask.strips {
+    invariant total == window_count(mask, number, strips_in_patch)
+    invariant every end in 0..=number { window_count(mask, end, strips_in_patch) <= most }
+
     total += strip.count
     if number >= strips_in_patch { total -= mask.strips[number - strips_in_patch].count }
     most = max(most, total)
   }
 
+  proof windows_cover_patches(mask, cell_side, strips_in_patch, most)
   most
 }
 
@@ -193,28 +237,50 @@ pub fn patch_limit(mask: Mask, cell_side: Size) -> Int {
 // most unusual pixels. The patches overlap, so anything the size of a cell lies wholly inside one.
 pub fn busiest_patch(mask: Mask, cell_side: Size) -> Patch {
   require cell_side >= 1
+  claim mask.shows(result, cell_side), mask.no_patch_exceeds(result.unusual_pixels, cell_side)
 
   var left = 0, top = 0, most = 0
   rows = mask.height.ceil_div(cell_side)
+  spec var searched = 0
   for first_row in 0..rows by rows_in_batch {
+    invariant searched == min(first_row, rows), rows_are_within(mask, searched, cell_side, most)
+    invariant is_candidate(mask, left, top, cell_side, most)
+
     counts = cell_rows(mask, first_row, min(rows_in_batch, rows - first_row) + 1, cell_side)
     for row in 0..counts.size - 1 {
+      invariant searched == first_row + row, rows_are_within(mask, searched, cell_side, most)
+      invariant is_candidate(mask, left, top, cell_side, most)
+
       (upper, lower) = (counts[row][..], counts[row + 1][..])
+      prove is_cell_row(upper, mask, searched, cell_side),
+        is_cell_row(lower, mask, searched + 1, cell_side)
       for column in 0..upper.size - 1 {
+        invariant rows_are_within(mask, searched, cell_side, most)
+        invariant every done in 0..column { mask.count_in_patch(done, searched, cell_side) <= most }
+        invariant is_candidate(mask, left, top, cell_side, most)
+
         count = upper[column] + upper[column + 1] + lower[column] + lower[column + 1]
+        proof a_patch_is_four_cells(mask, column, searched, cell_side)
+        prove count == mask.count_in_patch(column, searched, cell_side)
         if count > most {
           (left, top, most) = (column * cell_side, (first_row + row) * cell_side, count)
         }
       }
+
+      spec searched += 1
     }
   }
 
+  proof the_last_candidate_is_counted(mask, left, top, cell_side, most)
   width = min(2 * cell_side, mask.width - left)
   height = min(2 * cell_side, mask.height - top)
   Patch { x: left, y: top, width, height, unusual_pixels: most }
 }
 
 fn cell_rows(mask: Mask, first_row: Size, rows: Size, cell_side: Size) -> List<List<Int>> {
+  claim result.size == rows
+  claim every row, counts in result { is_cell_row(counts, mask, first_row + row, cell_side) }
+
   if mask.strips.size < strips_worth_threads {
     List.filled_by(rows, row => cell_counts(mask, first_row + row, cell_side))
   } else {
