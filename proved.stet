@@ -1,7 +1,8 @@
 // Rules about runs of frames. This file is only here for its proofs, and users can't import it.
 
-import ./model/pixel { Pace }
-import ./trailcam { Camera, Light, Settings }
+import ./model/mask
+import ./model/pixel { Pace, Pixel }
+import ./trailcam { Camera, Light, Settings, Verdict }
 
 pub data Shot { frame: List<u8>, light: Light }
 
@@ -110,4 +111,120 @@ pub fn a_clear_visitor_is_unusual(
   }
 
   pixel.is_unusual(values, visitor)
+}
+
+// Whether a pixel of a shot is more than 24 levels darker than in all the earlier ones in its
+// light, or that much brighter.
+spec fn stands_out(shot: Shot, past: [Shot], index: Int) -> Bool {
+  is_beyond(shot, past, index, :darker) or is_beyond(shot, past, index, :brighter)
+}
+
+type Direction = darker | brighter
+
+spec fn is_beyond(shot: Shot, past: [Shot], index: Int, direction: Direction) -> Bool {
+  0 <= index < shot.frame.size and every earlier in past {
+    if earlier.light == shot.light and earlier.frame.size == shot.frame.size {
+      is_clearly(direction, shot.frame[index], earlier.frame[index])
+    }
+  }
+}
+
+spec fn is_clearly(direction: Direction, seen: u8, other: u8) -> Bool {
+  match direction {
+    :darker => seen + 24 < other
+    :brighter => seen > other + 24
+  }
+}
+
+spec fn cannot_hide(values: Pixel, direction: Direction, visitor: u8) -> Bool {
+  opaque
+
+  every value in values {
+    value.weight == 0 or (value.spread <= 24 and is_clearly(direction, visitor, value.brightness))
+  }
+}
+
+proof fn still_cannot_hide(values: Pixel, direction: Direction, visitor: u8, seen: u8, pace: Pace) {
+  about cannot_hide(values, direction, visitor), pixel.learn(values, seen, pace)
+  claim if cannot_hide(values, direction, visitor) and is_clearly(direction, visitor, seen) {
+    cannot_hide(pixel.learn(values, seen, pace), direction, visitor)
+  }
+}
+
+// A new camera's verdict on a shot, after all of the earlier ones.
+fn last_verdict(edit camera: Camera, past: [Shot], shot: Shot) -> Verdict {
+  proved require camera.age(shot.light) == 0, shot.frame.size == camera.width * camera.height
+  claim succeeds and every i in 0..shot.frame.size {
+    if stands_out(shot, past, i) { result.mask.has(i) }
+  }
+
+  for earlier in past {
+    invariant camera.width == old camera.width, camera.height == old camera.height
+    invariant every i, seen in shot.frame {
+      every direction: Direction {
+        if is_beyond(shot, past, i, direction) {
+          cannot_hide(camera.plain(shot.light, i), direction, seen)
+        }
+      }
+    }
+
+    _ = camera.observe(earlier.frame, earlier.light) catch _ { continue }
+  }
+
+  camera.observe(shot.frame, shot.light)
+}
+
+// Whatever a camera has seen before, it keeps a square visitor that stands out, wherever that is.
+pub fn a_clear_visitor_is_kept(
+  width: Int,
+  height: Int,
+  settings: Settings,
+  past: [Shot],
+  shot: Shot,
+  left: Int,
+  top: Int,
+) -> Bool {
+  spec side = settings.visitor_side else min(width, height).ceil_div(32)
+
+  require shot.frame.size == width * height
+  claim if succeeds
+      and 0 <= left <= width - side
+      and 0 <= top <= height - side
+      and (every y in top..top + side {
+        every x in left..left + side { stands_out(shot, past, y * width + x) }
+      }) {
+    result
+  }
+
+  var camera = Camera.new(width, height, settings)
+  verdict = last_verdict(edit camera, past, shot)
+  proof if verdict.mask.has_square(left, top, side) {
+    mask.a_patch_covers_a_square(verdict.mask, left, top, side)
+  }
+
+  verdict.should_keep()
+}
+
+// If enough of a frame stands out, it's kept, and so are the next ones. If it's the first frame of
+// a spell of learning, it counts as one of them.
+pub fn a_clear_change_is_learned(
+  width: Int,
+  height: Int,
+  settings: Settings,
+  past: [Shot],
+  change: Shot,
+  later: [Shot],
+) -> Bool {
+  spec changed = range_list(0, change.frame.size).count(i => stands_out(change, past, i))
+
+  require change.frame.size == width * height
+  claim if succeeds and changed * 100 >= change.frame.size * settings.lighting_change_percent {
+    result
+  }
+
+  var camera = Camera.new(width, height, settings)
+  verdict = last_verdict(edit camera, past, change)
+  prove changed <= verdict.mask.count_between(0, change.frame.size)
+  verdict.should_keep()
+    and keeps_next(edit camera, later, change.light, settings.learning_frames - 1)
 }

@@ -83,6 +83,23 @@ pub type Camera {
 
 pub fn Camera.new(width: Int, height: Int, settings: Settings = Settings {}) -> Camera
     fails SetupError {
+  claim succeeds
+    == (width >= 1
+      and height >= 1
+      and width * height <= 1 << 56
+      and settings.learning_frames >= 1
+      and 1 <= settings.lighting_change_percent <= 100
+      and 1 <= (settings.visitor_side else 1) <= min(width, height))
+  claim if succeeds {
+    result.width == width
+      and result.height == height
+      and result.learning_frames() == settings.learning_frames
+      and result.lighting_change_percent == settings.lighting_change_percent
+      and result.visitor_side == (settings.visitor_side else min(width, height).ceil_div(32))
+      and result.age(:daylight) == 0
+      and result.age(:infrared) == 0
+  }
+
   pixels = width.checked_mul(height) else fail :bad_size
   if width < 1 or height < 1 or Size.of(pixels) is none { fail :bad_size }
   if settings.learning_frames < 1 { fail :bad_learning_frames }
