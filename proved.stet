@@ -159,7 +159,6 @@ fn last_verdict(edit camera: Camera, past: [Shot], shot: Shot) -> Verdict {
   }
 
   for earlier in past {
-    invariant camera.width == old camera.width, camera.height == old camera.height
     invariant every i, seen in shot.frame {
       every direction: Direction {
         if is_beyond(shot, past, i, direction) {

@@ -108,10 +108,6 @@ fn Background.learn_first(edit self, frame: [u8]) -> List<Strip> {
     each.has_only_seen(frame.chunk_up_to(number, band.max_pixels))
   }
 
-  prove every i, seen in frame { plain_in(@bands, i) == pixel.first_seen(seen) } by {
-    prove frame.chunk_up_to(i / band.max_pixels, band.max_pixels)[i % band.max_pixels] == seen
-  }
-
   @sample = if count > 1 { Band.new(sample_of(frame)) } else { none }
   @steady_weight = pixel.first_weight
   List.filled_by(count, number => Strip.full(frame.chunk_up_to(number, band.max_pixels).size))
@@ -133,15 +129,8 @@ fn Background.learn_next(edit self, frame: [u8], step: Step) -> List<Strip> {
   if edit @sample is some(sample) { _ = sample.learn(sample_of(frame), step) }
 
   var strips = List.filled(@bands.size, Strip.new(0, []))
-  spec before = @bands
   edit bands = @bands[..]
   parallel.each_index(bands.size, number => {
-    invariant every later in number..bands.size { identical(bands[later], before[later]) }
-    invariant every done in 0..number {
-      pixels = frame.chunk_up_to(done, band.max_pixels)
-      before[done].finds(pixels, strips[done]) and bands[done].follows(before[done], pixels, step)
-    }
-
     strips[number] = bands[number].learn(frame.chunk_up_to(number, band.max_pixels), step)
   })
 

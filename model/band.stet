@@ -90,16 +90,11 @@ simd fn from_blocks(pixels: [u8]) -> Band {
     end = min(start + blocks_in_page, blocks)
     var rows = blank_rows(page_size)
     for index in 0..end - start {
-      invariant every done in start..start + index {
-        is_first_block(rows, 2 * (done - start), pixels, done)
-      }
-
       rows[2 * index] = block.row_at(pixels, start + index)
       rows[2 * index + 1] = [pixel.first_spread; lanes]
     }
 
     proof first_page_holds(rows, start, end, pixels, contents)
-    proof adding_a_page(pages, Page { end, rows }, contents)
     pages.push(Page { end, rows })
     start = end
   }
@@ -188,11 +183,8 @@ fn Band.rewrite(edit self, pixels: [u8], step: Step, edit unusual: [u64]) {
 
   var output = blank_rows(unread[0].rows.size), spare: List<Row>? = none, at = Cursor {}
   while unread.pop() is some(page) {
-    invariant unread.size <= old_pages.size,
-      every k, each in unread { each == old_pages[old_pages.size - 1 - k] }
     invariant at.block == first_block(old_pages, old_pages.size - unread.size)
     invariant is_judged_up_to(at.block, before, pixels, depths, unusual, strays)
-    invariant pages_hold(pages, before.learned(pixels, step, depths, strays))
     invariant is_written(
       output,
       first_block(pages, pages.size),
@@ -206,8 +198,6 @@ fn Band.rewrite(edit self, pixels: [u8], step: Step, edit unusual: [u64]) {
     spec first_read = at.block
     prove page_holds(rows, first_read, end, before)
     while at.block < end {
-      invariant first_read <= at.block <= end,
-        at.read == rows_between(before.depths, first_read, at.block)
       invariant is_judged_up_to(at.block, before, pixels, depths, unusual, strays)
       invariant pages_hold(pages, before.learned(pixels, step, depths, strays))
       invariant is_written(
@@ -220,7 +210,6 @@ fn Band.rewrite(edit self, pixels: [u8], step: Step, edit unusual: [u64]) {
       spec earlier = before.learned(pixels, step, depths, strays)
       if at.written + max_rows > output.size {
         full = replace(edit output, spare.take() else blank_rows(rows.size))
-        proof adding_a_page(pages, Page { end: at.block, rows: full }, earlier)
         pages.push(Page { end: at.block, rows: full })
         at.written = 0
       }
@@ -264,7 +253,6 @@ fn Band.rewrite(edit self, pixels: [u8], step: Step, edit unusual: [u64]) {
   }
 
   spec after = before.learned(pixels, step, depths, strays)
-  proof adding_a_page(pages, Page { end: at.block, rows: output }, after)
   pages.push(Page { end: at.block, rows: output })
 
   // Strays are learned last, when the frame is in the cache and this frame's have joined them.
@@ -304,13 +292,12 @@ fn bring_back(
   spec away = released.map(each => each.position) + strays.positions
   proof pages_still_hold(pages, before, Contents { ..before, strays: away })
   for done, each in released {
+    // A released stray's lane is still vacant until its turn comes.
     invariant pages_hold(pages, Contents { ..before, strays: away[done..] })
-    invariant every k, page in pages { page.end == old pages[k].end }
 
     number = Int(each.position / lanes)
     (page, row) = places[number]
     spec earlier = pages
-    prove is_place(earlier, depths, number, page, row)
     put_back(edit pages[page].rows, row, depths[number], each)
     proof putting_back(
       earlier,
@@ -345,11 +332,6 @@ fn places_of_blocks(pages: [Page], depths: [Depth]) -> List<(u16, u16)> {
 
     var row: u16 = 0
     for index in start..page.end {
-      invariant row == rows_between(depths, start, index)
-      invariant every done, place in places {
-        done >= index or is_place(pages, depths, done, place.0, place.1)
-      }
-
       places[index] = (u16(number), row)
       row += u16(block.row_count(depths[index]))
     }
@@ -404,15 +386,10 @@ simd fn learn_blocks(
   while at.block < depths.size and at.written + max_rows <= output.size {
     invariant start.block <= at.block <= depths.size,
       at.read == rows_between(before.depths, _pass.first_read, at.block)
-    invariant is_judged_up_to(at.block, before, pixels, depths, unusual, strays)
-    invariant is_written(
-      output,
-      _pass.first_written,
-      at,
-      before.learned(pixels, step, depths, strays),
-    )
-    invariant depths[..start.block] == old depths[..start.block],
-      includes(strays.positions, old strays.positions)
+
+    // The blocks so far have their bits in the mask, and their new values in the output.
+    invariant is_judged_up_to(at.block, before, pixels, depths, unusual, strays),
+      is_written(output, _pass.first_written, at, before.learned(pixels, step, depths, strays))
 
     spec (earlier_output, earlier_depths, earlier_unusual, earlier_strays) =
       (output, depths, unusual, strays)
@@ -601,10 +578,8 @@ pub fn Band.pixel(self, index: Size, steady_weight: u8) -> Pixel {
     strays: @strays.positions,
   }
 
-  prove page_holds(@pages[page].rows, start, @pages[page].end, contents)
   prove row == rows_between(@depths, start, number)
   prove block_holds(@pages[page].rows[row..row + max_rows], @depths[number], number, contents)
-  prove lane_holds(values, index, contents)
   if values[0].spread == block.vacant_spread { @strays.pixel(u16(index)) } else { values }
 }
 

@@ -171,6 +171,7 @@ pub spec fn is_plain_step(
   is_unusual == pixel.is_unusual(before, seen) and follows(before, after, seen, step.pace)
 }
 
+// Whether a real pixel took the plain version's step, and a vacant lane only gained weight.
 pub spec fn follows(before: Pixel, after: Pixel, seen: u8, pace: Pace) -> Bool {
   opaque
 
@@ -198,6 +199,8 @@ pub spec fn fits(values: Pixel, depth: Int, steady_weight: u8) -> Bool {
     and (depth > calm or (b.weight == 0 and a.weight == steady_weight))
 }
 
+// The first slot has to be exact even if it's empty, since its spread says whether a lane is
+// vacant.
 pub spec fn is_copy(stored: Pixel, values: Pixel) -> Bool {
   stored[0] == values[0]
     and pixel.is_same(stored, values)
@@ -344,7 +347,6 @@ inline fn replace_stalest(
     next_depth = depth + 1
     for lane in 0..lanes {
       invariant every row in 0..3 * Int(depth) { after[row] == old after[row] }
-      invariant every later in lane..lanes { stalest[later] == first_lightest[later] }
       invariant every done in 0..lane {
         is_new = matched_weight[done] == 0 and lightest[done] != 0
         stalest[done] == (if is_new { slots } else { first_lightest[done] })
@@ -397,20 +399,7 @@ inline fn stalest_slots(rows: [Row], depth: Depth) -> (Row, Row) {
 
   var lightest = rows[2], stalest: Row = [0; lanes]
   for slot in 1..Int(depth) {
-    invariant every lane in 0..lanes {
-      is_stalest(pixel_at(rows, slots, 0, lane), slot, stalest[lane], lightest[lane])
-    }
-
     for lane in 0..lanes {
-      invariant every other in 0..lanes {
-        is_stalest(
-          pixel_at(rows, slots, 0, other),
-          slot + Int(other < lane),
-          stalest[other],
-          lightest[other],
-        )
-      }
-
       weight = min(rows[3 * slot + 2][lane], lightest[lane])
       stalest[lane] = if weight == lightest[lane] { stalest[lane] } else { u8(slot) }
       lightest[lane] = weight
@@ -445,16 +434,6 @@ inline fn mend(
 
   for slot in 0..Int(depth) {
     invariant every row in 3 * slot..max_rows { after[row] == old after[row] }
-    invariant every done in 0..slot {
-      every lane in 0..lanes {
-        value_at(after, done, lane)
-          == if matched_weight[lane] == 0 {
-            replaced(value_at(before, done, lane), chosen[lane] == done, seen[lane], pace)
-          } else {
-            value_at(old after, done, lane)
-          }
-      }
-    }
 
     spec start = after
     for lane in 0..lanes {

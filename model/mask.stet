@@ -48,7 +48,6 @@ pub inline fn set_bit(edit words: [u64], index: Size) {
     bit_at(words, other) == (other == index or bit_at(old words, other))
   }
 
-  proof set_bit_if(words.get(index / 64) else 0, index % 64, true)
   words[index / 64] |= u64(1) << (index % 64)
 }
 
@@ -156,11 +155,7 @@ pub simd fn Mask.to_bytes(self) -> List<u8> {
 
     for index, word in strip.words {
       invariant bytes.size == number * pixels_in_strip + 64 * index
-      invariant every i, byte in bytes {
-        byte == if @has(i) { 255 } else { 0 }
-      }
 
-      prove every i in bytes.size..bytes.size + 64 { @has(i) == has_bit(word, i - bytes.size) }
       bytes.extend(unpacked(word))
     }
   }
@@ -243,25 +238,17 @@ pub fn busiest_patch(mask: Mask, cell_side: Size) -> Patch {
   rows = mask.height.ceil_div(cell_side)
   spec var searched = 0
   for first_row in 0..rows by rows_in_batch {
-    invariant searched == min(first_row, rows), rows_are_within(mask, searched, cell_side, most)
-    invariant is_candidate(mask, left, top, cell_side, most)
-
     counts = cell_rows(mask, first_row, min(rows_in_batch, rows - first_row) + 1, cell_side)
     for row in 0..counts.size - 1 {
       invariant searched == first_row + row, rows_are_within(mask, searched, cell_side, most)
-      invariant is_candidate(mask, left, top, cell_side, most)
 
       (upper, lower) = (counts[row][..], counts[row + 1][..])
-      prove is_cell_row(upper, mask, searched, cell_side),
-        is_cell_row(lower, mask, searched + 1, cell_side)
       for column in 0..upper.size - 1 {
         invariant rows_are_within(mask, searched, cell_side, most)
         invariant every done in 0..column { mask.count_in_patch(done, searched, cell_side) <= most }
-        invariant is_candidate(mask, left, top, cell_side, most)
 
         count = upper[column] + upper[column + 1] + lower[column] + lower[column + 1]
         proof a_patch_is_four_cells(mask, column, searched, cell_side)
-        prove count == mask.count_in_patch(column, searched, cell_side)
         if count > most {
           (left, top, most) = (column * cell_side, (first_row + row) * cell_side, count)
         }
@@ -300,13 +287,13 @@ simd fn cell_counts(mask: Mask, row: Size, cell_side: Size) -> List<Int> {
   spec cells = Cells { mask, side: cell_side, start, end }
   proof skipping(counts, cells, 0, start / pixels_in_strip * pixels_in_strip)
   for number in start / pixels_in_strip..end.ceil_div(pixels_in_strip) {
+    // The counts are right for all of the earlier strips.
     invariant cells.are_counted(counts, number * pixels_in_strip)
 
     origin = number * pixels_in_strip
     words = mask.strips[number].words.first_items((end - origin).ceil_div(64))
     prove cells.are_in(words, origin)
     spec var done = max(start - origin, 0) / 64
-    proof skipping(counts, cells, origin, origin + 64 * done)
     for group in max(start - origin, 0) / 64..words.size by 64 {
       invariant done == min(group, words.size), cells.are_counted(counts, origin + 64 * done)
 
@@ -319,7 +306,6 @@ simd fn cell_counts(mask: Mask, row: Size, cell_side: Size) -> List<Int> {
         }
 
         index = group + masks.first_set_bit(pending)
-        prove every k in done..index { words[k] == 0 } by { prove not has_bit(pending, k - group) }
         proof skipping_words(counts, cells, words, origin, done, index)
         pending = masks.clear_first_set_bit(pending)
         first = origin + index * 64
@@ -328,10 +314,6 @@ simd fn cell_counts(mask: Mask, row: Size, cell_side: Size) -> List<Int> {
         add_word(edit counts, word, first, mask.width, cell_side)
         proof adding_a_word(earlier, counts, cells, words, origin, index, word)
         spec done = index + 1
-      }
-
-      prove every k in done..min(group + 64, words.size) { words[k] == 0 } by {
-        prove not has_bit(pending, k - group)
       }
 
       proof skipping_words(counts, cells, words, origin, done, min(group + 64, words.size))
@@ -352,11 +334,7 @@ inline fn nonzero_words(words: [u64]) -> u64 {
   if words.size >= 64 { return masks.bitmask_x64(index => words[index] != 0) }
 
   var found: u64 = 0
-  for index, word in words {
-    invariant every k in 0..64 { has_bit(found, k) == (k < index and words[k] != 0) }
-
-    found |= u64(Int(word != 0)) << index
-  }
+  for index, word in words { found |= u64(Int(word != 0)) << index }
 
   found
 }
@@ -370,14 +348,12 @@ inline fn add_word(edit counts: [Int], word: u64, start: Size, width: Size, cell
 
   claim placed.is_added(old counts, counts, 64)
 
-  proof starting_a_word(placed, counts, word.trailing_zeros())
   if word == 0 { return }
 
   var bits = word >> word.trailing_zeros(), x = (start + word.trailing_zeros()) % width
   var column = x / cell_side, remaining = bits.bit_width()
   spec var done = word.trailing_zeros()
   proof shifting(word, done)
-  proof highest_bit(bits)
   loop {
     decreases remaining
     invariant done >= 0, remaining >= 0, done + remaining <= 64, width > 0, cell_side > 0
@@ -394,7 +370,6 @@ inline fn add_word(edit counts: [Int], word: u64, start: Size, width: Size, cell
     part = bits_between(bits, 0, run)
     counts[column] += part.count_ones()
     proof adding_a_run(placed, old counts, earlier, counts, done, run, part, column)
-    proof shifting(bits, run)
     spec done += run
     (bits, remaining) = (bits >> run, remaining - run)
     (x, column) = if right == width { (0, 0) } else { (right, column + 1) }

@@ -53,7 +53,6 @@ pub fn Strays.add(edit self, position: u16, values: Pixel) {
   if index % lanes == 0 { @blocks.push([[0; lanes]; max_rows]) }
   @positions.push(position)
   store(edit @blocks, index, values)
-  prove every other in 0..index { stored(@blocks, other) == stored(old @blocks, other) }
 }
 
 pub fn Strays.pixel(self, position: u16) -> Pixel {
@@ -120,6 +119,7 @@ pub spec fn is_among(position: Int, positions: [u16]) -> Bool {
   any each in positions { each == position }
 }
 
+// Whether a stray in this range is at the position, and was found to be unusual.
 spec fn is_found(position: Int, positions: [u16], found: [Bool], from: Int, to: Int) -> Bool {
   any index in from..to {
     positions.get(index) is some(each) and each == position and found.get(index) == true
@@ -135,7 +135,6 @@ inline fn mark(positions: [u16], number: Size, chosen: u64, edit unusual: [u64])
   var bits = chosen
   spec var from = 0
   while bits != 0 {
-    invariant 0 <= from <= lanes
     invariant every lane in 0..lanes {
       has_bit(bits, lane) == (lane >= from and has_bit(chosen, lane))
     }
@@ -153,6 +152,7 @@ inline fn mark(positions: [u16], number: Size, chosen: u64, edit unusual: [u64])
   }
 }
 
+// Whether a stray in the block's first few lanes is at the position, and has its bit in `chosen`.
 spec fn is_chosen(position: Int, positions: [u16], number: Int, chosen: u64, to: Int) -> Bool {
   any index in number * lanes..number * lanes + to {
     positions.get(index) is some(each)
@@ -174,12 +174,6 @@ pub simd fn Strays.release(edit self, depths: [Depth], steady_weight: u8) -> Lis
   var released = List<Stray>()
   for number in reverse 0..@blocks.size {
     invariant min(number * lanes, old @positions.size) <= @positions.size <= old @positions.size
-    invariant every each in released { each.fits(depths, steady_weight) }
-    invariant none_is_lost(old @positions, @positions, released)
-    invariant every each in released { (old self).has(each) }
-    invariant every index, position in @positions {
-      (old self).has(Stray { position, values: stored(@blocks, index) })
-    }
 
     var fitting =
       fitting_lanes(@blocks[number], @positions.chunk_up_to(number, lanes), depths, steady_weight)
@@ -257,14 +251,6 @@ inline fn fitting_lanes(
   needed = block.needed_depths(rows, steady_weight)
   var fitting: u64 = 0
   for lane, position in positions {
-    invariant every other in 0..lanes {
-      if has_bit(fitting, other) {
-        other < lane
-          and positions[other] / lanes < depths.size
-          and needed[other] <= depths[positions[other] / lanes]
-      }
-    }
-
     fitting |= u64(Int(needed[lane] <= depths[position / lanes])) << lane
   }
 

@@ -82,31 +82,6 @@ proof fn same_rows_between(a: [Depth], b: [Depth], start: Int, end: Int) {
   claim rows_between(a, start, end) == rows_between(b, start, end)
 }
 
-proof fn block_still_holds(
-  rows: [Row],
-  later_rows: [Row],
-  depth: Depth,
-  number: Int,
-  earlier: Contents,
-  later: Contents,
-) {
-  require block_holds(rows, depth, number, earlier),
-    rows.size == max_rows,
-    later_rows.size == max_rows
-  require every row in 0..block.row_count(depth) { rows[row] == later_rows[row] }
-  require earlier.plain == later.plain, earlier.steady_weight == later.steady_weight
-  require every position in earlier.strays {
-    position / lanes != number or is_among(position, later.strays)
-  }
-
-  claim block_holds(later_rows, depth, number, later)
-
-  prove every lane in 0..lanes {
-    block.pixel_at(rows, depth, later.steady_weight, lane)
-      == block.pixel_at(later_rows, depth, later.steady_weight, lane)
-  }
-}
-
 proof fn page_still_holds(
   rows: [Row],
   later_rows: [Row],
@@ -126,34 +101,6 @@ proof fn page_still_holds(
 
   prove every number in start..end {
     holds_at(later_rows, rows_between(later.depths, start, number), number, later)
-  } by {
-    row = rows_between(earlier.depths, start, number)
-    prove holds_at(rows, row, number, earlier)
-    same_rows_between(earlier.depths, later.depths, start, number)
-    blocks_are_apart(earlier.depths, start, number, end)
-    block_still_holds(
-      rows[row..row + max_rows],
-      later_rows[row..row + max_rows],
-      earlier.depths[number],
-      number,
-      earlier,
-      later,
-    )
-  }
-}
-
-proof fn pages_are_apart(pages: [Page], contents: Contents, first: Int, second: Int) {
-  require pages_hold(pages, contents), 0 <= first < second <= pages.size
-  claim pages[first].end <= first_block(pages, second)
-
-  if second > first + 1 {
-    pages_are_apart(pages, contents, first, second - 1)
-    prove page_holds(
-      pages[second - 1].rows,
-      first_block(pages, second - 1),
-      pages[second - 1].end,
-      contents,
-    )
   }
 }
 
@@ -164,15 +111,8 @@ proof fn pages_still_hold(pages: [Page], earlier: Contents, later: Contents) {
   prove every number, page in pages {
     page_holds(page.rows, first_block(pages, number), page.end, later)
   } by {
-    pages_are_apart(pages, earlier, number, pages.size)
     page_still_holds(page.rows, page.rows, first_block(pages, number), page.end, earlier, later)
   }
-}
-
-proof fn adding_a_page(pages: [Page], page: Page, contents: Contents) {
-  require pages_hold(pages, contents),
-    page_holds(page.rows, first_block(pages, pages.size), page.end, contents)
-  claim pages_hold(pages + [page], contents)
 }
 
 // The first frame.
@@ -200,7 +140,6 @@ proof fn first_page_holds(rows: [Row], start: Int, end: Int, pixels: [u8], conte
     holds_at(rows, rows_between(contents.depths, start, number), number, contents)
   } by {
     calm_rows_between(contents.depths, start, number)
-    prove is_first_block(rows, 2 * (number - start), pixels, number)
   }
 }
 
@@ -287,7 +226,6 @@ proof fn stays_written(rows: [Row], start: Int, at: Cursor, earlier: Contents, l
   claim is_written(rows, start, at, later)
 
   page_still_holds(rows, rows, start, at.block, earlier, later)
-  same_rows_between(earlier.depths, later.depths, start, at.block)
 }
 
 proof fn writing_a_block(
@@ -315,7 +253,6 @@ proof fn writing_a_block(
 
   page_still_holds(rows, later_rows, start, at.block, earlier, later)
   same_rows_between(earlier.depths, later.depths, start, at.block)
-  prove holds_at(later_rows, at.written, at.block, later)
 }
 
 proof fn judging_a_block(
@@ -336,20 +273,6 @@ proof fn judging_a_block(
   }
 
   claim is_marked_up_to(number + 1, later_unusual, plain, pixels, later_strays)
-
-  prove every i in 0..pixels.size {
-    if i / lanes == number {
-      is_judged(i, bit_at(later_unusual, i), plain, pixels, later_strays)
-    }
-  } by {
-    prove is_judged(
-      number * lanes + i % lanes,
-      has_bit(bits, i % lanes),
-      plain,
-      pixels,
-      later_strays,
-    )
-  }
 }
 
 proof fn learning_a_block(
@@ -483,39 +406,6 @@ spec fn is_put_back(rows: [Row], later_rows: [Row], row: Int, depth: Depth, each
     }
 }
 
-proof fn putting_back_in_block(
-  rows: [Row],
-  later_rows: [Row],
-  row: Int,
-  each: Stray,
-  contents: Contents,
-  others: [u16],
-) {
-  spec number = each.position / lanes
-
-  require each.fits(contents.depths, contents.steady_weight), each.stands_for(contents.plain)
-  require contents.strays == [each.position] + others, holds_at(rows, row, number, contents)
-  require is_put_back(rows, later_rows, row, contents.depths[number], each)
-
-  claim holds_at(later_rows, row, number, Contents { ..contents, strays: others })
-
-  prove every lane in 0..lanes {
-    lane == each.position % lanes
-      or block.pixel_at(
-        later_rows[row..row + max_rows],
-        contents.depths[number],
-        contents.steady_weight,
-        lane,
-      )
-        == block.pixel_at(
-          rows[row..row + max_rows],
-          contents.depths[number],
-          contents.steady_weight,
-          lane,
-        )
-  }
-}
-
 proof fn putting_back_in_page(
   rows: [Row],
   later_rows: [Row],
@@ -547,23 +437,8 @@ proof fn putting_back_in_page(
   prove every number in start..end {
     holds_at(later_rows, rows_between(contents.depths, start, number), number, later)
   } by {
-    row = rows_between(contents.depths, start, number)
-    prove holds_at(rows, row, number, contents)
-    if number == home {
-      putting_back_in_block(rows, later_rows, row, each, contents, others)
-    } else {
-      if start <= home < end {
-        blocks_are_apart(contents.depths, start, min(number, home), max(number, home))
-      }
-
-      block_still_holds(
-        rows[row..row + max_rows],
-        later_rows[row..row + max_rows],
-        contents.depths[number],
-        number,
-        contents,
-        later,
-      )
+    if number != home and start <= home < end {
+      blocks_are_apart(contents.depths, start, min(number, home), max(number, home))
     }
   }
 }
@@ -599,7 +474,6 @@ proof fn putting_back(
   prove every k in 0..pages.size {
     page_holds(later_pages[k].rows, first_block(later_pages, k), later_pages[k].end, later)
   } by {
-    if k != page { pages_are_apart(pages, contents, min(k, page), max(k, page)) }
     putting_back_in_page(
       pages[k].rows,
       later_pages[k].rows,

@@ -20,11 +20,6 @@ spec fn column_of(index: Int, width: Int, side: Int) -> Int {
   if width > 0 and side > 0 { index % width / side } else { 0 }
 }
 
-proof fn dividing(n: Int, divisor: Int, quotient: Int) {
-  require quotient >= 0, quotient * divisor <= n < quotient * divisor + divisor
-  claim n / divisor == quotient, n % divisor == n - quotient * divisor
-}
-
 // The pixels from this one to its cell's right edge share a column, and the next starts a cell.
 proof fn crossing_a_cell(index: Int, width: Int, side: Int) {
   spec x = index % width
@@ -35,14 +30,6 @@ proof fn crossing_a_cell(index: Int, width: Int, side: Int) {
   claim every k in 0..right - x { column_of(index + k, width, side) == x / side }
   claim (index + right - x) % width == if right == width { 0 } else { right }
   claim right == width or right / side == x / side + 1
-
-  prove every k in 0..right - x { column_of(index + k, width, side) == x / side } by {
-    dividing(index + k, width, index / width)
-    dividing(x + k, side, x / side)
-  }
-
-  dividing(index + right - x, width, index / width + Int(right == width))
-  if right < width { dividing(right, side, x / side + 1) }
 }
 
 // One word.
@@ -66,17 +53,6 @@ proof fn shifting(word: u64, shift: Int) {
   require 0 <= shift < 64
   claim every k in 0..64 { has_bit(word >> shift, k) == has_bit(word, shift + k) }
   claim (word >> shift).bit_width() + shift <= 64
-}
-
-proof fn highest_bit(word: u64) {
-  claim every k in word.bit_width()..64 { not has_bit(word, k) }
-}
-
-proof fn starting_a_word(placed: PlacedWord, counts: [Int], zeros: Int) {
-  require zeros == placed.word.trailing_zeros()
-  claim placed.is_added(counts, counts, zeros)
-
-  prove every k in 0..zeros { not has_bit(placed.word, k) }
 }
 
 proof fn adding_a_run(
@@ -153,8 +129,6 @@ proof fn skipping(counts: [Int], cells: Cells, from: Int, to: Int) {
     0 <= from <= to,
     every i in from..to { not cells.have(i) }
   claim cells.are_counted(counts, to)
-
-  range_list_join(0, from, to)
 }
 
 proof fn skipping_words(
@@ -225,9 +199,6 @@ proof fn tallying_a_line(cells: Cells, column: Int, y: Int) {
 
   prove every i in y * width..y * width + width {
     (column_of(i, width, cells.side) == column) == (left <= i < right)
-  } by {
-    dividing(i, width, y)
-    if left <= i < right { dividing(i - y * width, cells.side, column) }
   }
 
   range_list_join(y * width, left, right)
@@ -257,7 +228,6 @@ proof fn tallying_lines(cells: Cells, column: Int, top: Int, bottom: Int) {
   if top < bottom {
     tallying_lines(cells, column, top, bottom - 1)
     tallying_a_line(cells, column, bottom - 1)
-    range_list_join(0, (bottom - 1) * width, bottom * width)
   }
 }
 
@@ -270,7 +240,6 @@ proof fn finishing_a_row(counts: [Int], cells: Cells, row: Int, reached: Int) {
 
   claim every column, count in counts { count == cell_count(cells.mask, column, row, cells.side) }
 
-  range_list_join(0, cells.end, reached)
   prove every column, count in counts {
     count == cell_count(cells.mask, column, row, cells.side)
   } by {

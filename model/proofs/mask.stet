@@ -24,7 +24,6 @@ proof fn counting_words(words: [u64], end: Int) {
     counting_words(words, end - 1)
     counting_bits(word)
     shifted_count(0, 64, 64 * (end - 1), bit => has_bit(word, bit), i => bit_at(words, i))
-    range_list_join(0, 64 * (end - 1), 64 * end)
   }
 }
 
@@ -37,6 +36,5 @@ proof fn counting_strips(mask: Mask, start: Int, end: Int) {
     (origin, words) = ((end - 1) * pixels_in_strip, mask.strips[end - 1].words)
     counting_strips(mask, start, end - 1)
     shifted_count(0, pixels_in_strip, origin, i => bit_at(words, i), i => mask.has(i))
-    range_list_join(start * pixels_in_strip, origin, end * pixels_in_strip)
   }
 }

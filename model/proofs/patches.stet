@@ -17,9 +17,7 @@ proof fn splitting_columns(mask: Mask, top: Int, bottom: Int, left: Int, middle:
       + mask.count_in_rows(top, bottom, middle, right)
 
   if top < bottom {
-    start = (bottom - 1) * mask.width
     splitting_columns(mask, top, bottom - 1, left, middle, right)
-    range_list_join(start + left, start + middle, start + right)
   }
 }
 
@@ -60,11 +58,7 @@ proof fn the_last_candidate_is_counted(mask: Mask, left: Int, top: Int, side: In
   require is_candidate(mask, left, top, side, count), mask.no_patch_exceeds(count, side)
   claim count == mask.count_in(left, top, 2 * side, 2 * side)
 
-  if mask.width > 0 and mask.height > 0 {
-    prove mask.count_in_patch(0, 0, side) <= count
-  } else {
-    splitting_columns(mask, 0, min(2 * side, mask.height), 0, 0, 0)
-  }
+  if mask.width > 0 and mask.height > 0 { prove mask.count_in_patch(0, 0, side) <= count }
 }
 
 // The limit.
@@ -85,7 +79,6 @@ proof fn whole_rows_have_more(mask: Mask, top: Int, bottom: Int, left: Int, righ
   if top < bottom {
     start = (bottom - 1) * mask.width
     whole_rows_have_more(mask, top, bottom - 1, left, right)
-    range_list_join(top * mask.width, start, bottom * mask.width)
     a_longer_run_has_more(mask, start, start + left, start + right, bottom * mask.width)
   }
 }
@@ -95,7 +88,6 @@ proof fn a_longer_run_has_more(mask: Mask, start: Int, from: Int, to: Int, end: 
   claim mask.count_between(from, to) <= mask.count_between(start, end)
 
   range_list_join(start, from, to)
-  range_list_join(start, to, end)
 }
 
 proof fn a_window_covers_a_patch(
@@ -116,7 +108,6 @@ proof fn a_window_covers_a_patch(
 
   (top, bottom) = (min(row * side, mask.height), min(row * side + 2 * side, mask.height))
   (from, to) = (top * mask.width, bottom * mask.width)
-  prove 0 <= from <= to <= mask.width * mask.height, to - from <= 2 * side * mask.width
 
   end = to.ceil_div(pixels_in_strip)
   start = max(end - size, 0)
@@ -153,8 +144,6 @@ proof fn counting_a_line(mask: Mask, left: Int, top: Int, side: Int, y: Int) {
   prove every x in left..left + side { mask.has(y * mask.width + x) } by {
     prove mask.has_point(x, y)
   }
-
-  shifted_count(left, left + side, y * mask.width, _ => true, i => mask.has(i))
 }
 
 proof fn counting_a_square(mask: Mask, left: Int, top: Int, side: Int, rows: Int) {
@@ -180,5 +169,4 @@ pub proof fn a_patch_covers_a_square(mask: Mask, left: Int, top: Int, side: Int)
   splitting_rows(mask, y, top, top + side, x, right)
   splitting_rows(mask, y, top + side, bottom, x, right)
   prove mask.count_in_patch(left / side, top / side, side) >= side * side
-  prove left / side < mask.width.ceil_div(side), top / side < mask.height.ceil_div(side)
 }
