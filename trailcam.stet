@@ -174,9 +174,8 @@ pub fn Camera.observe(edit self, frame: [u8], light: Light) -> Verdict fails Wro
   claim if succeeds {
     match result.reason {
       :background => result.mask.no_patch_exceeds(@visitor_side * @visitor_side - 1, @visitor_side)
-      :visitor(patch) => result.mask.shows(patch, @visitor_side)
+      :visitor(patch) => result.mask.is_busiest(patch, @visitor_side)
         and patch.unusual_pixels >= @visitor_side * @visitor_side
-        and result.mask.no_patch_exceeds(patch.unusual_pixels, @visitor_side)
       :learning => before.frames_to_learn() > 0
       :lighting_change => true
     }

@@ -192,13 +192,32 @@ pub spec fn Mask.no_patch_exceeds(self, limit: Int, cell_side: Int) -> Bool {
   }
 }
 
-// Whether a patch lies in the frame, is at most two cells each way, and has the count that it says.
-pub spec fn Mask.shows(self, patch: Patch, cell_side: Int) -> Bool {
-  0 <= patch.x
+// Whether a patch is of two by two cells, has the count that it says, and is the first of those
+// that have the most.
+pub spec fn Mask.is_busiest(self, patch: Patch, cell_side: Int) -> Bool {
+  @no_patch_exceeds(patch.unusual_pixels, cell_side)
+    and @is_first_with(patch.unusual_pixels, patch.x, patch.y, cell_side)
     and patch.width == min(2 * cell_side, @width - patch.x)
-    and 0 <= patch.y
     and patch.height == min(2 * cell_side, @height - patch.y)
     and patch.unusual_pixels == @count_in(patch.x, patch.y, patch.width, patch.height)
+}
+
+// Whether a point is a cell's corner, and each patch that starts before it has a lower count.
+spec fn Mask.is_first_with(self, count: Int, x: Int, y: Int, cell_side: Int) -> Bool {
+  opaque
+
+  cell_side >= 1
+    and x >= 0
+    and y >= 0
+    and x % cell_side == 0
+    and y % cell_side == 0
+    and every row in 0..=y / cell_side {
+      every column in 0..@width.ceil_div(cell_side) {
+        if row < y / cell_side or column < x / cell_side {
+          @count_in_patch(column, row, cell_side) < count
+        }
+      }
+    }
 }
 
 // Whether a square lies in the frame, and all of its pixels are unusual.
@@ -232,7 +251,7 @@ pub fn patch_limit(mask: Mask, cell_side: Size) -> Int {
 // most unusual pixels. The patches overlap, so anything the size of a cell lies wholly inside one.
 pub fn busiest_patch(mask: Mask, cell_side: Size) -> Patch {
   require cell_side >= 1
-  claim mask.shows(result, cell_side), mask.no_patch_exceeds(result.unusual_pixels, cell_side)
+  claim mask.is_busiest(result, cell_side)
 
   var left = 0, top = 0, most = 0
   rows = mask.height.ceil_div(cell_side)
@@ -246,6 +265,7 @@ pub fn busiest_patch(mask: Mask, cell_side: Size) -> Patch {
       for column in 0..upper.size - 1 {
         invariant rows_are_within(mask, searched, cell_side, most)
         invariant every done in 0..column { mask.count_in_patch(done, searched, cell_side) <= most }
+        invariant mask.is_first_with(most, left, top, cell_side)
 
         count = upper[column] + upper[column + 1] + lower[column] + lower[column + 1]
         proof a_patch_is_four_cells(mask, column, searched, cell_side)
