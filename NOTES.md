@@ -1,6 +1,7 @@
 # Notes
 
 ## Open questions
+- **Should a long, thin visitor be kept wherever it is?** Rule 5 holds for anything that covers a square of `visitor_side`. A thinner one of the same area, such as a distant stoat of 228 by 57 pixels in a 5472 by 3648 frame, is kept if it lies in one patch, and thrown away if it doesn't. We left that, since a lower threshold would keep more ferns, and a caller can lower `visitor_side`.
 - **How long may a visitor keep still?** Brightness alone can't tell a resting animal from a fallen branch, so anything that stays has to become background in the end. We chose 16 frames, which is longer than a camera's usual burst.
 - **Who says whether a frame is daylight or infrared?** We chose the caller, since a camera records it, and a guess from brightness could let a night frame alter the daytime model.
 - **Should a change of exposure be corrected for?** We took the spec to say no, and to learn again. A camera that takes only a few frames between large changes of light will then keep most of them.

@@ -68,19 +68,24 @@ These times are from a shared AMD EPYC, where they vary by about a quarter. They
 The sensor's noise there has a deviation of 2 levels. At 5, a card takes twice as long, and 59 or 460 MB.
 
 ## What's proved
-The proofs are about calls that return. Some indexes and sums, including the `x` and `y` that you pass, are checked at run time, and panic if they're out of range.
+These hold for every frame size, setting and run of frames. The claims are on `Camera`'s methods in trailcam.stet, and in proved.stet.
 
 - A new camera keeps its first `learning_frames` frames in each light, however the lights are mixed.
-- A frame that's reported as a lighting change is kept, and so are the next `learning_frames` in that light. Noticing the change is only tested.
+- Every mask, and every list from `typical_values`, is exactly what the plain version in model/pixel.stet gives. That covers the vector code and the way that values are packed. A mask's `is_unusual`, `count` and `to_bytes` agree.
+- A frame is reported as a lighting change exactly when at least `lighting_change_percent` of its pixels are unusual, unless it's the first of a spell of learning. It's kept, and so are the next `learning_frames` in that light. The sample that's used to guess at a change can't alter a reason, a mask or a value.
+- Once learning is over, any other frame is reported as a visitor exactly when some patch has at least `visitor_side` squared unusual pixels, and the first of the busiest patches is named. Patches are twice `visitor_side` each way, and start at multiples of it.
+- A square visitor of `visitor_side` is kept wherever it is in the frame, if each of its pixels is more than 24 levels darker, or that much brighter, than everything that the camera has seen there in that light. A thinner visitor of the same area can be missed (see NOTES.md).
 - Night frames never alter the daytime model, and day frames never alter the night one.
-- In the plain version, a pixel is unusual if it's more than 24 levels darker or brighter than everything that it has learned from. That the camera's SIMD code does the same is only tested.
-- A frame is refused exactly when it's the wrong size, and then nothing changes.
+- A frame is refused exactly when it's the wrong size, and then nothing changes. A new camera is refused exactly when its size or a setting is out of range.
+
+The proofs stop in three places:
+- They're about calls that return. Some indexes and sums, including the `x` and `y` that you pass, are checked at run time, and panic if they're out of range.
+- They're about the source code, and trust the compiler to turn it into vector instructions and threads.
+- They take the plain version as the definition of learning. Whether it learns well is only tested.
 
 ## What's only tested
-- The SIMD code gives exactly the plain version's masks and stored values. The tests compare them from generated states and over runs of frames, and on real vector instructions of both widths.
-- The smallest visitor is kept at every position, and scattered specks aren't.
 - In the demo's forest, every frame with a kiwi is kept, and after learning, at least 95% of those with only ferns are skipped.
 - How quickly values are learned and go stale.
-- A whole camera's reasons, masks and values agree with a slow one's.
+- That valid calls return, and that optimized builds give the right answers. A camera is compared with a slow one for 600 frames of up to 1031 by 449 pixels. The smallest visitors are tried at 5472 by 3648, and the vector code is compared with the plain version at both vector widths.
 
 All of the test pictures are made up, so check the settings against a card that someone has already sorted.

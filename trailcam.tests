@@ -184,3 +184,11 @@ test "a guess that's as wrong as it could be doesn't alter the answer" {
     expect guess == 0 and verdict.reason == :lighting_change and weights == []
   }
 }
+
+// This is an open question in NOTES.md.
+test "a thin visitor is only kept if one patch has enough of it" {
+  var camera = trained_camera()
+  left = each(2, 3)
+  verdict = camera.observe(with_dark((x, y) => left <= x < left + 5 and y < 2), :infrared)
+  expect verdict.mask.count() == 10 and verdict.should_keep() == (left == 3)
+}
