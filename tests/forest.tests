@@ -1,6 +1,7 @@
 // Whole scenes, through the public interface.
 
 import trailcam { Camera, Light, Settings }
+import ../bench/card { Card, Site }
 import ../demo/forest { Forest, Scene }
 
 const width = 64
@@ -41,4 +42,19 @@ test "a kiwi that stands still is kept for 16 frames" {
     frame = bush.photograph(Scene { light: :infrared, kiwi_at: 0.5 })
     expect camera.observe(frame, :infrared).should_keep()
   }
+}
+
+test "ferns that fill the view are learned too" {
+  var thicket = Card.new(Site { width, height, fern_reach: 100.0, fern_contrast: 25.0 })
+  var camera = Camera.new(width, height, Settings { visitor_side: 8 }), skipped = 0
+  for _ in 0..99 {
+    thicket.advance()
+    skipped += Int(not camera.observe(thicket.frame, :daylight).should_keep())
+  }
+
+  expect skipped >= 50
+
+  // The card's 100th frame has a visitor.
+  thicket.advance()
+  expect camera.observe(thicket.frame, :daylight).reason is :visitor(_)
 }
