@@ -3,16 +3,17 @@
 ## Open questions
 - **Should a long, thin visitor be kept wherever it is?** Rule 5 holds for anything that covers a square of `visitor_side`. A thinner one of the same area, such as a distant stoat of 228 by 57 pixels in a 5472 by 3648 frame, is kept if it lies in one patch, and thrown away if it doesn't. We left that, since a lower threshold would keep more ferns, and a caller can lower `visitor_side`.
 - **How long may a visitor keep still?** Brightness alone can't tell a resting animal from a fallen branch, so anything that stays has to become background in the end. We chose 16 frames, which is longer than a camera's usual burst.
+- **Is it right to carry on through some changes while learning?** Ferns that haven't been learned yet look like a lighting change that leaves the whole frame as bright as it was. We start again for one, but not for a second during that retry (see README.md). If the second was real, its frame is kept, but fewer than `learning_frames` follow it, and both lightings are learned. The alternative is that a camera in a thicket never skips a frame.
 - **Who says whether a frame is daylight or infrared?** We chose the caller, since a camera records it, and a guess from brightness could let a night frame alter the daytime model.
 - **Should a change of exposure be corrected for?** We took the spec to say no, and to learn again. A camera that takes only a few frames between large changes of light will then keep most of them.
 
 ## Rules that must always hold
 1. No frame is thrown away while the model is still learning.
-2. After a sudden lighting change, the model learns again, and those frames are kept too.
+2. After a sudden lighting change, the model learns again, or carries on with a retry, and those frames are kept too.
 3. Night frames never alter the daytime model, and day frames never alter the night one.
 4. The SIMD masks and stored values are exactly those of the plain integer version.
 5. A visitor that stands out from the background is kept, wherever it is in the picture.
-6. Ferns that keep waving are ignored once they've been learned.
+6. Ferns that keep waving are learned and then ignored, however much of the view they cover.
 7. A frame that's refused changes nothing.
 
 ## Other rules

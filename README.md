@@ -38,7 +38,7 @@ To change a setting, write `Camera.new(640, 480, trailcam.Settings { visitor_sid
 |-|-|-|
 | `learning_frames` | 32 | How many frames are kept at first, and after each lighting change |
 | `visitor_side` | A 32nd of the shorter side | A solid square of unusual pixels this wide is always kept. Lower it for mice, or raise it for a windy site. |
-| `lighting_change_percent` | 50 | The share of unusual pixels that counts as a lighting change. Raise it if a very noisy camera never finishes learning. |
+| `lighting_change_percent` | 50 | The share of unusual pixels that counts as a lighting change. |
 
 The demo sifts 1,000 made-up frames, and draws the mask of the kiwi that it finds:
 
@@ -48,6 +48,8 @@ The demo sifts 1,000 made-up frames, and draws the mask of the kiwi that it find
 For each light, a pixel keeps four typical values, each with a spread and a weight. The heaviest value that matches a new frame moves toward it and gains weight, and the others fade. If none matches, the lightest is replaced. The pixel is unusual unless a heavy value matched. model/pixel.stet says this in plain integers, and model/block.stet does it for 64 pixels at a time.
 
 Whatever stays in one place becomes background, so an animal that keeps quite still is kept for 16 frames and then skipped. One that lingers during learning is learned in 4.
+
+A lighting change starts the learning again. If it cuts learning short, the next spell is a *retry*, since ferns or noise that haven't been learned yet can look like such a change. During a retry, a lighting change also has to make the whole frame brighter or darker than the one before, by more than 8 levels for each unusual pixel.
 
 ## Speed and memory
 Memory is slower than the arithmetic, so a block of 64 pixels only stores the slots that it uses (model/band.stet), and its few noisy pixels are kept apart (model/stray.stet). Each light takes about 2 bytes for a pixel of still ground, and 6 to 12 for one with ferns or heavy noise. A frame is shared among all the cores, and `STET_CORES=1` keeps it to one.
@@ -72,7 +74,7 @@ These hold for every frame size, setting and run of frames. The claims are on `C
 
 - A new camera keeps its first `learning_frames` frames in each light, however the lights are mixed.
 - Every mask, and every list from `typical_values`, is exactly what the plain version in model/pixel.stet gives. That covers the vector code and the way that values are packed. A mask's `is_unusual`, `count` and `to_bytes` agree.
-- A frame is reported as a lighting change exactly when at least `lighting_change_percent` of its pixels are unusual, unless it's the first of a spell of learning. It's kept, and so are the next `learning_frames` in that light. The sample that's used to guess at a change can't alter a reason, a mask or a value.
+- A frame is reported as a lighting change exactly when at least `lighting_change_percent` of its pixels are unusual, unless it's the first of a spell of learning, or it's in a retry and about as bright as the one before. It's kept, and so are the next `learning_frames` in that light. The sample that's used to guess at a change can't alter a reason, a mask or a value.
 - Once learning is over, any other frame is reported as a visitor exactly when some patch has at least `visitor_side` squared unusual pixels, and the first of the busiest patches is named. Patches are twice `visitor_side` each way, and start at multiples of it.
 - A square visitor of `visitor_side` is kept wherever it is in the frame, if each of its pixels is more than 24 levels darker, or that much brighter, than everything that the camera has seen there in that light. A thinner visitor of the same area can be missed (see NOTES.md).
 - Night frames never alter the daytime model, and day frames never alter the night one.
@@ -85,6 +87,7 @@ The proofs stop in three places:
 
 ## What's only tested
 - In the demo's forest, every frame with a kiwi is kept, and after learning, at least 95% of those with only ferns are skipped.
+- In steady light, ferns are learned however much of the view they cover.
 - How quickly values are learned and go stale.
 - That valid calls return, and that optimized builds give the right answers. A camera is compared with a slow one for 600 frames of up to 1031 by 449 pixels. The smallest visitors are tried at 5472 by 3648, and the vector code is compared with the plain version at both vector widths.
 

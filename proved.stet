@@ -151,14 +151,29 @@ proof fn still_cannot_hide(values: Pixel, direction: Direction, visitor: u8, see
   }
 }
 
-// A new camera's verdict on a shot, after all of the earlier ones.
-fn last_verdict(edit camera: Camera, past: [Shot], shot: Shot) -> Verdict {
+// The sum of the pixels of the latest earlier frame in a shot's light.
+spec fn previous_total(shot: Shot, past: [Shot]) -> Int {
+  last = past.last() else return 0
+  if last.light == shot.light and last.frame.size == shot.frame.size { return last.frame.sum() }
+  previous_total(shot, past[..past.size - 1])
+}
+
+// Shows a new camera all of the shots before this one.
+fn lead_up_to(edit camera: Camera, past: [Shot], shot: Shot) {
   proved require camera.age(shot.light) == 0, shot.frame.size == camera.width * camera.height
-  claim succeeds and every i in 0..shot.frame.size {
-    if stands_out(shot, past, i) { result.mask.has(i) }
+  claim every i, seen in shot.frame {
+    if stands_out(shot, past, i) { pixel.is_unusual(camera.plain(shot.light, i), seen) }
   }
 
-  for earlier in past {
+  claim if camera.is_retrying(shot.light) and camera.age(shot.light) > 0 {
+    camera.last_total(shot.light) == previous_total(shot, past)
+  }
+
+  for number, earlier in past {
+    invariant if camera.is_retrying(shot.light) and camera.age(shot.light) > 0 {
+      camera.last_total(shot.light) == previous_total(shot, past[..number])
+    }
+
     invariant every i, seen in shot.frame {
       every direction: Direction {
         if is_beyond(shot, past, i, direction) {
@@ -169,8 +184,6 @@ fn last_verdict(edit camera: Camera, past: [Shot], shot: Shot) -> Verdict {
 
     _ = camera.observe(earlier.frame, earlier.light) catch _ { continue }
   }
-
-  camera.observe(shot.frame, shot.light)
 }
 
 // Whatever a camera has seen before, it keeps a square visitor that stands out, wherever that is.
@@ -196,7 +209,8 @@ pub fn a_clear_visitor_is_kept(
   }
 
   var camera = Camera.new(width, height, settings)
-  verdict = last_verdict(edit camera, past, shot)
+  lead_up_to(edit camera, past, shot)
+  verdict = camera.observe(shot.frame, shot.light)
   proof if verdict.mask.has_square(left, top, side) {
     mask.a_patch_covers_a_square(verdict.mask, left, top, side)
   }
@@ -204,8 +218,11 @@ pub fn a_clear_visitor_is_kept(
   verdict.should_keep()
 }
 
+pub data Aftermath { was_retrying: ProofOnly<Bool>, is_kept: Bool }
+
 // If enough of a frame stands out, it's kept, and so are the next ones. If it's the first frame of
-// a spell of learning, it counts as one of them.
+// a spell of learning, it counts as one of them. If the last spell was cut short and this one isn't
+// over, the frame's mean also has to be more than 8 levels from that of the frame before.
 pub fn a_clear_change_is_learned(
   width: Int,
   height: Int,
@@ -213,17 +230,22 @@ pub fn a_clear_change_is_learned(
   past: [Shot],
   change: Shot,
   later: [Shot],
-) -> Bool {
+) -> Aftermath {
   spec changed = range_list(0, change.frame.size).count(i => stands_out(change, past, i))
+  spec shift = (change.frame.sum() - previous_total(change, past)).abs()
 
   require change.frame.size == width * height
   claim if succeeds and changed * 100 >= change.frame.size * settings.lighting_change_percent {
-    result
+    result.is_kept or (result.was_retrying and shift <= 8 * change.frame.size)
   }
 
   var camera = Camera.new(width, height, settings)
-  verdict = last_verdict(edit camera, past, change)
+  lead_up_to(edit camera, past, change)
+  spec was_retrying = camera.is_retrying(change.light)
+  verdict = camera.observe(change.frame, change.light)
   prove changed <= verdict.mask.count_between(0, change.frame.size)
-  verdict.should_keep()
+  prove verdict.mask.count_between(0, change.frame.size) <= change.frame.size
+  is_kept = verdict.should_keep()
     and keeps_next(edit camera, later, change.light, settings.learning_frames - 1)
+  Aftermath { was_retrying: proof_only(was_retrying), is_kept }
 }

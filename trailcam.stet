@@ -21,7 +21,7 @@ pub data Settings {
   // 32nd of the frame's shorter side, rounded up.
   visitor_side: Int? = none,
 
-  // A frame in which at least this percentage of the pixels is unusual is a lighting change.
+  // The percentage of a frame's pixels that have to be unusual for it to be a lighting change.
   lighting_change_percent: Int = 50,
 }
 
@@ -98,6 +98,8 @@ pub fn Camera.new(width: Int, height: Int, settings: Settings = Settings {}) -> 
       and result.visitor_side == (settings.visitor_side else min(width, height).ceil_div(32))
       and result.age(:daylight) == 0
       and result.age(:infrared) == 0
+      and not result.is_retrying(:daylight)
+      and not result.is_retrying(:infrared)
   }
 
   pixels = width.checked_mul(height) else fail :bad_size
@@ -158,11 +160,27 @@ pub fn Camera.observe(edit self, frame: [u8], light: Light) -> Verdict fails Wro
     }
   }
 
-  // A lighting change is always noticed, and wipes what was learned.
+  // A lighting change is noticed, and wipes what was learned. If that cuts learning short, the
+  // retry is only cut short in turn by a frame that's brighter or darker as a whole.
   claim if succeeds {
+    changed = result.mask.count_between(0, frame.size)
     (result.reason is :lighting_change)
       == (before.age > 0
-        and result.mask.count_between(0, frame.size) * 100 >= frame.size * @lighting_change_percent)
+        and changed * 100 >= frame.size * @lighting_change_percent
+        and (not before.is_retrying or (frame.sum() - before.last_total).abs() > 8 * changed))
+  }
+
+  claim if succeeds {
+    @is_retrying(light)
+      == if result.reason is :lighting_change {
+        before.frames_to_learn() > 0
+      } else {
+        before.is_retrying and @frames_to_learn(light) > 0
+      }
+  }
+
+  claim if succeeds and @is_retrying(light) and @age(light) > 0 {
+    @last_total(light) == frame.sum()
   }
 
   claim if succeeds {
@@ -184,17 +202,18 @@ pub fn Camera.observe(edit self, frame: [u8], light: Light) -> Verdict fails Wro
   pixels = @width * @height
   if frame.size != pixels { fail WrongFrameSize { expected: pixels, actual: frame.size } }
 
-  if @obvious_lighting_change(frame, light) is some(changed) {
-    @background(light).forget()
+  stage = @background(light).stage()
+  retry_shift = @background(light).retry_shift(frame)
+  if @obvious_lighting_change(frame, light, retry_shift) is some(changed) {
+    @background(light).forget(stage)
     return Verdict { reason: :lighting_change, mask: changed }
   }
 
-  stage = @background(light).stage()
   unusual = @background(light).learn(frame, @width, @height)
-  reason = @judge(unusual, stage)
+  reason = @judge(unusual, stage, retry_shift)
 
   // Values from the old lighting could hide a visitor, as a shadow's would a dark bird in the sun.
-  if reason is :lighting_change { @background(light).forget() }
+  if reason is :lighting_change { @background(light).forget(stage) }
 
   Verdict { reason, mask: unusual }
 }
@@ -221,6 +240,10 @@ internal spec fn Camera.plain(self, light: Light, index: Int) -> Pixel {
 // How many frames in this light have been learned, since the start or the last lighting change.
 internal spec fn Camera.age(self, light: Light) -> Int { @background(light).age }
 
+internal spec fn Camera.is_retrying(self, light: Light) -> Bool { @background(light).is_retrying }
+
+internal spec fn Camera.last_total(self, light: Light) -> Int { @background(light).last_total }
+
 fn Camera.background(self, light: Light) -> edit Background {
   match light {
     :daylight => @daylight
@@ -231,18 +254,18 @@ fn Camera.background(self, light: Light) -> edit Background {
 // Learning a lighting change would give every pixel another value, only for all of them to be
 // forgotten. So to save that memory, a frame that looks like one is first just compared, and its
 // mask is returned if it is. A wrong guess only costs time or memory, since `judge` checks again.
-fn Camera.obvious_lighting_change(self, frame: [u8], light: Light) -> Mask? {
+fn Camera.obvious_lighting_change(self, frame: [u8], light: Light, retry_shift: Int?) -> Mask? {
   guess = try @background(light).guess_percent_unusual(frame)
   if guess < (@lighting_change_percent + 100) / 2 { return none }
 
   unusual = @background(light).compare(frame, @width, @height)
-  if @is_lighting_change(unusual) { unusual } else { none }
+  if @is_lighting_change(unusual, retry_shift) { unusual } else { none }
 }
 
-fn Camera.judge(self, unusual: Mask, stage: Stage) -> Reason {
+fn Camera.judge(self, unusual: Mask, stage: Stage, retry_shift: Int?) -> Reason {
   // A blank background finds every pixel unusual, which says nothing about the lighting.
   if stage is :blank { return :learning }
-  if @is_lighting_change(unusual) { return :lighting_change }
+  if @is_lighting_change(unusual, retry_shift) { return :lighting_change }
   if stage is :learning { return :learning }
 
   // Noise and the tips of fronds are scattered, but a visitor's pixels are close together.
@@ -252,6 +275,11 @@ fn Camera.judge(self, unusual: Mask, stage: Stage) -> Reason {
   if patch.unusual_pixels >= visitor_pixels { :visitor(patch) } else { :background }
 }
 
-fn Camera.is_lighting_change(self, unusual: Mask) -> Bool {
+fn Camera.is_lighting_change(self, unusual: Mask, retry_shift: Int?) -> Bool {
+  // Until they've been learned, ferns or noise can make most of a frame unusual, and starting again
+  // each time would never learn them. But they darken as much as they brighten, so a retry carries
+  // on unless the unusual pixels moved the same way.
+  if retry_shift is some(shift) and shift <= unusual.count() * pixel.min_spread { return false }
+
   unusual.count() * 100 >= @width * @height * @lighting_change_percent
 }

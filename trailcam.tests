@@ -77,6 +77,30 @@ test "a lighting change while learning starts the count again" {
   expect camera.frames_to_learn(:daylight) == 5
 }
 
+test "light that keeps changing starts the count again each time" {
+  var camera = trained_camera()
+  for brightness in [u8(113), 100, 113, 126, 113] {
+    expect camera.observe(flat(brightness), :daylight).reason == :lighting_change
+    expect camera.observe(flat(brightness), :daylight).reason == :learning
+  }
+}
+
+test "a change that leaves the frame as bright as it was is noticed, except during a retry" {
+  var camera = trained_camera()
+  for (contrast, frames, reason) in [
+    (20, 2, Reason.lighting_change),
+    (40, 2, Reason.lighting_change),
+    (60, 20, Reason.learning),
+    (80, 1, Reason.lighting_change),
+  ] {
+    frame = List.filled_by(width * height, i => u8(100 + [contrast, -contrast][i % 2]))
+    expect camera.observe(frame, :daylight).reason == reason
+    for _ in 1..frames {
+      expect camera.observe(frame, :daylight).reason != :lighting_change
+    }
+  }
+}
+
 test "a lighting change takes half of the pixels" {
   var camera = trained_camera()
   dark = each(104, 105)
@@ -91,6 +115,15 @@ test "heavy noise isn't taken for a lighting change" {
     frame = List.filled_by(64 * 64, _ => u8(rng.between(85, 115)))
     expect camera.observe(frame, :infrared).reason == :learning
   }
+}
+
+test "noise that's taken for a lighting change only starts the count again once" {
+  var camera = Camera.new(width, height), rng = random.new(1)
+  for _ in 0..34 {
+    _ = camera.observe(List.filled_by(width * height, _ => u8(rng.between(70, 130))), :infrared)
+  }
+
+  expect camera.frames_to_learn(:infrared) == 0
 }
 
 test "the old lighting doesn't hide a visitor" {
@@ -158,6 +191,7 @@ test "a frame that's large enough to be sampled is judged by all of its pixels" 
   verdict = camera.observe(frame, :daylight)
   expect verdict.mask.to_bytes() == frame.map(seen => if seen == 200 { u8(255) } else { u8(0) })
   if percent == 50 {
+    camera.infrared.forget(:learning)
     expect verdict.reason == :lighting_change and camera.daylight == camera.infrared
   } else {
     expect verdict.reason == :learning

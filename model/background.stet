@@ -25,6 +25,11 @@ pub type Background {
 
   // A second copy of 64 scattered pixels, if there's more than one band.
   sample: Band? = none,
+
+  // Whether it's learning again because the last spell of learning was cut short. If so,
+  // `last_total` is the sum of the latest frame's pixels.
+  pub readonly is_retrying: Bool = false,
+  pub readonly last_total: Int = 0,
 }
   claim every each in @bands { each.steady_weight == @steady_weight }
   claim if @sample is some(sample) { sample.steady_weight == @steady_weight }
@@ -61,10 +66,25 @@ pub fn Background.learn(edit self, frame: [u8], width: Size, height: Size) -> Ma
   }
 
   claim @age == old @age + 1, @learning_frames == old @learning_frames
+  claim @is_retrying == (old @is_retrying and @age < @learning_frames)
+  claim if @is_retrying { @last_total == frame.sum() }
 
   strips = if @age == 0 { @learn_first(frame) } else { @learn_next(frame, @step()) }
   @age += 1
+  if @age >= @learning_frames { @is_retrying = false }
+  if @is_retrying { @last_total = total(frame) }
   mask.from_strips(width, height, strips)
+}
+
+// During a retry, how far the sum of a frame's pixels is from that of the frame before.
+pub fn Background.retry_shift(self, frame: [u8]) -> Int? {
+  if @is_retrying { (total(frame) - @last_total).abs() } else { none }
+}
+
+simd fn total(frame: [u8]) -> Int {
+  claim result == frame.sum()
+
+  frame.sum(seen => Int(seen))
 }
 
 // Returns the mask that `learn` would, but stores nothing.
@@ -138,7 +158,10 @@ fn Background.learn_next(edit self, frame: [u8], step: Step) -> List<Strip> {
   strips
 }
 
-pub fn Background.forget(edit self) { self = Background.new(@learning_frames) }
+// Starts learning again, after a lighting change that came at this stage.
+pub fn Background.forget(edit self, stage: Stage) {
+  self = Background { learning_frames: @learning_frames, is_retrying: stage is :learning }
+}
 
 // None until a frame has been learned.
 pub fn Background.pixel(self, index: Size) -> Pixel? {

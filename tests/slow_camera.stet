@@ -12,6 +12,8 @@ type SlowModel {
   settings: Settings,
   age: Int = 0,
   pixels: List<Pixel> = [],
+  was_cut_short: Bool = false,
+  last_frame: List<u8> = [],
 }
 
 fn SlowModel.observe(edit self, frame: [u8]) -> (Reason, List<Bool>) {
@@ -24,7 +26,14 @@ fn SlowModel.observe(edit self, frame: [u8]) -> (Reason, List<Bool>) {
     @pixels[i] = pixel.learn(@pixels[i], seen, Pace { gain, fade: u8(@age % 2) })
   }
 
-  if @age > 0 and mask.count(bit => bit) * 100 / frame.size >= @settings.lighting_change_percent {
+  var shift = 0
+  for i, earlier in @last_frame { shift += Int(frame[i]) - earlier }
+  @last_frame = copy frame
+
+  changed = mask.count(bit => bit)
+  is_wind = is_learning and @was_cut_short and shift.abs() <= 8 * changed
+  if @age > 0 and changed * 100 / frame.size >= @settings.lighting_change_percent and not is_wind {
+    @was_cut_short = is_learning
     @age = 0
     @pixels = []
     return (:lighting_change, mask)
