@@ -58,3 +58,17 @@ test "ferns that fill the view are learned too" {
   thicket.advance()
   expect camera.observe(thicket.frame, :daylight).reason is :visitor(_)
 }
+
+test "a kiwi that set off the camera's first burst is kept when it comes back" {
+  (empty, kiwi) = (Scene { light: :infrared }, Scene { light: :infrared, kiwi_at: 0.5 })
+  var camera = Camera.new(width, height, Settings { visitor_side: 4 })
+  var bush = Forest.new(width, height)
+  burst = each(1..=3)
+  for number in 0..32 {
+    _ = camera.observe(bush.photograph(if number < burst { kiwi } else { empty }), :infrared)
+  }
+
+  for _ in 0..5 {
+    expect camera.observe(bush.photograph(kiwi), :infrared).reason is :visitor(_)
+  }
+}
