@@ -218,6 +218,107 @@ pub fn a_clear_visitor_is_kept(
   verdict.should_keep()
 }
 
+// The range of a visitor's brightnesses.
+pub data Coat { darkest: u8, brightest: u8 } where darkest <= brightest
+
+spec fn Coat.has(self, seen: u8) -> Bool { @darkest <= seen <= @brightest }
+
+spec fn Coat.is_far_from(self, seen: u8) -> Bool { seen + 24 < @darkest or seen > @brightest + 24 }
+
+// How many of the earlier frames in a shot's light showed the coat at this pixel. It's none unless
+// all of the others were far from it.
+spec fn sightings(coat: Coat, shot: Shot, past: [Shot], index: Int) -> Int? {
+  claim (result else 0) >= 0
+
+  last = past.last() else return 0
+  earlier = try sightings(coat, shot, past[..past.size - 1], index)
+  if last.light != shot.light or last.frame.size != shot.frame.size { return earlier }
+  seen = try last.frame.get(index)
+  if coat.has(seen) { earlier + 1 } else if coat.is_far_from(seen) { earlier } else { none }
+}
+
+spec fn is_seldom_seen(coat: Coat, shot: Shot, past: [Shot], index: Int) -> Bool {
+  0 <= index < shot.frame.size
+    and coat.has(shot.frame[index])
+    and sightings(coat, shot, past, index) is some(count)
+    and count <= 3
+}
+
+spec fn weighs_at_most(values: Pixel, coat: Coat, limit: Int) -> Bool {
+  opaque
+
+  every value in values {
+    value.weight == 0
+      or (value.spread <= 24
+        and (coat.is_far_from(value.brightness)
+          or (coat.has(value.brightness) and value.weight <= limit)))
+  }
+}
+
+proof fn only_sightings_add_weight(values: Pixel, coat: Coat, limit: Int, seen: u8, pace: Pace) {
+  about weighs_at_most(values, coat, limit), pixel.learn(values, seen, pace)
+  claim if weighs_at_most(values, coat, limit) and limit >= 0 and pace.gain <= 32 {
+    next = pixel.learn(values, seen, pace)
+    (if coat.has(seen) { weighs_at_most(next, coat, limit + 32) })
+      and (if coat.is_far_from(seen) { weighs_at_most(next, coat, limit) })
+  }
+}
+
+// A new camera's verdict on a shot, after all of the earlier ones.
+fn verdict_on_return(edit camera: Camera, past: [Shot], shot: Shot, _coat: Coat) -> Verdict {
+  proved require camera.age(shot.light) == 0, shot.frame.size == camera.width * camera.height
+  proved require camera.learning_frames() >= 5
+  claim succeeds and every i in 0..shot.frame.size {
+    if is_seldom_seen(_coat, shot, past, i) { result.should_keep() or result.mask.has(i) }
+  }
+
+  for number, earlier in past {
+    invariant camera.learning_frames() >= 5
+    invariant every i in 0..shot.frame.size {
+      if sightings(_coat, shot, past[..number], i) is some(count) {
+        weighs_at_most(camera.plain(shot.light, i), _coat, 32 * count)
+      }
+    }
+
+    _ = camera.observe(earlier.frame, earlier.light) catch _ { continue }
+  }
+
+  camera.observe(shot.frame, shot.light)
+}
+
+// Three frames of a visitor never teach a camera to throw it away, whichever frames they were. The
+// background may be darker than its coat, or brighter, or each in turn.
+pub fn a_returning_visitor_is_kept(
+  width: Int,
+  height: Int,
+  settings: Settings,
+  past: [Shot],
+  shot: Shot,
+  coat: Coat,
+  left: Int,
+  top: Int,
+) -> Bool {
+  spec side = settings.visitor_side else min(width, height).ceil_div(32)
+
+  require shot.frame.size == width * height, settings.learning_frames >= 5
+  claim if succeeds
+      and 0 <= left <= width - side
+      and 0 <= top <= height - side
+      and (every y in top..top + side {
+        every x in left..left + side { is_seldom_seen(coat, shot, past, y * width + x) }
+      }) {
+    result
+  }
+
+  var camera = Camera.new(width, height, settings)
+  verdict = verdict_on_return(edit camera, past, shot, coat)
+  proof if verdict.mask.has_square(left, top, side) {
+    mask.a_patch_covers_a_square(verdict.mask, left, top, side)
+  }
+
+  verdict.should_keep()
+}
+
 pub data Aftermath { was_retrying: ProofOnly<Bool>, is_kept: Bool }
 
 // If enough of a frame stands out, it's kept, and so are the next ones. If it's the first frame of
