@@ -36,7 +36,7 @@ To change a setting, write `Camera.new(640, 480, trailcam.Settings { visitor_sid
 
 | Setting | Default | Meaning |
 |-|-|-|
-| `learning_frames` | 32 | How many frames are kept at first, and after each lighting change |
+| `learning_frames` | 32 | How many frames are kept at first, and after each lighting change. With fewer than 8, whatever is in the first of them is background at once. |
 | `visitor_side` | A 32nd of the shorter side | A solid square of unusual pixels this wide is always kept. Lower it for mice, or raise it for a windy site. |
 | `lighting_change_percent` | 50 | The share of unusual pixels that counts as a lighting change. |
 
@@ -77,6 +77,7 @@ These hold for every frame size, setting and run of frames. The claims are on `C
 - A frame is reported as a lighting change exactly when at least `lighting_change_percent` of its pixels are unusual, unless it's the first of a spell of learning, or it's in a retry and about as bright as the one before. It's kept, and so are the next `learning_frames` in that light. The sample that's used to guess at a change can't alter a reason, a mask or a value.
 - Once learning is over, any other frame is reported as a visitor exactly when some patch has at least `visitor_side` squared unusual pixels, and the first of the busiest patches is named. Patches are twice `visitor_side` each way, and start at multiples of it.
 - A square visitor of `visitor_side` is kept wherever it is in the frame, if each of its pixels is more than 24 levels darker, or that much brighter, than everything that the camera has seen there in that light. A thinner visitor of the same area can be missed (see NOTES.md).
+- So is one that comes back, if `learning_frames` is at least 8. At each of its pixels, up to three earlier frames may have been within the range of its brightnesses, as long as the rest were more than 24 levels outside it.
 - Night frames never alter the daytime model, and day frames never alter the night one.
 - A frame is refused exactly when it's the wrong size, and then nothing changes. A new camera is refused exactly when its size or a setting is out of range.
 

@@ -63,6 +63,7 @@ pub fn matches_the_plain_version(
 
   var camera = Camera.new(width, height, settings), plain = pixel.blank, age: Size = 0
   index = y * width + x
+  first_gain: u8 = if settings.learning_frames < 8 { 140 } else { 32 }
   for shot in shots {
     invariant camera.width == width,
       camera.height == height,
@@ -71,10 +72,12 @@ pub fn matches_the_plain_version(
 
     verdict = camera.observe(shot.frame, shot.light) catch _ { continue }
     if shot.light == light {
-      seen = shot.frame[index]
-      if verdict.mask.is_unusual(x, y) != pixel.is_unusual(plain, seen) { return false }
+      (seen, is_learning) = (shot.frame[index], age < settings.learning_frames)
+      if verdict.mask.is_unusual(x, y) != pixel.is_unusual(plain, seen, is_learning) {
+        return false
+      }
 
-      gain: u8 = if age == 0 { 140 } else if age < settings.learning_frames { 32 } else { 8 }
+      gain: u8 = if age == 0 { first_gain } else if is_learning { 32 } else { 8 }
       (plain, age) = (pixel.learn(plain, seen, Pace { gain, fade: u8(age % 2) }), age + 1)
       if verdict.reason is :lighting_change { (plain, age) = (pixel.blank, 0) }
     }
@@ -96,6 +99,7 @@ pub fn a_clear_visitor_is_unusual(
   darkest: u8,
   brightest: u8,
   visitor: u8,
+  is_learning: Bool,
 ) -> Bool {
   require past.all(sighting => darkest <= sighting.brightness <= brightest)
   require Int(visitor) < Int(darkest) - 24 or Int(visitor) > Int(brightest) + 24
@@ -110,7 +114,7 @@ pub fn a_clear_visitor_is_unusual(
     values = pixel.learn(values, sighting.brightness, sighting.pace)
   }
 
-  pixel.is_unusual(values, visitor)
+  pixel.is_unusual(values, visitor, is_learning)
 }
 
 // Whether a pixel of a shot is more than 24 levels darker than in all the earlier ones in its
@@ -162,7 +166,9 @@ spec fn previous_total(shot: Shot, past: [Shot]) -> Int {
 fn lead_up_to(edit camera: Camera, past: [Shot], shot: Shot) {
   proved require camera.age(shot.light) == 0, shot.frame.size == camera.width * camera.height
   claim every i, seen in shot.frame {
-    if stands_out(shot, past, i) { pixel.is_unusual(camera.plain(shot.light, i), seen) }
+    if stands_out(shot, past, i) {
+      pixel.is_unusual(camera.plain(shot.light, i), seen, camera.frames_to_learn(shot.light) > 0)
+    }
   }
 
   claim if camera.is_retrying(shot.light) and camera.age(shot.light) > 0 {
@@ -267,13 +273,13 @@ proof fn only_sightings_add_weight(values: Pixel, coat: Coat, limit: Int, seen: 
 // A new camera's verdict on a shot, after all of the earlier ones.
 fn verdict_on_return(edit camera: Camera, past: [Shot], shot: Shot, _coat: Coat) -> Verdict {
   proved require camera.age(shot.light) == 0, shot.frame.size == camera.width * camera.height
-  proved require camera.learning_frames() >= 5
+  proved require camera.learning_frames() >= 8
   claim succeeds and every i in 0..shot.frame.size {
     if is_seldom_seen(_coat, shot, past, i) { result.should_keep() or result.mask.has(i) }
   }
 
   for number, earlier in past {
-    invariant camera.learning_frames() >= 5
+    invariant camera.learning_frames() >= 8
     invariant every i in 0..shot.frame.size {
       if sightings(_coat, shot, past[..number], i) is some(count) {
         weighs_at_most(camera.plain(shot.light, i), _coat, 32 * count)
@@ -300,7 +306,7 @@ pub fn a_returning_visitor_is_kept(
 ) -> Bool {
   spec side = settings.visitor_side else min(width, height).ceil_div(32)
 
-  require shot.frame.size == width * height, settings.learning_frames >= 5
+  require shot.frame.size == width * height, settings.learning_frames >= 8
   claim if succeeds
       and 0 <= left <= width - side
       and 0 <= top <= height - side

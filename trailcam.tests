@@ -126,6 +126,14 @@ test "noise that's taken for a lighting change only starts the count again once"
   expect camera.frames_to_learn(:infrared) == 0
 }
 
+test "a short spell of learning is enough for a noisy sensor" {
+  var camera = Camera.new(64, 16, Settings { learning_frames: each(1..=10) }), rng = random.new(1)
+  for _ in 0..16 {
+    frame = List.filled_by(64 * 16, _ => u8(rng.between(87, 113)))
+    expect camera.observe(frame, :infrared).reason != :lighting_change
+  }
+}
+
 test "the old lighting doesn't hide a visitor" {
   var camera = Camera.new(width, height, settings)
   for brightness in [u8(30), 100] {
@@ -195,7 +203,7 @@ test "a frame that's large enough to be sampled is judged by all of its pixels" 
     expect verdict.reason == :lighting_change and camera.daylight == camera.infrared
   } else {
     expect verdict.reason == :learning
-    expect camera.typical_values(:daylight, 0, 0).map(value => value.weight) == [139, 32]
+    expect camera.typical_values(:daylight, 0, 0).map(value => value.weight) == [31, 32]
   }
 }
 

@@ -28,13 +28,13 @@ fn versions_agree(site: Site) -> Bool {
 
   for number in 0..frames {
     shots.advance()
-    gain: u8 = if number == 0 { 140 } else if number < 32 { 32 } else { 8 }
+    gain: u8 = if number < 32 { 32 } else { 8 }
 
     start = Clock.monotonic()
     mask = learned.learn(shots.frame, width, height)
     middle = Clock.monotonic()
     for i, seen in shots.frame {
-      plain_mask[i] = pixel.is_unusual(plain[i], seen)
+      plain_mask[i] = pixel.is_unusual(plain[i], seen, number < 32)
       plain[i] = pixel.learn(plain[i], seen, Pace { gain, fade: u8(number % 2) })
     }
 

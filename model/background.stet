@@ -10,6 +10,11 @@ import ./pixel { Pace, Pixel }
 const learning_gain = 32
 const settled_gain = 8
 
+// A shorter spell of learning would leave noisy ground without its 4 sightings, so there the first
+// frame is background at once, with a margin for a few misses.
+const shortest_even_spell = 8
+const head_start = pixel.background_weight + 12
+
 const frames_between_tidying = 4
 
 pub type FrameCount = Int where it >= 1
@@ -33,6 +38,10 @@ pub type Background {
 }
   claim every each in @bands { each.steady_weight == @steady_weight }
   claim if @sample is some(sample) { sample.steady_weight == @steady_weight }
+  claim if @age > 0 {
+    @steady_weight
+      >= min(first_gain(@learning_frames) + learning_gain * (@age - 1), pixel.background_weight)
+  }
 
 // What the plain version has learned of a pixel from the same frames.
 pub spec fn Background.plain(self, index: Int) -> Pixel {
@@ -46,7 +55,9 @@ spec fn plain_in(bands: [Band], index: Int) -> Pixel {
 
 // Whether a mask has just the pixels that the plain version finds unusual.
 pub spec fn Background.finds(self, frame: [u8], unusual: Mask) -> Bool {
-  every i, seen in frame { unusual.has(i) == pixel.is_unusual(@plain(i), seen) }
+  every i, seen in frame {
+    unusual.has(i) == pixel.is_unusual(@plain(i), seen, @age < @learning_frames)
+  }
 }
 
 pub fn Background.new(learning_frames: FrameCount) -> Background { Background { learning_frames } }
@@ -69,7 +80,7 @@ pub fn Background.learn(edit self, frame: [u8], width: Size, height: Size) -> Ma
   claim @is_retrying == (old @is_retrying and @age < @learning_frames)
   claim if @is_retrying { @last_total == frame.sum() }
 
-  strips = if @age == 0 { @learn_first(frame) } else { @learn_next(frame, @step()) }
+  strips = if @age == 0 { @learn_first(frame, @pace().gain) } else { @learn_next(frame, @step()) }
   @age += 1
   if @age >= @learning_frames { @is_retrying = false }
   if @is_retrying { @last_total = total(frame) }
@@ -103,6 +114,7 @@ pub fn Background.compare(self, frame: [u8], width: Size, height: Size) -> Mask 
 pub fn Background.guess_percent_unusual(self, frame: [u8]) -> Int? {
   require frame.size > 0
 
+  if @age == 0 { return none }
   sample = try @sample
   sample.compare(sample_of(frame), @step()).count * 100 / lanes
 }
@@ -115,27 +127,31 @@ fn sample_of(frame: [u8]) -> List<u8> {
   List.filled_by(lanes, lane => frame[lane * stride % frame.size])
 }
 
-fn Background.learn_first(edit self, frame: [u8]) -> List<Strip> {
-  claim every i, seen in frame { plain_in(@bands, i) == pixel.first_seen(seen) }
+fn Background.learn_first(edit self, frame: [u8], weight: u8) -> List<Strip> {
+  proved require @age == 0
+  claim every i, seen in frame { plain_in(@bands, i) == pixel.first_seen(seen, weight) }
   claim mask.strips_fit(result, frame.size)
   claim every i in 0..result.size * band.max_pixels {
     mask.strips_have(result, i) == (i < frame.size)
   }
 
   count = frame.size.ceil_div(band.max_pixels)
-  @bands = parallel.filled_by(count, number => Band.new(frame.chunk_up_to(number, band.max_pixels)))
+  @bands = parallel.filled_by(
+    count,
+    number => Band.new(frame.chunk_up_to(number, band.max_pixels), weight),
+  )
   prove every number, each in @bands {
-    each.has_only_seen(frame.chunk_up_to(number, band.max_pixels))
+    each.has_only_seen(frame.chunk_up_to(number, band.max_pixels), weight)
   }
 
-  @sample = if count > 1 { Band.new(sample_of(frame)) } else { none }
-  @steady_weight = pixel.first_weight
+  @sample = if count > 1 { Band.new(sample_of(frame), weight) } else { none }
+  @steady_weight = weight
   List.filled_by(count, number => Strip.full(frame.chunk_up_to(number, band.max_pixels).size))
 }
 
 fn Background.learn_next(edit self, frame: [u8], step: Step) -> List<Strip> {
   require @bands.size == frame.size.ceil_div(band.max_pixels)
-  proved require step.steady_weight == @steady_weight
+  proved require step.steady_weight == @steady_weight, step.is_steady_usual()
   claim every i, seen in frame {
     plain_in(@bands, i) == pixel.learn(plain_in(old @bands, i), seen, step.pace)
   }
@@ -143,7 +159,7 @@ fn Background.learn_next(edit self, frame: [u8], step: Step) -> List<Strip> {
   claim mask.strips_fit(result, frame.size)
   claim every i in 0..result.size * band.max_pixels {
     mask.strips_have(result, i)
-      == (i < frame.size and pixel.is_unusual(plain_in(old @bands, i), frame[i]))
+      == (i < frame.size and pixel.is_unusual(plain_in(old @bands, i), frame[i], step.is_learning))
   }
 
   if edit @sample is some(sample) { _ = sample.learn(sample_of(frame), step) }
@@ -173,16 +189,25 @@ pub fn Background.pixel(self, index: Size) -> Pixel? {
 
 fn Background.step(self) -> Step {
   is_tidying = (@age + 1) % frames_between_tidying == 0
-  Step { pace: @pace(), steady_weight: @steady_weight, is_tidying }
+  Step {
+    pace: @pace(),
+    steady_weight: @steady_weight,
+    is_tidying,
+    is_learning: @stage() is not :settled,
+  }
 }
 
 // Weights fade on every other frame, so a settled value gains if it's in more than 1 frame in 17.
 pub fn Background.pace(self) -> Pace {
   gain: u8 = match @stage() {
-    :blank => pixel.first_weight
+    :blank => first_gain(@learning_frames)
     :learning => learning_gain
     :settled => settled_gain
   }
 
   Pace { gain, fade: u8(@age % 2) }
+}
+
+fn first_gain(learning_frames: Int) -> u8 {
+  if learning_frames < shortest_even_spell { head_start } else { learning_gain }
 }

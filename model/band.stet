@@ -44,7 +44,6 @@ pub type Band {
   claim first_block(@pages, @pages.size) == @depths.size
   claim @strays.stand_for(@plain)
   claim @plain.size == @depths.size * lanes, @plain.size <= max_pixels
-  claim @steady_weight >= pixel.background_weight
 
 // Tests compare whole cameras, and code can't compare the fields that are only for proofs.
 pub Band is Equal {
@@ -60,23 +59,23 @@ data Page { end: Size, rows: List<Row> }
 // How far a frame has got: the next block, its row in the old page, and its row in the new one.
 data Cursor { block: Size = 0, read: Size = 0, written: Size = 0 }
 
-// Learns the first frame, which gives every pixel one value.
-pub fn Band.new(pixels: [u8]) -> Band {
+// Learns the first frame, which gives every pixel one value, of this weight.
+pub fn Band.new(pixels: [u8], weight: u8) -> Band {
   require 0 < pixels.size <= max_pixels
-  claim result.has_only_seen(pixels)
+  claim result.has_only_seen(pixels, weight)
 
-  with_padding(pixels, padded => from_blocks(padded))
+  with_padding(pixels, padded => from_blocks(padded, weight))
 }
 
-simd fn from_blocks(pixels: [u8]) -> Band {
+simd fn from_blocks(pixels: [u8], weight: u8) -> Band {
   proved require pixels.size % lanes == 0, 0 < pixels.size <= max_pixels
-  claim result.has_only_seen(pixels)
+  claim result.has_only_seen(pixels, weight)
 
   blocks = pixels.size / lanes
   depths = List.filled(blocks, calm)
   spec contents = Contents {
-    plain: pixels.map(seen => pixel.first_seen(seen)),
-    steady_weight: pixel.first_weight,
+    plain: pixels.map(seen => pixel.first_seen(seen, weight)),
+    steady_weight: weight,
     depths,
     strays: [],
   }
@@ -113,8 +112,8 @@ pub fn Band.blocks(self) -> Size { @depths.size }
 // Learns a later frame, and returns the pixels that were unusual.
 pub fn Band.learn(edit self, pixels: [u8], step: Step) -> Strip {
   require pixels.size.ceil_div(lanes) == @blocks()
-  proved require step.steady_weight == @steady_weight
-  claim (old self).finds(pixels, result), @follows(old self, pixels, step)
+  proved require step.steady_weight == @steady_weight, step.is_steady_usual()
+  claim (old self).finds(pixels, step, result), @follows(old self, pixels, step)
 
   var unusual = List.filled(pixels.size.ceil_div(lanes), u64(0))
   with_padding(pixels, padded => @rewrite(padded, step, edit unusual))
@@ -124,24 +123,24 @@ pub fn Band.learn(edit self, pixels: [u8], step: Step) -> Strip {
 // Returns what `learn` would, but stores nothing.
 pub fn Band.compare(self, pixels: [u8], step: Step) -> Strip {
   require pixels.size.ceil_div(lanes) == @blocks()
-  proved require step.steady_weight == @steady_weight
-  claim @finds(pixels, result)
+  proved require step.steady_weight == @steady_weight, step.is_steady_usual()
+  claim @finds(pixels, step, result)
 
   var trial = copy self
   trial.learn(pixels, step)
 }
 
 // Whether a strip has just the pixels that the plain version finds unusual.
-pub spec fn Band.finds(self, pixels: [u8], strip: Strip) -> Bool {
+pub spec fn Band.finds(self, pixels: [u8], step: Step, strip: Strip) -> Bool {
   pixels.size <= @plain.size and strip.fits(pixels.size) and every i in 0..max_pixels {
-    strip.has(i) == (i < pixels.size and pixel.is_unusual(@plain[i], pixels[i]))
+    strip.has(i) == (i < pixels.size and pixel.is_unusual(@plain[i], pixels[i], step.is_learning))
   }
 }
 
-pub spec fn Band.has_only_seen(self, pixels: [u8]) -> Bool {
+pub spec fn Band.has_only_seen(self, pixels: [u8], weight: u8) -> Bool {
   pixels.size <= @plain.size
-    and @steady_weight == pixel.first_weight
-    and every i, seen in pixels { @plain[i] == pixel.first_seen(seen) }
+    and @steady_weight == weight
+    and every i, seen in pixels { @plain[i] == pixel.first_seen(seen, weight) }
 }
 
 // Whether a band's plain pixels are an earlier one's, after one more frame.
@@ -162,10 +161,14 @@ fn with_padding<R: Owned>(pixels: [u8], work: fn([u8]) -> R) -> R {
 
 fn Band.rewrite(edit self, pixels: [u8], step: Step, edit unusual: [u64]) {
   require pixels.size == @depths.size * lanes, unusual.size == @depths.size
-  proved require step.steady_weight == @steady_weight, every word in unusual { word == 0 }
+  proved require step.steady_weight == @steady_weight,
+    step.is_steady_usual(),
+    every word in unusual { word == 0 }
   claim @plain == pixel.learn_each(old @plain, pixels, step.pace)
   claim @steady_weight == step.next_steady_weight()
-  claim every i, seen in pixels { bit_at(unusual, i) == pixel.is_unusual(old @plain[i], seen) }
+  claim every i, seen in pixels {
+    bit_at(unusual, i) == pixel.is_unusual(old @plain[i], seen, step.is_learning)
+  }
 
   spec old_pages = @pages
   spec before = Contents {
@@ -184,7 +187,7 @@ fn Band.rewrite(edit self, pixels: [u8], step: Step, edit unusual: [u64]) {
   var output = blank_rows(unread[0].rows.size), spare: List<Row>? = none, at = Cursor {}
   while unread.pop() is some(page) {
     invariant at.block == first_block(old_pages, old_pages.size - unread.size)
-    invariant is_judged_up_to(at.block, before, pixels, depths, unusual, strays)
+    invariant is_judged_up_to(at.block, before, pixels, step, depths, unusual, strays)
     invariant is_written(
       output,
       first_block(pages, pages.size),
@@ -198,7 +201,7 @@ fn Band.rewrite(edit self, pixels: [u8], step: Step, edit unusual: [u64]) {
     spec first_read = at.block
     prove page_holds(rows, first_read, end, before)
     while at.block < end {
-      invariant is_judged_up_to(at.block, before, pixels, depths, unusual, strays)
+      invariant is_judged_up_to(at.block, before, pixels, step, depths, unusual, strays)
       invariant pages_hold(pages, before.learned(pixels, step, depths, strays))
       invariant is_written(
         output,
@@ -363,7 +366,7 @@ simd fn learn_blocks(
   proved require page_holds(input, _pass.first_read, depths.size, before)
   proved require _pass.first_read <= start.block <= depths.size,
     start.read == rows_between(before.depths, _pass.first_read, start.block)
-  proved require is_judged_up_to(start.block, before, pixels, depths, unusual, strays)
+  proved require is_judged_up_to(start.block, before, pixels, step, depths, unusual, strays)
   proved require is_written(
     output,
     _pass.first_written,
@@ -372,7 +375,7 @@ simd fn learn_blocks(
   )
   claim start.block <= result.block <= depths.size,
     result.read == rows_between(before.depths, _pass.first_read, result.block)
-  claim is_judged_up_to(result.block, before, pixels, depths, unusual, strays)
+  claim is_judged_up_to(result.block, before, pixels, step, depths, unusual, strays)
   claim is_written(
     output,
     _pass.first_written,
@@ -388,7 +391,7 @@ simd fn learn_blocks(
       at.read == rows_between(before.depths, _pass.first_read, at.block)
 
     // The blocks so far have their bits in the mask, and their new values in the output.
-    invariant is_judged_up_to(at.block, before, pixels, depths, unusual, strays),
+    invariant is_judged_up_to(at.block, before, pixels, step, depths, unusual, strays),
       is_written(output, _pass.first_written, at, before.learned(pixels, step, depths, strays))
 
     spec (earlier_output, earlier_depths, earlier_unusual, earlier_strays) =
@@ -411,8 +414,8 @@ simd fn learn_blocks(
     if next_depth != depth { depths[at.block] = next_depth }
 
     proof judging_a_block(
-      at.block, bits, before.plain, pixels, earlier_unusual, unusual, earlier_strays.positions,
-      strays.positions,
+      at.block, bits, before.plain, pixels, step, earlier_unusual, unusual,
+      earlier_strays.positions, strays.positions,
     )
     proof writing_a_block(
       earlier_output,
@@ -454,6 +457,7 @@ inline fn learn_block(
       has_bit(result.0, lane),
       _contents.plain,
       pixels,
+      step,
       strays.positions,
     )
   }

@@ -8,9 +8,8 @@ type BlockCount = Int where 1 <= it <= 3
 fn compare_with_plain(blocks: Size, frames: Int, seed: u32) -> Band {
   var rng = random.new(seed)
   scene = rng.bytes(blocks * lanes)
-  var band = Band.new(scene), steady_weight: u8 = 140, clutter = List.filled(blocks, 0.0)
-  var plain =
-    scene.map(seen => pixel.learn([TypicalValue {}; 4], seen, Pace { gain: 140, fade: 0 }))
+  var band = Band.new(scene, 32), steady_weight: u8 = 32, clutter = List.filled(blocks, 0.0)
+  var plain = scene.map(seen => pixel.learn([TypicalValue {}; 4], seen, Pace { gain: 32, fade: 0 }))
 
   for number in 0..frames {
     for edit share in clutter {
@@ -22,12 +21,12 @@ fn compare_with_plain(blocks: Size, frames: Int, seed: u32) -> Band {
     })
 
     pace = Pace { gain: u8(rng.between(20, 60)), fade: u8(rng.below(20)) }
-    step = Step { pace, steady_weight, is_tidying: rng.chance(0.5) }
+    step = Step { pace, steady_weight, is_tidying: rng.chance(0.5), is_learning: number < 5 }
     unusual = mask.from_strips(frame.size, 1, [band.learn(frame, step)])
     steady_weight = step.next_steady_weight()
 
     for i, seen in frame {
-      expect unusual.is_unusual(i, 0) == pixel.is_unusual(plain[i], seen)
+      expect unusual.is_unusual(i, 0) == pixel.is_unusual(plain[i], seen, step.is_learning)
       plain[i] = pixel.learn(plain[i], seen, pace)
       expect pixel.is_same(band.pixel(i, steady_weight), plain[i])
     }
@@ -44,7 +43,7 @@ test "they also match across pages" { expect compare_with_plain(130, 16, 1).page
 
 test "the memory that a commotion took is given back" {
   flat = List.filled(40 * lanes, u8(100))
-  var band = Band.new(flat)
+  var band = Band.new(flat, 255)
   step = Step { pace: Pace { gain: 8, fade: 2 }, steady_weight: 255, is_tidying: true }
   for brightness in [u8(0), 50, 200] { _ = band.learn(List.filled(flat.size, brightness), step) }
 
@@ -57,7 +56,7 @@ test "the memory that a commotion took is given back" {
 
 test "a few specks become strays, and more take a slot, until they've faded" {
   flat = List.filled(lanes, u8(100))
-  var band = Band.new(flat)
+  var band = Band.new(flat, 255)
   step = Step { pace: Pace { gain: 8, fade: 2 }, steady_weight: 255, is_tidying: true }
 
   specks = each(1, max_strays, max_strays + 1)

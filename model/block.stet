@@ -27,7 +27,12 @@ pub const vacant_spread = 255
 
 // How one frame is learned. The steady weight is what a value would have had before this frame, if
 // it had been the best match in every earlier one. Only a tidying frame looks for blocks to shrink.
-pub data Step { pace: Pace, steady_weight: u8, is_tidying: Bool }
+pub data Step { pace: Pace, steady_weight: u8, is_tidying: Bool, is_learning: Bool = false }
+
+// Calm blocks and vacant lanes rely on a first value of the steady weight being background.
+pub spec fn Step.is_steady_usual(self) -> Bool {
+  @steady_weight >= if @is_learning { 1 } else { pixel.background_weight }
+}
 
 pub inline fn Step.next_steady_weight(self) -> u8 { @steady_weight.saturating_add(@pace.gain) }
 
@@ -134,7 +139,7 @@ pub inline fn learn(
 ) -> (u64, Depth) {
   require before.size >= max_rows, after.size >= max_rows
   claim result.1 >= depth
-  claim if step.steady_weight >= pixel.background_weight {
+  claim if step.is_steady_usual() {
     every lane in 0..lanes {
       is_plain_step(
         pixel_at(before, depth, step.steady_weight, lane),
@@ -154,8 +159,14 @@ pub inline fn learn(
     else => reinforce<4>(before, edit after, seen, step.pace)
   }
 
-  unusual = masks.bitmask_x64(lane => matched_weight[lane] < pixel.background_weight)
+  var unusual = masks.bitmask_x64(lane => matched_weight[lane] < pixel.background_weight)
   if unusual == 0 { return (0, depth) }
+  if step.is_learning {
+    unusual &= masks.bitmask_x64(
+      lane => matching_weight(value_at(before, 0, lane), seen[lane]) == 0
+    )
+  }
+
   if masks.bitmask_x64(lane => matched_weight[lane] == 0) == 0 { return (unusual, depth) }
   (unusual, replace_stalest(before, edit after, depth, seen, step.pace, matched_weight))
 }
@@ -168,7 +179,8 @@ pub spec fn is_plain_step(
   step: Step,
   is_unusual: Bool,
 ) -> Bool {
-  is_unusual == pixel.is_unusual(before, seen) and follows(before, after, seen, step.pace)
+  is_unusual == pixel.is_unusual(before, seen, step.is_learning)
+    and follows(before, after, seen, step.pace)
 }
 
 // Whether a real pixel took the plain version's step, and a vacant lane only gained weight.
@@ -218,7 +230,7 @@ pub spec fn is_vacant(stored: Pixel, steady_weight: u8) -> Bool {
 
 inline fn learn_calm(before: [Row], edit after: [Row], seen: Row, step: Step) -> (u64, Depth) {
   proved require before.size >= max_rows, after.size >= max_rows
-  claim if step.steady_weight >= pixel.background_weight {
+  claim if step.is_steady_usual() {
     every lane in 0..lanes {
       is_plain_step(
         pixel_at(before, calm, step.steady_weight, lane),

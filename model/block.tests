@@ -14,12 +14,18 @@ fn awkward_row(edit rng: random.Rng) -> Row {
   row
 }
 
-type Heavy = u8 where it >= pixel.background_weight
+type Weight = u8 where it >= 1
+
+// The steady weight can only be light while learning.
+fn any_step(edit rng: random.Rng, pace: Pace, steady_weight: Weight) -> Step {
+  is_learning = steady_weight < pixel.background_weight or rng.chance(0.2)
+  Step { pace, steady_weight, is_tidying: false, is_learning }
+}
 
 test "masks and stored values match the plain version's, from any state" (
   seed: u32,
   first_depth: Depth,
-  steady_weight: Heavy,
+  steady_weight: Weight,
   pace: Pace,
 ) {
   var rng = random.new(seed)
@@ -28,7 +34,7 @@ test "masks and stored values match the plain version's, from any state" (
     for edit spread in rows[3 * slot + 1] { spread = min(spread, vacant_spread - 1) }
   }
 
-  var step = Step { pace, steady_weight, is_tidying: false }
+  var step = any_step(edit rng, pace, steady_weight)
   var plain = List.filled_by(lanes, lane => pixel_at(rows, depth, steady_weight, lane))
 
   for _ in 0..4 {
@@ -37,7 +43,8 @@ test "masks and stored values match the plain version's, from any state" (
     (unusual, next_depth) = learn(rows, edit after, depth, seen, step)
     (rows, depth, step.steady_weight) = (after, next_depth, step.next_steady_weight())
     for lane in 0..lanes {
-      expect ((unusual >> lane) & 1 == 1) == pixel.is_unusual(plain[lane], seen[lane])
+      expect ((unusual >> lane) & 1 == 1)
+        == pixel.is_unusual(plain[lane], seen[lane], step.is_learning)
       plain[lane] = pixel.learn(plain[lane], seen[lane], pace)
       expect pixel.is_same(pixel_at(rows, depth, step.steady_weight, lane), plain[lane])
     }
@@ -48,7 +55,7 @@ test "a vacant lane stays vacant, and is never unusual" (
   seed: u32,
   depth: Depth,
   lane: Lane,
-  steady_weight: Heavy,
+  steady_weight: Weight,
   pace: Pace,
 ) {
   var rng = random.new(seed)
@@ -56,7 +63,7 @@ test "a vacant lane stays vacant, and is never unusual" (
   var after = List.filled_by(max_rows, _ => awkward_row(edit rng))
   vacate(edit before, depth, steady_weight, lane)
 
-  step = Step { pace, steady_weight, is_tidying: false }
+  step = any_step(edit rng, pace, steady_weight)
   (unusual, next_depth) = learn(before, edit after, depth, awkward_row(edit rng), step)
   expect (unusual >> lane) & 1 == 0 and (vacant_lanes(after) >> lane) & 1 == 1
   expect pixel_at(after, next_depth, step.next_steady_weight(), lane).map(value => value.weight)

@@ -14,11 +14,6 @@ pub const max_spread = 24
 pub const background_weight = 128
 const max_weight = 255
 
-// The first frame is background at once, so that the next ones have something to be compared with.
-// Without the margin, one miss would undo that, and a noisy sensor would look like a lighting
-// change.
-pub const first_weight = background_weight + 12
-
 // A brightness that a pixel has seen. It matches anything within `spread` of it. Its weight rises
 // when it's the best match and fades when it isn't, and a weight of 0 marks an empty slot.
 pub data TypicalValue { brightness: u8 = 0, spread: u8 = 0, weight: u8 = 0 }
@@ -30,8 +25,11 @@ pub const blank: Pixel = [TypicalValue {}; slots]
 // How much weight one frame adds to the value that it shows, and takes from each of the others.
 pub data Pace { gain: u8, fade: u8 }
 
-// Whether no background value of the pixel matches the brightness that's seen.
-pub fn is_unusual(pixel: Pixel, seen: u8) -> Bool {
+// Whether no background value of the pixel matches the brightness that's seen. While learning, the
+// first slot counts as one too, so that early frames have something to be compared with. Giving it
+// the weight for that would outlast the learning, and the first frame often shows a visitor.
+pub fn is_unusual(pixel: Pixel, seen: u8, is_learning: Bool) -> Bool {
+  if is_learning and pixel[0].matches(seen) { return false }
   not pixel.any(value => value.weight >= background_weight and value.matches(seen))
 }
 
@@ -56,16 +54,11 @@ pub fn learn(pixel: Pixel, seen: u8, pace: Pace) -> Pixel {
 }
 
 // A pixel after its first frame.
-pub spec fn first_seen(seen: u8) -> Pixel {
-  claim result == learn(blank, seen, Pace { gain: first_weight, fade: 0 })
+pub spec fn first_seen(seen: u8, weight: u8) -> Pixel {
+  claim result == learn(blank, seen, Pace { gain: weight, fade: 0 })
 
   empty = TypicalValue {}
-  [
-    TypicalValue { brightness: seen, spread: first_spread, weight: first_weight },
-    empty,
-    empty,
-    empty,
-  ]
+  [TypicalValue { brightness: seen, spread: first_spread, weight }, empty, empty, empty]
 }
 
 // A picture's pixels after one more frame.
@@ -87,7 +80,10 @@ pub fn is_same(a: Pixel, b: Pixel) -> Bool {
 
 pub proof fn empty_slots_are_ignored(a: Pixel, b: Pixel, seen: u8, pace: Pace) {
   require is_same(a, b)
-  claim is_unusual(a, seen) == is_unusual(b, seen)
+  claim every is_learning: Bool {
+    is_unusual(a, seen, is_learning) == is_unusual(b, seen, is_learning)
+  }
+
   claim is_same(learn(a, seen, pace), learn(b, seen, pace))
 }
 

@@ -10,15 +10,20 @@ fn only(first: TypicalValue) -> Pixel { [first, empty, empty, empty] }
 test "a brightness is usual up to the edge of a background value's spread" {
   pixel = only(value(100, 10, 128))
   seen = each(0..256)
-  expect is_unusual(pixel, u8(seen)) == (seen < 90 or seen > 110)
+  expect is_unusual(pixel, u8(seen), false) == (seen < 90 or seen > 110)
 }
 
 test "a value that's too light isn't background" {
-  expect is_unusual(only(value(100, 10, 127)), 100)
+  expect is_unusual(only(value(100, 10, 127)), 100, false)
+}
+
+test "while learning, the first value is background however light it is" {
+  pixel = [value(100, 10, 1), value(30, 10, 127), empty, empty]
+  expect not is_unusual(pixel, 100, true) and is_unusual(pixel, 30, true)
 }
 
 test "an empty slot doesn't match black" {
-  expect is_unusual(only(empty), 0)
+  expect is_unusual(only(empty), 0, each(false, true))
   expect learn(only(empty), 0, pace) == only(value(0, 12, 8))
 }
 

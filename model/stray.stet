@@ -70,13 +70,12 @@ pub simd fn Strays.learn(edit self, pixels: [u8], step: Step, edit unusual: [u64
   require pixels.size == unusual.size * lanes
   claim @positions == old @positions
   claim every plain: List<Pixel> {
-    if (old self).stand_for(plain)
-        and plain.size == pixels.size
-        and step.steady_weight >= pixel.background_weight {
+    if (old self).stand_for(plain) and plain.size == pixels.size and step.is_steady_usual() {
       @stand_for(pixel.learn_each(plain, pixels, step.pace)) and every i in 0..pixels.size {
         bit_at(unusual, i)
           == (bit_at(old unusual, i)
-            or (is_among(i, @positions) and pixel.is_unusual(plain[i], pixels[i])))
+            or (is_among(i, @positions)
+              and pixel.is_unusual(plain[i], pixels[i], step.is_learning)))
       }
     }
   }
@@ -90,12 +89,12 @@ pub simd fn Strays.learn(edit self, pixels: [u8], step: Step, edit unusual: [u64
     seen[index] = pixels[position]
   }
 
-  spec found =
-    range_list(0, seen.size).map(index => pixel.is_unusual(stored(@blocks, index), seen[index]))
+  spec found = range_list(0, seen.size)
+    .map(index => pixel.is_unusual(stored(@blocks, index), seen[index], step.is_learning))
   var after: [Row; max_rows] = [[0; lanes]; max_rows]
   for number in 0..@blocks.size {
     invariant every later in number..@blocks.size { @blocks[later] == old @blocks[later] }
-    invariant if step.steady_weight >= pixel.background_weight {
+    invariant if step.is_steady_usual() {
       (every index in 0..number * lanes {
         block.follows(stored(old @blocks, index), stored(@blocks, index), seen[index], step.pace)
       })

@@ -15,7 +15,7 @@ test "reasons, masks and stored values match a slow camera's" (
 ) {
   var rng = random.new(seed)
   settings = Settings {
-    learning_frames: rng.between(1, 5),
+    learning_frames: rng.between(1, 10),
     visitor_side: rng.between(1, min(width, height)),
     lighting_change_percent: percent,
   }

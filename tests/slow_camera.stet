@@ -19,9 +19,10 @@ type SlowModel {
 fn SlowModel.observe(edit self, frame: [u8]) -> (Reason, List<Bool>) {
   if @age == 0 { @pixels = List.filled(frame.size, [TypicalValue {}; 4]) }
   is_learning = @age < @settings.learning_frames
-  gain: u8 = if @age == 0 { 140 } else if is_learning { 32 } else { 8 }
+  first_gain: u8 = if @settings.learning_frames < 8 { 140 } else { 32 }
+  gain: u8 = if @age == 0 { first_gain } else if is_learning { 32 } else { 8 }
 
-  mask = List.filled_by(frame.size, i => pixel.is_unusual(@pixels[i], frame[i]))
+  mask = List.filled_by(frame.size, i => pixel.is_unusual(@pixels[i], frame[i], is_learning))
   for i, seen in frame {
     @pixels[i] = pixel.learn(@pixels[i], seen, Pace { gain, fade: u8(@age % 2) })
   }

@@ -130,9 +130,8 @@ proof fn calm_rows_between(depths: [Depth], start: Int, end: Int) {
 
 proof fn first_page_holds(rows: [Row], start: Int, end: Int, pixels: [u8], contents: Contents) {
   require 0 <= start <= end <= contents.depths.size, 2 * (end - start - 1) + max_rows <= rows.size
-  require contents.plain == pixels.map(seen => pixel.first_seen(seen))
-  require contents.steady_weight == pixel.first_weight,
-    every depth in contents.depths { depth == calm }
+  require contents.plain == pixels.map(seen => pixel.first_seen(seen, contents.steady_weight))
+  require every depth in contents.depths { depth == calm }
   require every number in start..end { is_first_block(rows, 2 * (number - start), pixels, number) }
   claim page_holds(rows, start, end, contents)
 
@@ -152,7 +151,7 @@ spec fn Contents.is_ready_for(self, pixels: [u8], step: Step) -> Bool {
   @plain.size == pixels.size
     and @plain.size <= max_pixels
     and @steady_weight == step.steady_weight
-    and @steady_weight >= pixel.background_weight
+    and step.is_steady_usual()
 }
 
 // What the new pages should hold, given the depths and the strays so far.
@@ -174,9 +173,16 @@ spec fn Contents.learned(
 }
 
 // Whether a pixel's bit is right, or will be once the strays have been learned.
-spec fn is_judged(index: Int, bit: Bool, plain: [Pixel], pixels: [u8], strays: [u16]) -> Bool {
+spec fn is_judged(
+  index: Int,
+  bit: Bool,
+  plain: [Pixel],
+  pixels: [u8],
+  step: Step,
+  strays: [u16],
+) -> Bool {
   0 <= index < min(plain.size, pixels.size)
-    and (bit == pixel.is_unusual(plain[index], pixels[index])
+    and (bit == pixel.is_unusual(plain[index], pixels[index], step.is_learning)
       or (not bit and is_among(index, strays)))
 }
 
@@ -185,13 +191,14 @@ spec fn is_marked_up_to(
   unusual: [u64],
   plain: [Pixel],
   pixels: [u8],
+  step: Step,
   strays: [u16],
 ) -> Bool {
   opaque
 
   every i in 0..pixels.size {
     if i < end * lanes {
-      is_judged(i, bit_at(unusual, i), plain, pixels, strays)
+      is_judged(i, bit_at(unusual, i), plain, pixels, step, strays)
     } else {
       not bit_at(unusual, i)
     }
@@ -203,6 +210,7 @@ spec fn is_judged_up_to(
   end: Int,
   before: Contents,
   pixels: [u8],
+  step: Step,
   depths: [Depth],
   unusual: [u64],
   strays: Strays,
@@ -212,7 +220,7 @@ spec fn is_judged_up_to(
     and (every number in end..depths.size { depths[number] == before.depths[number] })
     and strays.stand_for(before.plain)
     and includes(strays.positions, before.strays)
-    and is_marked_up_to(end, unusual, before.plain, pixels, strays.positions)
+    and is_marked_up_to(end, unusual, before.plain, pixels, step, strays.positions)
 }
 
 spec fn is_written(rows: [Row], start: Int, at: Cursor, contents: Contents) -> Bool {
@@ -260,19 +268,21 @@ proof fn judging_a_block(
   bits: u64,
   plain: [Pixel],
   pixels: [u8],
+  step: Step,
   unusual: [u64],
   later_unusual: [u64],
   strays: [u16],
   later_strays: [u16],
 ) {
-  require is_marked_up_to(number, unusual, plain, pixels, strays), includes(later_strays, strays)
+  require is_marked_up_to(number, unusual, plain, pixels, step, strays),
+    includes(later_strays, strays)
   require 0 <= number < unusual.size
   require later_unusual == if bits == 0 { unusual } else { unusual.with_item_at(number, bits) }
   require every lane in 0..lanes {
-    is_judged(number * lanes + lane, has_bit(bits, lane), plain, pixels, later_strays)
+    is_judged(number * lanes + lane, has_bit(bits, lane), plain, pixels, step, later_strays)
   }
 
-  claim is_marked_up_to(number + 1, later_unusual, plain, pixels, later_strays)
+  claim is_marked_up_to(number + 1, later_unusual, plain, pixels, step, later_strays)
 }
 
 proof fn learning_a_block(
@@ -304,7 +314,14 @@ proof fn learning_a_block(
 
   claim block_holds(after, next_depth, number, contents.learned(pixels, step, [], strays))
   claim every lane in 0..lanes {
-    is_judged(number * lanes + lane, has_bit(bits, lane), contents.plain, pixels, strays.positions)
+    is_judged(
+      number * lanes + lane,
+      has_bit(bits, lane),
+      contents.plain,
+      pixels,
+      step,
+      strays.positions,
+    )
   }
 
   claim every lane in 0..lanes {

@@ -24,7 +24,7 @@ spec fn is_reinforced(
 ) -> Bool {
   opaque
 
-  (matched_weight < pixel.background_weight) == pixel.is_unusual(before, seen)
+  (matched_weight < pixel.background_weight) == pixel.is_unusual(before, seen, false)
     and if matched_weight == 0 {
       not has_match(before, seen)
     } else {
@@ -97,8 +97,9 @@ proof fn replacing_is_plain(
 pub proof fn keeps_standing_for(before: Pixel, after: Pixel, plain: Pixel, seen: u8, pace: Pace) {
   about stands_for(before, plain), follows(before, after, seen, pace)
   claim if stands_for(before, plain) and follows(before, after, seen, pace) {
-    stands_for(after, pixel.learn(plain, seen, pace))
-      and pixel.is_unusual(before, seen) == pixel.is_unusual(plain, seen)
+    stands_for(after, pixel.learn(plain, seen, pace)) and every is_learning: Bool {
+      pixel.is_unusual(before, seen, is_learning) == pixel.is_unusual(plain, seen, is_learning)
+    }
   } by {
     pixel.empty_slots_are_ignored(before, plain, seen, pace)
   }
