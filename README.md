@@ -47,7 +47,7 @@ The demo sifts 1,000 made-up frames, and draws the mask of the kiwi that it find
 ## How it works
 For each light, a pixel keeps four typical values, each with a spread and a weight. The heaviest value that matches a new frame moves toward it and gains weight, and the others fade. If none matches, the lightest is replaced. The pixel is unusual unless a heavy value matched. model/pixel.stet says this in plain integers, and model/block.stet does it for 64 pixels at a time.
 
-Whatever stays in one place becomes background, so an animal that keeps quite still is kept for 16 frames and then skipped. One that lingers during learning is learned in 4.
+Whatever stays in one place becomes background, so an animal that keeps quite still is kept for 16 frames and then skipped. One that lingers during learning is learned in 4. Visits to the same spot add up, so a regular at a lure or a burrow can be skipped too (see NOTES.md).
 
 A lighting change starts the learning again. If it cuts learning short, the next spell is a *retry*, since ferns or noise that haven't been learned yet can look like such a change. During a retry, a lighting change also has to make the whole frame brighter or darker than the one before, by more than 8 levels for each unusual pixel.
 
@@ -87,8 +87,8 @@ The proofs stop in three places:
 - They take the plain version as the definition of learning. Whether it learns well is only tested.
 
 ## What's only tested
-- In the demo's forest, every frame with a kiwi is kept, and after learning, at least 95% of those with only ferns are skipped.
-- In steady light, ferns are learned however much of the view they cover.
+- In one run of the demo's forest, every frame with a kiwi is kept, and after learning, at least 95% of those with only ferns are skipped. That share depends on the wind. In other runs it was as low as 88% for the first 100 frames, and above 96% for 1,000.
+- In steady light, ferns are learned however much of the view they cover. A thicket needs more than a few `learning_frames`.
 - How quickly values are learned and go stale.
 - That valid calls return, and that optimized builds give the right answers. A camera is compared with a slow one for 600 frames of up to 1031 by 449 pixels. The smallest visitors are tried at 5472 by 3648, and the vector code is compared with the plain version at both vector widths.
 

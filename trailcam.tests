@@ -227,10 +227,29 @@ test "a guess that's as wrong as it could be doesn't alter the answer" {
   }
 }
 
-// This is an open question in NOTES.md.
+// The rest are open questions in NOTES.md.
+
 test "a thin visitor is only kept if one patch has enough of it" {
   var camera = trained_camera()
   left = each(2, 3)
   verdict = camera.observe(with_dark((x, y) => left <= x < left + 5 and y < 2), :infrared)
   expect verdict.mask.count() == 10 and verdict.should_keep() == (left == 3)
+}
+
+test "a visitor that's under half of visitor_side thick is skipped, however long it is" {
+  var camera = trained_camera()
+  top = each(0..height)
+  verdict = camera.observe(with_dark((_, y) => y == top), :infrared)
+  expect verdict.mask.count() == width and not verdict.should_keep()
+}
+
+test "a regular at one spot is skipped in the end, if it's in 3 frames of 20 but not of 60" {
+  var camera = trained_camera(), kept = 0
+  (period, expected) = each((20, 23), (60, 36))
+  for number in 0..12 * period {
+    frame = with_dark((x, y) => number % period < 3 and x < 3 and y < 3)
+    kept += Int(camera.observe(frame, :infrared).should_keep())
+  }
+
+  expect kept == expected
 }
