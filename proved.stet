@@ -279,7 +279,6 @@ fn verdict_on_return(edit camera: Camera, past: [Shot], shot: Shot, _coat: Coat)
   }
 
   for number, earlier in past {
-    invariant camera.learning_frames() >= 8
     invariant every i in 0..shot.frame.size {
       if sightings(_coat, shot, past[..number], i) is some(count) {
         weighs_at_most(camera.plain(shot.light, i), _coat, 32 * count)

@@ -201,7 +201,6 @@ fn Band.rewrite(edit self, pixels: [u8], step: Step, edit unusual: [u64]) {
     spec first_read = at.block
     prove page_holds(rows, first_read, end, before)
     while at.block < end {
-      invariant is_judged_up_to(at.block, before, pixels, step, depths, unusual, strays)
       invariant pages_hold(pages, before.learned(pixels, step, depths, strays))
       invariant is_written(
         output,

@@ -263,8 +263,9 @@ pub fn busiest_patch(mask: Mask, cell_side: Size) -> Patch {
 
       (upper, lower) = (counts[row][..], counts[row + 1][..])
       for column in 0..upper.size - 1 {
-        invariant rows_are_within(mask, searched, cell_side, most)
-        invariant every done in 0..column { mask.count_in_patch(done, searched, cell_side) <= most }
+        // No patch so far has more than `most`.
+        invariant rows_are_within(mask, searched, cell_side, most),
+          every done in 0..column { mask.count_in_patch(done, searched, cell_side) <= most }
         invariant mask.is_first_with(most, left, top, cell_side)
 
         count = upper[column] + upper[column + 1] + lower[column] + lower[column + 1]
