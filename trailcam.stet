@@ -189,10 +189,10 @@ pub fn Camera.observe(edit self, frame: [u8], light: Light) -> Verdict fails Wro
 
   // A frame is only thrown away if no patch has a visitor's worth of unusual pixels. Once learning
   // is over, it's only kept for a lighting change or for such a patch, and the busiest is named.
-  claim if succeeds { result.should_keep() == (result.reason is not :background) }
   claim if succeeds {
     match result.reason {
-      :background => result.mask.no_patch_exceeds(@visitor_side * @visitor_side - 1, @visitor_side)
+      :background => not result.should_keep()
+        and result.mask.no_patch_exceeds(@visitor_side * @visitor_side - 1, @visitor_side)
       :visitor(patch) => before.frames_to_learn() == 0
         and result.mask.is_busiest(patch, @visitor_side)
         and patch.unusual_pixels >= @visitor_side * @visitor_side
