@@ -13,7 +13,7 @@
 3. Night frames never alter the daytime model, and day frames never alter the night one.
 4. The SIMD masks and stored values are exactly those of the plain integer version.
 5. A visitor that stands out from the background and covers a square of `visitor_side` is kept, wherever it is in the picture. Three frames never make it background, unless `learning_frames` is under 8.
-6. Ferns that keep waving are learned and then ignored, however much of the view they cover.
+6. Ferns that keep waving are learned and then ignored, however much of the view they cover, unless they brighten and darken the whole frame.
 7. A frame that's refused changes nothing.
 
 ## Other rules

@@ -77,7 +77,7 @@ These hold for every frame size, setting and run of frames. The claims are on `C
 - A frame is reported as a lighting change exactly when at least `lighting_change_percent` of its pixels are unusual, unless it's the first of a spell of learning, or it's in a retry and about as bright as the one before. It's kept, and so are the next `learning_frames` in that light. The sample that's used to guess at a change can't alter a reason, a mask or a value.
 - Once learning is over, any other frame is reported as a visitor exactly when some patch has at least `visitor_side` squared unusual pixels, and the first of the busiest patches is named. Patches are twice `visitor_side` each way, and start at multiples of it.
 - A square visitor of `visitor_side` is kept wherever it is in the frame, if each of its pixels is more than 24 levels darker, or that much brighter, than everything that the camera has seen there in that light. A thinner visitor of the same area can be missed (see NOTES.md).
-- So is one that comes back, if `learning_frames` is at least 8. At each of its pixels, up to three earlier frames may have been within the range of its brightnesses, as long as the rest were more than 24 levels outside it.
+- A square visitor of `visitor_side` is also kept when it comes back, if `learning_frames` is at least 8. At each of its pixels, up to three earlier frames may have been within the range of its brightnesses, as long as the rest were more than 24 levels outside it.
 - Night frames never alter the daytime model, and day frames never alter the night one.
 - A frame is refused exactly when it's the wrong size, and then nothing changes. A new camera is refused exactly when its size or a setting is out of range.
 
@@ -88,7 +88,7 @@ The proofs stop in three places:
 
 ## What's only tested
 - In one run of the demo's forest, every frame with a kiwi is kept, and after learning, at least 95% of those with only ferns are skipped. That share depends on the wind. In other runs it was as low as 88% for the first 100 frames, and above 96% for 1,000.
-- In steady light, ferns are learned however much of the view they cover. A thicket needs more than a few `learning_frames`.
+- In steady light, ferns are learned however much of the view they cover, unless their waving brightens and darkens the whole frame. A thicket needs more than a few `learning_frames`.
 - How quickly values are learned and go stale.
 - That valid calls return, and that optimized builds give the right answers. A camera is compared with a slow one for 600 frames of up to 1031 by 449 pixels. The smallest visitors are tried at 5472 by 3648, and the vector code is compared with the plain version at both vector widths.
 
