@@ -1,0 +1,58 @@
+// Visitors that are too thin for any one patch to have enough of them.
+
+import trailcam { Camera, Patch, Reason, Settings }
+
+// Its left, top, width and height.
+type Rectangle = (Int, Int, Int, Int)
+
+// A camera's reason for a frame of dark shapes, once it has learned a flat background.
+fn reason_from(take camera: Camera, shapes: [Rectangle]) -> Reason {
+  var frame = List.filled(camera.width * camera.height, u8(100))
+  for _ in 0..32 { _ = camera.observe(frame, :infrared) }
+  for (left, top, width, height) in shapes {
+    for y in top..top + height {
+      for x in left..left + width { frame[y * camera.width + x] = 30 }
+    }
+  }
+
+  camera.observe(frame, :infrared).reason
+}
+
+fn reason_for(shapes: [Rectangle]) -> Reason {
+  reason_from(Camera.new(64, 48, Settings { visitor_side: 4 }), shapes)
+}
+
+fn visitor(rectangle: Rectangle, unusual_pixels: Int) -> Reason {
+  (x, y, width, height) = rectangle
+  :visitor(Patch { x, y, width, height, unusual_pixels })
+}
+
+test "a distant stoat is kept by a default camera" {
+  reason = reason_from(Camera.new(1920, 1080), [(900, 500, 120, 16)])
+  expect reason == visitor((900, 500, 120, 16), 1920)
+  expect "{reason}" == "a visitor near (960, 508)"
+}
+
+test "a line is a visitor if it has visitor_side squared pixels" {
+  expect reason_for([(10, 20, 16, 1)]) == visitor((10, 20, 16, 1), 16)
+  expect reason_for([(10, 20, 15, 1)]) == :background
+}
+
+test "pixels aren't joined around the end of a row, or at their corners" {
+  expect reason_for([(56, 20, 8, 1), (0, 21, 8, 1)]) == :background
+  expect reason_for(List.filled_by(40, i => (i, i, 1, 1))) == :background
+}
+
+test "the largest group is named, or on a tie the one that starts first" {
+  expect reason_for([(2, 5, 16, 1), (50, 10, 1, 20)]) == visitor((50, 10, 1, 20), 20)
+  expect reason_for([(2, 5, 16, 1), (50, 4, 1, 16)]) == visitor((50, 4, 1, 16), 16)
+}
+
+test "a patch that has a visitor is named before a larger group" {
+  expect reason_for([(2, 5, 40, 1), (40, 32, 4, 4)]) == visitor((36, 28, 8, 8), 16)
+}
+
+test "every unusual pixel in a group's rectangle is counted" {
+  expect reason_for([(10, 10, 10, 1), (10, 10, 1, 10), (18, 18, 1, 1)])
+    == visitor((10, 10, 10, 10), 20)
+}
