@@ -1,5 +1,6 @@
 // Rules about runs of frames. This file is only here for its proofs, and users can't import it.
 
+import ./model/group { Shape }
 import ./model/mask
 import ./model/pixel { Pace, Pixel }
 import ./trailcam { Camera, Light, Settings, Verdict }
@@ -219,6 +220,36 @@ pub fn a_clear_visitor_is_kept(
   verdict = camera.observe(shot.frame, shot.light)
   proof if verdict.mask.has_square(left, top, side) {
     mask.a_patch_covers_a_square(verdict.mask, left, top, side)
+  }
+
+  verdict.should_keep()
+}
+
+// It also keeps a visitor of that many pixels in any other shape, if they're all in one piece.
+pub fn a_visitor_of_any_shape_is_kept(
+  width: Int,
+  height: Int,
+  settings: Settings,
+  past: [Shot],
+  shot: Shot,
+  _visitor: ProofOnly<Shape>,
+) -> Bool {
+  spec side = settings.visitor_side else min(width, height).ceil_div(32)
+
+  require shot.frame.size == width * height
+  claim if succeeds
+      and _visitor.is_joined(width)
+      and _visitor.pixels.size >= side * side
+      and (every i in _visitor.pixels { stands_out(shot, past, i) }) {
+    result
+  }
+
+  var camera = Camera.new(width, height, settings)
+  lead_up_to(edit camera, past, shot)
+  verdict = camera.observe(shot.frame, shot.light)
+  prove if _visitor.is_joined(width)
+      and (every i in _visitor.pixels { stands_out(shot, past, i) }) {
+    _visitor.is_in_a_group(verdict.mask)
   }
 
   verdict.should_keep()

@@ -4,6 +4,7 @@
 pub module
 
 import ./model/background { Background, Stage }
+import ./model/group
 import ./model/mask
 import ./model/pixel { Pixel }
 
@@ -187,12 +188,14 @@ pub fn Camera.observe(edit self, frame: [u8], light: Light) -> Verdict fails Wro
     @age(light) == if result.reason is :lighting_change { 0 } else { before.age + 1 }
   }
 
-  // A frame is only thrown away if no patch has a visitor's worth of unusual pixels. Once learning
-  // is over, it's only kept for a lighting change or for such a patch, and the busiest is named.
+  // A frame is only thrown away if no patch or group has a visitor's worth of unusual pixels. Once
+  // learning is over, it's only kept for a lighting change or such a patch, and the busiest is
+  // named.
   claim if succeeds {
     match result.reason {
       :background => not result.should_keep()
         and result.mask.no_patch_exceeds(@visitor_side * @visitor_side - 1, @visitor_side)
+        and group.all_are_smaller(result.mask, @visitor_side * @visitor_side)
       :visitor(patch) => before.frames_to_learn() == 0
         and result.mask.is_busiest(patch, @visitor_side)
         and patch.unusual_pixels >= @visitor_side * @visitor_side

@@ -1,5 +1,6 @@
 // Visitors that are too thin for any one patch to have enough of them.
 
+import random
 import trailcam { Camera, Patch, Reason, Settings }
 
 // Its left, top, width and height.
@@ -55,4 +56,23 @@ test "a patch that has a visitor is named before a larger group" {
 test "every unusual pixel in a group's rectangle is counted" {
   expect reason_for([(10, 10, 10, 1), (10, 10, 1, 10), (18, 18, 1, 1)])
     == visitor((10, 10, 10, 10), 20)
+}
+
+type Side = Int where 1 <= it <= 6
+
+test "a visitor that's all in one piece is kept, whatever its shape or place" (
+  side: Side,
+  seed: u32,
+) {
+  var rng = random.new(seed), shape = Set<Rectangle>()
+  (width, height) = (rng.between(side, 70), rng.between(side, 20))
+  var x = rng.below(width), y = rng.below(height), heading = (0, 0)
+  while shape.size < side * side {
+    shape.add((x, y, 1, 1))
+    if rng.chance(0.3) { heading = [(1, 0), (-1, 0), (0, 1), (0, -1)][rng.below(4)] }
+    (x, y) = ((x + heading.0).clamp(0, width - 1), (y + heading.1).clamp(0, height - 1))
+  }
+
+  camera = Camera.new(width, height, Settings { visitor_side: side })
+  expect reason_from(camera, shape.keys()) != :background
 }
