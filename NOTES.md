@@ -1,7 +1,6 @@
 # Notes
 
 ## Open questions
-- **Should a long, thin visitor be kept wherever it is?** Only one that covers a square of `visitor_side` is sure to be. One that lies level and is under half that thick is thrown away however long it is, such as a distant stoat of 120 by 16 pixels in a 1920 by 1080 frame. At 68 by 17, it depends on where it is. We left that, since the spec gives no size, and a lower threshold would keep more ferns. The alternative is a lower default for `visitor_side`, which a caller can already set.
 - **How long may a visitor keep still, and how often may it come back?** Brightness alone can't tell a resting animal from a fallen branch, or a regular one from a frond. We chose 16 frames, which is longer than a camera's usual burst, or 4 while learning, which may not be. Visits to one spot add up, so a kiwi that stands at a lure in 3 frames of every 20 is thrown away from its ninth visit. The alternative is to learn more slowly, and keep more frames of ferns.
 - **Is it right to carry on through some changes while learning?** Ferns that haven't been learned yet look like a lighting change that leaves the whole frame as bright as it was. We start again for one, but not for a second during that retry (see README.md). If the second was real, its frame is kept, but fewer than `learning_frames` follow it, and both lightings are learned. The alternative is that a camera in a thicket never skips a frame.
 - **Who says whether a frame is daylight or infrared?** We chose the caller, since a camera records it, and a guess from brightness could let a night frame alter the daytime model.
@@ -15,10 +14,12 @@
 5. A visitor that stands out from the background and covers a square of `visitor_side` is kept, wherever it is in the picture. Three frames never make it background, unless `learning_frames` is under 8.
 6. Ferns that keep waving are learned and then ignored, however much of the view they cover, unless they brighten and darken the whole frame.
 7. A frame that's refused changes nothing.
+8. A frame with `visitor_side` squared unusual pixels in one group is never thrown away, whatever the group's shape or place.
 
 ## Other rules
 - A lighting change wipes what was learned in that light, even partway through learning, and the next frame starts it again. An animal that fills the view counts as one, and so does a frond that swings across the lens.
 - Every pixel is unusual in the first frame of a spell of learning. For the rest of the spell, a pixel's first value counts as background, whatever its weight.
 - A visitor is `visitor_side` squared unusual pixels, of any shape, in a patch twice that wide. Patches start at multiples of `visitor_side`, and the reason names the busiest, or on a tie the topmost and then the leftmost.
+- If no patch has that many, a group that does is a visitor. A group is all the unusual pixels that are joined by steps left, right, up or down. The reason names the smallest rectangle that holds the largest group, or on a tie the one whose first pixel comes first, row by row. It counts all of that rectangle's unusual pixels.
 - A brightness that a pixel shows in more than about 1 frame in 17 becomes background in the end, unless more than four compete for its slots. One that's no longer seen stops being background within 256 frames.
 - Time is counted in frames of the same light, and never by the clock.

@@ -18,8 +18,8 @@ pub data Settings {
   // How many frames it takes to learn a background. All of them are kept.
   learning_frames: Int = 32,
 
-  // The side, in pixels, of the smallest square visitor that has to be kept. If it's none, it's a
-  // 32nd of the frame's shorter side, rounded up.
+  // The side, in pixels, of the smallest square visitor that has to be kept. So is any other shape
+  // of that area. If it's none, it's a 32nd of the frame's shorter side, rounded up.
   visitor_side: Int? = none,
 
   // The percentage of a frame's pixels that have to be unusual for it to be a lighting change.
@@ -275,9 +275,13 @@ fn Camera.judge(self, unusual: Mask, stage: Stage, retry_shift: Int?) -> Reason 
 
   // Noise and the tips of fronds are scattered, but a visitor's pixels are close together.
   visitor_pixels = @visitor_side * @visitor_side
-  if mask.patch_limit(unusual, @visitor_side) < visitor_pixels { return :background }
-  patch = mask.busiest_patch(unusual, @visitor_side)
-  if patch.unusual_pixels >= visitor_pixels { :visitor(patch) } else { :background }
+  if mask.patch_limit(unusual, @visitor_side) >= visitor_pixels {
+    patch = mask.busiest_patch(unusual, @visitor_side)
+    if patch.unusual_pixels >= visitor_pixels { return :visitor(patch) }
+  }
+
+  // A thin visitor is spread over many patches, but it's all in one piece.
+  if group.largest(unusual, visitor_pixels) is some(patch) { :visitor(patch) } else { :background }
 }
 
 fn Camera.is_lighting_change(self, unusual: Mask, retry_shift: Int?) -> Bool {

@@ -227,22 +227,21 @@ test "a guess that's as wrong as it could be doesn't alter the answer" {
   }
 }
 
-// The rest are open questions in NOTES.md.
-
-test "a thin visitor is only kept if one patch has enough of it" {
+test "a thin visitor is kept whether or not one patch has enough of it" {
   var camera = trained_camera()
   left = each(2, 3)
   verdict = camera.observe(with_dark((x, y) => left <= x < left + 5 and y < 2), :infrared)
-  expect verdict.mask.count() == 10 and verdict.should_keep() == (left == 3)
+  expect verdict.mask.count() == 10 and verdict.should_keep()
 }
 
-test "a visitor that's under half of visitor_side thick is skipped, however long it is" {
+test "a visitor that's under half of visitor_side thick is kept if it's long enough" {
   var camera = trained_camera()
   top = each(0..height)
   verdict = camera.observe(with_dark((_, y) => y == top), :infrared)
-  expect verdict.mask.count() == width and not verdict.should_keep()
+  expect verdict.mask.count() == width and verdict.should_keep()
 }
 
+// This is an open question in NOTES.md.
 test "a regular at one spot is skipped in the end, if it's in 3 frames of 20 but not of 60" {
   var camera = trained_camera(), kept = 0
   (period, expected) = each((20, 23), (60, 36))

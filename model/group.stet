@@ -1,7 +1,8 @@
 // Groups of unusual pixels, which are joined by steps left, right, up or down. A pixel is given by
 // its index in the frame.
 
-import ./mask { Mask }
+import masks
+import ./mask { Mask, Patch }
 
 pub spec data Shape { pixels: List<Int> }
 
@@ -30,4 +31,53 @@ pub spec fn all_are_smaller(unusual: Mask, limit: Int) -> Bool {
   every shape: Shape {
     if shape.is_in_a_group(unusual) { shape.pixels.size < limit }
   }
+}
+
+// A group's size, and its outermost columns and rows.
+data Extent { size: Int, left: Int, top: Int, right: Int, bottom: Int }
+
+// The smallest rectangle that holds the first of the largest groups, if that has enough pixels.
+pub simd fn largest(unusual: Mask, least_size: Int) -> Patch? {
+  if unusual.count() < least_size { return none }
+
+  var unreached = mask.to_words(unusual), frontier = Deque<Int>(), best: Extent? = none
+  for number in 0..unreached.size {
+    while unreached[number] != 0 {
+      first = number * 64 + masks.first_set_bit(unreached[number])
+      found = flood(first, unusual.width, edit unreached, edit frontier)
+      if found.size > (best?.size else least_size - 1) { best = found }
+    }
+  }
+
+  Extent { left, top, right, bottom, .. } = try best
+  mask.patch_at(unusual, left, top, right - left + 1, bottom - top + 1)
+}
+
+// Clears the bits of a pixel's group. Only the pixels whose neighbors haven't been tried are
+// stored, so that a huge group takes little memory.
+inline fn flood(
+  first: Size,
+  width: Size,
+  edit unreached: [u64],
+  edit frontier: Deque<Int>,
+) -> Extent {
+  var extent = Extent { size: 0, left: width, top: first / width, right: 0, bottom: 0 }
+  reach(first, edit unreached, edit frontier)
+  while frontier.pop_front() is some(index) {
+    (x, y) = (index % width, index / width)
+    extent.size += 1
+    (extent.left, extent.right) = (min(extent.left, x), max(extent.right, x))
+    extent.bottom = max(extent.bottom, y)
+
+    if x > 0 { reach(index - 1, edit unreached, edit frontier) }
+    if x < width - 1 { reach(index + 1, edit unreached, edit frontier) }
+    reach(index - width, edit unreached, edit frontier)
+    reach(index + width, edit unreached, edit frontier)
+  }
+
+  extent
+}
+
+inline fn reach(index: Int, edit unreached: [u64], edit frontier: Deque<Int>) {
+  if mask.take_bit(edit unreached, index) { frontier.push_back(index) }
 }

@@ -51,6 +51,15 @@ pub inline fn set_bit(edit words: [u64], index: Size) {
   words[index / 64] |= u64(1) << (index % 64)
 }
 
+// Clears a bit, and returns whether it was set. None is set outside the words.
+pub inline fn take_bit(edit words: [u64], index: Int) -> Bool {
+  if not (0 <= index < 64 * words.size) { return false }
+  bit = u64(1) << (index % 64)
+  if words[index / 64] & bit == 0 { return false }
+  words[index / 64] ^= bit
+  true
+}
+
 // Any bits after the last pixel are ignored.
 pub simd fn Strip.new(pixels: Size, take words: List<u64>) -> Strip {
   require pixels <= pixels_in_strip, words.size == pixels.ceil_div(64)
@@ -175,6 +184,39 @@ inline fn unpacked(word: u64) -> [u8; 64] {
   }
 
   bytes
+}
+
+// A copy of all of the mask's bits, in one list.
+pub fn to_words(mask: Mask) -> List<u64> {
+  var words = List<u64>()
+  words.reserve_exact((mask.width * mask.height).ceil_div(64))
+  for strip in mask.strips { words.extend(strip.words) }
+  words
+}
+
+// Counts the unusual pixels in a rectangle.
+pub simd fn patch_at(mask: Mask, x: Size, y: Size, width: Size, height: Size) -> Patch {
+  require x + width <= mask.width, y + height <= mask.height
+
+  var unusual_pixels = 0
+  for row in y..y + height {
+    unusual_pixels += count_run(mask, row * mask.width + x, row * mask.width + x + width)
+  }
+
+  Patch { x, y, width, height, unusual_pixels }
+}
+
+inline fn count_run(mask: Mask, from: Size, to: Size) -> Int {
+  var count = 0, at = from
+  while at < to {
+    word = mask.strips[at / pixels_in_strip].words[at / 64 % words_in_strip]
+    origin = at / 64 * 64
+    end = min(origin + 64, to)
+    count += bits_between(word, at - origin, end - origin).count_ones()
+    at = end
+  }
+
+  count
 }
 
 // How many pixels are unusual in the patch of two by two cells that starts with this one.

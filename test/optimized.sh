@@ -15,5 +15,5 @@ tmp/camera 5472 3648 100 | grep '^Kept 33 of 100 frames'
 # The checksum covers every reason and kept mask. The slow camera gave the same ones.
 for flag in '' --no-avx512; do
   stet build bench/season.stet --quiet $flag -o tmp/season
-  tmp/season 1920 1080 500 | grep -x 'Kept 162 of 500 frames, with checksum 6488e4b7.'
+  tmp/season 1920 1080 500 | grep -x 'Kept 190 of 500 frames, with checksum 5e8fc9bb.'
 done

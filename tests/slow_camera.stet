@@ -1,6 +1,7 @@
 // A slow camera, which has a list of plain pixels and no vectors, pages or bit sets, and a way to
 // compare a real one with it.
 
+import graph { UnionFind }
 import random
 import trailcam { Camera, Light, Patch, Reason, Settings }
 import ../model/pixel { Pace, Pixel, TypicalValue }
@@ -59,7 +60,31 @@ fn SlowModel.visitor(self, mask: [Bool]) -> Patch? {
     }
   }
 
-  busiest
+  if busiest is not none { return busiest }
+
+  group = @largest_group(mask)
+  if group.size < side * side { return none }
+  (columns, rows) = (group.map(i => i % @width).sorted(), group.map(i => i / @width).sorted())
+  (x, y) = (columns[0], rows[0])
+  (width, height) = (columns[group.size - 1] - x + 1, rows[group.size - 1] - y + 1)
+  var count = 0
+  for row in y..y + height { count += mask[row * @width + x..][..width].count(bit => bit) }
+  Patch { x, y, width, height, unusual_pixels: count }
+}
+
+// This joins pixels in pairs, and so has nothing in common with the real camera's flood.
+fn SlowModel.largest_group(self, mask: [Bool]) -> List<Int> {
+  var sets = UnionFind.new(), groups = Map<Int, List<Int>>()
+  for i, is_unusual in mask {
+    if is_unusual and i % @width > 0 and mask[i - 1] { _ = sets.union(i, i - 1) }
+    if is_unusual and i >= @width and mask[i - @width] { _ = sets.union(i, i - @width) }
+  }
+
+  for i, is_unusual in mask {
+    if is_unusual { groups.get_or_insert(sets.find(i), []).push(i) }
+  }
+
+  groups.values().min_by(group => (-group.size, group[0])) else []
 }
 
 fn SlowModel.values(self, index: Int) -> List<TypicalValue> {

@@ -10,11 +10,13 @@ fn main() -> u8 {
   var trained = Camera.new(width, height, Settings { learning_frames: 1 })
   _ = trained.observe(List.filled(width * height, u8(100)), :infrared)
 
-  // A square is kept anywhere. Other shapes have to lie in one patch.
+  // The first three lie in one patch, and the others are only found as groups.
   for (wide, tall, stride) in [
     (side, side, 186),
     (side / 2, 2 * side, 342),
     (2 * side, side / 2, 342),
+    (side / 19, 19 * side, 371),
+    (19 * side, side / 19, 659),
   ] {
     for top in 0..=height - tall by stride {
       var frame = List.filled(width * height, u8(100))
