@@ -281,7 +281,7 @@ fn Camera.judge(self, unusual: Mask, stage: Stage, retry_shift: Int?) -> Reason 
   }
 
   // A thin visitor is spread over many patches, but it's all in one piece.
-  if group.largest(unusual, visitor_pixels) is some(patch) { :visitor(patch) } else { :background }
+  if group.largest(unusual, @visitor_side) is some(patch) { :visitor(patch) } else { :background }
 }
 
 fn Camera.is_lighting_change(self, unusual: Mask, retry_shift: Int?) -> Bool {

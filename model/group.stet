@@ -33,41 +33,73 @@ pub spec fn all_are_smaller(unusual: Mask, limit: Int) -> Bool {
   }
 }
 
-// A group's size, and its outermost columns and rows.
-data Extent { size: Int, left: Int, top: Int, right: Int, bottom: Int }
+// A group's size, its first and last pixels, and its outermost columns.
+data Extent { size: Int, first: Int, last: Int, left: Int, right: Int }
 
-// The smallest rectangle that holds the first of the largest groups, if that has enough pixels.
-pub simd fn largest(unusual: Mask, least_size: Int) -> Patch? {
-  if unusual.count() < least_size { return none }
-
-  var unreached = mask.to_words(unusual), frontier = Deque<Int>(), best: Extent? = none
-  for number in 0..unreached.size {
-    while unreached[number] != 0 {
-      first = number * 64 + masks.first_set_bit(unreached[number])
-      found = flood(first, unusual.width, edit unreached, edit frontier)
-      if found.size > (best?.size else least_size - 1) { best = found }
-    }
-  }
-
-  Extent { left, top, right, bottom, .. } = try best
-  mask.patch_at(unusual, left, top, right - left + 1, bottom - top + 1)
+// `unreached` has a bit for each unusual pixel whose group hasn't been measured. Only the pixels
+// whose neighbors are still to be tried are listed, so that a huge group takes little memory.
+type Search {
+  width: Size,
+  unreached: List<u64>,
+  frontier: Deque<Int> = Deque(),
+  best: Extent? = none,
 }
 
-// Clears the bits of a pixel's group. Only the pixels whose neighbors haven't been tried are
-// stored, so that a huge group takes little memory.
-inline fn flood(
-  first: Size,
-  width: Size,
-  edit unreached: [u64],
-  edit frontier: Deque<Int>,
-) -> Extent {
-  var extent = Extent { size: 0, left: width, top: first / width, right: 0, bottom: 0 }
-  reach(first, edit unreached, edit frontier)
+// The smallest rectangle that holds the first of the largest groups, if that has at least `side`
+// squared pixels.
+pub fn largest(unusual: Mask, side: Size) -> Patch? {
+  require side >= 1
+
+  if unusual.count() < side * side { return none }
+
+  // Most groups are specks of noise. A large one can't fit between the lines of a grid whose cells
+  // are no larger, so the search only starts from those. Rows are quicker to scan than columns.
+  (cell_width, cell_height) = (4 * side, max(side / 4, 1))
+  width = unusual.width
+  var search = Search { width, unreached: mask.to_words(unusual) }
+  for y in 0..unusual.height {
+    if y % cell_height == 0 { search.scan_row(y) } else { search.scan_columns(y, cell_width) }
+  }
+
+  best = try search.best
+  if best.size < side * side { return none }
+  (top, bottom) = (best.first / width, best.last / width)
+  mask.patch_at(unusual, best.left, top, best.right - best.left + 1, bottom - top + 1)
+}
+
+fn Search.scan_row(edit self, y: Size) {
+  for number in y * @width / 64..((y + 1) * @width).ceil_div(64) {
+    while @unreached[number] != 0 {
+      @measure(number * 64 + masks.first_set_bit(@unreached[number]))
+    }
+  }
+}
+
+fn Search.scan_columns(edit self, y: Size, spacing: Int) {
+  for x in 0..@width by spacing {
+    if mask.is_set(@unreached, y * @width + x) { @measure(y * @width + x) }
+  }
+}
+
+fn Search.measure(edit self, start: Size) {
+  found = flood(start, @width, edit @unreached, edit @frontier)
+  if @best is some(best) and (-best.size, best.first) < (-found.size, found.first) { return }
+  @best = found
+}
+
+// Clears the bits of a pixel's group.
+fn flood(start: Size, width: Size, edit unreached: [u64], edit frontier: Deque<Int>) -> Extent {
+  var extent = Extent { size: 0, first: start, last: start, left: width, right: 0 }
+  reach(start, edit unreached, edit frontier)
   while frontier.pop_front() is some(index) {
-    (x, y) = (index % width, index / width)
-    extent.size += 1
-    (extent.left, extent.right) = (min(extent.left, x), max(extent.right, x))
-    extent.bottom = max(extent.bottom, y)
+    x = index % width
+    extent = Extent {
+      size: extent.size + 1,
+      first: min(extent.first, index),
+      last: max(extent.last, index),
+      left: min(extent.left, x),
+      right: max(extent.right, x),
+    }
 
     if x > 0 { reach(index - 1, edit unreached, edit frontier) }
     if x < width - 1 { reach(index + 1, edit unreached, edit frontier) }
@@ -79,5 +111,8 @@ inline fn flood(
 }
 
 inline fn reach(index: Int, edit unreached: [u64], edit frontier: Deque<Int>) {
-  if mask.take_bit(edit unreached, index) { frontier.push_back(index) }
+  if mask.is_set(unreached, index) {
+    mask.clear_bit(edit unreached, index)
+    frontier.push_back(index)
+  }
 }

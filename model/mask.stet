@@ -51,13 +51,12 @@ pub inline fn set_bit(edit words: [u64], index: Size) {
   words[index / 64] |= u64(1) << (index % 64)
 }
 
-// Clears a bit, and returns whether it was set. None is set outside the words.
-pub inline fn take_bit(edit words: [u64], index: Int) -> Bool {
-  if not (0 <= index < 64 * words.size) { return false }
-  bit = u64(1) << (index % 64)
-  if words[index / 64] & bit == 0 { return false }
-  words[index / 64] ^= bit
-  true
+pub inline fn clear_bit(edit words: [u64], index: Size) {
+  words[index / 64] &= ~(u64(1) << (index % 64))
+}
+
+pub inline fn is_set(words: [u64], index: Int) -> Bool {
+  0 <= index < 64 * words.size and (words[index / 64] >> (index % 64)) & 1 == 1
 }
 
 // Any bits after the last pixel are ignored.
@@ -195,7 +194,7 @@ pub fn to_words(mask: Mask) -> List<u64> {
 }
 
 // Counts the unusual pixels in a rectangle.
-pub simd fn patch_at(mask: Mask, x: Size, y: Size, width: Size, height: Size) -> Patch {
+pub fn patch_at(mask: Mask, x: Size, y: Size, width: Size, height: Size) -> Patch {
   require x + width <= mask.width, y + height <= mask.height
 
   var unusual_pixels = 0

@@ -6,10 +6,15 @@ import trailcam { Camera, Patch, Reason, Settings }
 // Its left, top, width and height.
 type Rectangle = (Int, Int, Int, Int)
 
-// A camera's reason for a frame of dark shapes, once it has learned a flat background.
+fn trained_on_flat(take camera: Camera) -> Camera {
+  frame = List.filled(camera.width * camera.height, u8(100))
+  for _ in 0..32 { _ = camera.observe(frame, :infrared) }
+  camera
+}
+
+// A camera's reason for a frame of dark shapes on the flat background.
 fn reason_from(take camera: Camera, shapes: [Rectangle]) -> Reason {
   var frame = List.filled(camera.width * camera.height, u8(100))
-  for _ in 0..32 { _ = camera.observe(frame, :infrared) }
   for (left, top, width, height) in shapes {
     for y in top..top + height {
       for x in left..left + width { frame[y * camera.width + x] = 30 }
@@ -20,7 +25,7 @@ fn reason_from(take camera: Camera, shapes: [Rectangle]) -> Reason {
 }
 
 fn reason_for(shapes: [Rectangle]) -> Reason {
-  reason_from(Camera.new(64, 48, Settings { visitor_side: 4 }), shapes)
+  reason_from(trained_on_flat(Camera.new(64, 48, Settings { visitor_side: 4 })), shapes)
 }
 
 fn visitor(rectangle: Rectangle, unusual_pixels: Int) -> Reason {
@@ -29,7 +34,7 @@ fn visitor(rectangle: Rectangle, unusual_pixels: Int) -> Reason {
 }
 
 test "a distant stoat is kept by a default camera" {
-  reason = reason_from(Camera.new(1920, 1080), [(900, 500, 120, 16)])
+  reason = reason_from(trained_on_flat(Camera.new(1920, 1080)), [(900, 500, 120, 16)])
   expect reason == visitor((900, 500, 120, 16), 1920)
   expect "{reason}" == "a visitor near (960, 508)"
 }
@@ -73,6 +78,24 @@ test "a visitor that's all in one piece is kept, whatever its shape or place" (
     (x, y) = ((x + heading.0).clamp(0, width - 1), (y + heading.1).clamp(0, height - 1))
   }
 
-  camera = Camera.new(width, height, Settings { visitor_side: side })
+  camera = trained_on_flat(Camera.new(width, height, Settings { visitor_side: side }))
   expect reason_from(camera, shape.keys()) != :background
+}
+
+// The search only starts from every third row here, and every 48th column.
+test "the smallest visitor is found wherever it lies on the search's grid" {
+  (width, height) = each((144, 1), (72, 2), (48, 3))
+  trained = trained_on_flat(Camera.new(200, 12, Settings { visitor_side: 12 }))
+  for left in 0..=50 {
+    for top in 0..=3 {
+      shape = (left, top, width, height)
+      expect reason_from(trained, [shape]) == visitor(shape, 144)
+    }
+  }
+}
+
+test "a tie goes to the group that starts first, even if it's found second" {
+  trained = trained_on_flat(Camera.new(200, 12, Settings { visitor_side: 12 }))
+  hook: List<Rectangle> = [(1, 1, 1, 2), (1, 3, 142, 1)]
+  expect reason_from(trained, hook + [(52, 1, 144, 1)]) == visitor((1, 1, 142, 3), 144 + 91)
 }
