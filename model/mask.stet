@@ -52,10 +52,16 @@ pub inline fn set_bit(edit words: [u64], index: Size) {
 }
 
 pub inline fn clear_bit(edit words: [u64], index: Size) {
+  claim every other in 0..64 * words.size {
+    bit_at(words, other) == (other != index and bit_at(old words, other))
+  }
+
   words[index / 64] &= ~(u64(1) << (index % 64))
 }
 
 pub inline fn is_set(words: [u64], index: Int) -> Bool {
+  claim result == bit_at(words, index)
+
   0 <= index < 64 * words.size and (words[index / 64] >> (index % 64)) & 1 == 1
 }
 
@@ -187,18 +193,34 @@ inline fn unpacked(word: u64) -> [u8; 64] {
 
 // A copy of all of the mask's bits, in one list.
 pub fn to_words(mask: Mask) -> List<u64> {
+  claim result.size == (mask.width * mask.height).ceil_div(64)
+  claim every i in 0..64 * result.size { bit_at(result, i) == mask.has(i) }
+
   var words = List<u64>()
   words.reserve_exact((mask.width * mask.height).ceil_div(64))
-  for strip in mask.strips { words.extend(strip.words) }
+  for number, strip in mask.strips {
+    invariant words.size == min(number * words_in_strip, (mask.width * mask.height).ceil_div(64))
+    invariant every k, word in words {
+      k / words_in_strip < mask.strips.size
+        and mask.strips[k / words_in_strip].words.get(k % words_in_strip) == word
+    }
+
+    words.extend(strip.words)
+  }
+
   words
 }
 
 // Counts the unusual pixels in a rectangle.
 pub fn patch_at(mask: Mask, x: Size, y: Size, width: Size, height: Size) -> Patch {
   require x + width <= mask.width, y + height <= mask.height
+  claim result.x == x, result.y == y, result.width == width, result.height == height
+  claim result.unusual_pixels == mask.count_in(x, y, width, height)
 
   var unusual_pixels = 0
   for row in y..y + height {
+    invariant unusual_pixels == mask.count_in_rows(y, row, x, x + width)
+
     unusual_pixels += count_run(mask, row * mask.width + x, row * mask.width + x + width)
   }
 
@@ -206,12 +228,21 @@ pub fn patch_at(mask: Mask, x: Size, y: Size, width: Size, height: Size) -> Patc
 }
 
 inline fn count_run(mask: Mask, from: Size, to: Size) -> Int {
+  require from <= to
+  claim result == mask.count_between(from, to)
+
   var count = 0, at = from
   while at < to {
+    decreases to - at
+    invariant from <= at <= to, count == mask.count_between(from, at)
+
     word = mask.strips[at / pixels_in_strip].words[at / 64 % words_in_strip]
     origin = at / 64 * 64
     end = min(origin + 64, to)
-    count += bits_between(word, at - origin, end - origin).count_ones()
+    part = bits_between(word, at - origin, end - origin)
+    proof counting_part_of_a_word(mask, part, origin, at, end)
+    proof range_list_join(from, at, end)
+    count += part.count_ones()
     at = end
   }
 

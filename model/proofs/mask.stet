@@ -38,3 +38,19 @@ proof fn counting_strips(mask: Mask, start: Int, end: Int) {
     shifted_count(0, pixels_in_strip, origin, i => bit_at(words, i), i => mask.has(i))
   }
 }
+
+proof fn counting_part_of_a_word(mask: Mask, part: u64, origin: Int, from: Int, to: Int) {
+  require origin <= from <= to <= origin + 64
+  require every k in 0..64 {
+    has_bit(part, k) == (from <= origin + k < to and mask.has(origin + k))
+  }
+
+  claim part.count_ones() == mask.count_between(from, to)
+
+  counting_bits(part)
+  range_list_join(0, from - origin, to - origin)
+  range_list_join(0, to - origin, 64)
+  prove range_list(0, from - origin).count(k => has_bit(part, k)) == 0
+  prove range_list(to - origin, 64).count(k => has_bit(part, k)) == 0
+  shifted_count(from - origin, to - origin, origin, k => has_bit(part, k), i => mask.has(i))
+}
