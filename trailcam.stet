@@ -128,6 +128,7 @@ pub fn Camera.new(width: Int, height: Int, settings: Settings = Settings {}) -> 
 // byte of brightness for each pixel, row by row. Give them in the order that they were taken.
 pub fn Camera.observe(edit self, frame: [u8], light: Light) -> Verdict fails WrongFrameSize {
   spec before = (old self).background(light)
+  spec area = old @visitor_side * old @visitor_side
 
   claim fails == (frame.size != @width * @height)
   claim if fails { identical(self, old self) }
@@ -189,16 +190,17 @@ pub fn Camera.observe(edit self, frame: [u8], light: Light) -> Verdict fails Wro
   }
 
   // A frame is only thrown away if no patch or group has a visitor's worth of unusual pixels. Once
-  // learning is over, it's only kept for a lighting change or such a patch, and the busiest is
-  // named.
+  // learning is over, it's only kept for a lighting change or for one that has. The busiest patch
+  // is named if it has enough, and otherwise the largest group.
   claim if succeeds {
     match result.reason {
       :background => not result.should_keep()
-        and result.mask.no_patch_exceeds(@visitor_side * @visitor_side - 1, @visitor_side)
-        and group.all_are_smaller(result.mask, @visitor_side * @visitor_side)
+        and result.mask.no_patch_exceeds(area - 1, @visitor_side)
+        and group.all_are_smaller(result.mask, area)
       :visitor(patch) => before.frames_to_learn() == 0
-        and result.mask.is_busiest(patch, @visitor_side)
-        and patch.unusual_pixels >= @visitor_side * @visitor_side
+        and ((result.mask.is_busiest(patch, @visitor_side) and patch.unusual_pixels >= area)
+          or (result.mask.no_patch_exceeds(area - 1, @visitor_side)
+            and group.is_around_largest(patch, result.mask, area)))
       :learning => before.frames_to_learn() > 0
       :lighting_change => true
     }
