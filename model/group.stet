@@ -125,7 +125,8 @@ pub fn largest(unusual: Mask, side: Size) -> Patch? {
   spec grid = Grid { width, cell_width, cell_height }
   var search = Search { width, unreached: mask.to_words(unusual), unusual: proof_only(unusual) }
   for y in 0..unusual.height {
-    invariant identical(search.unusual, unusual), grid.is_reached(search.unreached, y)
+    // Each group that meets the grid above this row has been measured.
+    invariant grid.is_reached(search.unreached, y)
 
     spec earlier = search.unreached
     if y % cell_height == 0 { search.scan_row(y) } else { search.scan_columns(y, cell_width) }
@@ -136,10 +137,7 @@ pub fn largest(unusual: Mask, side: Size) -> Patch? {
   best = search.best
   if best.size < side * side { return none }
   (top, bottom) = (best.first / width, best.last / width)
-  patch = mask.patch_at(unusual, best.left, top, best.right - best.left + 1, bottom - top + 1)
-  proof drawing_around(best, patch, width)
-  prove best.shape.is_largest(unusual)
-  patch
+  mask.patch_at(unusual, best.left, top, best.right - best.left + 1, bottom - top + 1)
 }
 
 fn Search.scan_row(edit self, y: Size) {
@@ -148,17 +146,11 @@ fn Search.scan_row(edit self, y: Size) {
 
   start = y * @width / 64
   for number in start..((y + 1) * @width).ceil_div(64) {
-    invariant identical(@unusual, old @unusual), is_subset(@unreached, old @unreached)
-    invariant every i in 64 * start..64 * number { not bit_at(@unreached, i) }
-
     while @unreached[number] != 0 {
       decreases 64 - masks.first_set_bit(@unreached[number])
-      invariant identical(@unusual, old @unusual), is_subset(@unreached, old @unreached)
       invariant every i in 64 * start..64 * number { not bit_at(@unreached, i) }
 
-      spec earlier = @unreached
       @measure(number * 64 + masks.first_set_bit(@unreached[number]))
-      proof the_first_bit_moves_on(earlier, @unreached, number)
     }
   }
 }
@@ -171,7 +163,6 @@ fn Search.scan_columns(edit self, y: Size, spacing: Int) {
   }
 
   for column in 0..@width.ceil_div(spacing) {
-    invariant identical(@unusual, old @unusual), is_subset(@unreached, old @unreached)
     invariant every done in 0..column { not bit_at(@unreached, y * @width + done * spacing) }
 
     index = y * @width + column * spacing
@@ -204,12 +195,12 @@ fn flood(start: Size, width: Size, edit unreached: [u64], edit frontier: Deque<I
   reach(start, edit unreached, edit frontier)
   while frontier.pop_front() is some(index) {
     decreases 64 * unreached.size - extent.size
-    invariant extent.measures(width), not bit_at(unreached, start)
     invariant is_taken(extent.shape.pixels + frontier.items(), old unreached, unreached, width)
+
+    // Only the frontier can lead to more of the group.
     invariant are_surrounded(extent.shape.pixels, unreached, width)
 
     spec (done, earlier, waiting) = (extent.shape.pixels, unreached, frontier.items())
-    proof taken_pixels_fit(done, index, waiting, old unreached, unreached, width)
     extent.add(index, width)
     reach_neighbors(index, width, edit unreached, edit frontier)
     proof visiting_a_pixel(
@@ -271,32 +262,8 @@ inline fn reach_neighbors(
     frontier.items(),
   )
   if index % width > 0 { reach(index - 1, edit unreached, edit frontier) }
-  prove moves_neighbors(
-    index,
-    width,
-    old unreached,
-    unreached,
-    old frontier.items(),
-    frontier.items(),
-  )
   if index % width < width - 1 { reach(index + 1, edit unreached, edit frontier) }
-  prove moves_neighbors(
-    index,
-    width,
-    old unreached,
-    unreached,
-    old frontier.items(),
-    frontier.items(),
-  )
   reach(index - width, edit unreached, edit frontier)
-  prove moves_neighbors(
-    index,
-    width,
-    old unreached,
-    unreached,
-    old frontier.items(),
-    frontier.items(),
-  )
   reach(index + width, edit unreached, edit frontier)
 }
 

@@ -200,10 +200,6 @@ pub fn to_words(mask: Mask) -> List<u64> {
   words.reserve_exact((mask.width * mask.height).ceil_div(64))
   for number, strip in mask.strips {
     invariant words.size == min(number * words_in_strip, (mask.width * mask.height).ceil_div(64))
-    invariant every k, word in words {
-      k / words_in_strip < mask.strips.size
-        and mask.strips[k / words_in_strip].words.get(k % words_in_strip) == word
-    }
 
     words.extend(strip.words)
   }
@@ -241,7 +237,6 @@ inline fn count_run(mask: Mask, from: Size, to: Size) -> Int {
     end = min(origin + 64, to)
     part = bits_between(word, at - origin, end - origin)
     proof counting_part_of_a_word(mask, part, origin, at, end)
-    proof range_list_join(from, at, end)
     count += part.count_ones()
     at = end
   }

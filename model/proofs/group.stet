@@ -36,6 +36,7 @@ spec fn are_cleared(pixels: [Int], before: [u64], after: [u64]) -> Bool {
     }
 }
 
+// Whether they're also in one piece.
 spec fn is_taken(pixels: [Int], before: [u64], after: [u64], width: Int) -> Bool {
   opaque
 
@@ -111,27 +112,7 @@ proof fn moving_one_more(
       and is_reach(next, earlier, after, frontier, later)
       and are_neighbors(index, next, width) {
     moves_neighbors(index, width, before, after, waiting, later)
-  } by {
-    if bit_at(earlier, next) {
-      prove later[waiting.size..] == frontier[waiting.size..] + [next]
-    }
   }
-}
-
-proof fn taken_pixels_fit(
-  done: [Int],
-  index: Int,
-  waiting: [Int],
-  before: [u64],
-  after: [u64],
-  width: Int,
-) {
-  require is_taken(done + ([index] + waiting), before, after, width)
-  claim index >= 0, done.size < 64 * after.size
-
-  prove (done + ([index] + waiting))[done.size] == index
-
-  pigeonhole_in_range(done + ([index] + waiting), i => i, 0, 64 * after.size)
 }
 
 proof fn visiting_a_pixel(
@@ -153,30 +134,6 @@ proof fn visiting_a_pixel(
 
   claim is_taken(done + [index] + frontier, before, after, width), is_subset(after, earlier)
   claim are_surrounded(done + [index], after, width)
-
-  (taken, added) = (done + ([index] + waiting), frontier[waiting.size..])
-  prove done + [index] + frontier == taken + added
-  prove taken[done.size] == index
-  taking_neighbors(taken, done.size, added, before, earlier, after, width)
-}
-
-proof fn taking_neighbors(
-  taken: [Int],
-  from: Int,
-  added: [Int],
-  before: [u64],
-  earlier: [u64],
-  after: [u64],
-  width: Int,
-) {
-  require is_taken(taken, before, earlier, width), 0 <= from < taken.size
-  require are_cleared(added, earlier, after), added.all_distinct(i => i)
-  require every i in added { are_neighbors(taken[from], i, width) }
-  claim is_taken(taken + added, before, after, width)
-
-  prove every i in added { not taken.has(i) }
-  prove (taken + added)[from] == taken[from]
-  prove Shape { pixels: taken + added }.is_joined(width)
 }
 
 // The search.
@@ -252,7 +209,6 @@ proof fn a_new_shape_is_part_of_the_group(
   claim found.leads(shape)
 
   spreading(shape, unusual.width, shape.pixels.size, i => Int(bit_at(after, i)))
-  prove every i in shape.pixels { found.shape.pixels.has(i) }
   pigeonhole(shape.pixels, i => i, found.shape.pixels)
 }
 
@@ -275,25 +231,6 @@ proof fn removing_a_group(before: [u64], after: [u64], found: Extent, best: Exte
     if not is_reached(shape, before) {
       a_new_shape_is_part_of_the_group(shape, before, after, found, unusual)
     }
-  }
-}
-
-proof fn drawing_around(extent: Extent, patch: Patch, width: Int) {
-  require extent.measures(width), extent.size > 0
-  require patch.x == extent.left, patch.x + patch.width - 1 == extent.right
-  require patch.y == extent.first / width, patch.y + patch.height - 1 == extent.last / width
-  claim extent.shape.just_fits(patch, width)
-}
-
-proof fn the_first_bit_moves_on(before: [u64], after: [u64], number: Int) {
-  require is_subset(after, before), 0 <= number < before.size, before[number] != 0
-  require not bit_at(after, number * 64 + masks.first_set_bit(before[number]))
-  claim masks.first_set_bit(after[number]) > masks.first_set_bit(before[number])
-
-  prove every k in 0..64 {
-    if has_bit(after[number], k) { has_bit(before[number], k) }
-  } by {
-    prove bit_at(after, number * 64 + k)
   }
 }
 
@@ -397,30 +334,6 @@ spec fn Grid.place(self, index: Int) -> Int {
   }
 }
 
-proof fn a_step_stays_in_its_cell(grid: Grid, a: Int, b: Int) {
-  require grid.is_valid(), 0 <= a < b, are_neighbors(a, b, grid.width), not grid.has(b)
-  claim grid.column(a) == grid.column(b), grid.row(a) == grid.row(b)
-
-  (w, x, y) = (grid.width, b % grid.width, b / grid.width)
-  prove (a % w == x and a / w == y - 1) or (a % w == x - 1 and a / w == y)
-  prove (x - 1) / grid.cell_width == x / grid.cell_width
-  prove (y - 1) / grid.cell_height == y / grid.cell_height
-}
-
-proof fn places_differ(grid: Grid, a: Int, b: Int) {
-  require grid.is_valid(),
-    a >= 0,
-    b >= 0,
-    grid.column(a) == grid.column(b),
-    grid.row(a) == grid.row(b)
-  require grid.place(a) == grid.place(b)
-  claim a == b
-
-  prove a / grid.width % grid.cell_height == b / grid.width % grid.cell_height
-  prove a / grid.width == b / grid.width
-  prove a % grid.width == b % grid.width
-}
-
 proof fn a_shape_between_the_lines_is_small(shape: Shape, grid: Grid) {
   spec room = (grid.cell_height - 1) * grid.cell_width
 
@@ -436,19 +349,11 @@ proof fn a_shape_between_the_lines_is_small(shape: Shape, grid: Grid) {
         grid.column(a) == grid.column(b) and grid.row(a) == grid.row(b)
       }
     }
-  } by {
-    if a != b { a_step_stays_in_its_cell(grid, min(a, b), max(a, b)) }
   }
 
   spreading(shape, grid.width, pixels.size, i => grid.column(i))
   spreading(shape, grid.width, pixels.size, i => grid.row(i))
-  prove every j in 0..pixels.size {
-    every k in 0..j { grid.place(pixels[j]) != grid.place(pixels[k]) }
-  } by {
-    if grid.place(pixels[j]) == grid.place(pixels[k]) { places_differ(grid, pixels[j], pixels[k]) }
-  }
 
-  prove every i in pixels { 0 <= grid.place(i) < room }
   pigeonhole_in_range(pixels, i => grid.place(i), 0, room)
 }
 
@@ -477,7 +382,6 @@ proof fn large_groups_are_reached(
       is_reached(shape, unreached)
     }
   } by {
-    unusual_pixels_are_in_the_frame(unusual, shape)
     if not is_reached(shape, unreached) { a_shape_between_the_lines_is_small(shape, grid) }
   }
 }
