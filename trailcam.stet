@@ -24,6 +24,10 @@ pub data Settings {
 
   // The percentage of a frame's pixels that have to be unusual for it to be a lighting change.
   lighting_change_percent: Int = 50,
+
+  // For how many frames a visitor that keeps still is kept, once learning is over. It's 16, 32 or
+  // 64. With more, a visitor can also come back more often, but more frames of ferns are kept.
+  still_frames: Int = 16,
 }
 
 pub type SetupError =

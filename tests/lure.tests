@@ -1,0 +1,45 @@
+// Animals that stay at one spot, or keep coming back to it.
+
+import trailcam { Camera, Light, Settings, TypicalValue }
+
+const width = 64
+const height = 48
+
+// A flat background, with or without a kiwi at the lure.
+fn frame(has_kiwi: Bool) -> List<u8> {
+  List.filled_by(width * height, i => {
+    if has_kiwi and 20 <= i % width < 30 and 20 <= i / width < 30 { u8(30) } else { u8(100) }
+  })
+}
+
+fn trained_camera(still_frames: Int, light: Light) -> Camera {
+  var camera = Camera.new(width, height, Settings { visitor_side: 4, still_frames })
+  for _ in 0..32 { _ = camera.observe(frame(false), light) }
+  camera
+}
+
+test "a kiwi that stands still is kept for still_frames frames" {
+  (still_frames, weight) = each((16, u8(8)), (32, u8(4)), (64, u8(2)))
+  light = each(Light.all)
+  var camera = trained_camera(still_frames, light)
+  for number in 0..100 {
+    expect camera.observe(frame(true), light).should_keep() == (number < still_frames)
+    if number == 0 {
+      expect camera.typical_values(light, 20, 20)[1]
+        == TypicalValue { brightness: 30, spread: 12, weight }
+    }
+  }
+}
+
+test "a regular in 3 frames of every 20 is always kept by the slowest camera" {
+  (still_frames, expected) = each((16, 25), (32, 125), (64, 150))
+  var camera = trained_camera(still_frames, :infrared), kept = 0
+  for number in 0..1000 {
+    has_kiwi = number % 20 < 3
+    is_kept = camera.observe(frame(has_kiwi), :infrared).should_keep()
+    expect has_kiwi or not is_kept
+    kept += Int(is_kept)
+  }
+
+  expect kept == expected
+}
