@@ -294,9 +294,10 @@ spec fn weighs_at_most(values: Pixel, coat: Coat, limit: Int) -> Bool {
 
 proof fn only_sightings_add_weight(values: Pixel, coat: Coat, limit: Int, seen: u8, pace: Pace) {
   about weighs_at_most(values, coat, limit), pixel.learn(values, seen, pace)
-  claim if weighs_at_most(values, coat, limit) and limit >= 0 and pace.gain <= 32 {
+  claim if weighs_at_most(values, coat, limit) and limit >= 0 {
     next = pixel.learn(values, seen, pace)
-    (if coat.has(seen) { weighs_at_most(next, coat, limit + 32) })
+    (if coat.has(seen) { weighs_at_most(next, coat, limit + pace.gain) })
+      and (if coat.has(seen) and pace.gain <= 32 { weighs_at_most(next, coat, limit + 32) })
       and (if coat.is_far_from(seen) { weighs_at_most(next, coat, limit) })
   }
 }
@@ -350,6 +351,96 @@ pub fn a_returning_visitor_is_kept(
   verdict = verdict_on_return(edit camera, past, shot, coat)
   proof if verdict.mask.has_square(left, top, side) {
     mask.a_patch_covers_a_square(verdict.mask, left, top, side)
+  }
+
+  verdict.should_keep()
+}
+
+// Whether a shot has a coat at this pixel that's far from all of the past, and that was in fewer
+// than `limit` of the shots since.
+spec fn is_newcomer(shot: Shot, past: [Shot], since: [Shot], index: Int, limit: Int) -> Bool {
+  0 <= index < shot.frame.size and any coat: Coat {
+    coat.has(shot.frame[index])
+      and sightings(coat, shot, past, index) == 0
+      and sightings(coat, shot, since, index) is some(count)
+      and count < limit
+  }
+}
+
+// Shows a new camera the past, after which it has no value near a coat that it hasn't seen.
+fn learn_the_past(edit camera: Camera, past: [Shot], _shot: Shot) {
+  proved require camera.age(_shot.light) == 0, _shot.frame.size == camera.width * camera.height
+  claim every i in 0.._shot.frame.size {
+    every coat: Coat {
+      if sightings(coat, _shot, past, i) == 0 {
+        weighs_at_most(camera.plain(_shot.light, i), coat, 0)
+      }
+    }
+  }
+
+  for number, earlier in past {
+    invariant every i in 0.._shot.frame.size {
+      every coat: Coat {
+        if sightings(coat, _shot, past[..number], i) == 0 {
+          weighs_at_most(camera.plain(_shot.light, i), coat, 0)
+        }
+      }
+    }
+
+    _ = camera.observe(earlier.frame, earlier.light) catch _ { continue }
+  }
+}
+
+// Once learning is over, a visitor that stands out is kept for its first `still_frames` frames,
+// whether they come all at once or in several visits. Each of its pixels may have its own coat.
+// It's none if the camera was still learning, or if the lighting changed.
+pub fn a_still_visitor_is_kept(
+  width: Int,
+  height: Int,
+  settings: Settings,
+  past: [Shot],
+  since: [Shot],
+  shot: Shot,
+  _visitor: ProofOnly<Shape>,
+) -> Bool? {
+  spec side = settings.visitor_side else min(width, height).ceil_div(32)
+
+  require shot.frame.size == width * height
+  claim if succeeds
+      and _visitor.is_joined(width)
+      and _visitor.pixels.size >= side * side
+      and (every i in _visitor.pixels {
+        is_newcomer(shot, past, since, i, settings.still_frames)
+      }) {
+    result != false
+  }
+
+  var camera = Camera.new(width, height, settings)
+  spec gain = 128 / max(settings.still_frames, 1)
+  learn_the_past(edit camera, past, shot)
+  if camera.frames_to_learn(shot.light) > 0 { return none }
+  for number, earlier in since {
+    invariant camera.frames_to_learn(shot.light) == 0
+    invariant every i in 0..shot.frame.size {
+      every coat: Coat {
+        if sightings(coat, shot, past, i) == 0
+            and sightings(coat, shot, since[..number], i) is some(count) {
+          weighs_at_most(camera.plain(shot.light, i), coat, gain * count)
+        }
+      }
+    }
+
+    seen = camera.observe(earlier.frame, earlier.light) catch _ { continue }
+    if earlier.light == shot.light and seen.reason is :lighting_change { return none }
+  }
+
+  verdict = camera.observe(shot.frame, shot.light)
+  prove every i in 0..shot.frame.size {
+    if is_newcomer(shot, past, since, i, settings.still_frames) { verdict.mask.has(i) }
+  }
+
+  prove if _visitor.is_joined(width) and (every i in _visitor.pixels { verdict.mask.has(i) }) {
+    _visitor.is_in_a_group(verdict.mask)
   }
 
   verdict.should_keep()

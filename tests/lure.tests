@@ -1,5 +1,6 @@
 // Animals that stay at one spot, or keep coming back to it.
 
+import random
 import trailcam { Camera, Light, Settings, TypicalValue }
 
 const width = 64
@@ -42,4 +43,46 @@ test "a regular in 3 frames of every 20 is always kept by the slowest camera" {
   }
 
   expect kept == expected
+}
+
+// For each `still_frames`, how many empty frames make up for one with the animal in it.
+const rests = [(16, 16), (32, 8), (64, 4)]
+
+// A camera of four pixels is quick enough for thousands of frames.
+const empty: List<u8> = [100, 100, 100, 100]
+const visited: List<u8> = [30, 100, 100, 100]
+
+fn tiny_camera(still_frames: Int) -> Camera {
+  var camera = Camera.new(2, 2, Settings { still_frames })
+  for _ in 0..32 { _ = camera.observe(empty, :infrared) }
+  camera
+}
+
+// Returns whether all of the visit was kept.
+fn visit(edit camera: Camera, stay: Int, absence: Int) -> Bool {
+  var kept = 0
+  for _ in 0..stay {
+    kept += Int(camera.observe(visited, :infrared).should_keep())
+  }
+
+  for _ in 0..absence { _ = camera.observe(empty, :infrared) }
+  kept == stay
+}
+
+test "a regular is never skipped if it stays away for long enough after each visit" (seed: u32) {
+  var rng = random.new(seed)
+  (still_frames, rest) = rests[rng.below(3)]
+  var camera = tiny_camera(still_frames)
+  longest = rng.between(1, still_frames)
+  for _ in 0..200 / longest {
+    stay = rng.between(1, longest)
+    expect visit(edit camera, stay, stay * rest + rng.below(2))
+  }
+}
+
+test "one that comes back any sooner is skipped in the end" {
+  (still_frames, rest) = each(rests)
+  var camera = tiny_camera(still_frames), kept = 0
+  while kept < 300 and visit(edit camera, 2, 2 * rest - 1) { kept += 1 }
+  expect kept < 300
 }
