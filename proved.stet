@@ -65,7 +65,9 @@ pub fn matches_the_plain_version(
   var camera = Camera.new(width, height, settings), plain = pixel.blank, age: Size = 0
   index = y * width + x
   first_gain: u8 = if settings.learning_frames < 8 { 140 } else { 32 }
+  settled_gain = u8(128 / settings.still_frames)
   for shot in shots {
+    invariant camera.still_frames() == settings.still_frames
     invariant camera.width == width,
       camera.height == height,
       camera.learning_frames() == settings.learning_frames
@@ -78,7 +80,7 @@ pub fn matches_the_plain_version(
         return false
       }
 
-      gain: u8 = if age == 0 { first_gain } else if is_learning { 32 } else { 8 }
+      gain: u8 = if age == 0 { first_gain } else if is_learning { 32 } else { settled_gain }
       (plain, age) = (pixel.learn(plain, seen, Pace { gain, fade: u8(age % 2) }), age + 1)
       if verdict.reason is :lighting_change { (plain, age) = (pixel.blank, 0) }
     }
@@ -416,11 +418,12 @@ pub fn a_still_visitor_is_kept(
   }
 
   var camera = Camera.new(width, height, settings)
-  spec gain = 128 / max(settings.still_frames, 1)
+  spec gain = 128 / settings.still_frames
   learn_the_past(edit camera, past, shot)
   if camera.frames_to_learn(shot.light) > 0 { return none }
   for number, earlier in since {
-    invariant camera.frames_to_learn(shot.light) == 0
+    invariant camera.frames_to_learn(shot.light) == 0,
+      camera.still_frames() == settings.still_frames
     invariant every i in 0..shot.frame.size {
       every coat: Coat {
         if sightings(coat, shot, past, i) == 0

@@ -3,7 +3,7 @@
 
 pub module
 
-import ./model/background { Background, Stage }
+import ./model/background { Background, Stage, StillFrames }
 import ./model/group
 import ./model/mask
 import ./model/pixel { Pixel }
@@ -35,6 +35,7 @@ pub type SetupError =
   | bad_learning_frames
   | bad_visitor_side
   | bad_lighting_change_percent
+  | bad_still_frames
 
 pub SetupError is Shown {
   fn text(self) -> Text {
@@ -43,6 +44,7 @@ pub SetupError is Shown {
       :bad_learning_frames => "learning_frames has to be at least 1"
       :bad_visitor_side => "visitor_side has to be from 1 to the frame's shorter side"
       :bad_lighting_change_percent => "lighting_change_percent has to be from 1 to 100"
+      :bad_still_frames => "still_frames has to be 16, 32 or 64"
     }
   }
 }
@@ -84,6 +86,7 @@ pub type Camera {
   infrared: Background,
 }
   claim @daylight.learning_frames == @infrared.learning_frames
+  claim @daylight.still_frames == @infrared.still_frames
   claim @visitor_side >= 1
 
 pub fn Camera.new(width: Int, height: Int, settings: Settings = Settings {}) -> Camera
@@ -94,11 +97,13 @@ pub fn Camera.new(width: Int, height: Int, settings: Settings = Settings {}) -> 
       and width * height <= 1 << 56
       and settings.learning_frames >= 1
       and 1 <= settings.lighting_change_percent <= 100
-      and 1 <= (settings.visitor_side else 1) <= min(width, height))
+      and 1 <= (settings.visitor_side else 1) <= min(width, height)
+      and settings.still_frames is 16 | 32 | 64)
   claim if succeeds {
     result.width == width
       and result.height == height
       and result.learning_frames() == settings.learning_frames
+      and result.still_frames() == settings.still_frames
       and result.lighting_change_percent == settings.lighting_change_percent
       and result.visitor_side == (settings.visitor_side else min(width, height).ceil_div(32))
       and result.age(:daylight) == 0
@@ -117,7 +122,8 @@ pub fn Camera.new(width: Int, height: Int, settings: Settings = Settings {}) -> 
   visitor_side = settings.visitor_side else shorter_side.ceil_div(32)
   if not (1 <= visitor_side <= shorter_side) { fail :bad_visitor_side }
 
-  unlearned = Background.new(settings.learning_frames)
+  still_frames = StillFrames.of(settings.still_frames) else fail :bad_still_frames
+  unlearned = Background.new(settings.learning_frames, still_frames)
   Camera {
     width,
     height,
@@ -142,6 +148,7 @@ pub fn Camera.observe(edit self, frame: [u8], light: Light) -> Verdict fails Wro
   claim if light is :daylight { identical(self, Camera { ..old self, daylight: @daylight }) }
 
   claim @learning_frames() == (old self).learning_frames()
+  claim @still_frames() == (old self).still_frames()
   claim if succeeds and (old self).frames_to_learn(light) > 0 { result.should_keep() }
   claim if succeeds {
     @frames_to_learn(light)
@@ -250,6 +257,8 @@ internal spec fn Camera.plain(self, light: Light, index: Int) -> Pixel {
 
 // How many frames in this light have been learned, since the start or the last lighting change.
 internal spec fn Camera.age(self, light: Light) -> Int { @background(light).age }
+
+internal spec fn Camera.still_frames(self) -> Int { @daylight.still_frames }
 
 internal spec fn Camera.is_retrying(self, light: Light) -> Bool { @background(light).is_retrying }
 

@@ -173,6 +173,9 @@ test "impossible sizes and settings are refused" {
   expect Camera.new(20, 10, Settings {
     lighting_change_percent: each(0, 101),
   }) fails :bad_lighting_change_percent
+
+  expect Camera.new(20, 10, Settings { still_frames: each(0, 17, 128) }) fails :bad_still_frames
+  expect "{SetupError.bad_still_frames}" == "still_frames has to be 16, 32 or 64"
 }
 
 test "the default visitor grows with the frame" {
@@ -241,8 +244,7 @@ test "a visitor that's under half of visitor_side thick is kept if it's long eno
   expect verdict.mask.count() == width and verdict.should_keep()
 }
 
-// This is an open question in NOTES.md.
-test "a regular at one spot is skipped in the end, if it's in 3 frames of 20 but not of 60" {
+test "by default, a regular is skipped in the end, if it's in 3 frames of 20 but not of 60" {
   var camera = trained_camera(), kept = 0
   (period, expected) = each((20, 23), (60, 36))
   for number in 0..12 * period {

@@ -21,7 +21,7 @@ fn main() -> u8 {
 }
 
 fn versions_agree(site: Site) -> Bool {
-  var shots = Card.new(site), learned = Background.new(32)
+  var shots = Card.new(site), learned = Background.new(32, 16)
   var plain = List.filled(width * height, [TypicalValue {}; pixel.slots])
   var plain_mask = List.filled(width * height, false)
   var vector_time = 0s, plain_time = 0s

@@ -6,9 +6,9 @@ import ./block { Step, lanes }
 import ./mask { Mask, Strip }
 import ./pixel { Pace, Pixel }
 
-// A new brightness joins the background after 4 sightings while learning, and after 16 later on.
+// A new brightness joins the background after 4 sightings while learning, and after `still_frames`
+// later on.
 const learning_gain = 32
-const settled_gain = 8
 
 // A shorter spell of learning would leave noisy ground without its 4 sightings, so there the first
 // frame is background at once, with a margin for a few misses.
@@ -18,12 +18,14 @@ const head_start = pixel.background_weight + 12
 const frames_between_tidying = 4
 
 pub type FrameCount = Int where it >= 1
+pub type StillFrames = Int where it is 16 | 32 | 64
 pub type Stage = blank | learning | settled
 
 // `age` counts the frames since learning last began. The bands are made by the first of them, so a
 // camera that only works at night needs no memory for the day.
 pub type Background {
   pub readonly learning_frames: FrameCount,
+  pub readonly still_frames: StillFrames,
   pub readonly age: Size = 0,
   steady_weight: u8 = 0,
   bands: List<Band> = [],
@@ -60,7 +62,9 @@ pub spec fn Background.finds(self, frame: [u8], unusual: Mask) -> Bool {
   }
 }
 
-pub fn Background.new(learning_frames: FrameCount) -> Background { Background { learning_frames } }
+pub fn Background.new(learning_frames: FrameCount, still_frames: StillFrames) -> Background {
+  Background { learning_frames, still_frames }
+}
 
 pub fn Background.frames_to_learn(self) -> Int { max(@learning_frames - @age, 0) }
 
@@ -76,7 +80,9 @@ pub fn Background.learn(edit self, frame: [u8], width: Size, height: Size) -> Ma
     @plain(i) == pixel.learn((old self).plain(i), seen, (old self).pace())
   }
 
-  claim @age == old @age + 1, @learning_frames == old @learning_frames
+  claim @age == old @age + 1,
+    @learning_frames == old @learning_frames,
+    @still_frames == old @still_frames
   claim @is_retrying == (old @is_retrying and @age < @learning_frames)
   claim if @is_retrying { @last_total == frame.sum() }
 
@@ -176,7 +182,11 @@ fn Background.learn_next(edit self, frame: [u8], step: Step) -> List<Strip> {
 
 // Starts learning again, after a lighting change that came at this stage.
 pub fn Background.forget(edit self, stage: Stage) {
-  self = Background { learning_frames: @learning_frames, is_retrying: stage is :learning }
+  self = Background {
+    learning_frames: @learning_frames,
+    still_frames: @still_frames,
+    is_retrying: stage is :learning,
+  }
 }
 
 // None until a frame has been learned.
@@ -197,12 +207,13 @@ fn Background.step(self) -> Step {
   }
 }
 
-// Weights fade on every other frame, so a settled value gains if it's in more than 1 frame in 17.
+// Weights fade on every other frame, so a settled value gains if it's in more than 1 frame in 17,
+// 9 or 5, for a `still_frames` of 16, 32 or 64.
 pub fn Background.pace(self) -> Pace {
   gain: u8 = match @stage() {
     :blank => first_gain(@learning_frames)
     :learning => learning_gain
-    :settled => settled_gain
+    :settled => u8(pixel.background_weight / @still_frames)
   }
 
   Pace { gain, fade: u8(@age % 2) }

@@ -6,19 +6,19 @@ fn Background.show(edit self, brightness: u8, times: Int = 1) -> Int {
 }
 
 fn settled_on(brightness: u8) -> Background {
-  var background = Background.new(32)
+  var background = Background.new(32, 16)
   _ = background.show(brightness, 32)
   background
 }
 
 test "only the first frame of a still scene is unusual" (brightness: u8) {
-  var background = Background.new(32)
+  var background = Background.new(32, 16)
   expect background.show(brightness) == 1
   expect background.show(brightness, 600) == 0
 }
 
 test "a new brightness takes 4 sightings while learning, and 16 afterward" {
-  var background = Background.new(32)
+  var background = Background.new(32, 16)
   _ = background.show(50)
   expect background.show(100, 31) == 4
   expect background.frames_to_learn() == 0
@@ -49,6 +49,6 @@ test "a slow dawn is followed" {
 test "forgetting is the same as starting again" {
   var background = settled_on(50)
   background.forget(:settled)
-  expect background == Background.new(32)
+  expect background == Background.new(32, 16)
   expect background.pixel(0) is none
 }

@@ -86,3 +86,10 @@ test "one that comes back any sooner is skipped in the end" {
   while kept < 300 and visit(edit camera, 2, 2 * rest - 1) { kept += 1 }
   expect kept < 300
 }
+
+test "still_frames outlasts a lighting change" {
+  var camera = tiny_camera(64)
+  expect camera.observe([200, 200, 200, 200], :infrared).reason == :lighting_change
+  for _ in 0..32 { _ = camera.observe(empty, :infrared) }
+  expect visit(edit camera, 64, 0) and not visit(edit camera, 1, 0)
+}

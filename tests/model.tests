@@ -18,6 +18,7 @@ test "reasons, masks and stored values match a slow camera's" (
     learning_frames: rng.between(1, 10),
     visitor_side: rng.between(1, min(width, height)),
     lighting_change_percent: percent,
+    still_frames: [16, 32, 64][rng.below(3)],
   }
 
   var cameras = Comparison.new(width, height, settings)

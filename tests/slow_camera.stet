@@ -21,7 +21,8 @@ fn SlowModel.observe(edit self, frame: [u8]) -> (Reason, List<Bool>) {
   if @age == 0 { @pixels = List.filled(frame.size, [TypicalValue {}; 4]) }
   is_learning = @age < @settings.learning_frames
   first_gain: u8 = if @settings.learning_frames < 8 { 140 } else { 32 }
-  gain: u8 = if @age == 0 { first_gain } else if is_learning { 32 } else { 8 }
+  settled_gain = u8(128 / @settings.still_frames)
+  gain: u8 = if @age == 0 { first_gain } else if is_learning { 32 } else { settled_gain }
 
   mask = List.filled_by(frame.size, i => pixel.is_unusual(@pixels[i], frame[i], is_learning))
   for i, seen in frame {

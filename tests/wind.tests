@@ -1,7 +1,7 @@
 // Scenes in which the light is steady, and only the wind moves things.
 
 import random
-import trailcam { Camera }
+import trailcam { Camera, Settings }
 
 const width = 16
 const height = 4
@@ -14,7 +14,8 @@ test "fronds that keep waving are soon ignored, however much of the view they co
   frames_in_pose: FramesInPose,
   seed: u32,
 ) {
-  var rng = random.new(seed), camera = Camera.new(width, height)
+  var rng = random.new(seed)
+  var camera = Camera.new(width, height, Settings { still_frames: each(16, 32, 64) })
   cover = rng.float()
   scene = List.filled_by(width * height, _ => if rng.chance(cover) { 160 } else { 100 })
   sways = List.filled_by(poses, _ => rng.below(width))
