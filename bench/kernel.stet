@@ -1,7 +1,7 @@
 // Times the vector code against the plain version, and checks that they agree on every pixel of
 // every frame. An optimized build of this runs the real vector instructions, on several cores.
 
-import ../model/background { Background }
+import ../model/background { Background, StillFrames }
 import ../model/pixel { Pace, TypicalValue }
 import ./card { Card, Site }
 
@@ -17,18 +17,21 @@ fn main() -> u8 {
     Site { ..forest, noise: 4.0, fern_contrast: 40.0 },
     Site { ..forest, noise: 80.0 },
   ]
-  if sites.all(site => versions_agree(site)) { 0 } else { 1 }
+  is_right = sites.all(site => versions_agree(site, 16))
+    and versions_agree(sites[1], 32)
+    and versions_agree(sites[1], 64)
+  if is_right { 0 } else { 1 }
 }
 
-fn versions_agree(site: Site) -> Bool {
-  var shots = Card.new(site), learned = Background.new(32, 16)
+fn versions_agree(site: Site, still_frames: StillFrames) -> Bool {
+  var shots = Card.new(site), learned = Background.new(32, still_frames)
   var plain = List.filled(width * height, [TypicalValue {}; pixel.slots])
   var plain_mask = List.filled(width * height, false)
   var vector_time = 0s, plain_time = 0s
 
   for number in 0..frames {
     shots.advance()
-    gain: u8 = if number < 32 { 32 } else { 8 }
+    gain: u8 = if number < 32 { 32 } else { u8(128 / still_frames) }
 
     start = Clock.monotonic()
     mask = learned.learn(shots.frame, width, height)

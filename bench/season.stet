@@ -2,7 +2,7 @@
 // go to standard output and the times to the log, so that two builds' answers can be compared.
 
 import crc
-import trailcam { Camera, Light }
+import trailcam { Camera, Light, Settings }
 import ./card { Card, Site }
 
 table Place | noise: F64 | fern_reach: F64 | fern_contrast: F64 {
@@ -17,6 +17,7 @@ fn main() -> u8 {
   args = Env.args().map(arg => "{arg}")
   [some(width), some(height), some(frames), ..] = args.map(arg => arg.to_int()) else return usage()
   place = Place.from_name(args.get(3) else "forest") else return usage()
+  still_frames = (args.get(4) else "16").to_int() else return usage()
   sift(
     Site {
       width,
@@ -25,6 +26,7 @@ fn main() -> u8 {
       fern_reach: place.fern_reach,
       fern_contrast: place.fern_contrast,
     },
+    Settings { still_frames },
     frames,
   )
 
@@ -32,12 +34,12 @@ fn main() -> u8 {
 }
 
 fn usage() -> u8 {
-  Log.line("usage: season WIDTH HEIGHT FRAMES [forest|clearing|grainy|dappled|thicket]")
+  Log.line("usage: season WIDTH HEIGHT FRAMES [forest|clearing|grainy|dappled|thicket] [16|32|64]")
   2
 }
 
-fn sift(site: Site, frames: Int) {
-  var camera = Camera.new(site.width, site.height), shots = Card.new(site)
+fn sift(site: Site, settings: Settings, frames: Int) {
+  var camera = Camera.new(site.width, site.height, settings), shots = Card.new(site)
   var judging = 0s, unpacking = 0s, kept = 0, checksum: u32 = 0
   for _ in 0..frames {
     shots.advance()

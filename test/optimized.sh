@@ -17,3 +17,9 @@ for flag in '' --no-avx512; do
   stet build bench/season.stet --quiet $flag -o tmp/season
   tmp/season 1920 1080 500 | grep -x 'Kept 190 of 500 frames, with checksum 5e8fc9bb.'
 done
+
+# On this card, 288 frames have a visitor, change the lighting or are for learning. The others that
+# are kept have only ferns. The slow camera agreed with these too.
+tmp/season 640 360 1500 forest 16 | grep -x 'Kept 391 of 1500 frames, with checksum 6f76b49b.'
+tmp/season 640 360 1500 forest 32 | grep -x 'Kept 435 of 1500 frames, with checksum 55dbaa20.'
+tmp/season 640 360 1500 forest 64 | grep -x 'Kept 487 of 1500 frames, with checksum 2d480b9c.'

@@ -7,8 +7,8 @@ import ../demo/forest { Forest, Scene }
 const width = 64
 const height = 48
 
-fn trained_camera(edit bush: Forest, scene: Scene) -> Camera {
-  var camera = Camera.new(width, height, Settings { visitor_side: 4 })
+fn trained_camera(edit bush: Forest, scene: Scene, still_frames: Int = 16) -> Camera {
+  var camera = Camera.new(width, height, Settings { visitor_side: 4, still_frames })
   for _ in 0..32 { _ = camera.observe(bush.photograph(scene), scene.light) }
   camera
 }
@@ -16,7 +16,7 @@ fn trained_camera(edit bush: Forest, scene: Scene) -> Camera {
 test "waving ferns are skipped, and every frame with a kiwi is kept" {
   scene = Scene { light: each(Light.all), noise: each(2.0, 5.0) }
   var bush = Forest.new(width, height)
-  var camera = trained_camera(edit bush, scene)
+  var camera = trained_camera(edit bush, scene, each(16, 32, 64))
 
   var false_alarms = 0
   for _ in 0..4 {
