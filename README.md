@@ -25,7 +25,7 @@ A frame is one byte of brightness for each pixel, row by row. Decode the picture
 
 | Call | What it gives |
 |-|-|
-| `camera.observe(frame, light)` | A verdict. `light` is `:daylight` or `:infrared`. It fails if the frame is the wrong size. |
+| `camera.observe(frame, light)` | A verdict. `light` is `:daylight` or `:infrared`, and is never guessed from the frame. It fails if the frame is the wrong size. |
 | `verdict.should_keep()` | True unless the reason is `:background` |
 | `verdict.reason` | `:learning`, `:lighting_change`, `:visitor(patch)` or `:background` |
 | `verdict.mask` | The unusual pixels, by `is_unusual(x, y)`, `count()` or `to_bytes()` |
@@ -37,19 +37,35 @@ To change a setting, write `Camera.new(640, 480, trailcam.Settings { visitor_sid
 | Setting | Default | Meaning |
 |-|-|-|
 | `learning_frames` | 32 | How many frames are kept at first, and after each lighting change. With fewer than 8, whatever is in the first of them is background at once. |
-| `visitor_side` | A 32nd of the shorter side | A solid square of unusual pixels this wide is always kept. Lower it for mice, or raise it for a windy site. |
+| `visitor_side` | A 32nd of the shorter side | A solid square of unusual pixels this wide is always kept, and so is any other shape of that area that's all in one piece. Lower it for mice, or raise it for a windy site. |
 | `lighting_change_percent` | 50 | The share of unusual pixels that counts as a lighting change. |
+| `still_frames` | 16 | How many frames of an animal that keeps still are kept, once learning is over. It's 16, 32 or 64. |
 
 The demo sifts 1,000 made-up frames, and draws the mask of the kiwi that it finds:
 
     stet build demo/main.stet -o tmp/demo && tmp/demo
 
+## At a lure or a burrow
+**Use `still_frames: 64`.** Brightness can't tell a regular from a frond, so whatever stays at one spot, or keeps coming back to it, becomes background. A higher value puts that off, and keeps more frames of ferns.
+
+| `still_frames` | 16 | 32 | 64 |
+|-|-|-|-|
+| An animal may keep still for | 16 frames | 32 frames | 64 frames |
+| It may keep coming back, if for each frame of a visit it then stays away for | 16 frames | 8 frames | 4 frames |
+| So it may be in | 1 frame in 17 | 1 in 9 | 1 in 5 |
+| Frames kept, of 150 with a kiwi that's in 3 of every 20 | 25 | 125 | 150 |
+| Empty frames kept, of 1,212 on a 640 × 360 forest card | 103 (8%) | 147 (12%) | 199 (16%) |
+| The same at 1920 × 1080 | 128 (11%) | 216 (18%) | 300 (25%) |
+| The same at 1920 × 1080, in dappled light | 533 (44%) | 750 (62%) | 898 (74%) |
+
+Time is counted in frames of the same light. So a camera that only fires for the animal gives the spot no rest, and skips it after `still_frames` frames, however far apart the visits are. During learning, four sightings may make an animal background, whatever the setting.
+
 ## How it works
 For each light, a pixel keeps four typical values, each with a spread and a weight. The heaviest value that matches a new frame moves toward it and gains weight, and the others fade. If none matches, the lightest is replaced. The pixel is unusual unless a heavy value matched. model/pixel.stet says this in plain integers, and model/block.stet does it for 64 pixels at a time.
 
-Whatever stays in one place becomes background, so an animal that keeps quite still is kept for 16 frames and then skipped. One that lingers during learning is learned in 4. Visits to the same spot add up, so a regular at a lure or a burrow can be skipped too (see NOTES.md).
+A visitor is `visitor_side` squared unusual pixels that are close together in a patch, or else that form a *group*, joined by steps left, right, up or down. Touching at a corner doesn't join them.
 
-A lighting change starts the learning again. If it cuts learning short, the next spell is a *retry*, since ferns or noise that haven't been learned yet can look like such a change. During a retry, a lighting change also has to make the whole frame brighter or darker than the one before, by more than 8 levels for each unusual pixel.
+A lighting change starts the learning again. Exposure isn't corrected for, so a camera that takes only a few frames between large changes keeps most of them. If a change cuts learning short, the next spell is a *retry*, since ferns or noise that haven't been learned yet can look like such a change. During a retry, a lighting change also has to make the whole frame brighter or darker than the one before, by more than 8 levels for each unusual pixel. A retry carries on through any other change, so fewer than `learning_frames` may follow it, and both lightings are learned.
 
 ## Speed and memory
 Memory is slower than the arithmetic, so a block of 64 pixels only stores the slots that it uses (model/band.stet), and its few noisy pixels are kept apart (model/stray.stet). Each light takes about 2 bytes for a pixel of still ground, and 6 to 12 for one with ferns or heavy noise. A frame is shared among all the cores, and `STET_CORES=1` keeps it to one.
@@ -58,16 +74,18 @@ bench/season.stet sifts a season's card in the demo's forest, by day and night, 
 
     stet build bench/season.stet -o tmp/season && tmp/season 1920 1080 5000
 
-These times are from a shared AMD EPYC, where they vary by about a quarter. They leave out drawing the frames. The memory is the whole program's peak.
+These times are from a shared Intel Xeon, where they vary by about a quarter. They leave out drawing the frames. The memory is the whole program's peak.
 
 | Card | Cores | AVX-512 | AVX2 | Memory |
 |-|-|-|-|-|
-| 5,000 frames of 1920 × 1080 | 4 | 1.1 s | 1.4 s | 39 MB |
-| | 1 | 2.4 s | 3.0 s | 32 MB |
-| 500 frames of 5472 × 3648 | 4 | 1.4 s | 1.5 s | 280 MB |
-| | 1 | 3.7 s | 3.8 s | 272 MB |
+| 5,000 frames of 1920 × 1080 | 4 | 2.3 s | 3.0 s | 39 MB |
+| | 1 | 4.0 s | 5.4 s | 31 MB |
+| 500 frames of 5472 × 3648 | 4 | 3.4 s | 3.8 s | 274 MB |
+| | 1 | 7.3 s | 8.5 s | 265 MB |
 
-The sensor's noise there has a deviation of 2 levels. At 5, a card takes twice as long, and 59 or 460 MB.
+The sensor's noise there has a deviation of 2 levels. At 5, a card takes two to four times as long, and 57 or 451 MB. A `still_frames` of 64 takes up to half as long again, in the same memory.
+
+Looking for groups (model/group.stet) adds about a fifth to the time on 4 cores, and a tenth on one, which the table includes. It needs one bit for each pixel while it runs. A 20-megapixel frame whose one group has 4 million pixels takes about 40 ms.
 
 ## What's proved
 These hold for every frame size, setting and run of frames. The claims are on `Camera`'s methods in trailcam.stet, and in proved.stet.
@@ -75,9 +93,10 @@ These hold for every frame size, setting and run of frames. The claims are on `C
 - A new camera keeps its first `learning_frames` frames in each light, however the lights are mixed.
 - Every mask, and every list from `typical_values`, is exactly what the plain version in model/pixel.stet gives. That covers the vector code and the way that values are packed. A mask's `is_unusual`, `count` and `to_bytes` agree.
 - A frame is reported as a lighting change exactly when at least `lighting_change_percent` of its pixels are unusual, unless it's the first of a spell of learning, or it's in a retry and about as bright as the one before. It's kept, and so are the next `learning_frames` in that light. The sample that's used to guess at a change can't alter a reason, a mask or a value.
-- Once learning is over, any other frame is reported as a visitor exactly when some patch has at least `visitor_side` squared unusual pixels, and the first of the busiest patches is named. Patches are twice `visitor_side` each way, and start at multiples of it.
-- A square visitor of `visitor_side` is kept wherever it is in the frame, if each of its pixels is more than 24 levels darker, or that much brighter, than everything that the camera has seen there in that light. A thinner visitor of the same area can be missed (see NOTES.md).
+- Once learning is over, any other frame is reported as a visitor exactly when some patch or group has at least `visitor_side` squared unusual pixels. If a patch does, the first of the busiest is named. Patches are twice `visitor_side` each way, and start at multiples of it. Otherwise the smallest rectangle around the first of the largest groups is named, with the count of all its unusual pixels.
+- A square visitor of `visitor_side` is kept wherever it is in the frame, if each of its pixels is more than 24 levels darker, or that much brighter, than everything that the camera has seen there in that light. So is a visitor of that area in any other shape that's all in one piece.
 - A square visitor of `visitor_side` is also kept when it comes back, if `learning_frames` is at least 8. At each of its pixels, up to three earlier frames may have been within the range of its brightnesses, as long as the rest were more than 24 levels outside it.
+- Once learning is over, and barring a lighting change, a visitor of that area in one piece is kept for its first `still_frames` frames, whether they come at once or in several visits. At each of its pixels, everything else that the camera has seen in that light has to be more than 24 levels outside the range of its brightnesses.
 - Night frames never alter the daytime model, and day frames never alter the night one.
 - A frame is refused exactly when it's the wrong size, and then nothing changes. A new camera is refused exactly when its size or a setting is out of range.
 
@@ -87,9 +106,9 @@ The proofs stop in three places:
 - They take the plain version as the definition of learning. Whether it learns well is only tested.
 
 ## What's only tested
-- In one run of the demo's forest, every frame with a kiwi is kept, and after learning, at least 95% of those with only ferns are skipped. That share depends on the wind. In other runs it was as low as 88% for the first 100 frames, and above 96% for 1,000.
-- In steady light, ferns are learned however much of the view they cover, unless their waving brightens and darkens the whole frame. A thicket needs more than a few `learning_frames`.
-- How quickly values are learned and go stale.
-- That valid calls return, and that optimized builds give the right answers. A camera is compared with a slow one for 600 frames of up to 1031 by 449 pixels. The smallest visitors are tried at 5472 by 3648, and the vector code is compared with the plain version at both vector widths.
+- In one run of the demo's forest, every frame with a kiwi is kept, and after learning, at least 95% of those with only ferns are skipped, for each `still_frames`. That share depends on the wind and the scene. In other runs of 1,000 frames it was as low as 99%, 94% and 83%, for 16, 32 and 64, and it's lower just after learning. The benchmark's cards keep more, as the table for lures shows, and a test pins the 640 × 360 one.
+- In steady light, ferns are learned however much of the view they cover, unless their waving brightens and darkens the whole frame. A thicket needs more than a few `learning_frames`. A frond that passes a spot less often than an animal may come back isn't learned for good.
+- How quickly values are learned and go stale, and so how often an animal may come back.
+- That valid calls return, and that optimized builds give the right answers. A camera is compared with a slow one for 600 frames of up to 1031 by 449 pixels. The smallest square and thin visitors are tried at 5472 by 3648, and the vector code is compared with the plain version at both vector widths.
 
 All of the test pictures are made up, so check the settings against a card that someone has already sorted.
