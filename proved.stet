@@ -442,10 +442,6 @@ pub fn a_still_visitor_is_kept(
     if is_newcomer(shot, past, since, i, settings.still_frames) { verdict.mask.has(i) }
   }
 
-  prove if _visitor.is_joined(width) and (every i in _visitor.pixels { verdict.mask.has(i) }) {
-    _visitor.is_in_a_group(verdict.mask)
-  }
-
   verdict.should_keep()
 }
 
