@@ -48,3 +48,19 @@ test "the exposure stays within the limit, either way" {
   expect exposure_of([(1024, 16, 254)], limit) == limit
   expect exposure_of([(1024, 254, 16)], limit) == lowest
 }
+
+test "a corrected brightness is rounded with halves going up, and white stays white" {
+  expect corrected(30, 125) == 24 and corrected(201, 101) == 199 and corrected(40, 67) == 60
+  expect corrected(1, 200) == 1 and corrected(1, 199) == 1 and corrected(0, 50) == 0
+  expect corrected(127, 50) == 254 and corrected(128, 50) == 255
+  expect corrected(254, 200) == 127 and corrected(255, 200) == 255
+}
+
+test "the vector code gives the plain version's answer for every brightness and exposure" {
+  pixels = List.filled_by(256, seen => u8(seen))
+  for exposure in 50..=200 {
+    expected = pixels.map(seen => corrected(seen, exposure))
+    expect with_corrected(pixels, exposure, each => copy each) == expected
+    expect total(pixels, exposure) == expected.sum(seen => Int(seen))
+  }
+}
