@@ -4,6 +4,7 @@
 pub module
 
 import ./model/background { Background, Stage, StillFrames }
+import ./model/exposure { Exposure, Limit, corrected_frame }
 import ./model/group
 import ./model/mask
 import ./model/pixel { Pixel }
@@ -28,6 +29,10 @@ pub data Settings {
   // For how many frames a visitor that keeps still is kept, once learning is over. It's 16, 32 or
   // 64. With more, a visitor can also come back more often, but more frames of ferns are kept.
   still_frames: Int = 16,
+
+  // The highest exposure that's corrected for, as a percentage from 100 to 200. The lowest is its
+  // reciprocal, so 200 covers frames that are up to twice or half as bright, and 100 covers none.
+  exposure_limit: Int = 100,
 }
 
 pub type SetupError =
@@ -36,6 +41,7 @@ pub type SetupError =
   | bad_visitor_side
   | bad_lighting_change_percent
   | bad_still_frames
+  | bad_exposure_limit
 
 pub SetupError is Shown {
   fn text(self) -> Text {
@@ -45,6 +51,7 @@ pub SetupError is Shown {
       :bad_visitor_side => "visitor_side has to be from 1 to the frame's shorter side"
       :bad_lighting_change_percent => "lighting_change_percent has to be from 1 to 100"
       :bad_still_frames => "still_frames has to be 16, 32 or 64"
+      :bad_exposure_limit => "exposure_limit has to be from 100 to 200"
     }
   }
 }
@@ -72,7 +79,9 @@ pub Reason is Shown {
   }
 }
 
-pub data Verdict { reason: Reason, mask: Mask }
+// `exposure` is the percentage that the frame was corrected for, which is above 100 if it was
+// brighter than the first frame of its spell of learning. It never goes beyond `exposure_limit`.
+pub data Verdict { reason: Reason, mask: Mask, exposure: Int }
 
 pub fn Verdict.should_keep(self) -> Bool { @reason is not :background }
 
@@ -87,6 +96,7 @@ pub type Camera {
 }
   claim @daylight.learning_frames == @infrared.learning_frames
   claim @daylight.still_frames == @infrared.still_frames
+  claim @daylight.exposure_limit == @infrared.exposure_limit
   claim @visitor_side >= 1
 
 pub fn Camera.new(width: Int, height: Int, settings: Settings = Settings {}) -> Camera
@@ -98,12 +108,14 @@ pub fn Camera.new(width: Int, height: Int, settings: Settings = Settings {}) -> 
       and settings.learning_frames >= 1
       and 1 <= settings.lighting_change_percent <= 100
       and 1 <= (settings.visitor_side else 1) <= min(width, height)
-      and settings.still_frames is 16 | 32 | 64)
+      and settings.still_frames is 16 | 32 | 64
+      and 100 <= settings.exposure_limit <= 200)
   claim if succeeds {
     result.width == width
       and result.height == height
       and result.learning_frames() == settings.learning_frames
       and result.still_frames() == settings.still_frames
+      and result.exposure_limit() == settings.exposure_limit
       and result.lighting_change_percent == settings.lighting_change_percent
       and result.visitor_side == (settings.visitor_side else min(width, height).ceil_div(32))
       and result.age(:daylight) == 0
@@ -123,7 +135,8 @@ pub fn Camera.new(width: Int, height: Int, settings: Settings = Settings {}) -> 
   if not (1 <= visitor_side <= shorter_side) { fail :bad_visitor_side }
 
   still_frames = StillFrames.of(settings.still_frames) else fail :bad_still_frames
-  unlearned = Background.new(settings.learning_frames, still_frames)
+  exposure_limit = Limit.of(settings.exposure_limit) else fail :bad_exposure_limit
+  unlearned = Background.new(settings.learning_frames, still_frames, exposure_limit)
   Camera {
     width,
     height,
@@ -134,8 +147,9 @@ pub fn Camera.new(width: Int, height: Int, settings: Settings = Settings {}) -> 
   }
 }
 
-// Judges a frame against the background for its light, and then learns from it. A frame has one
-// byte of brightness for each pixel, row by row. Give them in the order that they were taken.
+// Corrects a frame for its exposure, judges it against the background for its light, and then
+// learns from it. A frame has one byte of brightness for each pixel, row by row. Give them in the
+// order that they were taken.
 pub fn Camera.observe(edit self, frame: [u8], light: Light) -> Verdict fails WrongFrameSize {
   spec before = (old self).background(light)
   spec area = old @visitor_side * old @visitor_side
@@ -149,6 +163,7 @@ pub fn Camera.observe(edit self, frame: [u8], light: Light) -> Verdict fails Wro
 
   claim @learning_frames() == (old self).learning_frames()
   claim @still_frames() == (old self).still_frames()
+  claim @exposure_limit() == (old self).exposure_limit()
   claim if succeeds and (old self).frames_to_learn(light) > 0 { result.should_keep() }
   claim if succeeds {
     @frames_to_learn(light)
@@ -159,16 +174,16 @@ pub fn Camera.observe(edit self, frame: [u8], light: Light) -> Verdict fails Wro
       }
   }
 
-  // The mask and the stored values are the plain version's. Nothing here depends on the sample, so
-  // its guess can't alter an answer.
+  // The mask and the stored values are the plain version's, for the corrected frame. Nothing here
+  // depends on the sample, so its guess can't alter an answer.
   claim if succeeds {
     result.mask.width == @width
       and result.mask.height == @height
-      and before.finds(frame, result.mask)
+      and before.finds(corrected_frame(frame, result.exposure), result.mask)
   }
 
   claim if succeeds and result.reason is not :lighting_change {
-    every i, seen in frame {
+    every i, seen in corrected_frame(frame, result.exposure) {
       @plain(light, i) == pixel.learn(before.plain(i), seen, before.pace())
     }
   }
@@ -177,10 +192,11 @@ pub fn Camera.observe(edit self, frame: [u8], light: Light) -> Verdict fails Wro
   // retry is only cut short in turn by a frame that's brighter or darker as a whole.
   claim if succeeds {
     changed = result.mask.count_between(0, frame.size)
+    shift = (corrected_frame(frame, result.exposure).sum() - before.last_total).abs()
     (result.reason is :lighting_change)
       == (before.age > 0
         and changed * 100 >= frame.size * @lighting_change_percent
-        and (not before.is_retrying or (frame.sum() - before.last_total).abs() > 8 * changed))
+        and (not before.is_retrying or shift > 8 * changed))
   }
 
   claim if succeeds {
@@ -193,7 +209,7 @@ pub fn Camera.observe(edit self, frame: [u8], light: Light) -> Verdict fails Wro
   }
 
   claim if succeeds and @is_retrying(light) and @age(light) > 0 {
-    @last_total(light) == frame.sum()
+    @last_total(light) == corrected_frame(frame, result.exposure).sum()
   }
 
   claim if succeeds {
@@ -221,19 +237,20 @@ pub fn Camera.observe(edit self, frame: [u8], light: Light) -> Verdict fails Wro
   if frame.size != pixels { fail WrongFrameSize { expected: pixels, actual: frame.size } }
 
   stage = @background(light).stage()
-  retry_shift = @background(light).retry_shift(frame)
-  if @obvious_lighting_change(frame, light, retry_shift) is some(changed) {
+  exposure = @background(light).exposure_of(frame, @width, @height)
+  retry_shift = @background(light).retry_shift(frame, exposure)
+  if @obvious_lighting_change(frame, light, exposure, retry_shift) is some(changed) {
     @background(light).forget(stage)
-    return Verdict { reason: :lighting_change, mask: changed }
+    return Verdict { reason: :lighting_change, mask: changed, exposure }
   }
 
-  unusual = @background(light).learn(frame, @width, @height)
+  unusual = @background(light).learn(frame, @width, @height, exposure)
   reason = @judge(unusual, stage, retry_shift)
 
   // Values from the old lighting could hide a visitor, as a shadow's would a dark bird in the sun.
   if reason is :lighting_change { @background(light).forget(stage) }
 
-  Verdict { reason, mask: unusual }
+  Verdict { reason, mask: unusual, exposure }
 }
 
 pub fn Camera.learning_frames(self) -> Int { @daylight.learning_frames }
@@ -260,6 +277,8 @@ internal spec fn Camera.age(self, light: Light) -> Int { @background(light).age 
 
 internal spec fn Camera.still_frames(self) -> Int { @daylight.still_frames }
 
+internal spec fn Camera.exposure_limit(self) -> Int { @daylight.exposure_limit }
+
 internal spec fn Camera.is_retrying(self, light: Light) -> Bool { @background(light).is_retrying }
 
 internal spec fn Camera.last_total(self, light: Light) -> Int { @background(light).last_total }
@@ -274,11 +293,17 @@ fn Camera.background(self, light: Light) -> edit Background {
 // Learning a lighting change would give every pixel another value, only for all of them to be
 // forgotten. So to save that memory, a frame that looks like one is first just compared, and its
 // mask is returned if it is. A wrong guess only costs time or memory, since `judge` checks again.
-fn Camera.obvious_lighting_change(self, frame: [u8], light: Light, retry_shift: Int?) -> Mask? {
-  guess = try @background(light).guess_percent_unusual(frame)
+fn Camera.obvious_lighting_change(
+  self,
+  frame: [u8],
+  light: Light,
+  exposure: Exposure,
+  retry_shift: Int?,
+) -> Mask? {
+  guess = try @background(light).guess_percent_unusual(frame, exposure)
   if guess < (@lighting_change_percent + 100) / 2 { return none }
 
-  unusual = @background(light).compare(frame, @width, @height)
+  unusual = @background(light).compare(frame, @width, @height, exposure)
   if @is_lighting_change(unusual, retry_shift) { unusual } else { none }
 }
 

@@ -196,7 +196,7 @@ test "a frame that's large enough to be sampled is judged by all of its pixels" 
   _ = camera.observe(List.filled(66_000, u8(100)), :daylight)
 
   frame = List.filled_by(66_000, i => if i < changed { u8(200) } else { u8(100) })
-  guess = camera.daylight.guess_percent_unusual(frame) else panic("there are two bands")
+  guess = camera.daylight.guess_percent_unusual(frame, 100) else panic("there are two bands")
   expect (guess - changed / 660).abs() <= 5
 
   verdict = camera.observe(frame, :daylight)
@@ -218,7 +218,7 @@ test "a guess that's as wrong as it could be doesn't alter the answer" {
   (sampled, others) = each((u8(200), u8(100)), (u8(100), u8(200)))
   var frame = List.filled(66_000, others)
   for lane in 0..64 { frame[lane * 40_260 % 66_000] = sampled }
-  guess = camera.daylight.guess_percent_unusual(frame)
+  guess = camera.daylight.guess_percent_unusual(frame, 100)
 
   verdict = camera.observe(frame, :daylight)
   weights = camera.typical_values(:daylight, 0, 0).map(value => value.weight)

@@ -3,6 +3,9 @@
 import parallel
 import ./band { Band }
 import ./block { Step, lanes }
+import ./exposure {
+  Exposure, Limit, corrected, corrected_frame, measure, normal, points_of, total, with_corrected,
+}
 import ./mask { Mask, Strip }
 import ./pixel { Pace, Pixel }
 
@@ -26,6 +29,7 @@ pub type Stage = blank | learning | settled
 pub type Background {
   pub readonly learning_frames: FrameCount,
   pub readonly still_frames: StillFrames,
+  pub readonly exposure_limit: Limit,
   pub readonly age: Size = 0,
   steady_weight: u8 = 0,
   bands: List<Band> = [],
@@ -33,8 +37,11 @@ pub type Background {
   // A second copy of 64 scattered pixels, if there's more than one band.
   sample: Band? = none,
 
+  // What the points showed in the first frame of this spell, unless the limit corrects nothing.
+  pub readonly reference: List<u8> = [],
+
   // Whether it's learning again because the last spell of learning was cut short. If so,
-  // `last_total` is the sum of the latest frame's pixels.
+  // `last_total` is the sum of the latest frame's corrected pixels.
   pub readonly is_retrying: Bool = false,
   pub readonly last_total: Int = 0,
 }
@@ -62,8 +69,12 @@ pub spec fn Background.finds(self, frame: [u8], unusual: Mask) -> Bool {
   }
 }
 
-pub fn Background.new(learning_frames: FrameCount, still_frames: StillFrames) -> Background {
-  Background { learning_frames, still_frames }
+pub fn Background.new(
+  learning_frames: FrameCount,
+  still_frames: StillFrames,
+  exposure_limit: Limit = normal,
+) -> Background {
+  Background { learning_frames, still_frames, exposure_limit }
 }
 
 pub fn Background.frames_to_learn(self) -> Int { max(@learning_frames - @age, 0) }
@@ -72,65 +83,95 @@ pub fn Background.stage(self) -> Stage {
   if @age == 0 { :blank } else if @age < @learning_frames { :learning } else { :settled }
 }
 
-// Returns the pixels that were unusual before this frame was learned.
-pub fn Background.learn(edit self, frame: [u8], width: Size, height: Size) -> Mask {
+pub fn Background.exposure_of(self, frame: [u8], width: Size, height: Size) -> Exposure {
+  require frame.size == width * height, frame.size > 0
+
+  if @age == 0 or @exposure_limit == normal { return normal }
+  measure(@reference, points_of(frame, width, height), @exposure_limit)
+}
+
+// Learns a frame as corrected for its exposure, and returns the pixels that were unusual before.
+// Each band is corrected as its turn comes, so that the frame is never copied whole.
+pub fn Background.learn(
+  edit self,
+  frame: [u8],
+  width: Size,
+  height: Size,
+  exposure: Exposure = normal,
+) -> Mask {
+  spec shown = corrected_frame(frame, exposure)
+
   require frame.size == width * height
-  claim result.width == width, result.height == height, (old self).finds(frame, result)
-  claim every i, seen in frame {
+  proved require @age > 0 or exposure == normal
+  claim result.width == width, result.height == height, (old self).finds(shown, result)
+  claim every i, seen in shown {
     @plain(i) == pixel.learn((old self).plain(i), seen, (old self).pace())
   }
 
   claim @age == old @age + 1,
     @learning_frames == old @learning_frames,
-    @still_frames == old @still_frames
+    @still_frames == old @still_frames,
+    @exposure_limit == old @exposure_limit
   claim @is_retrying == (old @is_retrying and @age < @learning_frames)
-  claim if @is_retrying { @last_total == frame.sum() }
+  claim if @is_retrying { @last_total == shown.sum() }
 
-  strips = if @age == 0 { @learn_first(frame, @pace().gain) } else { @learn_next(frame, @step()) }
+  if @age == 0 and @exposure_limit > normal { @reference = points_of(frame, width, height) }
+  strips = if @age == 0 {
+    @learn_first(frame, @pace().gain)
+  } else {
+    @learn_next(frame, exposure, @step())
+  }
+
   @age += 1
   if @age >= @learning_frames { @is_retrying = false }
-  if @is_retrying { @last_total = total(frame) }
+  if @is_retrying { @last_total = total(frame, exposure) }
   mask.from_strips(width, height, strips)
 }
 
-// During a retry, how far the sum of a frame's pixels is from that of the frame before.
-pub fn Background.retry_shift(self, frame: [u8]) -> Int? {
-  if @is_retrying { (total(frame) - @last_total).abs() } else { none }
-}
-
-simd fn total(frame: [u8]) -> Int {
-  claim result == frame.sum()
-
-  frame.sum(seen => Int(seen))
+// During a retry, how far the sum of a frame's corrected pixels is from that of the frame before.
+pub fn Background.retry_shift(self, frame: [u8], exposure: Exposure) -> Int? {
+  if @is_retrying { (total(frame, exposure) - @last_total).abs() } else { none }
 }
 
 // Returns the mask that `learn` would, but stores nothing.
-pub fn Background.compare(self, frame: [u8], width: Size, height: Size) -> Mask {
+pub fn Background.compare(
+  self,
+  frame: [u8],
+  width: Size,
+  height: Size,
+  exposure: Exposure,
+) -> Mask {
   require @age > 0, frame.size == width * height
-  claim result.width == width, result.height == height, @finds(frame, result)
+  claim result.width == width,
+    result.height == height,
+    @finds(corrected_frame(frame, exposure), result)
 
   strips = parallel.filled_by(@bands.size, number => {
-    @bands[number].compare(frame.chunk_up_to(number, band.max_pixels), @step())
+    with_corrected(
+      frame.chunk_up_to(number, band.max_pixels),
+      exposure,
+      pixels => @bands[number].compare(pixels, @step()),
+    )
   })
 
   mask.from_strips(width, height, strips)
 }
 
 // A quick guess at the percentage of a frame's pixels that are unusual, if there's a sample.
-pub fn Background.guess_percent_unusual(self, frame: [u8]) -> Int? {
+pub fn Background.guess_percent_unusual(self, frame: [u8], exposure: Exposure) -> Int? {
   require frame.size > 0
 
   if @age == 0 { return none }
   sample = try @sample
-  sample.compare(sample_of(frame), @step()).count * 100 / lanes
+  sample.compare(sample_of(frame, exposure), @step()).count * 100 / lanes
 }
 
 // Stepping by the golden ratio of the frame spreads the pixels evenly, whatever its width.
-fn sample_of(frame: [u8]) -> List<u8> {
+fn sample_of(frame: [u8], exposure: Exposure) -> List<u8> {
   require frame.size > 0
 
   stride = frame.size / 987 * 610
-  List.filled_by(lanes, lane => frame[lane * stride % frame.size])
+  List.filled_by(lanes, lane => corrected(frame[lane * stride % frame.size], exposure))
 }
 
 fn Background.learn_first(edit self, frame: [u8], weight: u8) -> List<Strip> {
@@ -150,30 +191,37 @@ fn Background.learn_first(edit self, frame: [u8], weight: u8) -> List<Strip> {
     each.has_only_seen(frame.chunk_up_to(number, band.max_pixels), weight)
   }
 
-  @sample = if count > 1 { Band.new(sample_of(frame), weight) } else { none }
+  @sample = if count > 1 { Band.new(sample_of(frame, normal), weight) } else { none }
   @steady_weight = weight
   List.filled_by(count, number => Strip.full(frame.chunk_up_to(number, band.max_pixels).size))
 }
 
-fn Background.learn_next(edit self, frame: [u8], step: Step) -> List<Strip> {
+fn Background.learn_next(edit self, frame: [u8], exposure: Exposure, step: Step) -> List<Strip> {
+  spec shown = corrected_frame(frame, exposure)
+
   require @bands.size == frame.size.ceil_div(band.max_pixels)
   proved require step.steady_weight == @steady_weight, step.is_steady_usual()
-  claim every i, seen in frame {
+  claim every i, seen in shown {
     plain_in(@bands, i) == pixel.learn(plain_in(old @bands, i), seen, step.pace)
   }
 
   claim mask.strips_fit(result, frame.size)
   claim every i in 0..result.size * band.max_pixels {
     mask.strips_have(result, i)
-      == (i < frame.size and pixel.is_unusual(plain_in(old @bands, i), frame[i], step.is_learning))
+      == (i < frame.size and pixel.is_unusual(plain_in(old @bands, i), shown[i], step.is_learning))
   }
 
-  if edit @sample is some(sample) { _ = sample.learn(sample_of(frame), step) }
+  if edit @sample is some(sample) { _ = sample.learn(sample_of(frame, exposure), step) }
 
   var strips = List.filled(@bands.size, Strip.new(0, []))
   edit bands = @bands[..]
   parallel.each_index(bands.size, number => {
-    strips[number] = bands[number].learn(frame.chunk_up_to(number, band.max_pixels), step)
+    edit each = bands[number]
+    strips[number] = with_corrected(
+      frame.chunk_up_to(number, band.max_pixels),
+      exposure,
+      pixels => each.learn(pixels, step),
+    )
   })
 
   @steady_weight = step.next_steady_weight()
@@ -185,6 +233,7 @@ pub fn Background.forget(edit self, stage: Stage) {
   self = Background {
     learning_frames: @learning_frames,
     still_frames: @still_frames,
+    exposure_limit: @exposure_limit,
     is_retrying: stage is :learning,
   }
 }

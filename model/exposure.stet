@@ -53,6 +53,10 @@ pub fn corrected(seen: u8, exposure: Exposure) -> u8 {
   if seen == 255 { 255 } else { u8(min((200 * Int(seen) + exposure) / (2 * exposure), 255)) }
 }
 
+pub spec fn corrected_frame(frame: [u8], exposure: Exposure) -> List<u8> {
+  frame.map(seen => corrected(seen, exposure))
+}
+
 // Calls `work` with the corrected pixels. They're a copy, so pass few enough to stay in the cache.
 pub inline fn with_corrected<R: Owned>(pixels: [u8], exposure: Exposure, work: fn([u8]) -> R) -> R {
   if exposure == normal { work(pixels) } else { work(correct_all(pixels, exposure)) }

@@ -1,0 +1,136 @@
+// Frames whose exposure varies, through the public interface.
+
+import trailcam { Camera, Patch, Reason, Settings, SetupError, TypicalValue, Verdict }
+
+const width = 64
+const height = 48
+
+// A frame with one brightness in its left half, and another in its right.
+fn halves(left: u8, right: u8) -> List<u8> {
+  List.filled_by(width * height, i => if i % width < width / 2 { left } else { right })
+}
+
+fn painted(take frame: List<u8>, rectangle: (Int, Int, Int, Int), brightness: u8) -> List<u8> {
+  (left, top, wide, tall) = rectangle
+  for y in top..top + tall { frame[y * width + left..][..wide].fill(brightness) }
+  frame
+}
+
+fn trained_on(frame: [u8], exposure_limit: Int = 200) -> Camera {
+  var camera = Camera.new(width, height, Settings { visitor_side: 4, exposure_limit })
+  for _ in 0..32 { _ = camera.observe(frame, :infrared) }
+  camera
+}
+
+fn outcome(verdict: Verdict) -> (Int, Reason, Int) {
+  (verdict.exposure, verdict.reason, verdict.mask.count())
+}
+
+// Returns a frame's exposure, its reason and how many of its pixels were unusual.
+fn show(edit camera: Camera, frame: [u8]) -> (Int, Reason, Int) {
+  outcome(camera.observe(frame, :infrared))
+}
+
+fn brightnesses_at_corner(camera: Camera) -> List<u8> {
+  camera.typical_values(:infrared, 0, 0).map(value => value.brightness)
+}
+
+test "a brighter frame is background, unless nothing is corrected" {
+  var camera = trained_on(halves(80, 160))
+  expect show(edit camera, halves(100, 200)) == (125, :background, 0)
+  expect brightnesses_at_corner(camera) == [80]
+
+  var uncorrected = trained_on(halves(80, 160), Settings {}.exposure_limit)
+  expect show(edit uncorrected, halves(100, 200)) == (100, :lighting_change, 3072)
+}
+
+test "a limit that's out of range is refused" {
+  expect Camera.new(width, height, Settings {
+    exposure_limit: each(99, 201),
+  }) fails :bad_exposure_limit
+
+  expect "{SetupError.bad_exposure_limit}" == "exposure_limit has to be from 100 to 200"
+}
+
+test "a visitor in a brighter frame is found, and learned as corrected" {
+  var camera = trained_on(halves(80, 160))
+  patch = Patch { x: 8, y: 16, width: 8, height: 8, unusual_pixels: 16 }
+  expect show(edit camera, painted(halves(100, 200), (10, 20, 4, 4), 30))
+    == (125, :visitor(patch), 16)
+  expect camera.typical_values(:infrared, 10, 20)[1]
+    == TypicalValue { brightness: 24, spread: 12, weight: 8 }
+}
+
+test "a frame that's half as bright is background" {
+  var camera = trained_on(halves(80, 160))
+  expect show(edit camera, halves(40, 80)) == (50, :background, 0)
+}
+
+test "a change beyond the limit is a lighting change, and the next frame is the reference" {
+  var camera = trained_on(halves(80, 160), 150)
+  expect show(edit camera, halves(40, 80)) == (67, :lighting_change, 3072)
+  expect show(edit camera, halves(48, 96)) == (100, :learning, 3072)
+  expect show(edit camera, halves(60, 120)) == (125, :learning, 0)
+}
+
+test "when half of the view changes, the darker ratio is the exposure" {
+  (left, right, exposure) = each((u8(80), u8(200), 100), (u8(60), u8(160), 75))
+  var camera = trained_on(halves(80, 160))
+  verdict = camera.observe(halves(left, right), :infrared)
+  expect outcome(verdict) == (exposure, :lighting_change, 1536)
+  expect verdict.mask.to_bytes() == halves(0, 255)
+}
+
+test "an exposure's half is rounded up" {
+  var camera = trained_on(halves(200, 200))
+  expect show(edit camera, halves(201, 201)) == (101, :background, 0)
+  expect brightnesses_at_corner(camera) == [199]
+}
+
+test "a blown-out sky is neither measured nor corrected" {
+  var camera = trained_on(halves(255, 100))
+  expect show(edit camera, halves(255, 150)) == (150, :background, 0)
+}
+
+test "a dark frame is only corrected if 128 points count" {
+  patch = Patch { x: 0, y: 0, width: 8, height: 8, unusual_pixels: 56 }
+  (lit, expected) = each((8, (150, Reason.background, 0)), (7, (100, Reason.visitor(patch), 336)))
+  var camera = trained_on(painted(halves(10, 10), (0, 0, lit, height), 100))
+  expect show(edit camera, painted(halves(10, 10), (0, 0, lit, height), 150)) == expected
+}
+
+test "each light has its own reference, and a refused frame is never one" {
+  var camera = trained_on(halves(80, 160))
+  expect camera.observe(List.filled(width * height + 1, u8(100)), :daylight) fails _
+  expect outcome(camera.observe(halves(200, 200), :daylight)) == (100, :learning, 3072)
+  expect outcome(camera.observe(halves(150, 150), :daylight)) == (75, :learning, 0)
+  expect show(edit camera, halves(100, 200)) == (125, :background, 0)
+}
+
+test "cloud and sun in turn are all skipped, or all kept if nothing is corrected" {
+  (exposure_limit, expected) = each((200, 0), (100, 960))
+  var camera = trained_on(halves(80, 160), exposure_limit), kept = 0
+  frames = [halves(100, 200), halves(80, 160)]
+  for number in 0..960 {
+    kept += Int(camera.observe(frames[number / 24 % 2], :infrared).should_keep())
+  }
+
+  expect kept == expected
+}
+
+test "a retry has a reference of its own" {
+  var camera = Camera.new(width, height, Settings { exposure_limit: 125 })
+  expect show(edit camera, halves(40, 80)) == (100, :learning, 3072)
+  expect show(edit camera, halves(100, 200)) == (125, :lighting_change, 3072)
+  expect show(edit camera, halves(80, 160)) == (100, :learning, 3072)
+  expect show(edit camera, halves(88, 176)) == (110, :learning, 0)
+}
+
+test "a retry carries on through a change that leaves the corrected frame as bright" {
+  var camera = Camera.new(width, height, Settings { exposure_limit: 200 })
+  for frame in [halves(200, 40), halves(80, 160), halves(80, 160)] { _ = show(edit camera, frame) }
+
+  // At an exposure of 125, the right edge has darkened as much as the left has brightened.
+  frame = painted(painted(halves(100, 200), (0, 0, 20, height), 150), (44, 0, 20, height), 150)
+  expect show(edit camera, frame) == (125, :learning, 1920)
+}
