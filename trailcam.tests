@@ -230,6 +230,19 @@ test "a guess that's as wrong as it could be doesn't alter the answer" {
   }
 }
 
+test "the sample is corrected too, so a brighter frame doesn't look like a lighting change" {
+  var camera = Camera.new(300, 220, Settings { learning_frames: 1, exposure_limit: 200 })
+  _ = camera.observe(List.filled(66_000, u8(100)), :daylight)
+
+  frame = List.filled(66_000, u8(150))
+  for _ in 0..20 {
+    expect camera.observe(frame, :daylight).reason == :background
+  }
+
+  expect camera.daylight.guess_percent_unusual(frame, 150) == 0
+  expect camera.daylight.guess_percent_unusual(frame, 100) == 100
+}
+
 test "a thin visitor is kept whether or not one patch has enough of it" {
   var camera = trained_camera()
   left = each(2, 3)

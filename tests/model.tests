@@ -41,6 +41,38 @@ test "they still match when the ground goes stale, in a frame that needs several
   expect slow_camera.is_eventful(slow_camera.compare_long_run(101, 61, 7, 1))
 }
 
+type Limit = Int where 100 <= it <= 200
+
+// Some scenes are mostly too dark or too bright to measure, and some exposures are past the limit.
+test "they still match when the exposure varies" (width: Side, exposure_limit: Limit, seed: u32) {
+  var rng = random.new(seed)
+  height = rng.between(1, 40)
+  settings = Settings {
+    learning_frames: rng.between(1, 10),
+    visitor_side: rng.between(1, min(width, height)),
+    lighting_change_percent: rng.between(1, 100),
+    exposure_limit,
+  }
+
+  var cameras = Comparison.new(width, height, settings)
+  scenes = List.filled_by(2, _ => {
+    (darkest, contrast) = (rng.between(-40, 240), rng.between(1, 150))
+    List.filled_by(width * height, _ => u8((darkest + rng.below(contrast)).clamp(0, 255)))
+  })
+
+  swing = rng.between(0, 70)
+  for _ in 0..30 {
+    which = rng.below(2)
+    clutter = if rng.chance(0.3) { rng.float() } else { 0.0 }
+    var frame =
+      scenes[which].map(seen => if rng.chance(clutter) { u8(rng.below(256)) } else { seen })
+    slow_camera.expose(edit frame, rng.between(100 - swing, 100 + 2 * swing))
+    expect cameras.observe(frame, Light.all[which]) succeeds
+  }
+
+  expect cameras.check_values() succeeds
+}
+
 type Length = Int where 1 <= it <= 150
 
 // The lines are about as long as a visitor, so they often tie, fall just short or need each other.

@@ -14,10 +14,42 @@ type SlowModel {
   age: Int = 0,
   pixels: List<Pixel> = [],
   was_cut_short: Bool = false,
+  first_frame: List<u8> = [],
   last_frame: List<u8> = [],
 }
 
-fn SlowModel.observe(edit self, frame: [u8]) -> (Reason, List<Bool>) {
+// Returns the frame's exposure, its reason and its mask.
+fn SlowModel.observe(edit self, frame: [u8]) -> (Int, Reason, List<Bool>) {
+  if @age == 0 { @first_frame = copy frame }
+  exposure = if @age == 0 { 100 } else { @exposure(frame) }
+  (reason, mask) = @judge(frame.map(seen => {
+    if seen == 255 { seen } else { u8(min(percentage(seen, exposure), 255)) }
+  }))
+
+  (exposure, reason, mask)
+}
+
+fn SlowModel.exposure(self, frame: [u8]) -> Int {
+  var ratios = List<Int>()
+  for i in 0..32 {
+    for j in 0..32 {
+      at = (2 * j + 1) * @height / 64 * @width + (2 * i + 1) * @width / 64
+      if frame[at] is 16..=254 and @first_frame[at] is 16..=254 {
+        ratios.push(percentage(frame[at], @first_frame[at]))
+      }
+    }
+  }
+
+  if ratios.size < 128 { return 100 }
+  (median, limit) = (ratios.sorted()[ratios.size.ceil_div(2) - 1], @settings.exposure_limit)
+  if median > limit { limit } else { max(median, (10_000 + limit - 1) / limit) }
+}
+
+fn percentage(amount: Int, whole: Int) -> Int {
+  (100 * amount) / whole + Int(2 * (100 * amount % whole) >= whole)
+}
+
+fn SlowModel.judge(edit self, frame: [u8]) -> (Reason, List<Bool>) {
   if @age == 0 { @pixels = List.filled(frame.size, [TypicalValue {}; 4]) }
   is_learning = @age < @settings.learning_frames
   first_gain: u8 = if @settings.learning_frames < 8 { 140 } else { 32 }
@@ -95,7 +127,7 @@ fn SlowModel.values(self, index: Int) -> List<TypicalValue> {
 // A real camera and a slow one, which are shown the same frames.
 pub type Comparison { camera: Camera, models: List<SlowModel> }
 
-pub type Difference = reasons(Reason, Reason) | masks | values_at(Int)
+pub type Difference = exposures(Int, Int) | reasons(Reason, Reason) | masks | values_at(Int)
 
 pub fn Comparison.new(width: Int, height: Int, settings: Settings) -> Comparison {
   Comparison {
@@ -107,7 +139,8 @@ pub fn Comparison.new(width: Int, height: Int, settings: Settings) -> Comparison
 // Returns the reason that both cameras gave.
 pub fn Comparison.observe(edit self, frame: [u8], light: Light) -> Reason {
   verdict = @camera.observe(frame, light)
-  (reason, mask) = @models[Int(light)].observe(frame)
+  (exposure, reason, mask) = @models[Int(light)].observe(frame)
+  if verdict.exposure != exposure { fail Difference.exposures(verdict.exposure, exposure) }
   if verdict.mask.to_bytes() != mask.map(bit => u8(255 * Int(bit))) { fail Difference.masks }
   if verdict.mask.count() != mask.count(bit => bit) { fail Difference.masks }
   if verdict.reason != reason { fail Difference.reasons(verdict.reason, reason) }
@@ -128,9 +161,21 @@ pub fn Comparison.check_values(self) {
 // Compares the cameras over 600 frames, and returns their reasons. A branch lies in the daytime
 // view for long enough that the ground behind it goes stale. There are also specks of noise and
 // rectangles of clutter, and at night the lighting changes, over all of the view or most of it.
-pub fn compare_long_run(width: Int, height: Int, side: Int, seed: Int) -> List<Reason> {
+// If the cameras correct for exposure, that varies too, by up to a tenth either way.
+pub fn compare_long_run(
+  width: Int,
+  height: Int,
+  side: Int,
+  seed: Int,
+  exposure_limit: Int = 100,
+) -> List<Reason> {
   var rng = random.new(seed), reasons = List<Reason>()
-  var cameras = Comparison.new(width, height, Settings { learning_frames: 8, visitor_side: side })
+  var cameras = Comparison.new(width, height, Settings {
+    learning_frames: 8,
+    visitor_side: side,
+    exposure_limit,
+  })
+
   ground = List.filled_by(width * height, _ => rng.between(60, 120))
   for number in 0..600 {
     light: Light = if number % 5 == 4 { :infrared } else { :daylight }
@@ -145,11 +190,16 @@ pub fn compare_long_run(width: Int, height: Int, side: Int, seed: Int) -> List<R
 
     for _ in 0..frame.size / 200 { frame[rng.below(frame.size)] = u8(rng.below(256)) }
     if number % 100 != 0 and rng.chance(0.3) { add_clutter(edit frame, width, edit rng) }
+    if exposure_limit > 100 { expose(edit frame, rng.between(90, 110)) }
     reasons.push(cameras.observe(frame, light))
     if number % 25 == 24 { cameras.check_values() }
   }
 
   reasons
+}
+
+pub fn expose(edit frame: [u8], exposure: Int) {
+  for edit seen in frame { seen = u8(min(seen * exposure / 100, 255)) }
 }
 
 fn add_clutter(edit frame: [u8], width: Int, edit rng: random.Rng) {
