@@ -5,6 +5,8 @@ import random
 import trailcam { Light }
 
 const frames_in_spell = 125
+const frames_in_burst = 3
+const frames_between_clouds = 24
 const noise_table_size = 1 << 18
 
 pub data Site {
@@ -13,13 +15,19 @@ pub data Site {
   noise: F64 = 2.0,  // The sensor's standard deviation.
   fern_reach: F64 = 0.18,  // How far a fern's foot spreads from its stem, as a share of the width.
   fern_contrast: F64 = 10.0,  // How much a frond's brightness varies either way.
+  exposure_swing: F64 = 0.0,  // How far a burst's exposure may be off, either way, as a share.
+  sun: F64 = 1.0,  // How much brighter the day is between clouds.
+  visitor_shade: F64? = none,  // A faint visitor's share of the light behind it. Others are black.
 }
 
 pub type Card {
   pub readonly frame: List<u8>,
   pub readonly light: Light = :daylight,
+  pub readonly has_visitor: Bool = false,
   site: Site,
   rng: random.Rng,
+  exposure_rng: random.Rng = random.new(2),  // It's separate, so that every card has the same wind.
+  burst_exposure: F64 = 1.0,
   noise: List<F32>,
   frames_drawn: Int = 0,
   is_bright: [Bool; 2] = [false, false],
@@ -39,6 +47,10 @@ pub fn Card.advance(edit self) {
   @light = Light.all[@frames_drawn / frames_in_spell % 2]
   if @frames_drawn % 500 is 190 | 310 { @is_bright[Int(@light)] = not @is_bright[Int(@light)] }
 
+  if @frames_drawn % frames_in_burst == 0 {
+    @burst_exposure = 1.0 + @site.exposure_swing * (@exposure_rng.float() * 2.0 - 1.0)
+  }
+
   wind = @rng.float() * 2.0 - 1.0
   columns = Columns {
     ground: @across(x => 18.0 * (x * 37.0).sin()),
@@ -47,7 +59,8 @@ pub fn Card.advance(edit self) {
   }
 
   for row in 0..@site.height { @draw_row(row, columns, wind) }
-  if @frames_drawn % 50 == 49 { @draw_visitor() }
+  @has_visitor = @frames_drawn % 50 == 49
+  if @has_visitor { @draw_visitor() }
   @frames_drawn += 1
 }
 
@@ -56,7 +69,9 @@ fn Card.across(self, at: fn(F64) -> F64) -> List<F32> {
 }
 
 fn Card.exposure(self) -> F64 {
-  if @is_bright[Int(@light)] { 1.4 } else { 1.0 }
+  is_sunny = @light is :daylight and @frames_drawn / frames_between_clouds % 2 == 1
+  weather = if is_sunny { @site.sun } else { 1.0 }
+  @burst_exposure * weather * (if @is_bright[Int(@light)] { 1.4 } else { 1.0 })
 }
 
 // The infrared lamp is dimmer than the day, and fades toward the corners.
@@ -96,8 +111,14 @@ fn Card.draw_visitor(edit self) {
   for row in top..top + height {
     noise_start = @rng.below(noise_table_size)
     for column in left..left + width {
-      feathers = 16.0 + @noise[noise_start + column]
-      @frame[row * @site.width + column] = u8(feathers.to_int_clamped(0, 255))
+      at = row * @site.width + column
+      feathers = if @site.visitor_shade is some(shade) {
+        F32(shade) * F32(@frame[at])
+      } else {
+        16.0 + @noise[noise_start + column]
+      }
+
+      @frame[at] = u8(feathers.to_int_clamped(0, 255))
     }
   }
 }

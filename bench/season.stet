@@ -5,12 +5,13 @@ import crc
 import trailcam { Camera, Light, Settings }
 import ./card { Card, Site }
 
-table Place | noise: F64 | fern_reach: F64 | fern_contrast: F64 {
-  forest    | 2.0        | 0.18            | 10.0
-  clearing  | 3.0        | 0.06            | 10.0
-  grainy    | 5.0        | 0.18            | 10.0
-  dappled   | 3.0        | 0.18            | 40.0
-  thicket   | 5.0        | 100.0           | 40.0
+table Place | noise: F64 | fern_reach: F64 | fern_contrast: F64 | exposure_swing: F64 {
+  forest    | 2.0        | 0.18            | 10.0               | 0.0
+  clearing  | 3.0        | 0.06            | 10.0               | 0.0
+  grainy    | 5.0        | 0.18            | 10.0               | 0.0
+  dappled   | 3.0        | 0.18            | 40.0               | 0.0
+  thicket   | 5.0        | 100.0           | 40.0               | 0.0
+  bursts    | 2.0        | 0.18            | 10.0               | 0.05
 }
 
 fn main() -> u8 {
@@ -18,6 +19,7 @@ fn main() -> u8 {
   [some(width), some(height), some(frames), ..] = args.map(arg => arg.to_int()) else return usage()
   place = Place.from_name(args.get(3) else "forest") else return usage()
   still_frames = (args.get(4) else "16").to_int() else return usage()
+  exposure_limit = (args.get(5) else "100").to_int() else return usage()
   sift(
     Site {
       width,
@@ -25,8 +27,9 @@ fn main() -> u8 {
       noise: place.noise,
       fern_reach: place.fern_reach,
       fern_contrast: place.fern_contrast,
+      exposure_swing: place.exposure_swing,
     },
-    Settings { still_frames },
+    Settings { still_frames, exposure_limit },
     frames,
   )
 
@@ -34,7 +37,8 @@ fn main() -> u8 {
 }
 
 fn usage() -> u8 {
-  Log.line("usage: season WIDTH HEIGHT FRAMES [forest|clearing|grainy|dappled|thicket] [16|32|64]")
+  places = Place.all.map(place => place.name).join("|")
+  Log.line("usage: season WIDTH HEIGHT FRAMES [{places}] [16|32|64] [EXPOSURE_LIMIT]")
   2
 }
 

@@ -134,3 +134,28 @@ test "a retry carries on through a change that leaves the corrected frame as bri
   frame = painted(painted(halves(100, 200), (0, 0, 20, height), 150), (44, 0, 20, height), 150)
   expect show(edit camera, frame) == (125, :learning, 1920)
 }
+
+// The rest are limits that README.md gives.
+test "a visitor's 24 levels are counted after correction" {
+  var camera = trained_on(halves(40, 80))
+  expect show(edit camera, painted(halves(80, 160), (10, 20, 4, 4), 96)) == (200, :background, 0)
+}
+
+test "bright ground that's sometimes blown out is kept as a visitor" {
+  var camera = trained_on(painted(halves(100, 100), (0, 0, 8, 8), 220))
+  patch = Patch { x: 0, y: 0, width: 8, height: 8, unusual_pixels: 64 }
+  expect show(edit camera, painted(halves(125, 125), (0, 0, 8, 8), 255))
+    == (125, :visitor(patch), 64)
+}
+
+test "an animal that covers most of a plain view sets the exposure, and one that fills it is lost" {
+  var camera = trained_on(halves(100, 100))
+  expect show(edit camera, halves(60, 60)) == (60, :background, 0)
+
+  verdict = camera.observe(painted(halves(100, 100), (0, 0, 48, height), 60), :infrared)
+  expect verdict.exposure == 60 and verdict.should_keep()
+  expect verdict.mask.to_bytes() == painted(halves(255, 255), (0, 0, 48, height), 0)
+
+  var textured = trained_on(halves(80, 160))
+  expect textured.observe(halves(60, 60), :infrared).should_keep()
+}

@@ -72,3 +72,21 @@ test "a kiwi that set off the camera's first burst is kept when it comes back" {
     expect camera.observe(bush.photograph(kiwi), :infrared).reason is :visitor(_)
   }
 }
+
+test "correcting exposure skips the forest under clouds, and every frame with a kiwi is kept" {
+  var bush = Forest.new(width, height), false_alarms = 0
+  var camera = Camera.new(width, height, Settings { visitor_side: 4, exposure_limit: 200 })
+  light = each(Light.all)
+  for number in 0..200 {
+    scene = Scene { light, exposure: [1.0, 0.9, 1.25, 1.1, 0.8][number / 3 % 5] }
+    if number % 20 == 19 {
+      expect camera.observe(bush.photograph(Scene { ..scene, kiwi_at: 0.5 }), light).should_keep()
+    } else {
+      false_alarms += Int(
+        camera.observe(bush.photograph(scene), light).reason is :visitor(_) | :lighting_change
+      )
+    }
+  }
+
+  expect false_alarms <= 5
+}
