@@ -2,6 +2,7 @@
 // every frame. An optimized build of this runs the real vector instructions, on several cores.
 
 import ../model/background { Background, StillFrames }
+import ../model/exposure { corrected, total, with_corrected }
 import ../model/pixel { Pace, TypicalValue }
 import ./card { Card, Site }
 
@@ -20,7 +21,23 @@ fn main() -> u8 {
   is_right = sites.all(site => versions_agree(site, 16))
     and versions_agree(sites[1], 32)
     and versions_agree(sites[1], 64)
+    and corrections_agree()
   if is_right { 0 } else { 1 }
+}
+
+// Tries every brightness in every lane, at every exposure.
+fn corrections_agree() -> Bool {
+  pixels = List.filled_by(257 * 64 + 31, i => u8(i % 257 % 256))
+  for exposure in 50..=200 {
+    plain = pixels.map(seen => corrected(seen, exposure))
+    if with_corrected(pixels, exposure, vector => vector != plain)
+        or total(pixels, exposure) != plain.sum(seen => Int(seen)) {
+      Log.line("the versions differ at an exposure of {exposure}")
+      return false
+    }
+  }
+
+  true
 }
 
 fn versions_agree(site: Site, still_frames: StillFrames) -> Bool {

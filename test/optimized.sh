@@ -16,6 +16,7 @@ tmp/camera 5472 3648 100 | grep '^Kept 33 of 100 frames'
 for flag in '' --no-avx512; do
   stet build bench/season.stet --quiet $flag -o tmp/season
   tmp/season 1920 1080 500 | grep -x 'Kept 190 of 500 frames, with checksum 5e8fc9bb.'
+  tmp/season 1920 1080 500 bursts 16 200 | grep -x 'Kept 112 of 500 frames, with checksum 6a8b8ee4.'
 done
 
 # On this card, 288 frames have a visitor, change the lighting or are for learning. The others that
