@@ -1,11 +1,25 @@
 // Rules about runs of frames. This file is only here for its proofs, and users can't import it.
 
+import ./model/exposure { Exposure, corrected, corrected_frame }
 import ./model/group { Shape }
 import ./model/mask
 import ./model/pixel { Pace, Pixel }
-import ./trailcam { Camera, Light, Settings, Verdict }
+import ./trailcam { Camera, Light, Settings, Verdict, WrongFrameSize }
 
-pub data Shot { frame: List<u8>, light: Light }
+// The rules are about corrected brightnesses, so a shot says which exposure it's corrected for.
+pub data Shot { frame: List<u8>, light: Light, exposure: Exposure }
+
+spec fn Shot.seen(self) -> List<u8> { corrected_frame(@frame, @exposure) }
+
+data OtherExposure {}
+
+// Fails unless the camera measures the shot's exposure. That leaves out no run of frames, since a
+// rule holds for whichever exposures the shots give, and so for the ones that were measured.
+inline fn show(edit camera: Camera, shot: Shot) -> Verdict {
+  verdict = camera.observe(shot.frame, shot.light)
+  if verdict.exposure != shot.exposure { fail OtherExposure {} }
+  verdict
+}
 
 // Whether the camera keeps the next `count` shots in this light, with any others among them.
 fn keeps_next(edit camera: Camera, shots: [Shot], light: Light, count: Int) -> Bool {
@@ -75,7 +89,8 @@ pub fn matches_the_plain_version(
 
     verdict = camera.observe(shot.frame, shot.light) catch _ { continue }
     if shot.light == light {
-      (seen, is_learning) = (shot.frame[index], age < settings.learning_frames)
+      (seen, is_learning) =
+        (corrected(shot.frame[index], verdict.exposure), age < settings.learning_frames)
       if verdict.mask.is_unusual(x, y) != pixel.is_unusual(plain, seen, is_learning) {
         return false
       }
@@ -131,7 +146,7 @@ type Direction = darker | brighter
 spec fn is_beyond(shot: Shot, past: [Shot], index: Int, direction: Direction) -> Bool {
   0 <= index < shot.frame.size and every earlier in past {
     if earlier.light == shot.light and earlier.frame.size == shot.frame.size {
-      is_clearly(direction, shot.frame[index], earlier.frame[index])
+      is_clearly(direction, shot.seen()[index], earlier.seen()[index])
     }
   }
 }
@@ -161,20 +176,20 @@ proof fn still_cannot_hide(values: Pixel, direction: Direction, visitor: u8, see
 // The sum of the pixels of the latest earlier frame in a shot's light.
 spec fn previous_total(shot: Shot, past: [Shot]) -> Int {
   last = past.last() else return 0
-  if last.light == shot.light and last.frame.size == shot.frame.size { return last.frame.sum() }
+  if last.light == shot.light and last.frame.size == shot.frame.size { return last.seen().sum() }
   previous_total(shot, past[..past.size - 1])
 }
 
 // Shows a new camera all of the shots before this one.
 fn lead_up_to(edit camera: Camera, past: [Shot], shot: Shot) {
   proved require camera.age(shot.light) == 0, shot.frame.size == camera.width * camera.height
-  claim every i, seen in shot.frame {
-    if stands_out(shot, past, i) {
+  claim every i, seen in shot.seen() {
+    if succeeds and stands_out(shot, past, i) {
       pixel.is_unusual(camera.plain(shot.light, i), seen, camera.frames_to_learn(shot.light) > 0)
     }
   }
 
-  claim if camera.is_retrying(shot.light) and camera.age(shot.light) > 0 {
+  claim if succeeds and camera.is_retrying(shot.light) and camera.age(shot.light) > 0 {
     camera.last_total(shot.light) == previous_total(shot, past)
   }
 
@@ -183,7 +198,7 @@ fn lead_up_to(edit camera: Camera, past: [Shot], shot: Shot) {
       camera.last_total(shot.light) == previous_total(shot, past[..number])
     }
 
-    invariant every i, seen in shot.frame {
+    invariant every i, seen in shot.seen() {
       every direction: Direction {
         if is_beyond(shot, past, i, direction) {
           cannot_hide(camera.plain(shot.light, i), direction, seen)
@@ -191,7 +206,7 @@ fn lead_up_to(edit camera: Camera, past: [Shot], shot: Shot) {
       }
     }
 
-    _ = camera.observe(earlier.frame, earlier.light) catch _ { continue }
+    _ = show(edit camera, earlier) catch WrongFrameSize(_) { continue }
   }
 }
 
@@ -219,7 +234,7 @@ pub fn a_clear_visitor_is_kept(
 
   var camera = Camera.new(width, height, settings)
   lead_up_to(edit camera, past, shot)
-  verdict = camera.observe(shot.frame, shot.light)
+  verdict = show(edit camera, shot)
   proof if verdict.mask.has_square(left, top, side) {
     mask.a_patch_covers_a_square(verdict.mask, left, top, side)
   }
@@ -248,7 +263,7 @@ pub fn a_visitor_of_any_shape_is_kept(
 
   var camera = Camera.new(width, height, settings)
   lead_up_to(edit camera, past, shot)
-  verdict = camera.observe(shot.frame, shot.light)
+  verdict = show(edit camera, shot)
   prove if _visitor.is_joined(width)
       and (every i in _visitor.pixels { stands_out(shot, past, i) }) {
     _visitor.is_in_a_group(verdict.mask)
@@ -272,13 +287,13 @@ spec fn sightings(coat: Coat, shot: Shot, past: [Shot], index: Int) -> Int? {
   last = past.last() else return 0
   earlier = try sightings(coat, shot, past[..past.size - 1], index)
   if last.light != shot.light or last.frame.size != shot.frame.size { return earlier }
-  seen = try last.frame.get(index)
+  seen = try last.seen().get(index)
   if coat.has(seen) { earlier + 1 } else if coat.is_far_from(seen) { earlier } else { none }
 }
 
 spec fn is_seldom_seen(coat: Coat, shot: Shot, past: [Shot], index: Int) -> Bool {
   0 <= index < shot.frame.size
-    and coat.has(shot.frame[index])
+    and coat.has(shot.seen()[index])
     and sightings(coat, shot, past, index) is some(count)
     and count <= 3
 }
@@ -308,8 +323,10 @@ proof fn only_sightings_add_weight(values: Pixel, coat: Coat, limit: Int, seen: 
 fn verdict_on_return(edit camera: Camera, past: [Shot], shot: Shot, _coat: Coat) -> Verdict {
   proved require camera.age(shot.light) == 0, shot.frame.size == camera.width * camera.height
   proved require camera.learning_frames() >= 8
-  claim succeeds and every i in 0..shot.frame.size {
-    if is_seldom_seen(_coat, shot, past, i) { result.should_keep() or result.mask.has(i) }
+  claim if succeeds {
+    every i in 0..shot.frame.size {
+      if is_seldom_seen(_coat, shot, past, i) { result.should_keep() or result.mask.has(i) }
+    }
   }
 
   for number, earlier in past {
@@ -319,10 +336,10 @@ fn verdict_on_return(edit camera: Camera, past: [Shot], shot: Shot, _coat: Coat)
       }
     }
 
-    _ = camera.observe(earlier.frame, earlier.light) catch _ { continue }
+    _ = show(edit camera, earlier) catch WrongFrameSize(_) { continue }
   }
 
-  camera.observe(shot.frame, shot.light)
+  show(edit camera, shot)
 }
 
 // Three frames of a visitor never teach a camera to throw it away, whichever frames they were. The
@@ -362,7 +379,7 @@ pub fn a_returning_visitor_is_kept(
 // than `limit` of the shots since.
 spec fn is_newcomer(shot: Shot, past: [Shot], since: [Shot], index: Int, limit: Int) -> Bool {
   0 <= index < shot.frame.size and any coat: Coat {
-    coat.has(shot.frame[index])
+    coat.has(shot.seen()[index])
       and sightings(coat, shot, past, index) == 0
       and sightings(coat, shot, since, index) is some(count)
       and count < limit
@@ -374,7 +391,7 @@ fn learn_the_past(edit camera: Camera, past: [Shot], _shot: Shot) {
   proved require camera.age(_shot.light) == 0, _shot.frame.size == camera.width * camera.height
   claim every i in 0.._shot.frame.size {
     every coat: Coat {
-      if sightings(coat, _shot, past, i) == 0 {
+      if succeeds and sightings(coat, _shot, past, i) == 0 {
         weighs_at_most(camera.plain(_shot.light, i), coat, 0)
       }
     }
@@ -389,7 +406,7 @@ fn learn_the_past(edit camera: Camera, past: [Shot], _shot: Shot) {
       }
     }
 
-    _ = camera.observe(earlier.frame, earlier.light) catch _ { continue }
+    _ = show(edit camera, earlier) catch WrongFrameSize(_) { continue }
   }
 }
 
@@ -433,11 +450,11 @@ pub fn a_still_visitor_is_kept(
       }
     }
 
-    seen = camera.observe(earlier.frame, earlier.light) catch _ { continue }
+    seen = show(edit camera, earlier) catch WrongFrameSize(_) { continue }
     if earlier.light == shot.light and seen.reason is :lighting_change { return none }
   }
 
-  verdict = camera.observe(shot.frame, shot.light)
+  verdict = show(edit camera, shot)
   prove every i in 0..shot.frame.size {
     if is_newcomer(shot, past, since, i, settings.still_frames) { verdict.mask.has(i) }
   }
@@ -459,7 +476,7 @@ pub fn a_clear_change_is_learned(
   later: [Shot],
 ) -> Aftermath {
   spec changed = range_list(0, change.frame.size).count(i => stands_out(change, past, i))
-  spec shift = (change.frame.sum() - previous_total(change, past)).abs()
+  spec shift = (change.seen().sum() - previous_total(change, past)).abs()
 
   require change.frame.size == width * height
   claim if succeeds and changed * 100 >= change.frame.size * settings.lighting_change_percent {
@@ -469,9 +486,35 @@ pub fn a_clear_change_is_learned(
   var camera = Camera.new(width, height, settings)
   lead_up_to(edit camera, past, change)
   spec was_retrying = camera.is_retrying(change.light)
-  verdict = camera.observe(change.frame, change.light)
+  spec age = camera.age(change.light)
+  spec last_total = camera.last_total(change.light)
+  prove camera.learning_frames() == settings.learning_frames
+  prove camera.lighting_change_percent == settings.lighting_change_percent
+  prove if was_retrying and age > 0 { shift == (change.seen().sum() - last_total).abs() }
+  verdict = show(edit camera, change)
+  prove every i in 0..change.frame.size {
+    if stands_out(change, past, i) { verdict.mask.has(i) }
+  }
+
   prove changed <= verdict.mask.count_between(0, change.frame.size)
   prove verdict.mask.count_between(0, change.frame.size) <= change.frame.size
+  prove if changed * 100 >= change.frame.size * settings.lighting_change_percent {
+    verdict.mask.count_between(0, change.frame.size) * 100
+      >= change.frame.size * camera.lighting_change_percent
+  }
+
+  prove corrected_frame(change.frame, verdict.exposure).sum() == change.seen().sum()
+  prove if changed * 100 >= change.frame.size * settings.lighting_change_percent
+      and age > 0
+      and not (was_retrying and shift <= 8 * change.frame.size) {
+    verdict.reason is :lighting_change
+  }
+
+  prove if changed * 100 >= change.frame.size * settings.lighting_change_percent
+      and not (was_retrying and shift <= 8 * change.frame.size) {
+    verdict.should_keep() and camera.frames_to_learn(change.light) >= settings.learning_frames - 1
+  }
+
   is_kept = verdict.should_keep()
     and keeps_next(edit camera, later, change.light, settings.learning_frames - 1)
   Aftermath { was_retrying: proof_only(was_retrying), is_kept }

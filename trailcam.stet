@@ -4,7 +4,7 @@
 pub module
 
 import ./model/background { Background, Stage, StillFrames }
-import ./model/exposure { Exposure, Limit, corrected_frame }
+import ./model/exposure { Exposure, Limit, corrected_frame, plain_exposure, plain_points }
 import ./model/group
 import ./model/mask
 import ./model/pixel { Pixel }
@@ -174,6 +174,25 @@ pub fn Camera.observe(edit self, frame: [u8], light: Light) -> Verdict fails Wro
       }
   }
 
+  // The exposure is measured against the first frame of the spell.
+  claim if succeeds {
+    result.exposure
+      == if before.age == 0 or @exposure_limit() == 100 {
+        100
+      } else {
+        plain_exposure(
+          before.reference,
+          plain_points(frame, @width, @height),
+          before.exposure_limit,
+        )
+      }
+  }
+
+  claim if succeeds and @exposure_limit() > 100 and @age(light) > 0 {
+    @reference(light)
+      == if before.age == 0 { plain_points(frame, @width, @height) } else { before.reference }
+  }
+
   // The mask and the stored values are the plain version's, for the corrected frame. Nothing here
   // depends on the sample, so its guess can't alter an answer.
   claim if succeeds {
@@ -278,6 +297,8 @@ internal spec fn Camera.age(self, light: Light) -> Int { @background(light).age 
 internal spec fn Camera.still_frames(self) -> Int { @daylight.still_frames }
 
 internal spec fn Camera.exposure_limit(self) -> Int { @daylight.exposure_limit }
+
+internal spec fn Camera.reference(self, light: Light) -> List<u8> { @background(light).reference }
 
 internal spec fn Camera.is_retrying(self, light: Light) -> Bool { @background(light).is_retrying }
 

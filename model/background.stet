@@ -4,7 +4,8 @@ import parallel
 import ./band { Band }
 import ./block { Step, lanes }
 import ./exposure {
-  Exposure, Limit, corrected, corrected_frame, measure, normal, points_of, total, with_corrected,
+  Exposure, Limit, corrected, corrected_frame, measure, normal, plain_exposure, plain_points,
+  points_of, total, with_corrected,
 }
 import ./mask { Mask, Strip }
 import ./pixel { Pace, Pixel }
@@ -85,6 +86,12 @@ pub fn Background.stage(self) -> Stage {
 
 pub fn Background.exposure_of(self, frame: [u8], width: Size, height: Size) -> Exposure {
   require frame.size == width * height, frame.size > 0
+  claim result
+    == if @age == 0 or @exposure_limit == 100 {
+      100
+    } else {
+      plain_exposure(@reference, plain_points(frame, width, height), @exposure_limit)
+    }
 
   if @age == 0 or @exposure_limit == normal { return normal }
   measure(@reference, points_of(frame, width, height), @exposure_limit)
@@ -114,6 +121,9 @@ pub fn Background.learn(
     @exposure_limit == old @exposure_limit
   claim @is_retrying == (old @is_retrying and @age < @learning_frames)
   claim if @is_retrying { @last_total == shown.sum() }
+  claim if @exposure_limit > 100 {
+    @reference == if old @age == 0 { plain_points(frame, width, height) } else { old @reference }
+  }
 
   if @age == 0 and @exposure_limit > normal { @reference = points_of(frame, width, height) }
   strips = if @age == 0 {
@@ -146,15 +156,35 @@ pub fn Background.compare(
     result.height == height,
     @finds(corrected_frame(frame, exposure), result)
 
-  strips = parallel.filled_by(@bands.size, number => {
-    with_corrected(
-      frame.chunk_up_to(number, band.max_pixels),
-      exposure,
-      pixels => @bands[number].compare(pixels, @step()),
-    )
+  var strips = List.filled(@bands.size, Strip.new(0, []))
+  parallel.each_index(@bands.size, number => {
+    invariant every done in 0..number {
+      @bands[done].finds(
+        corrected_frame(frame.chunk_up_to(done, band.max_pixels), exposure),
+        @step(),
+        strips[done],
+      )
+    }
+
+    strips[number] =
+      compare_band(@bands[number], frame.chunk_up_to(number, band.max_pixels), exposure, @step())
   })
 
+  prove every i, seen in corrected_frame(frame, exposure) {
+    seen
+      == corrected_frame(frame.chunk_up_to(i / band.max_pixels, band.max_pixels), exposure)[i
+        % band.max_pixels]
+  }
+
   mask.from_strips(width, height, strips)
+}
+
+fn compare_band(each: Band, pixels: [u8], exposure: Exposure, step: Step) -> Strip {
+  require pixels.size.ceil_div(lanes) == each.blocks()
+  proved require step.steady_weight == each.steady_weight, step.is_steady_usual()
+  claim each.finds(corrected_frame(pixels, exposure), step, result)
+
+  with_corrected(pixels, exposure, shown => each.compare(shown, step))
 }
 
 // A quick guess at the percentage of a frame's pixels that are unusual, if there's a sample.

@@ -1,6 +1,8 @@
 // Measures how much brighter or darker a frame is than a reference, as a percentage, and corrects
 // its pixels for that.
 
+part proofs/exposure
+
 pub type Limit = Int where 100 <= it <= 200
 pub type Exposure = Int where 50 <= it <= 200
 
@@ -16,6 +18,7 @@ const fewest_points = 128
 // What a frame shows at an even grid of points, row by row.
 pub fn points_of(frame: [u8], width: Size, height: Size) -> List<u8> {
   require frame.size == width * height, frame.size > 0
+  claim result == plain_points(frame, width, height)
 
   List.filled_by(point_count, point => {
     (x, y) = (middle(point % points_across, width), middle(point / points_across, height))
@@ -29,10 +32,13 @@ fn middle(cell: Int, length: Size) -> Int { (2 * cell + 1) * length / (2 * point
 // The exposure of a frame that shows these points. It's a median, so a visitor or a fern that
 // covers fewer than half of them hardly moves it.
 pub fn measure(reference: [u8], points: [u8], limit: Limit) -> Exposure {
-  require reference.size == points.size
+  require reference.size == point_count, points.size == point_count
+  claim result == plain_exposure(reference, points, limit)
 
   var ratios = List<Int>()
   for point, seen in points {
+    invariant ratios == ratios_of(reference, points, point)
+
     usual = reference[point]
     if is_measurable(usual) and is_measurable(seen) {
       ratios.push((100 * Int(seen) + usual / 2) / usual)
@@ -46,6 +52,64 @@ pub fn measure(reference: [u8], points: [u8], limit: Limit) -> Exposure {
 
 // A darker point is mostly noise, and a white one may have been brighter than the sensor can show.
 fn is_measurable(brightness: u8) -> Bool { 16 <= brightness <= 254 }
+
+// The claims' own words for the points and the exposure, which share nothing with the code above.
+pub spec fn plain_points(frame: [u8], width: Int, height: Int) -> List<u8> {
+  opaque
+
+  range_list(0, 1024).map(point => {
+    (i, j) = (point % 32, point / 32)
+    frame.get((2 * j + 1) * height / 64 * width + (2 * i + 1) * width / 64) else 0
+  })
+}
+
+pub spec fn plain_exposure(reference: [u8], points: [u8], limit: Limit) -> Int {
+  opaque
+
+  claim 10_000 <= result * limit, result <= limit
+
+  ratios = ratios_of(reference, points, 1024)
+  if ratios.size < 128 {
+    100
+  } else {
+    min(max(median(ratios), (10_000 + limit - 1) / limit), limit)
+  }
+}
+
+// The ratios of the points that count, among the first `end`.
+pub spec fn ratios_of(reference: [u8], points: [u8], end: Int) -> List<Int> {
+  claim result.size <= max(end, 0), every ratio in result { 0 <= ratio <= 1600 }
+
+  range_list(0, end)
+    .filter(point => counts(reference, points, point))
+    .map(point => ratio_at(reference, points, point))
+}
+
+pub spec fn counts(reference: [u8], points: [u8], point: Int) -> Bool {
+  16 <= (reference.get(point) else 0) <= 254 and 16 <= (points.get(point) else 0) <= 254
+}
+
+pub spec fn ratio_at(reference: [u8], points: [u8], point: Int) -> Int {
+  claim 0 <= result <= 1600
+  claim if counts(reference, points, point) {
+    is_nearest(result, 100 * points[point], reference[point])
+  }
+
+  if not counts(reference, points, point) { return 0 }
+  (200 * points[point] + reference[point]) / (2 * reference[point])
+}
+
+// Fewer than half are below it, and at least half aren't above it.
+pub spec fn median(ratios: [Int]) -> Int {
+  require ratios.size <= 1024, every ratio in ratios { 0 <= ratio <= 1600 }
+  claim if ratios.size > 0 {
+    2 * ratios.count(ratio => ratio < result)
+      < ratios.size
+      <= 2 * ratios.count(ratio => ratio <= result)
+  }
+
+  ratios.sorted().get((ratios.size - 1) / 2) else 0
+}
 
 // What a brightness would have been at the normal exposure. A blown-out sky is white at any. This
 // is the plain version, which defines the answers that the vector code has to give.
@@ -121,23 +185,4 @@ inline fn Divisor.correct(self, seen: u8) -> u8 {
   prove quotient == scaled / @exposure by { cases @shift }
   prove is_nearest(quotient, 100 * seen, @exposure)
   if seen == 255 { 255 } else { u8(min(quotient, 255)) }
-}
-
-const max_scaled = 100 * 255 + 200 / 2
-
-// Whether `reciprocal / one` is 1 / divisor, or over by too little to alter a quotient.
-spec fn is_reciprocal(reciprocal: Int, divisor: Int, one: Int) -> Bool {
-  0 <= (reciprocal * divisor - one) * max_scaled < one
-}
-
-proof fn multiplying_divides(scaled: Int, reciprocal: Int, divisor: Int, one: Int) {
-  require 0 <= scaled <= max_scaled, divisor > 0, is_reciprocal(reciprocal, divisor, one)
-  claim scaled * reciprocal / one == scaled / divisor
-
-  (quotient, excess) = (scaled / divisor, reciprocal * divisor - one)
-  prove 0 <= scaled * excess < one
-  prove scaled * reciprocal * divisor == scaled * one + scaled * excess
-  prove quotient * divisor * one <= scaled * one
-  prove (scaled + 1) * one <= (quotient + 1) * divisor * one
-  prove quotient * one <= scaled * reciprocal < (quotient + 1) * one
 }

@@ -1,4 +1,5 @@
-// The exposure of runs of points, each with its length, its reference and what it shows now.
+// The exposure of runs of points, each with its length, its reference and what it shows now. Any
+// points that are left over are black.
 fn exposure_of(runs: [(Int, u8, u8)], limit: Limit = 200) -> Int {
   var reference = List<u8>(), points = List<u8>()
   for (length, usual, seen) in runs {
@@ -6,6 +7,8 @@ fn exposure_of(runs: [(Int, u8, u8)], limit: Limit = 200) -> Int {
     points.grow_by(length, seen)
   }
 
+  reference.grow_to(1024, 0)
+  points.grow_to(1024, 0)
   measure(reference, points, limit)
 }
 
