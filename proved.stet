@@ -1,6 +1,9 @@
 // Rules about runs of frames. This file is only here for its proofs, and users can't import it.
 
-import ./model/exposure { Exposure, corrected, corrected_frame }
+import ./model/exposure {
+  Exposure, corrected, corrected_frame, counts, median, plain_exposure, plain_points, ratio_at,
+  ratios_of,
+}
 import ./model/group { Shape }
 import ./model/mask
 import ./model/pixel { Pace, Pixel }
@@ -106,6 +109,85 @@ pub fn matches_the_plain_version(
   }
 
   true
+}
+
+// Every verdict's exposure is measured against the first frame of the spell in its own light,
+// whatever other frames have been shown or refused. With a limit of 100, no frame is altered.
+pub fn exposures_follow_the_first_frame(
+  width: Int,
+  height: Int,
+  settings: Settings,
+  shots: [Shot],
+  light: Light,
+) -> ProofOnly<Bool> {
+  claim if succeeds { result }
+
+  var camera = Camera.new(width, height, settings)
+  spec limit = settings.exposure_limit
+  spec var first: List<u8>? = none
+  spec var is_right = true
+  for shot in shots {
+    invariant is_right,
+      camera.exposure_limit() == limit,
+      camera.width == width,
+      camera.height == height
+    invariant (first is none) == (camera.age(light) == 0)
+    invariant if limit > 100 and first is some(points) { camera.reference(light) == points }
+
+    verdict = camera.observe(shot.frame, shot.light) catch _ { continue }
+    spec points = plain_points(shot.frame, width, height)
+    spec expected = if first is some(reference) {
+      plain_exposure(reference, points, limit)
+    } else {
+      100
+    }
+
+    if shot.light == light {
+      spec is_right = is_right
+        and verdict.exposure == expected
+        and (limit > 100 or corrected_frame(shot.frame, verdict.exposure) == shot.frame)
+      spec first = if verdict.reason is :lighting_change { none } else { first else points }
+    }
+  }
+
+  proof_only(is_right)
+}
+
+// A visitor that covers fewer than half of the points that count can't pull the median outside the
+// range of the others' ratios, whatever it shows.
+pub proof fn a_visitor_cannot_pull_the_median(
+  reference: [u8],
+  points: [u8],
+  covered: Set<Int>,
+  lowest: Int,
+  highest: Int,
+) {
+  spec counted = range_list(0, 1024).filter(point => counts(reference, points, point))
+
+  require 2 * counted.count(point => covered.has(point)) < counted.size
+  require every point in counted {
+    covered.has(point) or lowest <= ratio_at(reference, points, point) <= highest
+  }
+
+  claim lowest <= median(ratios_of(reference, points, 1024)) <= highest
+
+  ratios = ratios_of(reference, points, 1024)
+  middle = median(ratios)
+  prove ratios.size == counted.size
+  prove ratios.count(ratio => ratio <= middle)
+    == counted.count(point => ratio_at(reference, points, point) <= middle)
+  prove ratios.count(ratio => ratio < middle)
+    == counted.count(point => ratio_at(reference, points, point) < middle)
+  prove if middle < lowest {
+    counted.count(point => ratio_at(reference, points, point) <= middle)
+      <= counted.count(point => covered.has(point))
+  }
+
+  prove if middle > highest {
+    counted.count(point => ratio_at(reference, points, point) < middle)
+        + counted.count(point => covered.has(point))
+      >= counted.size
+  }
 }
 
 pub data Sighting { brightness: u8, pace: Pace }
