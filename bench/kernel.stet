@@ -2,7 +2,7 @@
 // every frame. An optimized build of this runs the real vector instructions, on several cores.
 
 import ../model/background { Background, StillFrames }
-import ../model/exposure { corrected, total, with_corrected }
+import ../model/exposure { correct_all, corrected, total }
 import ../model/pixel { Pace, TypicalValue }
 import ./card { Card, Site }
 
@@ -30,7 +30,7 @@ fn corrections_agree() -> Bool {
   pixels = List.filled_by(257 * 64 + 31, i => u8(i % 257 % 256))
   for exposure in 50..=200 {
     plain = pixels.map(seen => corrected(seen, exposure))
-    if with_corrected(pixels, exposure, vector => vector != plain)
+    if correct_all(pixels, exposure) != plain
         or total(pixels, exposure) != plain.sum(seen => Int(seen)) {
       Log.line("the versions differ at an exposure of {exposure}")
       return false

@@ -4,8 +4,8 @@ import parallel
 import ./band { Band }
 import ./block { Step, lanes }
 import ./exposure {
-  Exposure, Limit, corrected, corrected_frame, measure, normal, plain_exposure, plain_points,
-  points_of, total, with_corrected,
+  Exposure, Limit, correct_all, corrected, corrected_frame, measure, normal, plain_exposure,
+  plain_points, points_of, total,
 }
 import ./mask { Mask, Strip }
 import ./pixel { Pace, Pixel }
@@ -184,7 +184,8 @@ fn compare_band(each: Band, pixels: [u8], exposure: Exposure, step: Step) -> Str
   proved require step.steady_weight == each.steady_weight, step.is_steady_usual()
   claim each.finds(corrected_frame(pixels, exposure), step, result)
 
-  with_corrected(pixels, exposure, shown => each.compare(shown, step))
+  if exposure == normal { return each.compare(pixels, step) }
+  each.compare(correct_all(pixels, exposure), step)
 }
 
 // A quick guess at the percentage of a frame's pixels that are unusual, if there's a sample.
@@ -246,16 +247,23 @@ fn Background.learn_next(edit self, frame: [u8], exposure: Exposure, step: Step)
   var strips = List.filled(@bands.size, Strip.new(0, []))
   edit bands = @bands[..]
   parallel.each_index(bands.size, number => {
-    edit each = bands[number]
-    strips[number] = with_corrected(
-      frame.chunk_up_to(number, band.max_pixels),
-      exposure,
-      pixels => each.learn(pixels, step),
-    )
+    strips[number] =
+      learn_band(edit bands[number], frame.chunk_up_to(number, band.max_pixels), exposure, step)
   })
 
   @steady_weight = step.next_steady_weight()
   strips
+}
+
+fn learn_band(edit each: Band, pixels: [u8], exposure: Exposure, step: Step) -> Strip {
+  spec shown = corrected_frame(pixels, exposure)
+
+  require pixels.size.ceil_div(lanes) == each.blocks()
+  proved require step.steady_weight == each.steady_weight, step.is_steady_usual()
+  claim (old each).finds(shown, step, result), each.follows(old each, shown, step)
+
+  if exposure == normal { return each.learn(pixels, step) }
+  each.learn(correct_all(pixels, exposure), step)
 }
 
 // Starts learning again, after a lighting change that came at this stage.

@@ -140,12 +140,8 @@ pub spec fn corrected_frame(frame: [u8], exposure: Exposure) -> List<u8> {
   frame.map(seen => corrected(seen, exposure))
 }
 
-// Calls `work` with the corrected pixels. They're a copy, so pass few enough to stay in the cache.
-pub inline fn with_corrected<R: Owned>(pixels: [u8], exposure: Exposure, work: fn([u8]) -> R) -> R {
-  if exposure == normal { work(pixels) } else { work(correct_all(pixels, exposure)) }
-}
-
-simd fn correct_all(pixels: [u8], exposure: Exposure) -> List<u8> {
+// The result is a copy, so pass few enough pixels for it to stay in the cache.
+pub simd fn correct_all(pixels: [u8], exposure: Exposure) -> List<u8> {
   claim result == corrected_frame(pixels, exposure)
 
   divisor = Divisor.new(exposure)

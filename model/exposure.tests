@@ -63,7 +63,7 @@ test "the vector code gives the plain version's answer for every brightness and 
   pixels = List.filled_by(256, seen => u8(seen))
   for exposure in 50..=200 {
     expected = pixels.map(seen => corrected(seen, exposure))
-    expect with_corrected(pixels, exposure, each => copy each) == expected
+    expect correct_all(pixels, exposure) == expected
     expect total(pixels, exposure) == expected.sum(seen => Int(seen))
   }
 }
