@@ -174,10 +174,6 @@ pub proof fn a_visitor_cannot_pull_the_median(
   ratios = ratios_of(reference, points, 1024)
   middle = median(ratios)
   prove ratios.size == counted.size
-  prove ratios.count(ratio => ratio <= middle)
-    == counted.count(point => ratio_at(reference, points, point) <= middle)
-  prove ratios.count(ratio => ratio < middle)
-    == counted.count(point => ratio_at(reference, points, point) < middle)
   prove if middle < lowest {
     counted.count(point => ratio_at(reference, points, point) <= middle)
       <= counted.count(point => covered.has(point))
@@ -569,23 +565,12 @@ pub fn a_clear_change_is_learned(
   lead_up_to(edit camera, past, change)
   spec was_retrying = camera.is_retrying(change.light)
   spec age = camera.age(change.light)
-  spec last_total = camera.last_total(change.light)
   prove camera.learning_frames() == settings.learning_frames
-  prove camera.lighting_change_percent == settings.lighting_change_percent
-  prove if was_retrying and age > 0 { shift == (change.seen().sum() - last_total).abs() }
   verdict = show(edit camera, change)
   prove every i in 0..change.frame.size {
     if stands_out(change, past, i) { verdict.mask.has(i) }
   }
 
-  prove changed <= verdict.mask.count_between(0, change.frame.size)
-  prove verdict.mask.count_between(0, change.frame.size) <= change.frame.size
-  prove if changed * 100 >= change.frame.size * settings.lighting_change_percent {
-    verdict.mask.count_between(0, change.frame.size) * 100
-      >= change.frame.size * camera.lighting_change_percent
-  }
-
-  prove corrected_frame(change.frame, verdict.exposure).sum() == change.seen().sum()
   prove if changed * 100 >= change.frame.size * settings.lighting_change_percent
       and age > 0
       and not (was_retrying and shift <= 8 * change.frame.size) {

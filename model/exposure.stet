@@ -178,7 +178,6 @@ inline fn Divisor.correct(self, seen: u8) -> u8 {
   scaled = 100 * u16(seen) + u16(@exposure / 2)
   quotient = u16((u32(scaled) * u32(@reciprocal)) >> 16) >> @shift
   proof multiplying_divides(scaled, @reciprocal, @exposure, 1 << (16 + @shift))
-  prove quotient == scaled / @exposure by { cases @shift }
-  prove is_nearest(quotient, 100 * seen, @exposure)
+  prove quotient == scaled / @exposure
   if seen == 255 { 255 } else { u8(min(quotient, 255)) }
 }

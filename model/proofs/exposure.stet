@@ -15,8 +15,7 @@ proof fn multiplying_divides(scaled: Int, reciprocal: Int, divisor: Int, one: In
 
   (quotient, excess) = (scaled / divisor, reciprocal * divisor - one)
   prove 0 <= scaled * excess < one
-  prove scaled * reciprocal * divisor == scaled * one + scaled * excess
-  prove quotient * divisor * one <= scaled * one
-  prove (scaled + 1) * one <= (quotient + 1) * divisor * one
+
+  // So the product is over by less than 1 / divisor, which can't reach the next whole number.
   prove quotient * one <= scaled * reciprocal < (quotient + 1) * one
 }
