@@ -29,6 +29,7 @@ A frame is one byte of brightness for each pixel, row by row. Decode the picture
 | `verdict.should_keep()` | True unless the reason is `:background` |
 | `verdict.reason` | `:learning`, `:lighting_change`, `:visitor(patch)` or `:background` |
 | `verdict.mask` | The unusual pixels, by `is_unusual(x, y)`, `count()` or `to_bytes()` |
+| `verdict.exposure` | The percentage that the frame was corrected for, whatever the reason. It's 100 if nothing was corrected. |
 | `camera.frames_to_learn(light)` | How many more frames will be kept, whatever they show |
 | `camera.typical_values(light, x, y)` | A pixel's stored brightnesses, spreads and weights |
 
@@ -40,6 +41,7 @@ To change a setting, write `Camera.new(640, 480, trailcam.Settings { visitor_sid
 | `visitor_side` | A 32nd of the shorter side | A solid square of unusual pixels this wide is always kept, and so is any other shape of that area that's all in one piece. Lower it for mice, or raise it for a windy site. |
 | `lighting_change_percent` | 50 | The share of unusual pixels that counts as a lighting change. |
 | `still_frames` | 16 | How many frames of an animal that keeps still are kept, once learning is over. It's 16, 32 or 64. |
+| `exposure_limit` | 100 | The highest exposure that's corrected for, from 100 to 200 percent. 200 covers frames from half to twice as bright, and 100 corrects nothing. |
 
 The demo sifts 1,000 made-up frames, and draws the mask of the kiwi that it finds:
 
@@ -60,12 +62,43 @@ The demo sifts 1,000 made-up frames, and draws the mask of the kiwi that it find
 
 Time is counted in frames of the same light. So a camera that only fires for the animal gives the spot no rest, and skips it after `still_frames` frames, however far apart the visits are. During learning, four sightings may make an animal background, whatever the setting.
 
+## When the exposure varies
+**Use `exposure_limit: 200`** if the camera sets its exposure for each burst, or clouds come and go. Keep the default where the view is plain and an animal can fill it, as in a tunnel.
+
+A frame's exposure is its median brightness at 1,024 points, each as a percentage of what it showed in the first frame of the latest spell of learning in that light. The frame is divided by that, and then judged and learned as usual. The first frame may be the darkest or the brightest, so the limit has to cover the whole swing. A change that it can't absorb is still a lighting change. If `verdict.exposure` is often `exposure_limit`, or 10,000 / `exposure_limit` rounded up, the card is at the limit.
+
+**A visitor's 24 levels are now counted after correction,** as is every other brightness on this page. At an exposure of 200, they're about 48 levels in the frame that you pass, and at 50 they're about 12.
+
+bench/exposure.stet sifts five forest cards, each with 4,900 empty frames and 100 visitors. On all of them, the light also rises or falls by a factor of 1.4 in one frame of 250. Frames that are kept for learning are counted.
+
+    stet build bench/exposure.stet -o tmp/exposure && tmp/exposure 640 360 5000
+
+| `exposure_limit` | 100 | 125 | 150 | 200 |
+|-|-|-|-|-|
+| Empty frames kept, with no other change | 22% | 14% | 2% | 2% |
+| With each burst of 3 up to 5% off | 25% | 11% | 2% | 2% |
+| With each burst up to 10% off | 42% | 20% | 6% | 5% |
+| With cloud and sun 25% apart by day, in turns of 24 frames | 61% | 17% | 11% | 8% |
+| With those clouds, and bursts up to 10% off | 65% | 37% | 14% | 9% |
+| Black visitors lost, of 500 on the five cards | 0 | 0 | 0 | 0 |
+| Lost if they're only 15% darker than what's behind them | 54 | 23 | 0 | 0 |
+| Lost if they're only 10% darker | 136 | 124 | 124 | 123 |
+
+So no clear visitor is lost. The faintest are about 10 levels from the ground, and it isn't always the same ones that are lost: the default keeps 59 of the 123 that 200 loses.
+
+One number for a frame can't settle these:
+- **Light that changes unevenly,** such as a moving shadow. The part that differs from the median is unusual, and is kept as a visitor or a lighting change.
+- **Bright ground that's sometimes blown out.** A brightness of 255 is never corrected, so that ground looks new when it clips, and is kept until it's been learned both ways. The fronds clip on the last three cards.
+- **An animal that covers most of the points.** It sets the exposure, so the mask may show the ground in place of the animal. If a plain animal fills a plain view, and is within the limit of its brightness, the frame is skipped.
+
+A frame isn't corrected unless 128 points are from 16 to 254 both in it and in the spell's first frame. So a very dark first frame leaves its light uncorrected until the next lighting change.
+
 ## How it works
 For each light, a pixel keeps four typical values, each with a spread and a weight. The heaviest value that matches a new frame moves toward it and gains weight, and the others fade. If none matches, the lightest is replaced. The pixel is unusual unless a heavy value matched. model/pixel.stet says this in plain integers, and model/block.stet does it for 64 pixels at a time.
 
 A visitor is `visitor_side` squared unusual pixels that are close together in a patch, or else that form a *group*, joined by steps left, right, up or down. Touching at a corner doesn't join them.
 
-A lighting change starts the learning again. Exposure isn't corrected for, so a camera that takes only a few frames between large changes keeps most of them. If a change cuts learning short, the next spell is a *retry*, since ferns or noise that haven't been learned yet can look like such a change. During a retry, a lighting change also has to make the whole frame brighter or darker than the one before, by more than 8 levels for each unusual pixel. A retry carries on through any other change, so fewer than `learning_frames` may follow it, and both lightings are learned.
+A lighting change starts the learning again. Unless exposure is corrected for, a camera that takes only a few frames between large changes keeps most of them. If a change cuts learning short, the next spell is a *retry*, since ferns or noise that haven't been learned yet can look like such a change. During a retry, a lighting change also has to make the whole frame brighter or darker than the one before, by more than 8 levels for each unusual pixel. A retry carries on through any other change, so fewer than `learning_frames` may follow it, and both lightings are learned.
 
 ## Speed and memory
 Memory is slower than the arithmetic, so a block of 64 pixels only stores the slots that it uses (model/band.stet), and its few noisy pixels are kept apart (model/stray.stet). Each light takes about 2 bytes for a pixel of still ground, and 6 to 12 for one with ferns or heavy noise. A frame is shared among all the cores, and `STET_CORES=1` keeps it to one.
@@ -87,9 +120,23 @@ The sensor's noise there has a deviation of 2 levels. At 5, a card takes two to 
 
 Looking for groups (model/group.stet) adds about a fifth to the time on 4 cores, and a tenth on one, which the table includes. It needs one bit for each pixel while it runs. A 20-megapixel frame whose one group has 4 million pixels takes about 40 ms.
 
-## What's proved
-These hold for every frame size, setting and run of frames. The claims are on `Camera`'s methods in trailcam.stet, and in proved.stet.
+Correcting exposure (model/exposure.stet) costs nothing with the default limit. With a higher one, it needs 1 KB for each light and 64 KB for each core, since a frame is corrected a band at a time. These are the times in `observe` for a frame of 5472 × 3648, from `tmp/season 5472 3648 500` and the same with `bursts 16 200`, where the exposure varies by up to 5%.
 
+| `exposure_limit` | Cores | AVX-512 | AVX2 | Memory |
+|-|-|-|-|-|
+| 100 | 4 | 6.2 ms | 6.4 ms | 275 MB |
+| 200 | 4 | 6.8 ms | 7.1 ms | 258 MB |
+| 100 | 1 | 16 ms | 18 ms | 272 MB |
+| 200 | 1 | 19 ms | 21 ms | 253 MB |
+
+The cost is much the same for any scene, so it shows most on a still one with no noise, which goes from 1.0 to 1.5 ms on 4 cores, and from 4 to 9 ms on one. During a retry, it's about 4 ms a frame on 4 cores.
+
+## What's proved
+These hold for every frame size, setting and run of frames. The claims are on `Camera`'s methods in trailcam.stet, and in proved.stet. After the first three, they're about the corrected frames.
+
+- A verdict's exposure is exactly what NOTES.md's rules give, measured against the first frame of the latest spell of learning in that light. With the default limit it's 100, and no brightness is altered.
+- A visitor that covers fewer than half of the points that count can't pull the median outside the range of the other points' ratios.
+- Each brightness is corrected exactly as NOTES.md says. The reason, the mask and the stored values follow from the corrected frames by the same rules at every `exposure_limit`.
 - A new camera keeps its first `learning_frames` frames in each light, however the lights are mixed.
 - Every mask, and every list from `typical_values`, is exactly what the plain version in model/pixel.stet gives. That covers the vector code and the way that values are packed. A mask's `is_unusual`, `count` and `to_bytes` agree.
 - A frame is reported as a lighting change exactly when at least `lighting_change_percent` of its pixels are unusual, unless it's the first of a spell of learning, or it's in a retry and about as bright as the one before. It's kept, and so are the next `learning_frames` in that light. The sample that's used to guess at a change can't alter a reason, a mask or a value.
@@ -97,7 +144,7 @@ These hold for every frame size, setting and run of frames. The claims are on `C
 - A square visitor of `visitor_side` is kept wherever it is in the frame, if each of its pixels is more than 24 levels darker, or that much brighter, than everything that the camera has seen there in that light. So is a visitor of that area in any other shape that's all in one piece.
 - A square visitor of `visitor_side` is also kept when it comes back, if `learning_frames` is at least 8. At each of its pixels, up to three earlier frames may have been within the range of its brightnesses, as long as the rest were more than 24 levels outside it.
 - Once learning is over, and barring a lighting change, a visitor of that area in one piece is kept for its first `still_frames` frames, whether they come at once or in several visits. At each of its pixels, everything else that the camera has seen in that light has to be more than 24 levels outside the range of its brightnesses.
-- Night frames never alter the daytime model, and day frames never alter the night one.
+- Night frames never alter the daytime model or the frame that its exposure is measured against, and day frames never alter the night ones.
 - A frame is refused exactly when it's the wrong size, and then nothing changes. A new camera is refused exactly when its size or a setting is out of range.
 
 The proofs stop in three places:
@@ -108,7 +155,8 @@ The proofs stop in three places:
 ## What's only tested
 - In one run of the demo's forest, every frame with a kiwi is kept, and after learning, at least 95% of those with only ferns are skipped, for each `still_frames`. That share depends on the wind and the scene. In other runs of 1,000 frames it was as low as 99%, 94% and 83%, for 16, 32 and 64, and it's lower just after learning. The benchmark's cards keep more, as the table for lures shows, and a test pins the 640 × 360 one.
 - In steady light, ferns are learned however much of the view they cover, unless their waving brightens and darkens the whole frame. A thicket needs more than a few `learning_frames`. A frond that passes a spot less often than an animal may come back isn't learned for good.
+- That correcting exposure skips more empty frames. In one run of the demo's forest with exposures from 80 to 125, every kiwi is kept, and at most 5 of 200 frames are false alarms. The table of exposure limits is measured, and no test pins it.
 - How quickly values are learned and go stale, and so how often an animal may come back.
-- That valid calls return, and that optimized builds give the right answers. A camera is compared with a slow one for 600 frames of up to 1031 by 449 pixels. The smallest square and thin visitors are tried at 5472 by 3648, and the vector code is compared with the plain version at both vector widths.
+- That valid calls return, and that optimized builds give the right answers. A camera is compared with a slow one for 600 frames of up to 1031 by 449 pixels, or 521 by 257 with exposure corrected. The smallest square and thin visitors are tried at 5472 by 3648, and the vector code is compared with the plain version at both vector widths.
 
 All of the test pictures are made up, so check the settings against a card that someone has already sorted.
