@@ -1,10 +1,10 @@
 # Notes
 
 ## Open questions
-None.
+- Should a black frame be thrown away while its light is still learning? The ticket for `skip_black_frames` says that a black frame isn't kept, but doesn't mention learning, when SPEC.md and rule 1 keep every frame. So for now it's kept, with the reason `learning`. If the flash dies for good before learning is over, every black frame after that is kept.
 
 ## Rules that must always hold
-They hold at every `exposure_limit`, of the corrected brightnesses.
+They hold at every `exposure_limit`, of the corrected brightnesses. A black frame isn't a lighting change and has no unusual pixels, and an animal that makes a frame black doesn't count as a visitor.
 
 1. No frame is thrown away while the model is still learning.
 2. After a sudden lighting change, the model learns again, or carries on with a retry, and those frames are kept too.
@@ -17,6 +17,8 @@ They hold at every `exposure_limit`, of the corrected brightnesses.
 9. After learning, and barring a lighting change, a visitor that stands out from all that a spot has shown is kept for `still_frames` frames, however still it keeps.
 10. Every reason, mask and stored value is exactly what a camera that corrects nothing would give for the corrected frames. The default `exposure_limit`, 100, corrects nothing.
 11. A visitor that covers fewer than half of the points that count can't pull the median outside the range of the other points' ratios, however dark or bright it is.
+12. With `skip_black_frames` off, which is the default, no frame counts as black, however dark it is.
+13. With it on, the frames that aren't black get exactly the verdicts, and leave exactly the stored values, that they would if the black ones had never been on the card.
 
 ## Other rules
 - A lighting change wipes what was learned in that light, even partway through learning, and the next frame starts it again. An animal that fills the view counts as one, unless correction makes it look like the background, and so does a frond that swings across the lens.
@@ -24,7 +26,9 @@ They hold at every `exposure_limit`, of the corrected brightnesses.
 - A visitor is `visitor_side` squared unusual pixels, of any shape, in a patch twice that wide. Patches start at multiples of `visitor_side`, and the reason names the busiest, or on a tie the topmost and then the leftmost.
 - If no patch has that many, a group that does is a visitor. A group is all the unusual pixels that are joined by steps left, right, up or down. The reason names the smallest rectangle that holds the largest group, or on a tie the one whose first pixel comes first, row by row. It counts all of that rectangle's unusual pixels.
 - Once learning is over, a sighting adds 128 / `still_frames` to a value's weight, in either light. A brightness that a pixel shows as often as rule 6 says becomes background in the end, unless more than four compete for its slots. One that's no longer seen stops being background within 256 frames.
-- Time is counted in frames of the same light, and never by the clock.
+- Time is counted in frames of the same light that aren't black, and never by the clock.
+- With `skip_black_frames` on, a frame of the right size is black if every pixel is below 16 before any correction, in either light. It changes nothing, and has an empty mask and an exposure of 100. Once its light has been learned, its reason is `black` and it isn't kept.
+- A black frame that's kept during learning isn't one of the `learning_frames`. It's never a spell's first frame, a reference, or the frame before in a retry.
 - There are always 1,024 points, at x = (2i + 1) × width / 64 and y = (2j + 1) × height / 64, rounded down, for each i and j from 0 to 31. In a small frame, several share a pixel.
 - A light's reference is what the points showed in the first frame of its latest spell of learning, retries included. After a lighting change, that's the next frame in that light, and not the one that was reported.
 - A point counts if it's from 16 to 254 in both the reference and the frame. Its ratio is 100 × frame / reference, rounded to the nearest whole number, with halves going up.
