@@ -4,7 +4,8 @@
 pub module
 
 import ./model/background { Background, Stage, StillFrames }
-import ./model/exposure { Exposure, Limit, corrected_frame, plain_exposure, plain_points }
+import ./model/darkness
+import ./model/exposure { Exposure, Limit, corrected_frame, normal, plain_exposure, plain_points }
 import ./model/group
 import ./model/mask
 import ./model/pixel { Pixel }
@@ -33,6 +34,10 @@ pub data Settings {
   // The highest exposure that's corrected for, as a percentage from 100 to 200. The lowest is its
   // reciprocal, so 200 covers frames that are up to twice or half as bright, and 100 covers none.
   exposure_limit: Int = 100,
+
+  // Whether a frame is black if all of its pixels are below 16, as when the flash fails. Nothing is
+  // learned from a black frame, and it's only kept if its light is still learning.
+  skip_black_frames: Bool = false,
 }
 
 pub type SetupError =
@@ -64,8 +69,8 @@ pub WrongFrameSize is Shown {
   }
 }
 
-// Why a frame deserves review, or with `background`, why it doesn't.
-pub type Reason = learning | lighting_change | visitor(Patch) | background
+// Why a frame deserves review, or with `background` or `black`, why it doesn't.
+pub type Reason = learning | lighting_change | visitor(Patch) | background | black
 
 pub Reason is Shown {
   fn text(self) -> Text {
@@ -75,6 +80,7 @@ pub Reason is Shown {
       :visitor(patch) =>
         "a visitor near ({patch.x + patch.width / 2}, {patch.y + patch.height / 2})"
       :background => "only the usual background"
+      :black => "too dark to show anything"
     }
   }
 }
@@ -83,7 +89,7 @@ pub Reason is Shown {
 // brighter than the first frame of its spell of learning. It never goes beyond `exposure_limit`.
 pub data Verdict { reason: Reason, mask: Mask, exposure: Int }
 
-pub fn Verdict.should_keep(self) -> Bool { @reason is not :background }
+pub fn Verdict.should_keep(self) -> Bool { @reason is not :background | :black }
 
 // What one camera, in one position, has learned.
 pub type Camera {
@@ -91,6 +97,7 @@ pub type Camera {
   pub readonly height: Size,
   pub readonly visitor_side: Size,
   pub readonly lighting_change_percent: Int,
+  pub readonly skip_black_frames: Bool,
   daylight: Background,
   infrared: Background,
 }
@@ -117,6 +124,7 @@ pub fn Camera.new(width: Int, height: Int, settings: Settings = Settings {}) -> 
       and result.still_frames() == settings.still_frames
       and result.exposure_limit() == settings.exposure_limit
       and result.lighting_change_percent == settings.lighting_change_percent
+      and result.skip_black_frames == settings.skip_black_frames
       and result.visitor_side == (settings.visitor_side else min(width, height).ceil_div(32))
       and result.age(:daylight) == 0
       and result.age(:infrared) == 0
@@ -142,6 +150,7 @@ pub fn Camera.new(width: Int, height: Int, settings: Settings = Settings {}) -> 
     height,
     visitor_side,
     lighting_change_percent: settings.lighting_change_percent,
+    skip_black_frames: settings.skip_black_frames,
     daylight: unlearned,
     infrared: unlearned,
   }
@@ -153,6 +162,7 @@ pub fn Camera.new(width: Int, height: Int, settings: Settings = Settings {}) -> 
 pub fn Camera.observe(edit self, frame: [u8], light: Light) -> Verdict fails WrongFrameSize {
   spec before = (old self).background(light)
   spec area = old @visitor_side * old @visitor_side
+  spec is_black = (old self).is_black(frame)
 
   claim fails == (frame.size != @width * @height)
   claim if fails { identical(self, old self) }
@@ -165,7 +175,19 @@ pub fn Camera.observe(edit self, frame: [u8], light: Light) -> Verdict fails Wro
   claim @still_frames() == (old self).still_frames()
   claim @exposure_limit() == (old self).exposure_limit()
   claim if succeeds and (old self).frames_to_learn(light) > 0 { result.should_keep() }
-  claim if succeeds {
+
+  // A black frame changes nothing, and has no unusual pixels. It's only kept during learning.
+  claim if succeeds and is_black {
+    identical(self, old self)
+      and result.reason == (if before.frames_to_learn() > 0 { :learning } else { :black })
+      and result.should_keep() == (before.frames_to_learn() > 0)
+      and result.exposure == 100
+      and result.mask.width == @width
+      and result.mask.height == @height
+      and every i in 0..frame.size { not result.mask.has(i) }
+  }
+
+  claim if succeeds and not is_black {
     @frames_to_learn(light)
       == if result.reason is :lighting_change {
         @learning_frames()
@@ -175,7 +197,7 @@ pub fn Camera.observe(edit self, frame: [u8], light: Light) -> Verdict fails Wro
   }
 
   // The exposure is measured against the first frame of the spell.
-  claim if succeeds {
+  claim if succeeds and not is_black {
     result.exposure
       == if before.age == 0 or @exposure_limit() == 100 {
         100
@@ -188,20 +210,20 @@ pub fn Camera.observe(edit self, frame: [u8], light: Light) -> Verdict fails Wro
       }
   }
 
-  claim if succeeds and @exposure_limit() > 100 and @age(light) > 0 {
+  claim if succeeds and not is_black and @exposure_limit() > 100 and @age(light) > 0 {
     @reference(light)
       == if before.age == 0 { plain_points(frame, @width, @height) } else { before.reference }
   }
 
   // The mask and the stored values are the plain version's, for the corrected frame. Nothing here
   // depends on the sample, so its guess can't alter an answer.
-  claim if succeeds {
+  claim if succeeds and not is_black {
     result.mask.width == @width
       and result.mask.height == @height
       and before.finds(corrected_frame(frame, result.exposure), result.mask)
   }
 
-  claim if succeeds and result.reason is not :lighting_change {
+  claim if succeeds and not is_black and result.reason is not :lighting_change {
     every i, seen in corrected_frame(frame, result.exposure) {
       @plain(light, i) == pixel.learn(before.plain(i), seen, before.pace())
     }
@@ -209,7 +231,7 @@ pub fn Camera.observe(edit self, frame: [u8], light: Light) -> Verdict fails Wro
 
   // A lighting change is noticed, and wipes what was learned. If that cuts learning short, the
   // retry is only cut short in turn by a frame that's brighter or darker as a whole.
-  claim if succeeds {
+  claim if succeeds and not is_black {
     changed = result.mask.count_between(0, frame.size)
     shift = (corrected_frame(frame, result.exposure).sum() - before.last_total).abs()
     (result.reason is :lighting_change)
@@ -218,7 +240,7 @@ pub fn Camera.observe(edit self, frame: [u8], light: Light) -> Verdict fails Wro
         and (not before.is_retrying or shift > 8 * changed))
   }
 
-  claim if succeeds {
+  claim if succeeds and not is_black {
     @is_retrying(light)
       == if result.reason is :lighting_change {
         before.frames_to_learn() > 0
@@ -227,18 +249,18 @@ pub fn Camera.observe(edit self, frame: [u8], light: Light) -> Verdict fails Wro
       }
   }
 
-  claim if succeeds and @is_retrying(light) and @age(light) > 0 {
+  claim if succeeds and not is_black and @is_retrying(light) and @age(light) > 0 {
     @last_total(light) == corrected_frame(frame, result.exposure).sum()
   }
 
-  claim if succeeds {
+  claim if succeeds and not is_black {
     @age(light) == if result.reason is :lighting_change { 0 } else { before.age + 1 }
   }
 
-  // A frame is only thrown away if no patch or group has a visitor's worth of unusual pixels. Once
-  // learning is over, it's only kept for a lighting change or for one that has. The busiest patch
-  // is named if it has enough, and otherwise the largest group.
-  claim if succeeds {
+  // A frame that isn't black is only thrown away if no patch or group has a visitor's worth of
+  // unusual pixels. Once learning is over, it's only kept for a lighting change or for one that
+  // has. The busiest patch is named if it has enough, and otherwise the largest group.
+  claim if succeeds and not is_black {
     match result.reason {
       :background => not result.should_keep()
         and result.mask.no_patch_exceeds(area - 1, @visitor_side)
@@ -249,6 +271,7 @@ pub fn Camera.observe(edit self, frame: [u8], light: Light) -> Verdict fails Wro
             and group.is_around_largest(patch, result.mask, area)))
       :learning => before.frames_to_learn() > 0
       :lighting_change => true
+      :black => false
     }
   }
 
@@ -256,6 +279,15 @@ pub fn Camera.observe(edit self, frame: [u8], light: Light) -> Verdict fails Wro
   if frame.size != pixels { fail WrongFrameSize { expected: pixels, actual: frame.size } }
 
   stage = @background(light).stage()
+  if @skip_black_frames and darkness.is_black(frame) {
+    // No frame is thrown away during learning, even one that teaches nothing.
+    return Verdict {
+      reason: if stage is :settled { :black } else { :learning },
+      mask: mask.empty(@width, @height),
+      exposure: normal,
+    }
+  }
+
   exposure = @background(light).exposure_of(frame, @width, @height)
   retry_shift = @background(light).retry_shift(frame, exposure)
   if @obvious_lighting_change(frame, light, exposure, retry_shift) is some(changed) {
@@ -284,6 +316,10 @@ pub fn Camera.typical_values(self, light: Light, x: Int, y: Int) -> List<Typical
 
   values = @background(light).pixel(y * @width + x) else return []
   values.filter(value => value.weight > 0)
+}
+
+internal spec fn Camera.is_black(self, frame: [u8]) -> Bool {
+  @skip_black_frames and darkness.plain_is_black(frame)
 }
 
 // What the plain version has learned of a pixel, from the frames in this light.

@@ -87,9 +87,28 @@ pub fn Strip.full(pixels: Size) -> Strip {
   Strip.new(pixels, List.filled(pixels.ceil_div(64), u64.max_value()))
 }
 
+fn Strip.empty(pixels: Size) -> Strip {
+  require pixels <= pixels_in_strip
+  claim result.fits(pixels)
+  claim every i in 0..pixels_in_strip { not result.has(i) }
+
+  Strip.new(pixels, List.filled(pixels.ceil_div(64), u64(0)))
+}
+
 pub fn from_strips(width: Size, height: Size, take strips: List<Strip>) -> Mask {
   require strips.size == (width * height).ceil_div(pixels_in_strip)
   proved require strips_fit(strips, width * height)
+
+  Mask { width, height, strips }
+}
+
+pub fn empty(width: Size, height: Size) -> Mask {
+  claim result.width == width, result.height == height
+  claim every i in 0..width * height { not result.has(i) }
+
+  strips = List.filled_by((width * height).ceil_div(pixels_in_strip), number => {
+    Strip.empty(min(width * height - number * pixels_in_strip, pixels_in_strip))
+  })
 
   Mask { width, height, strips }
 }
