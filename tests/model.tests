@@ -1,7 +1,7 @@
 // Compares a Camera with a slow one. large_frames.stet does the same for frames of several bands.
 
 import random
-import trailcam { Light, Settings }
+import trailcam { Camera, Light, Settings }
 import ./slow_camera { Comparison }
 
 type Side = Int where 1 <= it <= 14
@@ -68,6 +68,38 @@ test "they still match when the exposure varies" (width: Side, exposure_limit: L
       scenes[which].map(seen => if rng.chance(clutter) { u8(rng.below(256)) } else { seen })
     slow_camera.expose(edit frame, rng.between(100 - swing, 100 + 2 * swing))
     expect cameras.observe(frame, Light.all[which]) succeeds
+  }
+
+  expect cameras.check_values() succeeds
+}
+
+// The lighting changes often, so black frames come at every stage of learning and of a retry. Some
+// frames are one pixel short of black. A third camera has the setting off, and sees no black ones.
+test "they still match when the flash fails, and so does a card without those frames" (
+  width: Side,
+  height: Side,
+  seed: u32,
+) {
+  var rng = random.new(seed)
+  settings = Settings {
+    learning_frames: rng.between(1, 10),
+    visitor_side: rng.between(1, min(width, height)),
+    lighting_change_percent: rng.between(1, 100),
+    still_frames: [16, 32, 64][rng.below(3)],
+    exposure_limit: [100, 125, 200][rng.below(3)],
+  }
+
+  var cameras = Comparison.new(width, height, Settings { ..settings, skip_black_frames: true })
+  var spared = Camera.new(width, height, settings), levels = [150, 20]
+  for _ in 0..60 {
+    light = Light.all[rng.below(2)]
+    if rng.chance(0.1) { levels[Int(light)] = rng.between(0, 240) }
+    level = if rng.chance(0.3) { 0 } else { levels[Int(light)] }
+    var frame = List.filled_by(width * height, _ => u8(level + rng.below(16)))
+    if rng.chance(0.1) { frame[rng.below(frame.size)] = 16 }
+
+    reason = cameras.observe(frame, light)
+    if frame.any(seen => seen >= 16) { expect reason == spared.observe(frame, light).reason }
   }
 
   expect cameras.check_values() succeeds

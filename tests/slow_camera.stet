@@ -20,6 +20,11 @@ type SlowModel {
 
 // Returns the frame's exposure, its reason and its mask.
 fn SlowModel.observe(edit self, frame: [u8]) -> (Int, Reason, List<Bool>) {
+  if @settings.skip_black_frames and frame.all(seen => seen < 16) {
+    is_learning = @age < @settings.learning_frames
+    return (100, if is_learning { :learning } else { :black }, List.filled(frame.size, false))
+  }
+
   if @age == 0 { @first_frame = copy frame }
   exposure = if @age == 0 { 100 } else { @exposure(frame) }
   (reason, mask) = @judge(frame.map(seen => {
@@ -161,19 +166,22 @@ pub fn Comparison.check_values(self) {
 // Compares the cameras over 600 frames, and returns their reasons. A branch lies in the daytime
 // view for long enough that the ground behind it goes stale. There are also specks of noise and
 // rectangles of clutter, and at night the lighting changes, over all of the view or most of it.
-// If the cameras correct for exposure, that varies too, by up to a tenth either way.
+// If the cameras correct for exposure, that varies too, by up to a tenth either way. If they skip
+// black frames, they're shown some as well, whose reasons aren't returned.
 pub fn compare_long_run(
   width: Int,
   height: Int,
   side: Int,
   seed: Int,
   exposure_limit: Int = 100,
+  skip_black_frames: Bool = false,
 ) -> List<Reason> {
   var rng = random.new(seed), reasons = List<Reason>()
   var cameras = Comparison.new(width, height, Settings {
     learning_frames: 8,
     visitor_side: side,
     exposure_limit,
+    skip_black_frames,
   })
 
   ground = List.filled_by(width * height, _ => rng.between(60, 120))
@@ -191,6 +199,10 @@ pub fn compare_long_run(
     for _ in 0..frame.size / 200 { frame[rng.below(frame.size)] = u8(rng.below(256)) }
     if number % 100 != 0 and rng.chance(0.3) { add_clutter(edit frame, width, edit rng) }
     if exposure_limit > 100 { expose(edit frame, rng.between(90, 110)) }
+    if skip_black_frames and number % 13 == 0 {
+      _ = cameras.observe(frame.map(seen => seen / 16), light)
+    }
+
     reasons.push(cameras.observe(frame, light))
     if number % 25 == 24 { cameras.check_values() }
   }
