@@ -18,6 +18,7 @@ pub data Site {
   exposure_swing: F64 = 0.0,  // How far a burst's exposure may be off, either way, as a share.
   sun: F64 = 1.0,  // How much brighter the day is between clouds.
   visitor_shade: F64? = none,  // A faint visitor's share of the light behind it. Others are black.
+  is_flash_failing: Bool = false,  // Whether one frame in 100 is black.
 }
 
 pub type Card {
@@ -61,6 +62,10 @@ pub fn Card.advance(edit self) {
   for row in 0..@site.height { @draw_row(row, columns, wind) }
   @has_visitor = @frames_drawn % 50 == 49
   if @has_visitor { @draw_visitor() }
+  if @site.is_flash_failing and @frames_drawn % 100 == 70 {
+    for edit seen in @frame { seen /= 16 }
+  }
+
   @frames_drawn += 1
 }
 

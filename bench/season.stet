@@ -12,6 +12,7 @@ table Place | noise: F64 | fern_reach: F64 | fern_contrast: F64 | exposure_swing
   dappled   | 3.0        | 0.18            | 40.0               | 0.0
   thicket   | 5.0        | 100.0           | 40.0               | 0.0
   bursts    | 2.0        | 0.18            | 10.0               | 0.05
+  failing   | 2.0        | 0.18            | 10.0               | 0.0
 }
 
 fn main() -> u8 {
@@ -20,6 +21,12 @@ fn main() -> u8 {
   place = Place.from_name(args.get(3) else "forest") else return usage()
   still_frames = (args.get(4) else "16").to_int() else return usage()
   exposure_limit = (args.get(5) else "100").to_int() else return usage()
+  skip_black_frames = match args.get(6) else "judge" {
+    "judge" => false
+    "skip" => true
+    else => return usage()
+  }
+
   sift(
     Site {
       width,
@@ -28,8 +35,9 @@ fn main() -> u8 {
       fern_reach: place.fern_reach,
       fern_contrast: place.fern_contrast,
       exposure_swing: place.exposure_swing,
+      is_flash_failing: place is :failing,
     },
-    Settings { still_frames, exposure_limit },
+    Settings { still_frames, exposure_limit, skip_black_frames },
     frames,
   )
 
@@ -38,7 +46,7 @@ fn main() -> u8 {
 
 fn usage() -> u8 {
   places = Place.all.map(place => place.name).join("|")
-  Log.line("usage: season WIDTH HEIGHT FRAMES [{places}] [16|32|64] [EXPOSURE_LIMIT]")
+  Log.line("usage: season WIDTH HEIGHT FRAMES [{places}] [16|32|64] [EXPOSURE_LIMIT] [judge|skip]")
   2
 }
 

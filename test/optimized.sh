@@ -24,3 +24,9 @@ done
 tmp/season 640 360 1500 forest 16 | grep -x 'Kept 391 of 1500 frames, with checksum 6f76b49b.'
 tmp/season 640 360 1500 forest 32 | grep -x 'Kept 435 of 1500 frames, with checksum 55dbaa20.'
 tmp/season 640 360 1500 forest 64 | grep -x 'Kept 487 of 1500 frames, with checksum 2d480b9c.'
+
+# Skipping black frames changes nothing on that card. When 15 of its frames are black, it saves the
+# spells of learning that they cause. The slow camera agreed with these too.
+tmp/season 640 360 1500 forest 16 100 skip | grep -x 'Kept 391 of 1500 frames, with checksum 6f76b49b.'
+tmp/season 640 360 1500 failing 16 100 judge | grep -x 'Kept 802 of 1500 frames, with checksum cabd9193.'
+tmp/season 640 360 1500 failing 16 100 skip | grep -x 'Kept 389 of 1500 frames, with checksum ae00c6f9.'
