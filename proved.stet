@@ -1,30 +1,39 @@
 // Rules about runs of frames. This file is only here for its proofs, and users can't import it.
 
+import ./model/darkness { plain_is_black }
 import ./model/exposure {
-  Exposure, corrected, corrected_frame, counts, median, plain_exposure, plain_points, ratio_at,
-  ratios_of,
+  Exposure, Limit, corrected, corrected_frame, counts, median, plain_exposure, plain_points,
+  ratio_at, ratios_of,
 }
 import ./model/group { Shape }
 import ./model/mask
 import ./model/pixel { Pace, Pixel }
 import ./trailcam { Camera, Light, Settings, Verdict, WrongFrameSize }
 
-// The rules are about corrected brightnesses, so a shot says which exposure it's corrected for.
-pub data Shot { frame: List<u8>, light: Light, exposure: Exposure }
+// The rules are about corrected brightnesses, so a shot says which exposure it's corrected for. It
+// also says whether it's black, which no shot is unless the camera has `skip_black_frames`.
+pub data Shot { frame: List<u8>, light: Light, exposure: Exposure, is_black: Bool }
 
 spec fn Shot.seen(self) -> List<u8> { corrected_frame(@frame, @exposure) }
 
-data OtherExposure {}
+// Whether this shot is learned by the background that a later one is judged against.
+spec fn Shot.counts_for(self, later: Shot) -> Bool {
+  @light == later.light and @frame.size == later.frame.size and not @is_black
+}
 
-// Fails unless the camera measures the shot's exposure. That leaves out no run of frames, since a
-// rule holds for whichever exposures the shots give, and so for the ones that were measured.
+data WrongLabel {}
+
+// Fails unless the camera agrees with what the shot says of itself. That leaves out no run of
+// frames, since a rule holds whatever the shots say, and so when they're right.
 inline fn show(edit camera: Camera, shot: Shot) -> Verdict {
+  if shot.is_black != camera.is_black(shot.frame) { fail WrongLabel {} }
   verdict = camera.observe(shot.frame, shot.light)
-  if verdict.exposure != shot.exposure { fail OtherExposure {} }
+  if verdict.exposure != shot.exposure { fail WrongLabel {} }
   verdict
 }
 
-// Whether the camera keeps the next `count` shots in this light, with any others among them.
+// Whether the camera keeps the next `count` shots in this light, with any others among them. Black
+// ones have to be kept too, but aren't counted.
 fn keeps_next(edit camera: Camera, shots: [Shot], light: Light, count: Int) -> Bool {
   claim if (old camera).frames_to_learn(light) >= count { result }
 
@@ -37,7 +46,7 @@ fn keeps_next(edit camera: Camera, shots: [Shot], light: Light, count: Int) -> B
     verdict = camera.observe(shot.frame, shot.light) catch _ { continue }
     if shot.light == light and owed > 0 {
       if not verdict.should_keep() { return false }
-      owed -= 1
+      if not camera.is_black(shot.frame) { owed -= 1 }
     }
   }
 
@@ -65,6 +74,27 @@ pub fn frames_after_a_change_are_kept(edit camera: Camera, change: Shot, shots: 
   verdict.should_keep() and keeps_next(edit camera, shots, change.light, camera.learning_frames())
 }
 
+// A camera that's shown the black shots gives the others the same verdicts, and ends up the same,
+// as one that isn't.
+pub fn black_frames_leave_no_trace(start: Camera, shots: [Shot]) -> ProofOnly<Bool> {
+  require start.skip_black_frames
+  claim succeeds and result
+
+  var camera = copy start, spared = copy start
+  spec var is_same = true
+  for shot in shots {
+    invariant is_same, identical(camera, spared), camera.skip_black_frames
+
+    verdict = camera.observe(shot.frame, shot.light) catch _ { continue }
+    if not darkness.is_black(shot.frame) {
+      expected = spared.observe(shot.frame, shot.light)
+      spec is_same = is_same and identical(verdict, expected)
+    }
+  }
+
+  proof_only(is_same and identical(camera, spared))
+}
+
 // Follows any one pixel of a new camera in the plain version too, and checks after each frame that
 // the two agree. The paces are written out, so that this doesn't rest on the camera's own.
 pub fn matches_the_plain_version(
@@ -84,14 +114,15 @@ pub fn matches_the_plain_version(
   first_gain: u8 = if settings.learning_frames < 8 { 140 } else { 32 }
   settled_gain = u8(128 / settings.still_frames)
   for shot in shots {
-    invariant camera.still_frames() == settings.still_frames
+    invariant camera.still_frames() == settings.still_frames,
+      camera.skip_black_frames == settings.skip_black_frames
     invariant camera.width == width,
       camera.height == height,
       camera.learning_frames() == settings.learning_frames
     invariant camera.plain(light, index) == plain, camera.age(light) == age
 
     verdict = camera.observe(shot.frame, shot.light) catch _ { continue }
-    if shot.light == light {
+    if shot.light == light and not (settings.skip_black_frames and darkness.is_black(shot.frame)) {
       (seen, is_learning) =
         (corrected(shot.frame[index], verdict.exposure), age < settings.learning_frames)
       if verdict.mask.is_unusual(x, y) != pixel.is_unusual(plain, seen, is_learning) {
@@ -112,7 +143,8 @@ pub fn matches_the_plain_version(
 }
 
 // Every verdict's exposure is measured against the first frame of the spell in its own light,
-// whatever other frames have been shown or refused. With a limit of 100, no frame is altered.
+// whatever other frames have been shown or refused, unless it's black. With a limit of 100, no
+// frame is altered.
 pub fn exposures_follow_the_first_frame(
   width: Int,
   height: Int,
@@ -142,7 +174,7 @@ pub fn exposures_follow_the_first_frame(
       100
     }
 
-    if shot.light == light {
+    if shot.light == light and not camera.is_black(shot.frame) {
       spec is_right = is_right
         and verdict.exposure == expected
         and (limit > 100 or corrected_frame(shot.frame, verdict.exposure) == shot.frame)
@@ -186,6 +218,42 @@ pub proof fn a_visitor_cannot_pull_the_median(
   }
 }
 
+// Blackness is decided before correction, but deciding it afterward would give the same answer.
+pub proof fn correction_leaves_blackness_alone(
+  reference: [u8],
+  frame: [u8],
+  width: Int,
+  height: Int,
+  limit: Limit,
+) {
+  spec points = plain_points(frame, width, height)
+  spec exposure = plain_exposure(reference, points, limit)
+
+  claim plain_is_black(corrected_frame(frame, exposure)) == plain_is_black(frame)
+
+  counted = range_list(0, 1024).filter(point => counts(reference, points, point))
+  ratios = ratios_of(reference, points, 1024)
+  prove ratios.size == counted.size
+  if plain_is_black(frame) {
+    prove every point in 0..1024 { not counts(reference, points, point) }
+    prove exposure == 100
+  } else if exposure <= 100 {
+    prove every i, seen in frame { corrected_frame(frame, exposure)[i] >= seen }
+  } else {
+    middle = median(ratios)
+    prove ratios.size >= 128 and exposure <= middle
+    prove ratios.count(ratio => ratio < middle) < ratios.size
+    prove counted.count(point => ratio_at(reference, points, point) < middle) < counted.size
+    prove any point in counted { ratio_at(reference, points, point) >= exposure }
+    point = counted.first_where(each => ratio_at(reference, points, each) >= exposure) else 0
+    prove counts(reference, points, point) and ratio_at(reference, points, point) >= exposure
+    prove 200 * points[point] >= 16 * (2 * exposure - 1)
+    prove corrected(points[point], exposure) >= 16
+    prove frame.has(points[point])
+    prove corrected_frame(frame, exposure)[frame.find(points[point]) else 0] >= 16
+  }
+}
+
 pub data Sighting { brightness: u8, pace: Pace }
 
 // However restless its past, a pixel never grows so tolerant that it hides a visitor more than 24
@@ -214,16 +282,17 @@ pub fn a_clear_visitor_is_unusual(
 }
 
 // Whether a pixel of a shot is more than 24 levels darker than in all the earlier ones in its
-// light, or that much brighter.
+// light, or that much brighter. Nothing stands out in a black shot.
 spec fn stands_out(shot: Shot, past: [Shot], index: Int) -> Bool {
-  is_beyond(shot, past, index, :darker) or is_beyond(shot, past, index, :brighter)
+  not shot.is_black
+    and (is_beyond(shot, past, index, :darker) or is_beyond(shot, past, index, :brighter))
 }
 
 type Direction = darker | brighter
 
 spec fn is_beyond(shot: Shot, past: [Shot], index: Int, direction: Direction) -> Bool {
   0 <= index < shot.frame.size and every earlier in past {
-    if earlier.light == shot.light and earlier.frame.size == shot.frame.size {
+    if earlier.counts_for(shot) {
       is_clearly(direction, shot.seen()[index], earlier.seen()[index])
     }
   }
@@ -254,7 +323,7 @@ proof fn still_cannot_hide(values: Pixel, direction: Direction, visitor: u8, see
 // The sum of the pixels of the latest earlier frame in a shot's light.
 spec fn previous_total(shot: Shot, past: [Shot]) -> Int {
   last = past.last() else return 0
-  if last.light == shot.light and last.frame.size == shot.frame.size { return last.seen().sum() }
+  if last.counts_for(shot) { return last.seen().sum() }
   previous_total(shot, past[..past.size - 1])
 }
 
@@ -313,6 +382,11 @@ pub fn a_clear_visitor_is_kept(
   var camera = Camera.new(width, height, settings)
   lead_up_to(edit camera, past, shot)
   verdict = show(edit camera, shot)
+  prove every i in 0..shot.frame.size {
+    if stands_out(shot, past, i) { verdict.mask.has(i) }
+  }
+
+  prove if shot.is_black { not stands_out(shot, past, top * width + left) }
   proof if verdict.mask.has_square(left, top, side) {
     mask.a_patch_covers_a_square(verdict.mask, left, top, side)
   }
@@ -364,13 +438,14 @@ spec fn sightings(coat: Coat, shot: Shot, past: [Shot], index: Int) -> Int? {
 
   last = past.last() else return 0
   earlier = try sightings(coat, shot, past[..past.size - 1], index)
-  if last.light != shot.light or last.frame.size != shot.frame.size { return earlier }
+  if not last.counts_for(shot) { return earlier }
   seen = try last.seen().get(index)
   if coat.has(seen) { earlier + 1 } else if coat.is_far_from(seen) { earlier } else { none }
 }
 
 spec fn is_seldom_seen(coat: Coat, shot: Shot, past: [Shot], index: Int) -> Bool {
   0 <= index < shot.frame.size
+    and not shot.is_black
     and coat.has(shot.seen()[index])
     and sightings(coat, shot, past, index) is some(count)
     and count <= 3
@@ -414,7 +489,38 @@ fn verdict_on_return(edit camera: Camera, past: [Shot], shot: Shot, _coat: Coat)
       }
     }
 
+    spec before = camera
     _ = show(edit camera, earlier) catch WrongFrameSize(_) { continue }
+    prove if earlier.counts_for(shot) {
+      every i in 0..shot.frame.size {
+        camera.plain(shot.light, i) == pixel.blank or any pace: Pace {
+          pace.gain <= 32
+            and camera.plain(shot.light, i)
+              == pixel.learn(before.plain(shot.light, i), earlier.seen()[i], pace)
+        }
+      }
+    }
+
+    prove if earlier.counts_for(shot) {
+      every i in 0..shot.frame.size {
+        if sightings(_coat, shot, past[..number], i) is some(count) {
+          (if _coat.has(earlier.seen()[i]) {
+            weighs_at_most(camera.plain(shot.light, i), _coat, 32 * count + 32)
+          })
+            and (if _coat.is_far_from(earlier.seen()[i]) {
+              weighs_at_most(camera.plain(shot.light, i), _coat, 32 * count)
+            })
+        }
+      }
+    }
+
+    prove if not earlier.counts_for(shot) {
+      every i in 0..shot.frame.size {
+        camera.plain(shot.light, i) == before.plain(shot.light, i)
+          and sightings(_coat, shot, past[..number + 1], i)
+            == sightings(_coat, shot, past[..number], i)
+      }
+    }
   }
 
   show(edit camera, shot)
@@ -456,7 +562,7 @@ pub fn a_returning_visitor_is_kept(
 // Whether a shot has a coat at this pixel that's far from all of the past, and that was in fewer
 // than `limit` of the shots since.
 spec fn is_newcomer(shot: Shot, past: [Shot], since: [Shot], index: Int, limit: Int) -> Bool {
-  0 <= index < shot.frame.size and any coat: Coat {
+  0 <= index < shot.frame.size and not shot.is_black and any coat: Coat {
     coat.has(shot.seen()[index])
       and sightings(coat, shot, past, index) == 0
       and sightings(coat, shot, since, index) is some(count)

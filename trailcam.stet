@@ -162,7 +162,7 @@ pub fn Camera.new(width: Int, height: Int, settings: Settings = Settings {}) -> 
 pub fn Camera.observe(edit self, frame: [u8], light: Light) -> Verdict fails WrongFrameSize {
   spec before = (old self).background(light)
   spec area = old @visitor_side * old @visitor_side
-  spec is_black = (old self).is_black(frame)
+  spec is_black = old @skip_black_frames and darkness.plain_is_black(frame)
 
   claim fails == (frame.size != @width * @height)
   claim if fails { identical(self, old self) }
@@ -279,7 +279,7 @@ pub fn Camera.observe(edit self, frame: [u8], light: Light) -> Verdict fails Wro
   if frame.size != pixels { fail WrongFrameSize { expected: pixels, actual: frame.size } }
 
   stage = @background(light).stage()
-  if @skip_black_frames and darkness.is_black(frame) {
+  if @is_black(frame) {
     // No frame is thrown away during learning, even one that teaches nothing.
     return Verdict {
       reason: if stage is :settled { :black } else { :learning },
@@ -318,8 +318,10 @@ pub fn Camera.typical_values(self, light: Light, x: Int, y: Int) -> List<Typical
   values.filter(value => value.weight > 0)
 }
 
-internal spec fn Camera.is_black(self, frame: [u8]) -> Bool {
-  @skip_black_frames and darkness.plain_is_black(frame)
+internal fn Camera.is_black(self, frame: [u8]) -> Bool {
+  claim result == (@skip_black_frames and darkness.plain_is_black(frame))
+
+  @skip_black_frames and darkness.is_black(frame)
 }
 
 // What the plain version has learned of a pixel, from the frames in this light.
