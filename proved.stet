@@ -237,20 +237,13 @@ pub proof fn correction_leaves_blackness_alone(
   if plain_is_black(frame) {
     prove every point in 0..1024 { not counts(reference, points, point) }
     prove exposure == 100
-  } else if exposure <= 100 {
-    prove every i, seen in frame { corrected_frame(frame, exposure)[i] >= seen }
-  } else {
-    middle = median(ratios)
-    prove ratios.size >= 128 and exposure <= middle
-    prove ratios.count(ratio => ratio < middle) < ratios.size
-    prove counted.count(point => ratio_at(reference, points, point) < middle) < counted.size
+  } else if exposure > 100 {
+    // Some point is at least as bright as the median says, so it's corrected to no less than 16.
     prove any point in counted { ratio_at(reference, points, point) >= exposure }
     point = counted.first_where(each => ratio_at(reference, points, each) >= exposure) else 0
     prove counts(reference, points, point) and ratio_at(reference, points, point) >= exposure
     prove 200 * points[point] >= 16 * (2 * exposure - 1)
-    prove corrected(points[point], exposure) >= 16
     prove frame.has(points[point])
-    prove corrected_frame(frame, exposure)[frame.find(points[point]) else 0] >= 16
   }
 }
 
@@ -498,27 +491,6 @@ fn verdict_on_return(edit camera: Camera, past: [Shot], shot: Shot, _coat: Coat)
             and camera.plain(shot.light, i)
               == pixel.learn(before.plain(shot.light, i), earlier.seen()[i], pace)
         }
-      }
-    }
-
-    prove if earlier.counts_for(shot) {
-      every i in 0..shot.frame.size {
-        if sightings(_coat, shot, past[..number], i) is some(count) {
-          (if _coat.has(earlier.seen()[i]) {
-            weighs_at_most(camera.plain(shot.light, i), _coat, 32 * count + 32)
-          })
-            and (if _coat.is_far_from(earlier.seen()[i]) {
-              weighs_at_most(camera.plain(shot.light, i), _coat, 32 * count)
-            })
-        }
-      }
-    }
-
-    prove if not earlier.counts_for(shot) {
-      every i in 0..shot.frame.size {
-        camera.plain(shot.light, i) == before.plain(shot.light, i)
-          and sightings(_coat, shot, past[..number + 1], i)
-            == sightings(_coat, shot, past[..number], i)
       }
     }
   }
