@@ -26,11 +26,11 @@ A frame is one byte of brightness for each pixel, row by row. Decode the picture
 | Call | What it gives |
 |-|-|
 | `camera.observe(frame, light)` | A verdict. `light` is `:daylight` or `:infrared`, and is never guessed from the frame. It fails if the frame is the wrong size. |
-| `verdict.should_keep()` | True unless the reason is `:background` |
-| `verdict.reason` | `:learning`, `:lighting_change`, `:visitor(patch)` or `:background` |
+| `verdict.should_keep()` | True unless the reason is `:background` or `:black` |
+| `verdict.reason` | `:learning`, `:lighting_change`, `:visitor(patch)`, `:background` or `:black` |
 | `verdict.mask` | The unusual pixels, by `is_unusual(x, y)`, `count()` or `to_bytes()` |
 | `verdict.exposure` | The percentage that the frame was corrected for, whatever the reason. It's 100 if nothing was corrected. |
-| `camera.frames_to_learn(light)` | How many more frames will be kept, whatever they show |
+| `camera.frames_to_learn(light)` | How many more frames will be kept, whatever they show, besides any black ones among them |
 | `camera.typical_values(light, x, y)` | A pixel's stored brightnesses, spreads and weights |
 
 To change a setting, write `Camera.new(640, 480, trailcam.Settings { visitor_side: 10 })`.
@@ -42,6 +42,7 @@ To change a setting, write `Camera.new(640, 480, trailcam.Settings { visitor_sid
 | `lighting_change_percent` | 50 | The share of unusual pixels that counts as a lighting change. |
 | `still_frames` | 16 | How many frames of an animal that keeps still are kept, once learning is over. It's 16, 32 or 64. |
 | `exposure_limit` | 100 | The highest exposure that's corrected for, from 100 to 200 percent. 200 covers frames from half to twice as bright, and 100 corrects nothing. |
+| `skip_black_frames` | `false` | Whether to pass over frames whose pixels are all below 16, as when the flash fails. |
 
 The demo sifts 1,000 made-up frames, and draws the mask of the kiwi that it finds:
 
@@ -93,6 +94,17 @@ One number for a frame can't settle these:
 
 A frame isn't corrected unless 128 points are from 16 to 254 both in it and in the spell's first frame. So a very dark first frame leaves its light uncorrected until the next lighting change.
 
+## When the flash fails
+**Use `skip_black_frames: true`** if a card has black pictures, as it may when the batteries run low. Otherwise each one is a lighting change, which wipes the background. On a 640 × 360 forest card of 1,500 frames, one black frame in 100 raises the number kept from 391 to 802. With the setting on, it's 389.
+
+With it on, a frame in either light is *black* if every pixel that you pass is below 16. One pixel of 16 or more, such as an eye's shine, means that it's judged as usual. So does a hot pixel, or a date strip that wasn't cropped off.
+
+A black frame isn't kept, and its reason is `:black`, "too dark to show anything", with an empty mask and an exposure of 100. It isn't a lighting change, nothing is learned from it and no time passes, so the other frames are judged as if it had never been on the card.
+
+- **While its light is still learning, a black frame is kept,** as every frame is then. Its reason is `:learning`, but it still changes nothing, and isn't one of the `learning_frames`.
+- **A dark animal that hides everything that's lit is lost.** It can't be told from a failed flash, so it doesn't count as a visitor. Keep the default where an animal can block the lens or the flash, as in a tunnel.
+- **A view that's black whenever it's empty is never learned.** Keep the default there too.
+
 ## How it works
 For each light, a pixel keeps four typical values, each with a spread and a weight. The heaviest value that matches a new frame moves toward it and gains weight, and the others fade. If none matches, the lightest is replaced. The pixel is unusual unless a heavy value matched. model/pixel.stet says this in plain integers, and model/block.stet does it for 64 pixels at a time.
 
@@ -131,9 +143,14 @@ Correcting exposure (model/exposure.stet) costs nothing with the default limit. 
 
 The cost is much the same for any scene, so it shows most on a still one with no noise, which goes from 1.0 to 1.5 ms on 4 cores, and from 4 to 9 ms on one. During a retry, it's about 4 ms a frame on 4 cores.
 
-## What's proved
-These hold for every frame size, setting and run of frames. The claims are on `Camera`'s methods in trailcam.stet, and in proved.stet. After the first three, they're about the corrected frames.
+`skip_black_frames` adds no time that could be measured to an ordinary frame, even if its top nine tenths are dark, since model/darkness.stet probes one pixel in 4,999 and stops at the first that's lit. If no probe is lit, it may read the whole frame, which takes about 3 ms at 5472 × 3648.
 
+## What's proved
+These hold for every frame size, setting and run of frames. The claims are on `Camera`'s methods in trailcam.stet, and in proved.stet. The first three are about black frames. The others pass over those, so a black frame is never a visitor or a lighting change, and doesn't count as something that the camera has seen. After the first six, they're about the corrected frames.
+
+- A frame's reason is `:black` exactly when `skip_black_frames` is on, all of its pixels are below 16 and its light has been learned. It isn't kept then, but during learning it is. Either way, its mask is empty, its exposure is 100 and nothing changes.
+- With that setting on, the frames that aren't black get the same verdicts, and leave the same camera, as they would without the black ones.
+- Correcting a frame's exposure never makes it black, or stops it being black.
 - A verdict's exposure is exactly what NOTES.md's rules give, measured against the first frame of the latest spell of learning in that light. With the default limit it's 100, and no brightness is altered.
 - A visitor that covers fewer than half of the points that count can't pull the median outside the range of the other points' ratios.
 - Each brightness is corrected exactly as NOTES.md says. The reason, the mask and the stored values follow from the corrected frames by the same rules at every `exposure_limit`.
@@ -156,7 +173,8 @@ The proofs stop in three places:
 - In one run of the demo's forest, every frame with a kiwi is kept, and after learning, at least 95% of those with only ferns are skipped, for each `still_frames`. That share depends on the wind and the scene. In other runs of 1,000 frames it was as low as 99%, 94% and 83%, for 16, 32 and 64, and it's lower just after learning. The benchmark's cards keep more, as the table for lures shows, and a test pins the 640 × 360 one.
 - In steady light, ferns are learned however much of the view they cover, unless their waving brightens and darkens the whole frame. A thicket needs more than a few `learning_frames`. A frond that passes a spot less often than an animal may come back isn't learned for good.
 - That correcting exposure skips more empty frames. In one run of the demo's forest with exposures from 80 to 125, every kiwi is kept, and at most 5 of 200 frames are false alarms. The table of exposure limits is measured, and no test pins it.
+- That skipping black frames saves empty ones. A test pins the figures for the 640 × 360 card.
 - How quickly values are learned and go stale, and so how often an animal may come back.
-- That valid calls return, and that optimized builds give the right answers. A camera is compared with a slow one for 600 frames of up to 1031 by 449 pixels, or 521 by 257 with exposure corrected. The smallest square and thin visitors are tried at 5472 by 3648, and the vector code is compared with the plain version at both vector widths.
+- That valid calls return, and that optimized builds give the right answers. A camera is compared with a slow one for 600 frames of up to 1031 by 449 pixels, or 521 by 257 with exposure corrected and black frames skipped. The smallest square and thin visitors, a black frame and frames with one lit pixel are tried at 5472 by 3648, and the vector code is compared with the plain version at both vector widths.
 
 All of the test pictures are made up, so check the settings against a card that someone has already sorted.
