@@ -146,28 +146,43 @@ The cost is much the same for any scene, so it shows most on a still one with no
 `skip_black_frames` adds no time that could be measured to an ordinary frame, even if its top nine tenths are dark, since model/darkness.stet probes one pixel in 4,999 and stops at the first that's lit. If no probe is lit, it may read the whole frame, which takes about 3 ms at 5472 × 3648.
 
 ## What's proved
-These hold for every frame size, setting and run of frames. The claims are on `Camera`'s methods in trailcam.stet, and in proved.stet. The first three are about black frames. The others pass over those, so a black frame is never a visitor or a lighting change, and doesn't count as something that the camera has seen. After the first six, they're about the corrected frames.
+These hold for every frame size, setting and run of frames. The claims are on `Camera`'s methods in trailcam.stet, and in proved.stet.
 
-- A frame's reason is `:black` exactly when `skip_black_frames` is on, all of its pixels are below 16 and its light has been learned. It isn't kept then, but during learning it is. Either way, its mask is empty, its exposure is 100 and nothing changes.
-- With that setting on, the frames that aren't black get the same verdicts, and leave the same camera, as they would without the black ones.
-- Correcting a frame's exposure never makes it black, or stops it being black.
-- A verdict's exposure is exactly what NOTES.md's rules give, measured against the first frame of the latest spell of learning in that light. With the default limit it's 100, and no brightness is altered.
-- A visitor that covers fewer than half of the points that count can't pull the median outside the range of the other points' ratios.
-- Each brightness is corrected exactly as NOTES.md says. The reason, the mask and the stored values follow from the corrected frames by the same rules at every `exposure_limit`.
+**The camera**
 - A new camera keeps its first `learning_frames` frames in each light, however the lights are mixed.
-- Every mask, and every list from `typical_values`, is exactly what the plain version in model/pixel.stet gives. That covers the vector code and the way that values are packed. A mask's `is_unusual`, `count` and `to_bytes` agree.
-- A frame is reported as a lighting change exactly when at least `lighting_change_percent` of its pixels are unusual, unless it's the first of a spell of learning, or it's in a retry and about as bright as the one before. It's kept, and so are the next `learning_frames` in that light. The sample that's used to guess at a change can't alter a reason, a mask or a value.
-- Once learning is over, any other frame is reported as a visitor exactly when some patch or group has at least `visitor_side` squared unusual pixels. If a patch does, the first of the busiest is named. Patches are twice `visitor_side` each way, and start at multiples of it. Otherwise the smallest rectangle around the first of the largest groups is named, with the count of all its unusual pixels.
-- A square visitor of `visitor_side` is kept wherever it is in the frame, if each of its pixels is more than 24 levels darker, or that much brighter, than everything that the camera has seen there in that light. So is a visitor of that area in any other shape that's all in one piece.
-- A square visitor of `visitor_side` is also kept when it comes back, if `learning_frames` is at least 8. At each of its pixels, up to three earlier frames may have been within the range of its brightnesses, as long as the rest were more than 24 levels outside it.
-- Once learning is over, and barring a lighting change, a visitor of that area in one piece is kept for its first `still_frames` frames, whether they come at once or in several visits. At each of its pixels, everything else that the camera has seen in that light has to be more than 24 levels outside the range of its brightnesses.
 - Night frames never alter the daytime model or the frame that its exposure is measured against, and day frames never alter the night ones.
 - A frame is refused exactly when it's the wrong size, and then nothing changes. A new camera is refused exactly when its size or a setting is out of range.
+
+**Black frames**
+- A frame is black exactly when `skip_black_frames` is on and all of its pixels are below 16. Correcting its exposure first would make no difference to that.
+- A black frame is kept while its light is learning, and is skipped as `:black` after that. No other frame gets that reason.
+- A black frame has an empty mask and an exposure of 100, and changes nothing. The other frames get the same verdicts, and leave the same camera, as they would without it.
+
+The rest of this list leaves black frames out, even one with an animal in it.
+
+**Exposure**
+- A verdict's exposure, and each corrected brightness, are exactly what NOTES.md's rules give. With the default limit, the exposure is 100 and no brightness is altered.
+- A visitor that covers fewer than half of the points that count (those from 16 to 254) can't pull their median outside the range of the others. It can still turn correction off for that frame, by leaving fewer than 128 that count.
+
+The rules below are the same at every `exposure_limit`, but they're about corrected brightnesses. Correction can hide an animal that's clear in the frame that you pass, as when it takes both a pale animal and the ground to 255.
+
+**Masks and reasons**
+- Every mask, and every list from `typical_values`, is exactly what the plain version in model/pixel.stet gives. That covers the vector code, the way that values are packed and the shortcut for lighting changes. A mask's `is_unusual`, `count` and `to_bytes` agree.
+- A frame is reported as a lighting change exactly when at least `lighting_change_percent` of its pixels are unusual, unless it's the first of a spell of learning, or it's in a retry and about as bright as the one before. It's kept, and so are the next `learning_frames` in that light.
+- Once learning is over, any other frame is reported as a visitor exactly when some patch or group has at least `visitor_side` squared unusual pixels. Patches are twice `visitor_side` each way, and start at multiples of it.
+- The reason names the first of the busiest patches, if that has enough. Otherwise it names the smallest rectangle around the first of the largest groups, with the count of all its unusual pixels.
+
+**Visitors**
+- A square visitor of `visitor_side` is kept wherever it is in the frame, if each of its pixels is more than 24 levels darker, or that much brighter, than in every earlier frame. So is a visitor of that area in any other shape that's all in one piece.
+- A square visitor is also kept if it's been at that spot in up to three earlier frames, as long as `learning_frames` is at least 8. In the other earlier frames, the spot has to have been more than 24 levels outside the whole range of its brightnesses.
+- A visitor of that area in one piece, which first comes after learning, is kept for its first `still_frames` frames, in one visit or several, barring a lighting change. In the other earlier frames, each of its pixels has to have been more than 24 levels outside the range that it shows there.
+
+"Earlier frames" are all those in the same light since `Camera.new`, however long ago. So once another animal, a shadow or a failed flash that wasn't passed over has made a spot as dark as a visitor, these rules count that frame as one of its visits.
 
 The proofs stop in three places:
 - They're about calls that return. Some indexes and sums, including the `x` and `y` that you pass, are checked at run time, and panic if they're out of range.
 - They're about the source code, and trust the compiler to turn it into vector instructions and threads.
-- They take the plain version as the definition of learning. Whether it learns well is only tested.
+- They take the plain version as the definition of learning. Whether it learns well, and so whether ferns are ever ignored, is only tested. REVIEWS.md has cases where they aren't.
 
 ## What's only tested
 - In one run of the demo's forest, every frame with a kiwi is kept, and after learning, at least 95% of those with only ferns are skipped, for each `still_frames`. That share depends on the wind and the scene. In other runs of 1,000 frames it was as low as 99%, 94% and 83%, for 16, 32 and 64, and it's lower just after learning. The benchmark's cards keep more, as the table for lures shows, and a test pins the 640 × 360 one.
