@@ -177,7 +177,7 @@ The rules below are the same at every `exposure_limit`, but they're about correc
 - A square visitor is also kept if it's been at that spot in up to three earlier frames, as long as `learning_frames` is at least 8. In the other earlier frames, the spot has to have been more than 24 levels outside the whole range of its brightnesses.
 - A visitor of that area in one piece, which first comes after learning, is kept for its first `still_frames` frames, in one visit or several, barring a lighting change. In the other earlier frames, each of its pixels has to have been more than 24 levels outside the range that it shows there.
 
-"Earlier frames" are all those in the same light since `Camera.new`, however long ago. So once another animal, a shadow or a failed flash that wasn't passed over has made a spot as dark as a visitor, these rules count that frame as one of its visits.
+"Earlier frames" are all those in the same light since `Camera.new`, however long ago. So a visitor can still be lost at a spot that another animal, a shadow or a failed flash has made look like it.
 
 The proofs stop in three places:
 - They're about calls that return. Some indexes and sums, including the `x` and `y` that you pass, are checked at run time, and panic if they're out of range.
