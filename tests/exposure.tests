@@ -1,25 +1,15 @@
 // Frames whose exposure varies, through the public interface.
 
 import trailcam { Camera, Patch, Reason, Settings, SetupError, TypicalValue, Verdict }
-
-const width = 64
-const height = 48
+import ./frames { camera_after, height, painted, width }
 
 // A frame with one brightness in its left half, and another in its right.
 fn halves(left: u8, right: u8) -> List<u8> {
   List.filled_by(width * height, i => if i % width < width / 2 { left } else { right })
 }
 
-fn painted(take frame: List<u8>, rectangle: (Int, Int, Int, Int), brightness: u8) -> List<u8> {
-  (left, top, wide, tall) = rectangle
-  for y in top..top + tall { frame[y * width + left..][..wide].fill(brightness) }
-  frame
-}
-
 fn trained_on(frame: [u8], exposure_limit: Int = 200) -> Camera {
-  var camera = Camera.new(width, height, Settings { visitor_side: 4, exposure_limit })
-  for _ in 0..32 { _ = camera.observe(frame, :infrared) }
-  camera
+  camera_after(frame, Settings { exposure_limit })
 }
 
 fn outcome(verdict: Verdict) -> (Int, Reason, Int) {
