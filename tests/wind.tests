@@ -27,3 +27,31 @@ test "fronds that keep waving are soon ignored, however much of the view they co
     if number >= 2 * camera.learning_frames() { expect verdict.reason == :background }
   }
 }
+
+type FramesInGust = Int where 1 <= it <= 200
+
+// The fronds are in each pose often enough for `still_frames`, and no pose is away for so long that
+// it goes stale.
+test "so are fronds that only move in gusts, however long the gusts and the lulls" (
+  gusty: FramesInGust,
+  seed: u32,
+) {
+  var rng = random.new(seed)
+  (still_frames, rarest) = [(16, 15), (32, 7), (64, 3)][rng.below(3)]
+  learning_frames = [1, 7, 8, 32, 300][rng.below(5)]
+  var camera = Camera.new(width, height, Settings { learning_frames, still_frames })
+  still = rng.between(gusty, min(gusty * (rarest - 1), 200))
+
+  cover = 0.25 + rng.float() / 2.0
+  calm = List.filled_by(width * height, _ => if rng.chance(cover) { u8(160) } else { 100 })
+  var gust = copy calm
+  rng.shuffle(edit gust)
+
+  for _ in 0..learning_frames + rng.below(300) { _ = camera.observe(calm, :daylight) }
+  settled = 150 * (1 + 15 / gusty) + 6 * (gusty + still) + 2 * learning_frames
+  for number in 0..settled + 2 * (gusty + still) {
+    frame = if number % (gusty + still) < gusty { gust[..] } else { calm[..] }
+    verdict = camera.observe(frame, :daylight)
+    if number >= settled { expect verdict.reason == :background }
+  }
+}
