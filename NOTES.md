@@ -11,7 +11,7 @@ They hold at every `exposure_limit`, of the corrected brightnesses. A black fram
 3. Night frames never alter the daytime model or its reference, and day frames never alter the night ones.
 4. The SIMD masks and stored values are exactly those of the plain integer version.
 5. A visitor that stands out from the background and covers a square of `visitor_side` is kept, wherever it is in the picture. Three frames never make it background, unless `learning_frames` is under 8.
-6. Ferns that keep waving are learned and then ignored, however much of the view they cover, unless they brighten and darken the whole frame. A frond has to pass a spot often enough for `still_frames`, which is in more than 1 frame in 17, 9 or 5.
+6. Ferns that keep waving are learned and then ignored, however much of the view they cover, unless they brighten and darken the whole frame. That includes ferns that only move in gusts. A frond has to pass a spot often enough for `still_frames`, which is in more than 1 frame in 17, 9 or 5.
 7. A frame that's refused changes nothing.
 8. A frame with `visitor_side` squared unusual pixels in one group is never thrown away, whatever the group's shape or place.
 9. After learning, and barring a lighting change, a visitor that stands out from all that a spot has shown is kept for `still_frames` frames, however still it keeps.
@@ -21,8 +21,10 @@ They hold at every `exposure_limit`, of the corrected brightnesses. A black fram
 13. With it on, the frames that aren't black get exactly the verdicts, and leave exactly the stored values, that they would if the black ones had never been on the card.
 
 ## Other rules
-- A lighting change wipes what was learned in that light, even partway through learning, and the next frame starts it again. An animal that fills the view counts as one, unless correction makes it look like the background, and so does a frond that swings across the lens.
-- Every pixel is unusual in the first frame of a spell of learning. For the rest of the spell, a pixel's first value counts as background, whatever its weight.
+- A lighting change starts another spell of learning in that light, even partway through one. Unless it's a gust, it also wipes what was learned. An animal that fills the view counts as one, unless correction makes it look like the background, and so does a frond that swings across the lens.
+- Two frames are about as bright if their sums differ by at most 8 for each of the later one's unusual pixels. A lighting change is even if it's about as bright as the frame before.
+- A gust is a lighting change that comes at most 256 frames after an even one, with no other between them, and is about as bright as that frame and every one since. It's learned like any other frame.
+- Every pixel is unusual in a light's first frame, and in the first after a wipe. For the rest of any spell of learning, a pixel's first value counts as background, whatever its weight.
 - A visitor is `visitor_side` squared unusual pixels, of any shape, in a patch twice that wide. Patches start at multiples of `visitor_side`, and the reason names the busiest, or on a tie the topmost and then the leftmost.
 - If no patch has that many, a group that does is a visitor. A group is all the unusual pixels that are joined by steps left, right, up or down. The reason names the smallest rectangle that holds the largest group, or on a tie the one whose first pixel comes first, row by row. It counts all of that rectangle's unusual pixels.
 - Once learning is over, a sighting adds 128 / `still_frames` to a value's weight, in either light. A brightness that a pixel shows as often as rule 6 says becomes background in the end, unless more than four compete for its slots. One that's no longer seen stops being background within 256 frames.
@@ -30,7 +32,7 @@ They hold at every `exposure_limit`, of the corrected brightnesses. A black fram
 - With `skip_black_frames` on, a frame of the right size is black if every pixel is below 16 before any correction, in either light. It changes nothing, and has an empty mask and an exposure of 100. Once its light has been learned, its reason is `black` and it isn't kept.
 - A black frame that's kept during learning isn't one of the `learning_frames`. It's never a spell's first frame, a reference, or the frame before in a retry.
 - There are always 1,024 points, at x = (2i + 1) × width / 64 and y = (2j + 1) × height / 64, rounded down, for each i and j from 0 to 31. In a small frame, several share a pixel.
-- A light's reference is what the points showed in the first frame of its latest spell of learning, retries included. After a lighting change, that's the next frame in that light, and not the one that was reported.
+- A light's reference is what the points showed in its first frame, or in the first since it was last wiped. That's the next frame in that light, and not the one that was reported.
 - A point counts if it's from 16 to 254 in both the reference and the frame. Its ratio is 100 × frame / reference, rounded to the nearest whole number, with halves going up.
-- A frame's exposure is the median of those ratios, or the lower of the middle two, held between 10,000 / `exposure_limit`, rounded up, and `exposure_limit`. It's 100 if fewer than 128 points count, and for the first frame of a spell.
+- A frame's exposure is the median of those ratios, or the lower of the middle two, held between 10,000 / `exposure_limit`, rounded up, and `exposure_limit`. It's 100 if fewer than 128 points count, and for the reference's own frame.
 - A corrected brightness is 100 × brightness / exposure, rounded as a ratio is, and at most 255. A brightness of 255 stays 255. Frames are corrected during learning too, and a retry compares the sums of corrected frames.

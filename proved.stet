@@ -110,6 +110,7 @@ pub fn matches_the_plain_version(
   claim if succeeds { result }
 
   var camera = Camera.new(width, height, settings), plain = pixel.blank, age: Size = 0
+  var to_learn = settings.learning_frames
   index = y * width + x
   first_gain: u8 = if settings.learning_frames < 8 { 140 } else { 32 }
   settled_gain = u8(128 / settings.still_frames)
@@ -119,19 +120,24 @@ pub fn matches_the_plain_version(
     invariant camera.width == width,
       camera.height == height,
       camera.learning_frames() == settings.learning_frames
-    invariant camera.plain(light, index) == plain, camera.age(light) == age
+    invariant camera.plain(light, index) == plain,
+      camera.age(light) == age,
+      camera.frames_to_learn(light) == to_learn
 
     verdict = camera.observe(shot.frame, shot.light) catch _ { continue }
     if shot.light == light and not (settings.skip_black_frames and darkness.is_black(shot.frame)) {
-      (seen, is_learning) =
-        (corrected(shot.frame[index], verdict.exposure), age < settings.learning_frames)
+      (seen, is_learning) = (corrected(shot.frame[index], verdict.exposure), to_learn > 0)
       if verdict.mask.is_unusual(x, y) != pixel.is_unusual(plain, seen, is_learning) {
         return false
       }
 
       gain: u8 = if age == 0 { first_gain } else if is_learning { 32 } else { settled_gain }
       (plain, age) = (pixel.learn(plain, seen, Pace { gain, fade: u8(age % 2) }), age + 1)
-      if verdict.reason is :lighting_change { (plain, age) = (pixel.blank, 0) }
+      to_learn = max(to_learn - 1, 0)
+      if verdict.reason is :lighting_change {
+        to_learn = settings.learning_frames
+        if camera.is_blank(light) { (plain, age) = (pixel.blank, 0) }
+      }
     }
 
     if camera.typical_values(light, x, y) != plain.filter(value => value.weight > 0) {
@@ -142,7 +148,7 @@ pub fn matches_the_plain_version(
   true
 }
 
-// Every verdict's exposure is measured against the first frame of the spell in its own light,
+// Every verdict's exposure is measured against the first frame since its own light was last wiped,
 // whatever other frames have been shown or refused, unless it's black. With a limit of 100, no
 // frame is altered.
 pub fn exposures_follow_the_first_frame(
@@ -178,7 +184,8 @@ pub fn exposures_follow_the_first_frame(
       spec is_right = is_right
         and verdict.exposure == expected
         and (limit > 100 or corrected_frame(shot.frame, verdict.exposure) == shot.frame)
-      spec first = if verdict.reason is :lighting_change { none } else { first else points }
+      spec is_wiped = verdict.reason is :lighting_change and camera.is_blank(light)
+      spec first = if is_wiped { none } else { first else points }
     }
   }
 
@@ -329,13 +336,13 @@ fn lead_up_to(edit camera: Camera, past: [Shot], shot: Shot) {
     }
   }
 
-  claim if succeeds and camera.is_retrying(shot.light) and camera.age(shot.light) > 0 {
-    camera.last_total(shot.light) == previous_total(shot, past)
+  claim if succeeds and camera.age(shot.light) > 0 {
+    camera.history(shot.light).last_total == previous_total(shot, past)
   }
 
   for number, earlier in past {
-    invariant if camera.is_retrying(shot.light) and camera.age(shot.light) > 0 {
-      camera.last_total(shot.light) == previous_total(shot, past[..number])
+    invariant if camera.age(shot.light) > 0 {
+      camera.history(shot.light).last_total == previous_total(shot, past[..number])
     }
 
     invariant every i, seen in shot.seen() {
@@ -620,8 +627,8 @@ pub fn a_still_visitor_is_kept(
 
 pub data Aftermath { was_retrying: ProofOnly<Bool>, is_kept: Bool }
 
-// If enough of a frame stands out, it's kept, and so are the next ones. If it's the first frame of
-// a spell of learning, it counts as one of them. If the last spell was cut short and this one isn't
+// If enough of a frame stands out, it's kept, and so are the next ones. If it's the first frame
+// since a wipe, it counts as one of them. If the last spell was cut short and this one isn't
 // over, the frame's mean also has to be more than 8 levels from that of the frame before.
 pub fn a_clear_change_is_learned(
   width: Int,
@@ -641,7 +648,7 @@ pub fn a_clear_change_is_learned(
 
   var camera = Camera.new(width, height, settings)
   lead_up_to(edit camera, past, change)
-  spec was_retrying = camera.is_retrying(change.light)
+  spec was_retrying = camera.history(change.light).is_retrying
   spec age = camera.age(change.light)
   prove camera.learning_frames() == settings.learning_frames
   verdict = show(edit camera, change)

@@ -5,8 +5,11 @@ pub module
 
 import ./model/background { Background, Stage, StillFrames }
 import ./model/darkness
-import ./model/exposure { Exposure, Limit, corrected_frame, normal, plain_exposure, plain_points }
+import ./model/exposure {
+  Exposure, Limit, corrected_frame, normal, plain_exposure, plain_points, total,
+}
 import ./model/group
+import ./model/lighting { Change, History, Lull }
 import ./model/mask
 import ./model/pixel { Pixel }
 
@@ -86,7 +89,8 @@ pub Reason is Shown {
 }
 
 // `exposure` is the percentage that the frame was corrected for, which is above 100 if it was
-// brighter than the first frame of its spell of learning. It never goes beyond `exposure_limit`.
+// brighter than the first frame that its background was learned from. It never goes beyond
+// `exposure_limit`.
 pub data Verdict { reason: Reason, mask: Mask, exposure: Int }
 
 pub fn Verdict.should_keep(self) -> Bool { @reason is not :background | :black }
@@ -128,8 +132,8 @@ pub fn Camera.new(width: Int, height: Int, settings: Settings = Settings {}) -> 
       and result.visitor_side == (settings.visitor_side else min(width, height).ceil_div(32))
       and result.age(:daylight) == 0
       and result.age(:infrared) == 0
-      and not result.is_retrying(:daylight)
-      and not result.is_retrying(:infrared)
+      and result.history(:daylight) == History {}
+      and result.history(:infrared) == History {}
   }
 
   pixels = width.checked_mul(height) else fail :bad_size
@@ -196,7 +200,7 @@ pub fn Camera.observe(edit self, frame: [u8], light: Light) -> Verdict fails Wro
       }
   }
 
-  // The exposure is measured against the first frame of the spell.
+  // The exposure is measured against the first frame since the last wipe.
   claim if succeeds and not is_black {
     result.exposure
       == if before.age == 0 or @exposure_limit() == 100 {
@@ -223,38 +227,45 @@ pub fn Camera.observe(edit self, frame: [u8], light: Light) -> Verdict fails Wro
       and before.finds(corrected_frame(frame, result.exposure), result.mask)
   }
 
-  claim if succeeds and not is_black and result.reason is not :lighting_change {
+  claim if succeeds and not is_black and @age(light) > 0 {
     every i, seen in corrected_frame(frame, result.exposure) {
       @plain(light, i) == pixel.learn(before.plain(i), seen, before.pace())
     }
   }
 
-  // A lighting change is noticed, and wipes what was learned. If that cuts learning short, the
-  // retry is only cut short in turn by a frame that's brighter or darker as a whole.
+  // A lighting change is noticed. If it cuts learning short, the retry is only cut short in turn by
+  // a frame that's brighter or darker as a whole. It wipes what was learned, unless it's a gust.
   claim if succeeds and not is_black {
     changed = result.mask.count_between(0, frame.size)
-    shift = (corrected_frame(frame, result.exposure).sum() - before.last_total).abs()
-    (result.reason is :lighting_change)
-      == (before.age > 0
-        and changed * 100 >= frame.size * @lighting_change_percent
-        and (not before.is_retrying or shift > 8 * changed))
+    sum = corrected_frame(frame, result.exposure).sum()
+    is_even = (sum - before.history.last_total).abs() <= 8 * changed
+    is_change = before.age > 0
+      and changed * 100 >= frame.size * @lighting_change_percent
+      and not (before.history.is_retrying and is_even)
+    is_gust = is_even
+      and before.history.lull is some(lull)
+      and sum - lull.dimmest <= 8 * changed
+      and lull.brightest - sum <= 8 * changed
+    (result.reason is :lighting_change) == is_change
+      and @age(light) == (if is_change and not is_gust { 0 } else { before.age + 1 })
+      and (if @age(light) > 0 { @history(light).last_total == sum })
+      and @history(light).lull
+        == if not is_change {
+          before.history.after(sum).lull
+        } else if is_even {
+          Lull { frames: 0, dimmest: sum, brightest: sum }
+        } else {
+          none
+        }
   }
 
   claim if succeeds and not is_black {
-    @is_retrying(light)
+    @history(light).is_retrying
       == if result.reason is :lighting_change {
         before.frames_to_learn() > 0
       } else {
-        before.is_retrying and @frames_to_learn(light) > 0
+        before.history.is_retrying and @frames_to_learn(light) > 0
       }
-  }
-
-  claim if succeeds and not is_black and @is_retrying(light) and @age(light) > 0 {
-    @last_total(light) == corrected_frame(frame, result.exposure).sum()
-  }
-
-  claim if succeeds and not is_black {
-    @age(light) == if result.reason is :lighting_change { 0 } else { before.age + 1 }
   }
 
   // A frame that isn't black is only thrown away if no patch or group has a visitor's worth of
@@ -289,19 +300,27 @@ pub fn Camera.observe(edit self, frame: [u8], light: Light) -> Verdict fails Wro
   }
 
   exposure = @background(light).exposure_of(frame, @width, @height)
-  retry_shift = @background(light).retry_shift(frame, exposure)
-  if @obvious_lighting_change(frame, light, exposure, retry_shift) is some(changed) {
-    @background(light).forget(stage)
+  if @obvious_wipe(frame, light, exposure) is some((changed, change)) {
+    @background(light).start_again(stage, change)
     return Verdict { reason: :lighting_change, mask: changed, exposure }
   }
 
+  history = @background(light).history
   unusual = @background(light).learn(frame, @width, @height, exposure)
-  reason = @judge(unusual, stage, retry_shift)
 
-  // Values from the old lighting could hide a visitor, as a shadow's would a dark bird in the sun.
-  if reason is :lighting_change { @background(light).forget(stage) }
+  // A blank background finds every pixel unusual, which says nothing about the lighting.
+  if stage is not :blank
+      and @lighting_change(unusual, @background(light).history.last_total, history)
+        is some(change) {
+    @background(light).start_again(stage, change)
+    return Verdict { reason: :lighting_change, mask: unusual, exposure }
+  }
 
-  Verdict { reason, mask: unusual, exposure }
+  Verdict {
+    reason: if stage is :settled { @judge(unusual) } else { :learning },
+    mask: unusual,
+    exposure,
+  }
 }
 
 pub fn Camera.learning_frames(self) -> Int { @daylight.learning_frames }
@@ -324,12 +343,15 @@ internal fn Camera.is_black(self, frame: [u8]) -> Bool {
   @skip_black_frames and darkness.is_black(frame)
 }
 
+// Whether nothing has been learned in this light, since the start or the last wipe.
+internal fn Camera.is_blank(self, light: Light) -> Bool { @background(light).stage() is :blank }
+
 // What the plain version has learned of a pixel, from the frames in this light.
 internal spec fn Camera.plain(self, light: Light, index: Int) -> Pixel {
   @background(light).plain(index)
 }
 
-// How many frames in this light have been learned, since the start or the last lighting change.
+// How many frames in this light have been learned, since the start or the last wipe.
 internal spec fn Camera.age(self, light: Light) -> Int { @background(light).age }
 
 internal spec fn Camera.still_frames(self) -> Int { @daylight.still_frames }
@@ -338,9 +360,7 @@ internal spec fn Camera.exposure_limit(self) -> Int { @daylight.exposure_limit }
 
 internal spec fn Camera.reference(self, light: Light) -> List<u8> { @background(light).reference }
 
-internal spec fn Camera.is_retrying(self, light: Light) -> Bool { @background(light).is_retrying }
-
-internal spec fn Camera.last_total(self, light: Light) -> Int { @background(light).last_total }
+internal spec fn Camera.history(self, light: Light) -> History { @background(light).history }
 
 fn Camera.background(self, light: Light) -> edit Background {
   match light {
@@ -350,28 +370,24 @@ fn Camera.background(self, light: Light) -> edit Background {
 }
 
 // Learning a lighting change would give every pixel another value, only for all of them to be
-// forgotten. So to save that memory, a frame that looks like one is first just compared, and its
-// mask is returned if it is. A wrong guess only costs time or memory, since `judge` checks again.
-fn Camera.obvious_lighting_change(
-  self,
-  frame: [u8],
-  light: Light,
-  exposure: Exposure,
-  retry_shift: Int?,
-) -> Mask? {
+// wiped. So to save that memory, a frame that looks like one is first just compared, and its mask
+// is returned if it does wipe them. A wrong guess only costs time or memory, since `observe` checks
+// again.
+fn Camera.obvious_wipe(self, frame: [u8], light: Light, exposure: Exposure) -> (Mask, Change)? {
   guess = try @background(light).guess_percent_unusual(frame, exposure)
   if guess < (@lighting_change_percent + 100) / 2 { return none }
 
   unusual = @background(light).compare(frame, @width, @height, exposure)
-  if @is_lighting_change(unusual, retry_shift) { unusual } else { none }
+  change = try @lighting_change(unusual, total(frame, exposure), @background(light).history)
+  if change is :gust(_) { none } else { (unusual, change) }
 }
 
-fn Camera.judge(self, unusual: Mask, stage: Stage, retry_shift: Int?) -> Reason {
-  // A blank background finds every pixel unusual, which says nothing about the lighting.
-  if stage is :blank { return :learning }
-  if @is_lighting_change(unusual, retry_shift) { return :lighting_change }
-  if stage is :learning { return :learning }
+fn Camera.lighting_change(self, unusual: Mask, frame_total: Int, history: History) -> Change? {
+  if unusual.count() * 100 < @width * @height * @lighting_change_percent { return none }
+  history.change(frame_total, unusual.count())
+}
 
+fn Camera.judge(self, unusual: Mask) -> Reason {
   // Noise and the tips of fronds are scattered, but a visitor's pixels are close together.
   visitor_pixels = @visitor_side * @visitor_side
   if mask.patch_limit(unusual, @visitor_side) >= visitor_pixels {
@@ -381,13 +397,4 @@ fn Camera.judge(self, unusual: Mask, stage: Stage, retry_shift: Int?) -> Reason 
 
   // A thin visitor is spread over many patches, but it's all in one piece.
   if group.largest(unusual, @visitor_side) is some(patch) { :visitor(patch) } else { :background }
-}
-
-fn Camera.is_lighting_change(self, unusual: Mask, retry_shift: Int?) -> Bool {
-  // Until they've been learned, ferns or noise can make most of a frame unusual, and starting again
-  // each time would never learn them. But they darken as much as they brighten, so a retry carries
-  // on unless the unusual pixels moved the same way.
-  if retry_shift is some(shift) and shift <= unusual.count() * pixel.min_spread { return false }
-
-  unusual.count() * 100 >= @width * @height * @lighting_change_percent
 }

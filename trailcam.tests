@@ -202,7 +202,7 @@ test "a frame that's large enough to be sampled is judged by all of its pixels" 
   verdict = camera.observe(frame, :daylight)
   expect verdict.mask.to_bytes() == frame.map(seen => if seen == 200 { u8(255) } else { u8(0) })
   if percent == 50 {
-    camera.infrared.forget(:learning)
+    camera.infrared.start_again(:learning, :uneven)
     expect verdict.reason == :lighting_change and camera.daylight == camera.infrared
   } else {
     expect verdict.reason == :learning

@@ -1,5 +1,7 @@
 // What a camera normally sees in one kind of light, and how quickly it's learned.
 
+part proofs/background
+
 import parallel
 import ./band { Band }
 import ./block { Step, lanes }
@@ -7,6 +9,7 @@ import ./exposure {
   Exposure, Limit, correct_all, corrected, corrected_frame, measure, normal, plain_exposure,
   plain_points, points_of, total,
 }
+import ./lighting { Change, History }
 import ./mask { Mask, Strip }
 import ./pixel { Pace, Pixel }
 
@@ -25,27 +28,27 @@ pub type FrameCount = Int where it >= 1
 pub type StillFrames = Int where it is 16 | 32 | 64
 pub type Stage = blank | learning | settled
 
-// `age` counts the frames since learning last began. The bands are made by the first of them, so a
-// camera that only works at night needs no memory for the day.
+// `age` counts the frames since the start or the last wipe. The bands are made by the first of
+// them, so a camera that only works at night needs no memory for the day.
 pub type Background {
   pub readonly learning_frames: FrameCount,
   pub readonly still_frames: StillFrames,
   pub readonly exposure_limit: Limit,
   pub readonly age: Size = 0,
+
+  // The age at which the latest spell of learning began, which is 0 unless a gust began it.
+  pub readonly spell_start: Size = 0,
   steady_weight: u8 = 0,
   bands: List<Band> = [],
 
   // A second copy of 64 scattered pixels, if there's more than one band.
   sample: Band? = none,
 
-  // What the points showed in the first frame of this spell, unless the limit corrects nothing.
+  // What the points showed in the first of those frames, unless the limit corrects nothing.
   pub readonly reference: List<u8> = [],
-
-  // Whether it's learning again because the last spell of learning was cut short. If so,
-  // `last_total` is the sum of the latest frame's corrected pixels.
-  pub readonly is_retrying: Bool = false,
-  pub readonly last_total: Int = 0,
+  pub readonly history: History = History {},
 }
+  claim @spell_start <= @age
   claim every each in @bands { each.steady_weight == @steady_weight }
   claim if @sample is some(sample) { sample.steady_weight == @steady_weight }
   claim if @age > 0 {
@@ -66,7 +69,7 @@ spec fn plain_in(bands: [Band], index: Int) -> Pixel {
 // Whether a mask has just the pixels that the plain version finds unusual.
 pub spec fn Background.finds(self, frame: [u8], unusual: Mask) -> Bool {
   every i, seen in frame {
-    unusual.has(i) == pixel.is_unusual(@plain(i), seen, @age < @learning_frames)
+    unusual.has(i) == pixel.is_unusual(@plain(i), seen, @frames_to_learn() > 0)
   }
 }
 
@@ -78,10 +81,10 @@ pub fn Background.new(
   Background { learning_frames, still_frames, exposure_limit }
 }
 
-pub fn Background.frames_to_learn(self) -> Int { max(@learning_frames - @age, 0) }
+pub fn Background.frames_to_learn(self) -> Int { max(@learning_frames - (@age - @spell_start), 0) }
 
 pub fn Background.stage(self) -> Stage {
-  if @age == 0 { :blank } else if @age < @learning_frames { :learning } else { :settled }
+  if @age == 0 { :blank } else if @frames_to_learn() > 0 { :learning } else { :settled }
 }
 
 pub fn Background.exposure_of(self, frame: [u8], width: Size, height: Size) -> Exposure {
@@ -116,31 +119,30 @@ pub fn Background.learn(
   }
 
   claim @age == old @age + 1,
+    @spell_start == old @spell_start,
     @learning_frames == old @learning_frames,
     @still_frames == old @still_frames,
     @exposure_limit == old @exposure_limit
-  claim @is_retrying == (old @is_retrying and @age < @learning_frames)
-  claim if @is_retrying { @last_total == shown.sum() }
+  claim @history == History {
+    ..(old @history).after(shown.sum()),
+    is_retrying: old @history.is_retrying and @frames_to_learn() > 0,
+  }
+
   claim if @exposure_limit > 100 {
     @reference == if old @age == 0 { plain_points(frame, width, height) } else { old @reference }
   }
 
   if @age == 0 and @exposure_limit > normal { @reference = points_of(frame, width, height) }
-  strips = if @age == 0 {
+  (strips, frame_total) = if @age == 0 {
     @learn_first(frame, @pace().gain)
   } else {
     @learn_next(frame, exposure, @step())
   }
 
   @age += 1
-  if @age >= @learning_frames { @is_retrying = false }
-  if @is_retrying { @last_total = total(frame, exposure) }
+  @history = @history.after(frame_total)
+  if @frames_to_learn() == 0 { @history.is_retrying = false }
   mask.from_strips(width, height, strips)
-}
-
-// During a retry, how far the sum of a frame's corrected pixels is from that of the frame before.
-pub fn Background.retry_shift(self, frame: [u8], exposure: Exposure) -> Int? {
-  if @is_retrying { (total(frame, exposure) - @last_total).abs() } else { none }
 }
 
 // Returns the mask that `learn` would, but stores nothing.
@@ -205,12 +207,13 @@ fn sample_of(frame: [u8], exposure: Exposure) -> List<u8> {
   List.filled_by(lanes, lane => corrected(frame[lane * stride % frame.size], exposure))
 }
 
-fn Background.learn_first(edit self, frame: [u8], weight: u8) -> List<Strip> {
+// This and `learn_next` return the strips of the frame's mask, and its total.
+fn Background.learn_first(edit self, frame: [u8], weight: u8) -> (List<Strip>, Int) {
   proved require @age == 0
   claim every i, seen in frame { plain_in(@bands, i) == pixel.first_seen(seen, weight) }
-  claim mask.strips_fit(result, frame.size)
-  claim every i in 0..result.size * band.max_pixels {
-    mask.strips_have(result, i) == (i < frame.size)
+  claim mask.strips_fit(result.0, frame.size), result.1 == frame.sum()
+  claim every i in 0..result.0.size * band.max_pixels {
+    mask.strips_have(result.0, i) == (i < frame.size)
   }
 
   count = frame.size.ceil_div(band.max_pixels)
@@ -224,10 +227,17 @@ fn Background.learn_first(edit self, frame: [u8], weight: u8) -> List<Strip> {
 
   @sample = if count > 1 { Band.new(sample_of(frame, normal), weight) } else { none }
   @steady_weight = weight
-  List.filled_by(count, number => Strip.full(frame.chunk_up_to(number, band.max_pixels).size))
+  strips =
+    List.filled_by(count, number => Strip.full(frame.chunk_up_to(number, band.max_pixels).size))
+  (strips, total(frame, normal))
 }
 
-fn Background.learn_next(edit self, frame: [u8], exposure: Exposure, step: Step) -> List<Strip> {
+fn Background.learn_next(
+  edit self,
+  frame: [u8],
+  exposure: Exposure,
+  step: Step,
+) -> (List<Strip>, Int) {
   spec shown = corrected_frame(frame, exposure)
 
   require @bands.size == frame.size.ceil_div(band.max_pixels)
@@ -236,44 +246,56 @@ fn Background.learn_next(edit self, frame: [u8], exposure: Exposure, step: Step)
     plain_in(@bands, i) == pixel.learn(plain_in(old @bands, i), seen, step.pace)
   }
 
-  claim mask.strips_fit(result, frame.size)
-  claim every i in 0..result.size * band.max_pixels {
-    mask.strips_have(result, i)
+  claim mask.strips_fit(result.0, frame.size), result.1 == shown.sum()
+  claim every i in 0..result.0.size * band.max_pixels {
+    mask.strips_have(result.0, i)
       == (i < frame.size and pixel.is_unusual(plain_in(old @bands, i), shown[i], step.is_learning))
   }
 
   if edit @sample is some(sample) { _ = sample.learn(sample_of(frame, exposure), step) }
 
-  var strips = List.filled(@bands.size, Strip.new(0, []))
+  var strips = List.filled(@bands.size, Strip.new(0, [])), totals = List.filled(@bands.size, 0)
   edit bands = @bands[..]
   parallel.each_index(bands.size, number => {
-    strips[number] =
+    (strips[number], totals[number]) =
       learn_band(edit bands[number], frame.chunk_up_to(number, band.max_pixels), exposure, step)
   })
 
+  prove every number, each in totals { each == part_of(shown, number).sum() } by {
+    prove part_of(shown, number)
+      == corrected_frame(frame.chunk_up_to(number, band.max_pixels), exposure)
+  }
+
+  proof adding_up_bands(shown, totals)
   @steady_weight = step.next_steady_weight()
-  strips
+  (strips, totals.sum())
 }
 
-fn learn_band(edit each: Band, pixels: [u8], exposure: Exposure, step: Step) -> Strip {
+// The pixels are added up here, while they're still in the cache.
+fn learn_band(edit each: Band, pixels: [u8], exposure: Exposure, step: Step) -> (Strip, Int) {
   spec shown = corrected_frame(pixels, exposure)
 
   require pixels.size.ceil_div(lanes) == each.blocks()
   proved require step.steady_weight == each.steady_weight, step.is_steady_usual()
-  claim (old each).finds(shown, step, result), each.follows(old each, shown, step)
+  claim (old each).finds(shown, step, result.0), each.follows(old each, shown, step)
+  claim result.1 == shown.sum()
 
-  if exposure == normal { return each.learn(pixels, step) }
-  each.learn(correct_all(pixels, exposure), step)
+  if exposure == normal { return (each.learn(pixels, step), total(pixels, normal)) }
+  seen = correct_all(pixels, exposure)
+  (each.learn(seen, step), total(seen, normal))
 }
 
-// Starts learning again, after a lighting change that came at this stage.
-pub fn Background.forget(edit self, stage: Stage) {
-  self = Background {
-    learning_frames: @learning_frames,
-    still_frames: @still_frames,
-    exposure_limit: @exposure_limit,
-    is_retrying: stage is :learning,
+// Starts another spell of learning, after a lighting change that came at this stage.
+pub fn Background.start_again(edit self, stage: Stage, change: Change) {
+  // Values from the old lighting could hide a visitor, as a shadow's would a dark bird in the sun.
+  // But a thicket has to keep its calm values through a gust, or it would never have both.
+  if change is not :gust(_) {
+    self = Background.new(@learning_frames, @still_frames, @exposure_limit)
   }
+
+  @spell_start = @age
+  @history.is_retrying = stage is :learning
+  @history.lull = if change is :even(lull) | :gust(lull) { lull } else { none }
 }
 
 // None until a frame has been learned.

@@ -48,7 +48,7 @@ test "a slow dawn is followed" {
 
 test "forgetting is the same as starting again" {
   var background = settled_on(50)
-  background.forget(:settled)
+  background.start_again(:settled, :uneven)
   expect background == Background.new(32, 16)
   expect background.pixel(0) is none
 }

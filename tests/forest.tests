@@ -59,6 +59,23 @@ test "ferns that fill the view are learned too" {
   expect camera.observe(thicket.frame, :daylight).reason is :visitor(_)
 }
 
+test "so are ferns that fill the view, and only move in gusts" {
+  var thicket = Card.new(Site { width, height, fern_reach: 100.0, fern_contrast: 25.0 })
+  poses = List.filled_by(6, _ => {
+    thicket.advance()
+    copy thicket.frame
+  })
+
+  var camera = Camera.new(width, height, Settings { visitor_side: 8 }), kept = 0
+  for number in 0..1000 {
+    pose = if number % 20 < 10 { 0 } else { 1 + number % 5 }
+    verdict = camera.observe(poses[pose], :daylight)
+    if number >= 500 { kept += Int(verdict.should_keep()) }
+  }
+
+  expect kept == 0
+}
+
 test "a kiwi that set off the camera's first burst is kept when it comes back" {
   (empty, kiwi) = (Scene { light: :infrared }, Scene { light: :infrared, kiwi_at: 0.5 })
   var camera = Camera.new(width, height, Settings { visitor_side: 4 })

@@ -1,6 +1,6 @@
 // A thicket that fills the view, and that the wind only moves now and then.
 
-import trailcam { Reason }
+import trailcam { Camera, Reason, Settings }
 import ./frames { camera_after, flat, height, kept_of, painted, spot, width }
 
 // Upright stripes, 4 pixels wide.
@@ -38,4 +38,65 @@ test "a lone change wipes the background, since the camera may have been knocked
 
   verdict = camera.observe(painted(gust, (20, 20, 4, 4), 160), :infrared)
   expect verdict.reason is :visitor(_) and verdict.mask.count() == 16
+}
+
+fn was_wiped(camera: Camera) -> Bool { camera.typical_values(:infrared, 0, 0) == [] }
+
+// A camera that has been wiped by one even change, and has learned the gust since.
+fn knocked_camera() -> Camera {
+  var camera = camera_after(calm)
+  _ = kept_of(edit camera, gust, 40)
+  camera
+}
+
+test "a second change is a gust if it's within 256 frames, and is kept with the next 32 anyway" {
+  var camera = camera_after(calm)
+
+  // Calm isn't background yet, so its next frame is a gust too, except in a retry or after a wipe.
+  (apart, kept) = each((2, 32), (40, 33), (256, 33), (257, 32))
+  _ = kept_of(edit camera, gust, apart)
+  expect camera.observe(calm, :infrared).reason == :lighting_change
+  expect was_wiped(camera) == (apart > 256)
+  expect kept_of(edit camera, calm, 40) == kept
+}
+
+test "a change isn't a gust unless the last one was even, and in the same light" {
+  var camera = camera_after(flat(50))
+  for frame in [gust, calm, calm] { _ = camera.observe(frame, :daylight) }
+  _ = kept_of(edit camera, calm, 40)
+  expect camera.observe(gust, :infrared).reason == :lighting_change and was_wiped(camera)
+}
+
+test "light that changes over the whole frame wipes the background, at once or in a fade" {
+  var camera = knocked_camera()
+  step = each(-60, -9, -8, -4, 4, 8, 9, 60)
+  for shift in 1..=60 / step.abs() {
+    frame = gust.map(seen => u8(seen + shift * step))
+    if camera.observe(frame, :infrared).reason == :lighting_change { break }
+  }
+
+  expect was_wiped(camera)
+}
+
+test "so does light that drifts up, and drops back to where it was" {
+  var camera = knocked_camera()
+  for shift in 0..30 {
+    expect kept_of(edit camera, gust.map(seen => u8(seen + shift)), 2) == 0
+  }
+
+  expect camera.observe(gust, :infrared).reason == :lighting_change and was_wiped(camera)
+}
+
+test "a gust is learned in a frame that's large enough to be sampled" {
+  var camera = Camera.new(320, 220, Settings { learning_frames: 8 })
+  poses = [calm, gust].map(pose => List.filled_by(320 * 220, i => pose[i % 8]))
+  for pose in [0, 1, 0] { _ = kept_of(edit camera, poses[pose], 10) }
+  for pose in poses { expect kept_of(edit camera, pose, 1) == 0 }
+}
+
+// The rest are limits that README.md gives.
+test "a camera that's knocked twice keeps the view in between, which can hide a visitor" {
+  var camera = knocked_camera()
+  _ = kept_of(edit camera, calm, 40)
+  expect camera.observe(painted(calm, (20, 20, 4, 4), 100), :infrared).reason == :background
 }

@@ -105,6 +105,30 @@ test "they still match when the flash fails, and so does a card without those fr
   expect cameras.check_values() succeeds
 }
 
+// Every pose is about as bright, and the light sometimes jumps or fades. Some lulls are just either
+// side of the longest.
+test "they still match in gusts" (percent: Percent, seed: u32) {
+  var rng = random.new(seed)
+  var cameras = Comparison.new(4, 3, Settings {
+    learning_frames: rng.between(1, 10),
+    visitor_side: 2,
+    lighting_change_percent: percent,
+    exposure_limit: [100, 200][rng.below(2)],
+  })
+
+  var pose = List.filled_by(12, _ => 40 * rng.between(1, 4)), shift = 0
+  for _ in 0..12 {
+    rng.shuffle(edit pose)
+    fade = if rng.chance(0.3) { rng.between(-10, 10) } else { 0 }
+    for _ in 0..if rng.chance(0.1) { rng.between(255, 258) } else { rng.between(1, 15) } {
+      shift = (shift + fade).clamp(-40, 40)
+      expect cameras.observe(pose.map(seen => u8(seen + shift)), :daylight) succeeds
+    }
+
+    expect cameras.check_values() succeeds
+  }
+}
+
 type Length = Int where 1 <= it <= 150
 
 // The lines are about as long as a visitor, so they often tie, fall just short or need each other.

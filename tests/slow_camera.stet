@@ -12,16 +12,21 @@ type SlowModel {
   height: Int,
   settings: Settings,
   age: Int = 0,
+  frames_in_spell: Int = 0,
   pixels: List<Pixel> = [],
   was_cut_short: Bool = false,
   first_frame: List<u8> = [],
   last_frame: List<u8> = [],
+
+  // The sum of each frame from the last lighting change on, and whether that change was even.
+  sums: List<Int> = [],
+  was_even: Bool = false,
 }
 
 // Returns the frame's exposure, its reason and its mask.
 fn SlowModel.observe(edit self, frame: [u8]) -> (Int, Reason, List<Bool>) {
   if @settings.skip_black_frames and frame.all(seen => seen < 16) {
-    is_learning = @age < @settings.learning_frames
+    is_learning = @frames_in_spell < @settings.learning_frames
     return (100, if is_learning { :learning } else { :black }, List.filled(frame.size, false))
   }
 
@@ -56,7 +61,7 @@ fn percentage(amount: Int, whole: Int) -> Int {
 
 fn SlowModel.judge(edit self, frame: [u8]) -> (Reason, List<Bool>) {
   if @age == 0 { @pixels = List.filled(frame.size, [TypicalValue {}; 4]) }
-  is_learning = @age < @settings.learning_frames
+  is_learning = @frames_in_spell < @settings.learning_frames
   first_gain: u8 = if @settings.learning_frames < 8 { 140 } else { 32 }
   settled_gain = u8(128 / @settings.still_frames)
   gain: u8 = if @age == 0 { first_gain } else if is_learning { 32 } else { settled_gain }
@@ -71,15 +76,19 @@ fn SlowModel.judge(edit self, frame: [u8]) -> (Reason, List<Bool>) {
   @last_frame = copy frame
 
   changed = mask.count(bit => bit)
-  is_wind = is_learning and @was_cut_short and shift.abs() <= 8 * changed
+  (sum, is_even) = (frame.sum(seen => Int(seen)), shift.abs() <= 8 * changed)
+  is_wind = is_learning and @was_cut_short and is_even
   if @age > 0 and changed * 100 / frame.size >= @settings.lighting_change_percent and not is_wind {
-    @was_cut_short = is_learning
-    @age = 0
-    @pixels = []
+    is_gust =
+      @was_even and @sums.size <= 256 and @sums.all(each => (each - sum).abs() <= 8 * changed)
+    (@sums, @was_even, @was_cut_short, @frames_in_spell) = ([sum], is_even, is_learning, 0)
+    @age = if is_gust { @age + 1 } else { 0 }
     return (:lighting_change, mask)
   }
 
   @age += 1
+  @frames_in_spell += 1
+  @sums.push(sum)
   if is_learning { return (:learning, mask) }
   (if @visitor(mask) is some(patch) { :visitor(patch) } else { :background }, mask)
 }
