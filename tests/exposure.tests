@@ -1,7 +1,7 @@
 // Frames whose exposure varies, through the public interface.
 
 import trailcam { Camera, Patch, Reason, Settings, SetupError, TypicalValue, Verdict }
-import ./frames { camera_after, height, painted, width }
+import ./frames { camera_after, flat, height, kept_of, painted, width }
 
 // A frame with one brightness in its left half, and another in its right.
 fn halves(left: u8, right: u8) -> List<u8> {
@@ -123,6 +123,22 @@ test "a retry carries on through a change that leaves the corrected frame as bri
   // At an exposure of 125, the right edge has darkened as much as the left has brightened.
   frame = painted(painted(halves(100, 200), (0, 0, 20, height), 150), (44, 0, 20, height), 150)
   expect show(edit camera, frame) == (125, :learning, 1920)
+}
+
+test "an exposure that a large animal left stuck is freed, and a stoat is kept" {
+  var camera = trained_on(flat(100))
+  _ = kept_of(edit camera, painted(flat(100), (0, 0, 40, 48), 45), 3)
+  for number in 1..=1000 {
+    (exposure, reason, _) = show(edit camera, flat(100))
+    expect exposure == if number <= 64 { 200 } else { 100 }
+    expect (reason == :lighting_change) == (number == 64)
+    if number > 64 {
+      expect reason == if number <= 96 { :learning } else { :background }
+    }
+  }
+
+  expect camera.observe(painted(flat(100), (48, 20, 10, 10), 83), :infrared).reason
+    is :visitor(Patch { x: 48, y: 20, width: 8, height: 8, .. })
 }
 
 // The rest are limits that README.md gives.
