@@ -192,6 +192,29 @@ pub fn exposures_follow_the_first_frame(
   proof_only(is_right)
 }
 
+// Whatever became a light's reference, its exposure is never above 150 or below 67 for more than 64
+// frames running. Black frames, refused ones and the other light's don't break a run.
+pub fn no_exposure_stays_stuck(
+  width: Int,
+  height: Int,
+  settings: Settings,
+  shots: [Shot],
+  light: Light,
+) -> Bool {
+  claim if succeeds { result }
+
+  var camera = Camera.new(width, height, settings), running = 0
+  for shot in shots {
+    verdict = camera.observe(shot.frame, shot.light) catch _ { continue }
+    if shot.light == light and not camera.is_black(shot.frame) {
+      running = if verdict.exposure > 150 or verdict.exposure < 67 { running + 1 } else { 0 }
+      if running > 64 { return false }
+    }
+  }
+
+  true
+}
+
 // A visitor that covers fewer than half of the points that count can't pull the median outside the
 // range of the others' ratios, whatever it shows.
 pub proof fn a_visitor_cannot_pull_the_median(
