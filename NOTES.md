@@ -15,10 +15,11 @@ They hold at every `exposure_limit`, of the corrected brightnesses. A black fram
 7. A frame that's refused changes nothing.
 8. A frame with `visitor_side` squared unusual pixels in one group is never thrown away, whatever the group's shape or place.
 9. After learning, and barring a lighting change, a visitor that stands out from all that a spot has shown is kept for `still_frames` frames, however still it keeps.
-10. Every reason, mask and stored value is exactly what a camera that corrects nothing would give for the corrected frames. The default `exposure_limit`, 100, corrects nothing.
+10. Every reason, mask and stored value is exactly what a camera that corrects nothing would give for the corrected frames, except for the wipe that rule 14 needs. The default `exposure_limit`, 100, corrects nothing.
 11. A visitor that covers fewer than half of the points that count can't pull the median outside the range of the other points' ratios, however dark or bright it is.
 12. With `skip_black_frames` off, which is the default, no frame counts as black, however dark it is.
 13. With it on, the frames that aren't black get exactly the verdicts, and leave exactly the stored values, that they would if the black ones had never been on the card.
+14. No light's exposure is above 150 or below 67 for more than 64 frames running.
 
 ## Other rules
 - A lighting change starts another spell of learning in that light, even partway through one. Unless it's a gust, it also wipes what was learned. An animal that fills the view counts as one, unless correction makes it look like the background, and so does a frond that swings across the lens.
@@ -35,4 +36,5 @@ They hold at every `exposure_limit`, of the corrected brightnesses. A black fram
 - A light's reference is what the points showed in its first frame, or in the first since it was last wiped. That's the next frame in that light, and not the one that was reported.
 - A point counts if it's from 16 to 254 in both the reference and the frame. Its ratio is 100 × frame / reference, rounded to the nearest whole number, with halves going up.
 - A frame's exposure is the median of those ratios, or the lower of the middle two, held between 10,000 / `exposure_limit`, rounded up, and `exposure_limit`. It's 100 if fewer than 128 points count, and for the reference's own frame.
+- When a light's exposure has been above 150 or below 67 in 64 frames running, the 64th is a lighting change and wipes the background, even during learning or a retry. Its mask and exposure are as usual, and it never counts as even. Black frames, refused ones and the other light's neither count nor break the run.
 - A corrected brightness is 100 × brightness / exposure, rounded as a ratio is, and at most 255. A brightness of 255 stays 255. Frames are corrected during learning too, and a retry compares the sums of corrected frames.

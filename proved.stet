@@ -205,6 +205,9 @@ pub fn no_exposure_stays_stuck(
 
   var camera = Camera.new(width, height, settings), running = 0
   for shot in shots {
+    invariant (running < 64 and camera.extreme_frames(light) == running)
+      or (camera.age(light) == 0 and camera.extreme_frames(light) == 0 and running <= 64)
+
     verdict = camera.observe(shot.frame, shot.light) catch _ { continue }
     if shot.light == light and not camera.is_black(shot.frame) {
       running = if verdict.exposure > 150 or verdict.exposure < 67 { running + 1 } else { 0 }

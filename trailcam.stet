@@ -132,6 +132,8 @@ pub fn Camera.new(width: Int, height: Int, settings: Settings = Settings {}) -> 
       and result.visitor_side == (settings.visitor_side else min(width, height).ceil_div(32))
       and result.age(:daylight) == 0
       and result.age(:infrared) == 0
+      and result.extreme_frames(:daylight) == 0
+      and result.extreme_frames(:infrared) == 0
       and result.history(:daylight) == History {}
       and result.history(:infrared) == History {}
   }
@@ -235,19 +237,23 @@ pub fn Camera.observe(edit self, frame: [u8], light: Light) -> Verdict fails Wro
 
   // A lighting change is noticed. If it cuts learning short, the retry is only cut short in turn by
   // a frame that's brighter or darker as a whole. It wipes what was learned, unless it's a gust.
+  // The 64th frame running with an exposure above 150 or below 67 is always one, and is uneven.
   claim if succeeds and not is_black {
     changed = result.mask.count_between(0, frame.size)
     sum = corrected_frame(frame, result.exposure).sum()
-    is_even = (sum - before.history.last_total).abs() <= 8 * changed
-    is_change = before.age > 0
-      and changed * 100 >= frame.size * @lighting_change_percent
-      and not (before.history.is_retrying and is_even)
+    running = if 67 <= result.exposure <= 150 { 0 } else { before.extreme_frames + 1 }
+    is_even = running < 64 and (sum - before.history.last_total).abs() <= 8 * changed
+    is_change = running >= 64
+      or (before.age > 0
+        and changed * 100 >= frame.size * @lighting_change_percent
+        and not (before.history.is_retrying and is_even))
     is_gust = is_even
       and before.history.lull is some(lull)
       and sum - lull.dimmest <= 8 * changed
       and lull.brightest - sum <= 8 * changed
     (result.reason is :lighting_change) == is_change
       and @age(light) == (if is_change and not is_gust { 0 } else { before.age + 1 })
+      and @extreme_frames(light) == (if @age(light) > 0 { running } else { 0 })
       and (if @age(light) > 0 { @history(light).last_total == sum })
       and @history(light).lull
         == if not is_change {
@@ -300,6 +306,15 @@ pub fn Camera.observe(edit self, frame: [u8], light: Light) -> Verdict fails Wro
   }
 
   exposure = @background(light).exposure_of(frame, @width, @height)
+
+  // The reference may have had a large animal in it. Nothing else would ever replace it, since the
+  // corrected frames all look like the background.
+  if @background(light).is_stuck_at(exposure) {
+    unusual = @background(light).compare(frame, @width, @height, exposure)
+    @background(light).start_again(stage, :uneven)
+    return Verdict { reason: :lighting_change, mask: unusual, exposure }
+  }
+
   if @obvious_wipe(frame, light, exposure) is some((changed, change)) {
     @background(light).start_again(stage, change)
     return Verdict { reason: :lighting_change, mask: changed, exposure }
@@ -359,6 +374,10 @@ internal spec fn Camera.still_frames(self) -> Int { @daylight.still_frames }
 internal spec fn Camera.exposure_limit(self) -> Int { @daylight.exposure_limit }
 
 internal spec fn Camera.reference(self, light: Light) -> List<u8> { @background(light).reference }
+
+internal spec fn Camera.extreme_frames(self, light: Light) -> Int {
+  @background(light).extreme_frames
+}
 
 internal spec fn Camera.history(self, light: Light) -> History { @background(light).history }
 

@@ -6,8 +6,8 @@ import parallel
 import ./band { Band }
 import ./block { Step, lanes }
 import ./exposure {
-  Exposure, Limit, correct_all, corrected, corrected_frame, measure, normal, plain_exposure,
-  plain_points, points_of, total,
+  Exposure, Limit, correct_all, corrected, corrected_frame, is_extreme, measure, normal,
+  plain_exposure, plain_points, points_of, total,
 }
 import ./lighting { Change, History }
 import ./mask { Mask, Strip }
@@ -21,6 +21,9 @@ const learning_gain = 32
 // frame is background at once, with a margin for a few misses.
 const shortest_even_spell = 8
 const head_start = pixel.background_weight + 12
+
+// An exposure is stuck once it has been extreme in this many frames running.
+const frames_until_stuck = 64
 
 const frames_between_tidying = 4
 
@@ -46,6 +49,9 @@ pub type Background {
 
   // What the points showed in the first of those frames, unless the limit corrects nothing.
   pub readonly reference: List<u8> = [],
+
+  // In how many of the latest frames running the exposure has been extreme.
+  pub readonly extreme_frames: Size = 0,
   pub readonly history: History = History {},
 }
   claim @spell_start <= @age
@@ -100,6 +106,11 @@ pub fn Background.exposure_of(self, frame: [u8], width: Size, height: Size) -> E
   measure(@reference, points_of(frame, width, height), @exposure_limit)
 }
 
+// Whether the exposure is stuck, if this is the next frame's.
+pub fn Background.is_stuck_at(self, exposure: Exposure) -> Bool {
+  is_extreme(exposure) and @extreme_frames + 1 >= frames_until_stuck
+}
+
 // Learns a frame as corrected for its exposure, and returns the pixels that were unusual before.
 // Each band is corrected as its turn comes, so that the frame is never copied whole.
 pub fn Background.learn(
@@ -123,6 +134,7 @@ pub fn Background.learn(
     @learning_frames == old @learning_frames,
     @still_frames == old @still_frames,
     @exposure_limit == old @exposure_limit
+  claim @extreme_frames == if is_extreme(exposure) { old @extreme_frames + 1 } else { 0 }
   claim @history == History {
     ..(old @history).after(shown.sum()),
     is_retrying: old @history.is_retrying and @frames_to_learn() > 0,
@@ -140,6 +152,7 @@ pub fn Background.learn(
   }
 
   @age += 1
+  @extreme_frames = if is_extreme(exposure) { @extreme_frames + 1 } else { 0 }
   @history = @history.after(frame_total)
   if @frames_to_learn() == 0 { @history.is_retrying = false }
   mask.from_strips(width, height, strips)

@@ -15,6 +15,9 @@ const point_count = points_across * points_across
 // With fewer points than this, their median says too little about the frame.
 const fewest_points = 128
 
+// Whether a frame is over half as bright again as the reference, or the reference is than it.
+pub fn is_extreme(exposure: Exposure) -> Bool { exposure > 150 or exposure < 67 }
+
 // What a frame shows at an even grid of points, row by row.
 pub fn points_of(frame: [u8], width: Size, height: Size) -> List<u8> {
   require frame.size == width * height, frame.size > 0

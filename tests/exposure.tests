@@ -141,6 +141,47 @@ test "an exposure that a large animal left stuck is freed, and a stoat is kept" 
     is :visitor(Patch { x: 48, y: 20, width: 8, height: 8, .. })
 }
 
+test "an exposure from 67 to 150 is never stuck" {
+  var camera = trained_on(flat(100))
+  expect kept_of(edit camera, flat(each(u8(67), 150)), 200) == 0
+}
+
+test "one outside that is stuck in its 64th frame, whatever frames that don't count come between" {
+  var camera = camera_after(flat(100), Settings { exposure_limit: 200, skip_black_frames: true })
+  brightness = each(u8(66), 151)
+  expect kept_of(edit camera, flat(brightness), 30) == 0
+  match each("nothing", "daylight", "black", "refused") {
+    "daylight" => _ = camera.observe(flat(100), :daylight)
+    "black" => expect show(edit camera, flat(0)) == (100, :black, 0)
+    "refused" => expect camera.observe([100], :infrared) fails _
+    else => {}
+  }
+
+  expect kept_of(edit camera, flat(brightness), 33) == 0
+  expect show(edit camera, flat(brightness)) == (Int(brightness), :lighting_change, 0)
+  expect camera.typical_values(:infrared, 0, 0) == []
+}
+
+test "one ordinary exposure breaks the run" {
+  var camera = trained_on(flat(100))
+  for _ in 0..3 {
+    expect kept_of(edit camera, flat(190), 63) + kept_of(edit camera, flat(100), 1) == 0
+  }
+}
+
+test "a stuck exposure wipes the background during learning, and during a retry" {
+  var camera = Camera.new(width, height, Settings { learning_frames: 100, exposure_limit: 200 })
+  for _ in 0..2 {
+    expect show(edit camera, flat(100)) == (100, :learning, 3072)
+    for number in 1..64 {
+      expect show(edit camera, flat([u8(60), 160][number % 2])).1 == :learning
+    }
+
+    expect show(edit camera, flat(160)) == (160, :lighting_change, 0)
+    expect camera.frames_to_learn(:infrared) == 100
+  }
+}
+
 // The rest are limits that README.md gives.
 test "a visitor's 24 levels are counted after correction" {
   var camera = trained_on(halves(40, 80))
@@ -164,4 +205,10 @@ test "an animal that covers most of a plain view sets the exposure, and one that
 
   var textured = trained_on(halves(80, 160))
   expect textured.observe(halves(60, 60), :infrared).should_keep()
+}
+
+test "an animal that leaves the exposure at 150 or less leaves it there for good" {
+  var camera = trained_on(painted(flat(100), (0, 0, 40, 48), 67))
+  _ = kept_of(edit camera, flat(100), 1000)
+  expect show(edit camera, painted(flat(100), (48, 20, 10, 10), 89)) == (149, :background, 0)
 }

@@ -73,6 +73,32 @@ test "they still match when the exposure varies" (width: Side, exposure_limit: L
   expect cameras.check_values() succeeds
 }
 
+// Runs of extreme exposures end just either side of 64 frames, at every stage of learning and of a
+// retry, and may have gusts in them.
+test "they still match when the exposure sticks" (seed: u32) {
+  var rng = random.new(seed)
+  var cameras = Comparison.new(4, 3, Settings {
+    learning_frames: [1, 8, 100][rng.below(3)],
+    visitor_side: 2,
+    lighting_change_percent: 30,
+    exposure_limit: [150, 151, 200, 200][rng.below(4)],
+  })
+
+  var pose = List.filled_by(12, i => u8([100, 100, 100, 60, 120, 100][i % 6]))
+  for _ in 0..3 {
+    expect cameras.observe(pose, :infrared) succeeds
+    exposures = List.filled_by(2, _ => [50, 66, 67, 150, 151, 200][rng.below(6)])
+    for _ in 0..rng.between(62, 66) {
+      if rng.chance(0.02) { pose.reverse() }
+      var frame = copy pose
+      slow_camera.expose(edit frame, exposures[rng.below(2)])
+      expect cameras.observe(frame, :infrared) succeeds
+    }
+  }
+
+  expect cameras.check_values() succeeds
+}
+
 // The lighting changes often, so black frames come at every stage of learning and of a retry. Some
 // frames are one pixel short of black. A third camera has the setting off, and sees no black ones.
 test "they still match when the flash fails, and so does a card without those frames" (

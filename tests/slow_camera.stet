@@ -21,6 +21,7 @@ type SlowModel {
   // The sum of each frame from the last lighting change on, and whether that change was even.
   sums: List<Int> = [],
   was_even: Bool = false,
+  exposures: List<Int> = [],
 }
 
 // Returns the frame's exposure, its reason and its mask.
@@ -32,6 +33,7 @@ fn SlowModel.observe(edit self, frame: [u8]) -> (Int, Reason, List<Bool>) {
 
   if @age == 0 { @first_frame = copy frame }
   exposure = if @age == 0 { 100 } else { @exposure(frame) }
+  @exposures.push(exposure)
   (reason, mask) = @judge(frame.map(seen => {
     if seen == 255 { seen } else { u8(min(percentage(seen, exposure), 255)) }
   }))
@@ -76,11 +78,15 @@ fn SlowModel.judge(edit self, frame: [u8]) -> (Reason, List<Bool>) {
   @last_frame = copy frame
 
   changed = mask.count(bit => bit)
-  (sum, is_even) = (frame.sum(seen => Int(seen)), shift.abs() <= 8 * changed)
+  is_stuck = @exposures.last_items(64).count(each => each is not 67..=150) == 64
+  (sum, is_even) = (frame.sum(seen => Int(seen)), shift.abs() <= 8 * changed and not is_stuck)
   is_wind = is_learning and @was_cut_short and is_even
-  if @age > 0 and changed * 100 / frame.size >= @settings.lighting_change_percent and not is_wind {
-    is_gust =
-      @was_even and @sums.size <= 256 and @sums.all(each => (each - sum).abs() <= 8 * changed)
+  is_large = changed * 100 / frame.size >= @settings.lighting_change_percent
+  if is_stuck or (@age > 0 and is_large and not is_wind) {
+    is_gust = not is_stuck
+      and @was_even
+      and @sums.size <= 256
+      and @sums.all(each => (each - sum).abs() <= 8 * changed)
     (@sums, @was_even, @was_cut_short, @frames_in_spell) = ([sum], is_even, is_learning, 0)
     @age = if is_gust { @age + 1 } else { 0 }
     return (:lighting_change, mask)
