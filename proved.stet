@@ -148,6 +148,63 @@ pub fn matches_the_plain_version(
   true
 }
 
+// The old light never stays behind to hide a visitor. A lighting change wipes the background unless
+// it's a gust: it's within 256 frames of the last change, which was even, and is about as bright as
+// every frame from that one on. Nothing else wipes it.
+pub fn only_a_gust_spares_the_background(
+  width: Int,
+  height: Int,
+  settings: Settings,
+  shots: [Shot],
+  light: Light,
+) -> ProofOnly<Bool> {
+  claim if succeeds { result }
+
+  var camera = Camera.new(width, height, settings)
+  spec var is_right = true
+
+  // The last frame's sum, and each one's from the last change on, if that was even.
+  spec var previous = 0
+  spec var sums: List<Int> = []
+  for shot in shots {
+    invariant is_right, if camera.age(light) > 0 { camera.history(light).last_total == previous }
+    invariant if sums.size > 0 { sums[sums.size - 1] == previous }
+    invariant if camera.history(light).lull is some(lull) {
+      sums.size == lull.frames + 1
+        and sums.size <= 256
+        and sums.has(lull.dimmest)
+        and sums.has(lull.brightest)
+        and every each in sums { lull.dimmest <= each <= lull.brightest }
+    } else {
+      sums.size == 0 or sums.size > 256
+    }
+
+    spec is_overdue = camera.extreme_frames(light) >= 63
+    verdict = camera.observe(shot.frame, shot.light) catch _ { continue }
+    if shot.light == light and not camera.is_black(shot.frame) {
+      spec sum = corrected_frame(shot.frame, verdict.exposure).sum()
+      spec margin = 8 * verdict.mask.count_between(0, shot.frame.size)
+      spec is_stuck = is_overdue and not (67 <= verdict.exposure <= 150)
+      spec is_gust = not is_stuck
+        and 1 <= sums.size <= 256
+        and every each in sums { (sum - each).abs() <= margin }
+      spec is_right =
+        is_right and camera.is_blank(light) == (verdict.reason is :lighting_change and not is_gust)
+      spec sums = if verdict.reason is not :lighting_change {
+        if sums.size > 0 { sums + [sum] } else { sums }
+      } else if not is_stuck and (sum - previous).abs() <= margin {
+        [sum]
+      } else {
+        []
+      }
+
+      spec previous = sum
+    }
+  }
+
+  proof_only(is_right)
+}
+
 // Every verdict's exposure is measured against the first frame since its own light was last wiped,
 // whatever other frames have been shown or refused, unless it's black. With a limit of 100, no
 // frame is altered.
