@@ -40,3 +40,52 @@ test "so is a faint frond with two shades" {
     if round >= 400 { expect kept == 0 }
   }
 }
+
+// For each `still_frames`, a frond has to pass in more than 1 frame in this many.
+const rarest = [(16, 16), (32, 8), (64, 4)]
+
+// A camera of four pixels is quick enough for thousands of frames. The frond passes the first.
+fn tiny_camera(still_frames: Int, ground: u8, frames: Int) -> Camera {
+  var camera = Camera.new(2, 2, Settings { still_frames })
+  _ = kept_of(edit camera, [ground; 4], frames)
+  camera
+}
+
+test "any shades that take turns often enough are all learned, however close they are" (seed: u32) {
+  var rng = random.new(seed)
+  (still_frames, one_in) = rarest[rng.below(3)]
+  (ground, reach) = (u8(rng.between(30, 220)), rng.between(8, 27))
+  shades = List.filled_by(rng.between(2, min(4, one_in - 1)), i => {
+    if i == 0 { ground } else { u8(ground + rng.between(-reach, reach)) }
+  })
+
+  var turns = shades.map(_ => rng.between(1, 12))
+  while turns.any(turn => turn * one_in <= turns.sum()) {
+    turns = shades.map(_ => rng.between(1, 12))
+  }
+
+  var camera = tiny_camera(still_frames, ground, rng.between(32, 33))
+  for round in 0..310 {
+    for i, shade in shades {
+      kept = kept_of(edit camera, [shade, ground, ground, ground], turns[i])
+      if round >= 300 { expect kept == 0 }
+    }
+  }
+}
+
+test "a frond is learned under ordinary noise, however faint it is" {
+  (still_frames, one_in) = each(rarest)
+  (contrast, period) = (each(-20..=20), one_in / 2)
+  var camera = Camera.new(16, 9, Settings { visitor_side: 4, still_frames })
+  var rng = random.new(1), kept = 0
+  ground = List.filled(16 * 9, u8(100))
+  frond = List.filled_by(16 * 9, i => u8(100 + if i % 16 < 7 { contrast } else { 0 }))
+  for number in 0..3000 {
+    is_frond = number >= 32 and number % period == 0
+    frame = noisy(if is_frond { frond[..] } else { ground[..] }, edit rng)
+    is_kept = camera.observe(frame, :infrared).should_keep()
+    if number >= 2000 { kept += Int(is_kept) }
+  }
+
+  expect kept == 0
+}
