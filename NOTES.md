@@ -28,7 +28,8 @@ They hold at every `exposure_limit`, of the corrected brightnesses. A black fram
 - Every pixel is unusual in a light's first frame, and in the first after a wipe. For the rest of any spell of learning, a pixel's first value counts as background, whatever its weight.
 - A visitor is `visitor_side` squared unusual pixels, of any shape, in a patch twice that wide. Patches start at multiples of `visitor_side`, and the reason names the busiest, or on a tie the topmost and then the leftmost.
 - If no patch has that many, a group that does is a visitor. A group is all the unusual pixels that are joined by steps left, right, up or down. The reason names the smallest rectangle that holds the largest group, or on a tie the one whose first pixel comes first, row by row. It counts all of that rectangle's unusual pixels.
-- Once learning is over, a sighting adds 128 / `still_frames` to a value's weight, in either light. A brightness that a pixel shows as often as rule 6 says becomes background in the end, unless more than four compete for its slots. One that's no longer seen stops being background within 256 frames.
+- A sighting goes to the nearest of a pixel's values that match it, or on a tie the first. A background value counts as 3 levels nearer than it is, down to 0. The pixel is usual if any background value matches, whichever gets the sighting.
+- Once learning is over, a sighting adds 128 / `still_frames` to a value's weight, in either light. A brightness that a pixel shows as often as rule 6 says becomes background in the end, unless more than four compete for its slots, or another value matches it only some of the time and takes too many of its sightings. One that's no longer seen stops being background within 256 frames.
 - Time is counted in frames of the same light that aren't black, and never by the clock.
 - With `skip_black_frames` on, a frame of the right size is black if every pixel is below 16 before any correction, in either light. It changes nothing, and has an empty mask and an exposure of 100. Once its light has been learned, its reason is `black` and it isn't kept.
 - A black frame that's kept during learning isn't one of the `learning_frames`. It's never a spell's first frame, a reference, or the frame before in a retry.

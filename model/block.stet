@@ -278,8 +278,9 @@ inline fn learn_calm(before: [Row], edit after: [Row], seen: Row, step: Step) ->
   (unusual, 2)
 }
 
-// Updates each lane's best match, and fades its other values. Returns the weights that the matches
-// had. A lane with no match gets 0, and what's written for it is left to replace_stalest to mend.
+// Updates each lane's best match, and fades its other values. Returns the weight that each lane's
+// heaviest match had. A lane with no match gets 0, and what's written for it is left to
+// replace_stalest to mend.
 inline fn reinforce<depth>(before: [Row], edit after: [Row], seen: Row, pace: Pace) -> Row {
   proved require before.size >= max_rows, after.size >= max_rows
   claim every lane in 0..lanes {
@@ -305,13 +306,13 @@ inline fn reinforce<depth>(before: [Row], edit after: [Row], seen: Row, pace: Pa
     }
 
     [a, b, c, d] = pixel_at(before, u8(depth), 0, lane)
-    var best = TypicalValue { ..a, weight: matching_weight(a, seen[lane]) }
+    var best = Best { value: a, gap: gap(a, seen[lane]), heaviest: matching_weight(a, seen[lane]) }
     b_lost = challenge(edit best, b, seen[lane])
     c_lost = if depth > 2 { challenge(edit best, c, seen[lane]) } else { true }
     d_lost = if depth > 3 { challenge(edit best, d, seen[lane]) } else { true }
 
-    (brightness, spread) = moved(best.brightness, best.spread, seen[lane])
-    next = TypicalValue { brightness, spread, weight: best.weight.saturating_add(pace.gain) }
+    (brightness, spread) = moved(best.value.brightness, best.value.spread, seen[lane])
+    next = TypicalValue { brightness, spread, weight: best.value.weight.saturating_add(pace.gain) }
     store(edit after, 0, lane, either(b_lost & (c_lost & d_lost), next, faded(a, pace)))
     store(edit after, 1, lane, either((not b_lost) & (c_lost & d_lost), next, faded(b, pace)))
     if depth > 2 {
@@ -322,7 +323,7 @@ inline fn reinforce<depth>(before: [Row], edit after: [Row], seen: Row, pace: Pa
       store(edit after, 3, lane, either(not d_lost, next, faded(d, pace)))
     }
 
-    matched_weight[lane] = best.weight
+    matched_weight[lane] = best.heaviest
   }
 
   matched_weight
@@ -496,12 +497,23 @@ inline fn either(is_first: Bool, first: TypicalValue, second: TypicalValue) -> T
   if is_first { first } else { second }
 }
 
-// Makes `value` the best if it's a heavier match. Returns true if it isn't one.
-inline fn challenge(edit best: TypicalValue, value: TypicalValue, seen: u8) -> Bool {
-  weight = max(matching_weight(value, seen), best.weight)
-  has_lost = weight == best.weight
-  best = TypicalValue { ..either(has_lost, best, value), weight }
+// A lane's nearest match so far, and the weight of its heaviest, which may be another value.
+data Best { value: TypicalValue, gap: u8, heaviest: u8 }
+
+// Makes `value` the best if it's a nearer match. Returns true if it isn't one.
+inline fn challenge(edit best: Best, value: TypicalValue, seen: u8) -> Bool {
+  least = min(gap(value, seen), best.gap)
+  has_lost = least == best.gap
+  heaviest = max(matching_weight(value, seen), best.heaviest)
+  best = Best { value: either(has_lost, best.value, value), gap: least, heaviest }
   has_lost
+}
+
+// It's 255 if the value doesn't match, which is further than any real one's spread.
+inline fn gap(value: TypicalValue, seen: u8) -> u8 {
+  lead: u8 = if value.weight >= pixel.background_weight { pixel.background_lead } else { 0 }
+  apart = distance(seen, value.brightness).saturating_sub(lead)
+  if matching_weight(value, seen) == 0 { 255 } else { apart }
 }
 
 inline fn matching_weight(value: TypicalValue, seen: u8) -> u8 {

@@ -2,8 +2,8 @@ import random
 
 // Favors the bytes at which a comparison or a saturating sum changes, which also makes ties common.
 fn awkward_byte(edit rng: random.Rng) -> u8 {
-  edges: [u8; 12] = [0, 1, 7, 8, 9, 24, 25, 127, 128, 129, 254, 255]
-  if rng.chance(0.6) { edges[rng.below(12)] } else { u8(rng.below(256)) }
+  edges: [u8; 14] = [0, 1, 3, 4, 7, 8, 9, 24, 25, 127, 128, 129, 254, 255]
+  if rng.chance(0.6) { edges[rng.below(14)] } else { u8(rng.below(256)) }
 }
 
 fn awkward_row(edit rng: random.Rng) -> Row {

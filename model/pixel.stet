@@ -14,6 +14,9 @@ pub const max_spread = 24
 pub const background_weight = 128
 const max_weight = 255
 
+// A background value counts as this many levels nearer to what's seen than it is.
+pub const background_lead = 3
+
 // A brightness that a pixel has seen. It matches anything within `spread` of it. Its weight rises
 // when it's the best match and fades when it isn't, and a weight of 0 marks an empty slot.
 pub data TypicalValue { brightness: u8 = 0, spread: u8 = 0, weight: u8 = 0 }
@@ -95,28 +98,35 @@ fn TypicalValue.faded(self, fade: u8) -> TypicalValue {
   TypicalValue { ..self, weight: u8(max(Int(@weight) - fade, 0)) }
 }
 
-// The first of the heaviest values that match. Choosing the nearest would let a value that came
-// from noise take sightings from the real one beside it, until one surface filled every slot.
+// The first of the nearest values that match. Choosing the heaviest would let the ground take a
+// faint frond's sightings, or the frond the ground's, and drag one value onto the other.
 fn best_match(pixel: Pixel, seen: u8) -> Int? {
   claim if result is some(found) {
     0 <= found < slots and pixel[found].matches(seen) and every slot in 0..slots {
       not pixel[slot].matches(seen)
-        or pixel[slot].weight < pixel[found].weight
-        or (pixel[slot].weight == pixel[found].weight and slot >= found)
+        or pixel[slot].gap(seen) > pixel[found].gap(seen)
+        or (pixel[slot].gap(seen) == pixel[found].gap(seen) and slot >= found)
     }
   } else {
     every value in pixel { not value.matches(seen) }
   }
 
-  var best: Int? = none, heaviest = 0
+  var best: Int? = none, least = Int.max_value()
   for slot in 0..slots {
-    if pixel[slot].matches(seen) and pixel[slot].weight > heaviest {
+    if pixel[slot].matches(seen) and pixel[slot].gap(seen) < least {
       best = slot
-      heaviest = pixel[slot].weight
+      least = pixel[slot].gap(seen)
     }
   }
 
   best
+}
+
+// How far a value counts as being from what's seen. The lead keeps a value that came from noise
+// from taking the sightings of the real one beside it, which would fill slots with one surface.
+fn TypicalValue.gap(self, seen: u8) -> Int {
+  lead = if @weight >= background_weight { background_lead } else { 0 }
+  max((Int(seen) - @brightness).abs() - lead, 0)
 }
 
 // The first of the lightest values.

@@ -27,10 +27,21 @@ test "an empty slot doesn't match black" {
   expect learn(only(empty), 0, pace) == only(value(0, 12, 8))
 }
 
-test "the heaviest match is updated, and the others fade" {
-  pixel = [value(110, 12, 20), value(100, 12, 200), value(30, 8, 250), empty]
-  expect learn(pixel, 110, pace)
-    == [value(110, 12, 19), value(102, 13, 208), value(30, 8, 249), empty]
+test "the nearest match is updated, and the others fade" {
+  pixel = [value(100, 12, 200), value(110, 12, 20), value(30, 8, 250), empty]
+  expect learn(pixel, 109, pace)
+    == [value(100, 12, 199), value(109, 11, 28), value(30, 8, 249), empty]
+}
+
+test "a background value counts as 3 levels nearer" {
+  (weight, last_won) = each((u8(127), 105), (u8(128), 106))
+  pixel = [value(100, 12, weight), value(110, 12, 20), empty, empty]
+  seen = each(100..=110)
+  expect (learn(pixel, u8(seen), pace)[0].weight > weight) == (seen <= last_won)
+}
+
+test "a brightness is usual if a background value matches, even if a lighter one is nearer" {
+  expect not is_unusual([value(108, 12, 8), value(100, 8, 255), empty, empty], 108, false)
 }
 
 test "a new brightness replaces the stalest value" {

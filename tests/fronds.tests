@@ -89,3 +89,16 @@ test "a frond is learned under ordinary noise, however faint it is" {
 
   expect kept == 0
 }
+
+// This is a limit that README.md gives. The ground matches 108 just after it has moved up to 100.
+test "a shade that the ground matches only some of the time may never get a value of its own" {
+  var camera = tiny_camera(64, 100, 32), kept = 0
+  for round in 0..400 {
+    for shade in [u8(99), 100, 108, 99, 108, 100, 99, 108, 99, 100, 100] {
+      is_kept = camera.observe([shade, 100, 100, 100], :infrared).should_keep()
+      if round >= 300 { kept += Int(is_kept) }
+    }
+  }
+
+  expect kept == 100
+}
