@@ -11,7 +11,7 @@ They hold at every `exposure_limit`, of the corrected brightnesses. A black fram
 3. Night frames never alter the daytime model or its reference, and day frames never alter the night ones.
 4. The SIMD masks and stored values are exactly those of the plain integer version.
 5. A visitor that stands out from the background and covers a square of `visitor_side` is kept, wherever it is in the picture. Three frames never make it background, unless `learning_frames` is under 8.
-6. Ferns that keep waving are learned and then ignored, however much of the view they cover, unless they brighten and darken the whole frame. That includes ferns that only move in gusts. A frond has to pass a spot often enough for `still_frames`, which is in more than 1 frame in 17, 9 or 5.
+6. Ferns that keep waving are learned and then ignored, however much of the view they cover, unless they brighten and darken the whole frame. That includes ferns that only move in gusts. A frond has to keep passing a spot often enough for `still_frames`, which is in more than 1 frame in 16, 8 or 4.
 7. A frame that's refused changes nothing.
 8. A frame with `visitor_side` squared unusual pixels in one group is never thrown away, whatever the group's shape or place.
 9. After learning, and barring a lighting change, a visitor that stands out from all that a spot has shown is kept for `still_frames` frames, however still it keeps.

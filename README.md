@@ -56,6 +56,7 @@ The demo sifts 1,000 made-up frames, and draws the mask of the kiwi that it find
 | An animal may keep still for | 16 frames | 32 frames | 64 frames |
 | It may keep coming back, if for each frame of a visit it then stays away for | 16 frames | 8 frames | 4 frames |
 | So it may be in | 1 frame in 17 | 1 in 9 | 1 in 5 |
+| A frond is learned if it keeps passing in more than | 1 frame in 16 | 1 in 8 | 1 in 4 |
 | Frames kept, of 150 with a kiwi that's in 3 of every 20 | 25 | 125 | 150 |
 | Empty frames kept, of 1,212 on a 640 × 360 forest card | 103 (8%) | 147 (12%) | 199 (16%) |
 | The same at 1920 × 1080 | 128 (11%) | 216 (18%) | 300 (25%) |
@@ -186,7 +187,7 @@ The proofs stop in three places:
 
 ## What's only tested
 - In one run of the demo's forest, every frame with a kiwi is kept, and after learning, at least 95% of those with only ferns are skipped, for each `still_frames`. That share depends on the wind and the scene. In other runs of 1,000 frames it was as low as 99%, 94% and 83%, for 16, 32 and 64, and it's lower just after learning. The benchmark's cards keep more, as the table for lures shows, and a test pins the 640 × 360 one.
-- In steady light, ferns are learned however much of the view they cover, unless their waving brightens and darkens the whole frame. A thicket needs more than a few `learning_frames`. A frond that passes a spot less often than an animal may come back isn't learned for good.
+- In steady light, ferns are learned however much of the view they cover, unless their waving brightens and darkens the whole frame. A thicket needs more than a few `learning_frames`. A frond has to keep passing a spot in more than 1 frame in 16, 8 or 4, for a `still_frames` of 16, 32 or 64. Between that and how often an animal may come back, it depends on which frames it's in.
 - That correcting exposure skips more empty frames. In one run of the demo's forest with exposures from 80 to 125, every kiwi is kept, and at most 5 of 200 frames are false alarms. The table of exposure limits is measured, and no test pins it.
 - That skipping black frames saves empty ones. A test pins the figures for the 640 × 360 card.
 - How quickly values are learned and go stale, and so how often an animal may come back.

@@ -329,8 +329,8 @@ fn Background.step(self) -> Step {
   }
 }
 
-// Weights fade on every other frame, so a settled value gains if it's in more than 1 frame in 17,
-// 9 or 5, for a `still_frames` of 16, 32 or 64.
+// Weights fade on every other frame, so a settled value gains if it's in more than 1 frame in 16,
+// 8 or 4, for a `still_frames` of 16, 32 or 64. It never does in 1 frame in 17, 9 or 5.
 pub fn Background.pace(self) -> Pace {
   gain: u8 = match @stage() {
     :blank => first_gain(@learning_frames)

@@ -90,6 +90,48 @@ test "a frond is learned under ordinary noise, however faint it is" {
   expect kept == 0
 }
 
+// Returns how many of its last 100 passes were kept.
+fn passes(still_frames: Int, first: Int, period: Int) -> Int {
+  var camera = camera_after(flat(100), Settings { still_frames }), kept = 0
+  _ = kept_of(edit camera, flat(100), first - 32)
+  for round in 0..300 {
+    passing = kept_of(edit camera, painted(flat(100), spot, 160), 1)
+    if round >= 200 { kept += passing }
+    expect kept_of(edit camera, flat(100), period - 1) == 0
+  }
+
+  kept
+}
+
+test "a frond in more than 1 frame in 16, 8 or 4 is learned, and one in 17, 9 or 5 never is" {
+  ((still_frames, one_in), first) = (each(rarest), each(32, 33))
+  expect passes(still_frames, first, one_in - 1) == 0
+  expect passes(still_frames, first, one_in + 1) == 100
+}
+
+// Weights fade on every other frame, so one that's only ever seen between those gains nothing.
+test "in exactly 1 frame in 16, 8 or 4, it depends on which frames those are" {
+  (still_frames, one_in) = each(rarest)
+  expect passes(still_frames, 32, one_in) == 100 and passes(still_frames, 33, one_in) == 0
+}
+
+test "a frond that passes just often enough is learned, whichever frames it's in" (seed: u32) {
+  var rng = random.new(seed)
+  (still_frames, one_in) = rarest[rng.below(3)]
+  sightings = rng.between(1, 4)
+  var frames =
+    List.filled_by(sightings * one_in - 1, i => if i < sightings { u8(160) } else { 100 })
+  rng.shuffle(edit frames)
+
+  var camera = tiny_camera(still_frames, 100, rng.between(32, 33))
+  for round in 0..310 {
+    for seen in frames {
+      kept = kept_of(edit camera, [seen, 100, 100, 100], 1)
+      if round >= 300 { expect kept == 0 }
+    }
+  }
+}
+
 // This is a limit that README.md gives. The ground matches 108 just after it has moved up to 100.
 test "a shade that the ground matches only some of the time may never get a value of its own" {
   var camera = tiny_camera(64, 100, 32), kept = 0
