@@ -1,7 +1,7 @@
 # Notes
 
 ## Open questions
-- Should a black frame be thrown away while its light is still learning? The ticket for `skip_black_frames` says that a black frame isn't kept, but doesn't mention learning, when SPEC.md and rule 1 keep every frame. So for now it's kept, with the reason `learning`. If the flash dies for good before learning is over, every black frame after that is kept.
+None.
 
 ## Rules that must always hold
 They hold at every `exposure_limit`, of the corrected brightnesses. A black frame isn't a lighting change and has no unusual pixels, and an animal that makes a frame black doesn't count as a visitor.
@@ -32,10 +32,10 @@ They hold at every `exposure_limit`, of the corrected brightnesses. A black fram
 - Once learning is over, a sighting adds 128 / `still_frames` to a value's weight, in either light. A brightness that a pixel shows as often as rule 6 says becomes background in the end, unless more than four compete for its slots, or another value matches it only some of the time and takes too many of its sightings. One that's no longer seen stops being background within 256 frames.
 - Time is counted in frames of the same light that aren't black, and never by the clock.
 - With `skip_black_frames` on, a frame of the right size is black if every pixel is below 16 before any correction, in either light. It changes nothing, and has an empty mask and an exposure of 100. Once its light has been learned, its reason is `black` and it isn't kept.
-- A black frame that's kept during learning isn't one of the `learning_frames`. It's never a spell's first frame, a reference, or the frame before in a retry.
+- While its light is learning, a black frame is kept, with the reason `learning`, but isn't one of the `learning_frames`. It's never a spell's first frame, a reference, or the frame before.
 - There are always 1,024 points, at x = (2i + 1) × width / 64 and y = (2j + 1) × height / 64, rounded down, for each i and j from 0 to 31. In a small frame, several share a pixel.
 - A light's reference is what the points showed in its first frame, or in the first since it was last wiped. That's the next frame in that light, and not the one that was reported.
 - A point counts if it's from 16 to 254 in both the reference and the frame. Its ratio is 100 × frame / reference, rounded to the nearest whole number, with halves going up.
 - A frame's exposure is the median of those ratios, or the lower of the middle two, held between 10,000 / `exposure_limit`, rounded up, and `exposure_limit`. It's 100 if fewer than 128 points count, and for the reference's own frame.
 - When a light's exposure has been above 150 or below 67 in 64 frames running, the 64th is a lighting change and wipes the background, even during learning or a retry. Its mask and exposure are as usual, and it never counts as even. Black frames, refused ones and the other light's neither count nor break the run.
-- A corrected brightness is 100 × brightness / exposure, rounded as a ratio is, and at most 255. A brightness of 255 stays 255. Frames are corrected during learning too, and a retry compares the sums of corrected frames.
+- A corrected brightness is 100 × brightness / exposure, rounded as a ratio is, and at most 255. A brightness of 255 stays 255. Frames are corrected during learning too, and the sums that are compared are those of corrected frames.
