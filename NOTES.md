@@ -1,7 +1,7 @@
 # Notes
 
 ## Open questions
-None.
+- Should a gust be spared when correction makes it look like a change of light? With `exposure_limit: 200`, a gust that swaps stripes of 100 and 160 gets an exposure of 63, so the corrected frame is brighter as a whole. Rule 10 then has it wipe the background every time, and for now it does.
 
 ## Rules that must always hold
 They hold at every `exposure_limit`, of the corrected brightnesses. A black frame isn't a lighting change and has no unusual pixels, and an animal that makes a frame black doesn't count as a visitor.

@@ -58,16 +58,26 @@ The demo sifts 1,000 made-up frames, and draws the mask of the kiwi that it find
 | So it may be in | 1 frame in 17 | 1 in 9 | 1 in 5 |
 | A frond is learned if it keeps passing in more than | 1 frame in 16 | 1 in 8 | 1 in 4 |
 | Frames kept, of 150 with a kiwi that's in 3 of every 20 | 25 | 125 | 150 |
-| Empty frames kept, of 1,212 on a 640 × 360 forest card | 103 (8%) | 147 (12%) | 199 (16%) |
-| The same at 1920 × 1080 | 128 (11%) | 216 (18%) | 300 (25%) |
-| The same at 1920 × 1080, in dappled light | 533 (44%) | 750 (62%) | 898 (74%) |
+| Empty frames kept, of 1,212 on a 640 × 360 forest card | 101 (8%) | 148 (12%) | 209 (17%) |
+| The same at 1920 × 1080 | 128 (11%) | 217 (18%) | 301 (25%) |
+| The same at 1920 × 1080, in dappled light | 564 (47%) | 799 (66%) | 952 (79%) |
 
 Time is counted in frames of the same light. So a camera that only fires for the animal gives the spot no rest, and skips it after `still_frames` frames, however far apart the visits are. During learning, four sightings may make an animal background, whatever the setting.
+
+## When the wind comes in gusts
+A gust in a thicket changes most of the view, and leaves the frame about as bright as the one before. So does a knock to the camera, and one frame can't tell them apart. Such a change is *even*. Two frames are about as bright if their sums differ by at most 8 levels for each unusual pixel.
+
+**An even change is a *gust* if the last lighting change was even too, at most 256 frames ago, and every frame from that one on was about as bright as this.** A gust is still reported as `:lighting_change`, and it and the next `learning_frames` are kept. But it doesn't wipe the background, so the thicket is learned both ways. A lone even change wipes it, and so does any lighting change that brightens or darkens the whole frame. There's no setting.
+
+- **A camera that's knocked twice within 256 frames keeps the view in between.** That can hide a visitor that looks like it, for up to 256 frames more.
+- **Gusts aren't learned if they're more than 256 frames apart,** or if the light changes between them.
+- **Each frond still has to pass often enough for `still_frames`.** If the ones that don't cover `lighting_change_percent` of the view, that's a lighting change every time.
+- **Correcting exposure can take a gust for a change of light,** if it swaps most of the view between two brightnesses, as with regular stripes. It then wipes the background. Keep the default `exposure_limit` there.
 
 ## When the exposure varies
 **Use `exposure_limit: 200`** if the camera sets its exposure for each burst, or clouds come and go. Keep the default where the view is plain and an animal can fill it, as in a tunnel.
 
-A frame's exposure is its median brightness at 1,024 points, each as a percentage of what it showed in the first frame of the latest spell of learning in that light. The frame is divided by that, and then judged and learned as usual. The first frame may be the darkest or the brightest, so the limit has to cover the whole swing. A change that it can't absorb is still a lighting change. If `verdict.exposure` is often `exposure_limit`, or 10,000 / `exposure_limit` rounded up, the card is at the limit.
+A frame's exposure is its median brightness at 1,024 points, each as a percentage of what it showed in the *reference*, which is that light's first frame, or its first since the background was last wiped. The frame is divided by that, and then judged and learned as usual. The reference may be the darkest or the brightest, so the limit has to cover the whole swing. A change that it can't absorb is still a lighting change. If `verdict.exposure` is often `exposure_limit`, or 10,000 / `exposure_limit` rounded up, the card is at the limit.
 
 **A visitor's 24 levels are now counted after correction,** as is every other brightness on this page. At an exposure of 200, they're about 48 levels in the frame that you pass, and at 50 they're about 12.
 
@@ -77,26 +87,34 @@ bench/exposure.stet sifts five forest cards, each with 4,900 empty frames and 10
 
 | `exposure_limit` | 100 | 125 | 150 | 200 |
 |-|-|-|-|-|
-| Empty frames kept, with no other change | 22% | 14% | 2% | 2% |
-| With each burst of 3 up to 5% off | 25% | 11% | 2% | 2% |
-| With each burst up to 10% off | 42% | 20% | 6% | 5% |
-| With cloud and sun 25% apart by day, in turns of 24 frames | 61% | 17% | 11% | 8% |
-| With those clouds, and bursts up to 10% off | 65% | 37% | 14% | 9% |
+| Empty frames kept, with no other change | 22% | 15% | 2% | 2% |
+| With each burst of 3 up to 5% off | 24% | 13% | 2% | 2% |
+| With each burst up to 10% off | 41% | 17% | 6% | 5% |
+| With cloud and sun 25% apart by day, in turns of 24 frames | 61% | 19% | 11% | 10% |
+| With those clouds, and bursts up to 10% off | 65% | 33% | 14% | 11% |
 | Black visitors lost, of 500 on the five cards | 0 | 0 | 0 | 0 |
-| Lost if they're only 15% darker than what's behind them | 54 | 23 | 0 | 0 |
-| Lost if they're only 10% darker | 136 | 124 | 124 | 123 |
+| Lost if they're only 15% darker than what's behind them | 46 | 26 | 0 | 0 |
+| Lost if they're only 10% darker | 132 | 150 | 91 | 88 |
 
-So no clear visitor is lost. The faintest are about 10 levels from the ground, and it isn't always the same ones that are lost: the default keeps 59 of the 123 that 200 loses.
+So no clear visitor is lost. The faintest are about 10 levels from the ground, and it isn't always the same ones that are lost: the default keeps 39 of the 88 that 200 loses.
 
 One number for a frame can't settle these:
 - **Light that changes unevenly,** such as a moving shadow. The part that differs from the median is unusual, and is kept as a visitor or a lighting change.
 - **Bright ground that's sometimes blown out.** A brightness of 255 is never corrected, so that ground looks new when it clips, and is kept until it's been learned both ways. The fronds clip on the last three cards.
 - **An animal that covers most of the points.** It sets the exposure, so the mask may show the ground in place of the animal. If a plain animal fills a plain view, and is within the limit of its brightness, the frame is skipped.
 
-A frame isn't corrected unless 128 points are from 16 to 254 both in it and in the spell's first frame. So a very dark first frame leaves its light uncorrected until the next lighting change.
+A frame isn't corrected unless 128 points are from 16 to 254 both in it and in the reference. So a very dark reference leaves its light uncorrected until the next wipe.
+
+### A stuck exposure
+A large animal can become the reference, and then the empty view seems too bright or too dark for good. So **when a light's exposure has been above 150 or below 67 in 64 frames running, the 64th is a lighting change,** and wipes the background. That's the one case where the camera doesn't answer as one that corrects nothing would for the corrected frames. It can't happen with a limit of 150 or less.
+
+The frames can't say which light is the true one, so real light that stays that far from the reference is wiped too. Each time, that costs 33 kept frames by default, and four sightings during them may make an animal background. It leaves these uncured:
+- **The 63 frames before the wipe.** At an exposure of 200, their contrasts are halved, and a faint visitor may be lost.
+- **An animal that leaves the exposure from 67 to 150.** It stays there, and at 150 a visitor needs half as much contrast again.
+- **An exposure that keeps coming back into that range.** One such frame starts the count again.
 
 ## When the flash fails
-**Use `skip_black_frames: true`** if a card has black pictures, as it may when the batteries run low. Otherwise each one is a lighting change, which wipes the background. On a 640 × 360 forest card of 1,500 frames, one black frame in 100 raises the number kept from 391 to 802. With the setting on, it's 389.
+**Use `skip_black_frames: true`** if a card has black pictures, as it may when the batteries run low. Otherwise each one is a lighting change, which wipes the background. On a 640 × 360 forest card of 1,500 frames, one black frame in 100 raises the number kept from 389 to 802. With the setting on, it's 387.
 
 With it on, a frame in either light is *black* if every pixel that you pass is below 16. One pixel of 16 or more, such as an eye's shine, means that it's judged as usual. So does a hot pixel, or a date strip that wasn't cropped off.
 
@@ -107,11 +125,11 @@ A black frame isn't kept, and its reason is `:black`, "too dark to show anything
 - **A view that's black whenever it's empty is never learned.** Keep the default there too.
 
 ## How it works
-For each light, a pixel keeps four typical values, each with a spread and a weight. The heaviest value that matches a new frame moves toward it and gains weight, and the others fade. If none matches, the lightest is replaced. The pixel is unusual unless a heavy value matched. model/pixel.stet says this in plain integers, and model/block.stet does it for 64 pixels at a time.
+For each light, a pixel keeps four typical values, each with a spread and a weight. The nearest value that matches a new frame moves toward it and gains weight, and the others fade. A heavy value counts as 3 levels nearer than it is. If none matches, the lightest is replaced. The pixel is unusual unless a heavy value matched. model/pixel.stet says this in plain integers, and model/block.stet does it for 64 pixels at a time.
 
 A visitor is `visitor_side` squared unusual pixels that are close together in a patch, or else that form a *group*, joined by steps left, right, up or down. Touching at a corner doesn't join them.
 
-A lighting change starts the learning again. Unless exposure is corrected for, a camera that takes only a few frames between large changes keeps most of them. If a change cuts learning short, the next spell is a *retry*, since ferns or noise that haven't been learned yet can look like such a change. During a retry, a lighting change also has to make the whole frame brighter or darker than the one before, by more than 8 levels for each unusual pixel. A retry carries on through any other change, so fewer than `learning_frames` may follow it, and both lightings are learned.
+A lighting change starts the learning again, and wipes what was learned unless it's a gust (model/lighting.stet). Unless exposure is corrected for, a camera that takes only a few frames between large changes keeps most of them. If a change cuts learning short, the next spell is a *retry*, since ferns or noise that haven't been learned yet can look like such a change. During a retry, a lighting change also has to make the whole frame brighter or darker than the one before, by more than 8 levels for each unusual pixel. A retry carries on through any other change, so fewer than `learning_frames` may follow it, and both lightings are learned.
 
 ## Speed and memory
 Memory is slower than the arithmetic, so a block of 64 pixels only stores the slots that it uses (model/band.stet), and its few noisy pixels are kept apart (model/stray.stet). Each light takes about 2 bytes for a pixel of still ground, and 6 to 12 for one with ferns or heavy noise. A frame is shared among all the cores, and `STET_CORES=1` keeps it to one.
@@ -120,16 +138,16 @@ bench/season.stet sifts a season's card in the demo's forest, by day and night, 
 
     stet build bench/season.stet -o tmp/season && tmp/season 1920 1080 5000
 
-These times are from a shared Intel Xeon, where they vary by about a quarter. They leave out drawing the frames. The memory is the whole program's peak.
+These times are from a shared Intel Xeon, where they vary by about a quarter from run to run, and by up to twice from day to day. They leave out drawing the frames. The memory is the whole program's peak.
 
 | Card | Cores | AVX-512 | AVX2 | Memory |
 |-|-|-|-|-|
-| 5,000 frames of 1920 × 1080 | 4 | 2.3 s | 3.0 s | 39 MB |
-| | 1 | 4.0 s | 5.4 s | 31 MB |
-| 500 frames of 5472 × 3648 | 4 | 3.4 s | 3.8 s | 274 MB |
-| | 1 | 7.3 s | 8.5 s | 265 MB |
+| 5,000 frames of 1920 × 1080 | 4 | 3.6 s | 4.6 s | 41 MB |
+| | 1 | 8.8 s | 10 s | 32 MB |
+| 500 frames of 5472 × 3648 | 4 | 5.0 s | 5.5 s | 276 MB |
+| | 1 | 12 s | 13 s | 268 MB |
 
-The sensor's noise there has a deviation of 2 levels. At 5, a card takes two to four times as long, and 57 or 451 MB. A `still_frames` of 64 takes up to half as long again, in the same memory.
+The sensor's noise there has a deviation of 2 levels. At 5, a card takes up to twice as long, and 66 or 483 MB. A `still_frames` of 64 takes up to half as long again, in the same memory.
 
 Looking for groups (model/group.stet) adds about a fifth to the time on 4 cores, and a tenth on one, which the table includes. It needs one bit for each pixel while it runs. A 20-megapixel frame whose one group has 4 million pixels takes about 40 ms.
 
@@ -137,12 +155,12 @@ Correcting exposure (model/exposure.stet) costs nothing with the default limit. 
 
 | `exposure_limit` | Cores | AVX-512 | AVX2 | Memory |
 |-|-|-|-|-|
-| 100 | 4 | 6.2 ms | 6.4 ms | 275 MB |
-| 200 | 4 | 6.8 ms | 7.1 ms | 258 MB |
-| 100 | 1 | 16 ms | 18 ms | 272 MB |
-| 200 | 1 | 19 ms | 21 ms | 253 MB |
+| 100 | 4 | 7.5 ms | 8.2 ms | 276 MB |
+| 200 | 4 | 8.7 ms | 9.3 ms | 258 MB |
+| 100 | 1 | 21 ms | 23 ms | 268 MB |
+| 200 | 1 | 24 ms | 26 ms | 253 MB |
 
-The cost is much the same for any scene, so it shows most on a still one with no noise, which goes from 1.0 to 1.5 ms on 4 cores, and from 4 to 9 ms on one. During a retry, it's about 4 ms a frame on 4 cores.
+The cost is much the same for any scene, so it shows most on a still one with no noise, which goes from 1.4 to 2.2 ms on 4 cores, and from 8 to 13 ms on one.
 
 `skip_black_frames` adds no time that could be measured to an ordinary frame, even if its top nine tenths are dark, since model/darkness.stet probes one pixel in 4,999 and stops at the first that's lit. If no probe is lit, it may read the whole frame, which takes about 3 ms at 5472 × 3648.
 
@@ -163,13 +181,15 @@ The rest of this list leaves black frames out, even one with an animal in it.
 
 **Exposure**
 - A verdict's exposure, and each corrected brightness, are exactly what NOTES.md's rules give. With the default limit, the exposure is 100 and no brightness is altered.
+- No light's exposure is above 150 or below 67 for more than 64 frames running.
 - A visitor that covers fewer than half of the points that count (those from 16 to 254) can't pull their median outside the range of the others. It can still turn correction off for that frame, by leaving fewer than 128 that count.
 
 The rules below are the same at every `exposure_limit`, but they're about corrected brightnesses. Correction can hide an animal that's clear in the frame that you pass, as when it takes both a pale animal and the ground to 255.
 
 **Masks and reasons**
 - Every mask, and every list from `typical_values`, is exactly what the plain version in model/pixel.stet gives. That covers the vector code, the way that values are packed and the shortcut for lighting changes. A mask's `is_unusual`, `count` and `to_bytes` agree.
-- A frame is reported as a lighting change exactly when at least `lighting_change_percent` of its pixels are unusual, unless it's the first of a spell of learning, or it's in a retry and about as bright as the one before. It's kept, and so are the next `learning_frames` in that light.
+- A frame is reported as a lighting change exactly when at least `lighting_change_percent` of its pixels are unusual, unless it's the light's first frame or the first after a wipe, or it's in a retry and about as bright as the one before. The only other case is the 64th frame of a stuck exposure, which always is one. It's kept, and so are the next `learning_frames` in that light.
+- Every lighting change wipes that light's background, except a gust, and nothing else does.
 - Once learning is over, any other frame is reported as a visitor exactly when some patch or group has at least `visitor_side` squared unusual pixels. Patches are twice `visitor_side` each way, and start at multiples of it.
 - The reason names the first of the busiest patches, if that has enough. Otherwise it names the smallest rectangle around the first of the largest groups, with the count of all its unusual pixels.
 
@@ -183,14 +203,15 @@ The rules below are the same at every `exposure_limit`, but they're about correc
 The proofs stop in three places:
 - They're about calls that return. Some indexes and sums, including the `x` and `y` that you pass, are checked at run time, and panic if they're out of range.
 - They're about the source code, and trust the compiler to turn it into vector instructions and threads.
-- They take the plain version as the definition of learning. Whether it learns well, and so whether ferns are ever ignored, is only tested. REVIEWS.md has cases where they aren't.
+- They take the plain version as the definition of learning. Whether it learns well, and so whether ferns are ever ignored, is only tested.
 
 ## What's only tested
-- In one run of the demo's forest, every frame with a kiwi is kept, and after learning, at least 95% of those with only ferns are skipped, for each `still_frames`. That share depends on the wind and the scene. In other runs of 1,000 frames it was as low as 99%, 94% and 83%, for 16, 32 and 64, and it's lower just after learning. The benchmark's cards keep more, as the table for lures shows, and a test pins the 640 × 360 one.
-- In steady light, ferns are learned however much of the view they cover, unless their waving brightens and darkens the whole frame. A thicket needs more than a few `learning_frames`. A frond has to keep passing a spot in more than 1 frame in 16, 8 or 4, for a `still_frames` of 16, 32 or 64. Between that and how often an animal may come back, it depends on which frames it's in.
+- In one run of the demo's forest, every frame with a kiwi is kept, and after learning, at least 95% of those with only ferns are skipped, for each `still_frames`. That share depends on the wind and the scene. In 32 runs of 1,000 frames at 320 × 240, it was as low as 98%, 90% and 82%, for 16, 32 and 64, and it's lower just after learning. The benchmark's cards keep more, as the table for lures shows, and a test pins the 640 × 360 one.
+- In steady light, ferns are learned however much of the view they cover, even in gusts, unless their waving brightens and darkens the whole frame. A thicket needs more than a few `learning_frames`. A frond has to keep passing a spot in more than 1 frame in 16, 8 or 4, for a `still_frames` of 16, 32 or 64. Between that and how often an animal may come back, it depends on which frames it's in.
+- That faint fronds are learned, with up to three shades, or under noise with a deviation of 2. The noisy ones are tried at about twice the least rate. A shade that the ground or another shade matches only some of the time can go unlearned, as in about 6 in 10,000 irregular cycles of close shades, in a model of one pixel.
 - That correcting exposure skips more empty frames. In one run of the demo's forest with exposures from 80 to 125, every kiwi is kept, and at most 5 of 200 frames are false alarms. The table of exposure limits is measured, and no test pins it.
 - That skipping black frames saves empty ones. A test pins the figures for the 640 × 360 card.
 - How quickly values are learned and go stale, and so how often an animal may come back.
-- That valid calls return, and that optimized builds give the right answers. A camera is compared with a slow one for 600 frames of up to 1031 by 449 pixels, or 521 by 257 with exposure corrected and black frames skipped. The smallest square and thin visitors, a black frame and frames with one lit pixel are tried at 5472 by 3648, and the vector code is compared with the plain version at both vector widths.
+- That valid calls return, and that optimized builds give the right answers. A camera is compared with a slow one for 600 frames of up to 1031 by 449 pixels, or 521 by 257 with exposure corrected and black frames skipped. The smallest square and thin visitors, a black frame, frames with one lit pixel, gusts and a stuck exposure are tried at 5472 by 3648, and the vector code is compared with the plain version at both vector widths.
 
 All of the test pictures are made up, so check the settings against a card that someone has already sorted.

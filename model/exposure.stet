@@ -15,7 +15,7 @@ const point_count = points_across * points_across
 // With fewer points than this, their median says too little about the frame.
 const fewest_points = 128
 
-// Whether a frame is over half as bright again as the reference, or the reference is than it.
+// Whether a frame and its reference are more than a factor of 1.5 apart.
 pub fn is_extreme(exposure: Exposure) -> Bool { exposure > 150 or exposure < 67 }
 
 // What a frame shows at an even grid of points, row by row.

@@ -100,3 +100,12 @@ test "a camera that's knocked twice keeps the view in between, which can hide a 
   _ = kept_of(edit camera, calm, 40)
   expect camera.observe(painted(calm, (20, 20, 4, 4), 100), :infrared).reason == :background
 }
+
+test "correcting exposure takes a gust in regular stripes for a change of light" {
+  var camera = camera_after(calm, Settings { exposure_limit: 200 })
+  for frame in [gust, calm, gust] {
+    verdict = camera.observe(frame, :infrared)
+    expect verdict.exposure == 63 and verdict.reason == :lighting_change and was_wiped(camera)
+    _ = kept_of(edit camera, frame, 39)
+  }
+}
