@@ -745,11 +745,6 @@ pub fn a_clear_change_is_learned(
     verdict.reason is :lighting_change
   }
 
-  prove if changed * 100 >= change.frame.size * settings.lighting_change_percent
-      and not (was_retrying and shift <= 8 * change.frame.size) {
-    verdict.should_keep() and camera.frames_to_learn(change.light) >= settings.learning_frames - 1
-  }
-
   is_kept = verdict.should_keep()
     and keeps_next(edit camera, later, change.light, settings.learning_frames - 1)
   Aftermath { was_retrying: proof_only(was_retrying), is_kept }

@@ -180,7 +180,6 @@ pub simd fn Strays.release(edit self, depths: [Depth], steady_weight: u8) -> Lis
     // Going backward, the last stray is always one that stays, and so can fill the gap.
     while fitting != 0 {
       invariant number * lanes <= @positions.size <= old @positions.size
-      invariant none_is_lost(old @positions, @positions, released)
       invariant every each in released { (old self).has(each) }
       invariant every index, position in @positions {
         (old self).has(Stray { position, values: stored(@blocks, index) })

@@ -14,6 +14,8 @@ proof fn multiplying_divides(scaled: Int, reciprocal: Int, divisor: Int, one: In
   claim scaled * reciprocal / one == scaled / divisor
 
   (quotient, excess) = (scaled / divisor, reciprocal * divisor - one)
+
+  // The reciprocal is rounded up by so little that, even scaled, the excess is less than one.
   prove 0 <= scaled * excess < one
 
   // So the product is over by less than 1 / divisor, which can't reach the next whole number.
