@@ -48,7 +48,11 @@ test "so are fronds that only move in gusts, however long the gusts and the lull
   rng.shuffle(edit gust)
 
   for _ in 0..learning_frames + rng.below(300) { _ = camera.observe(calm, :daylight) }
-  settled = 150 * (1 + 15 / gusty) + 6 * (gusty + still) + 2 * learning_frames
+
+  // A gust that's too small for a lighting change is learned at the settled pace. Each round then
+  // adds a gain for each of its frames, and loses 1 for every other frame of the lull.
+  rounds = Int(128).ceil_div(gusty * 128 / still_frames - still.ceil_div(2)) + 6
+  settled = rounds * (gusty + still) + 2 * learning_frames
   for number in 0..settled + 2 * (gusty + still) {
     frame = if number % (gusty + still) < gusty { gust[..] } else { calm[..] }
     verdict = camera.observe(frame, :daylight)
