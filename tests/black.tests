@@ -1,6 +1,7 @@
 // Frames where the flash failed, through the public interface.
 
 import trailcam { Camera, Light, Patch, Reason, Settings, TypicalValue, WrongFrameSize }
+import ./frames { camera_after, painted }
 
 const width = 64
 const height = 48
@@ -127,4 +128,22 @@ test "a view that's black when it's empty is never learned" {
   var camera = Camera.new(width, height, Settings { ..skipping, skip_black_frames })
   for _ in 0..40 { _ = show(edit camera, flat(5)) }
   expect show(edit camera, flat(5)) == (100, expected, 0)
+}
+
+test "one weak flash before the flash dies has every black frame kept" {
+  var camera = trained_camera()
+  expect camera.observe(flat(50), :infrared).reason == :lighting_change
+  for _ in 0..600 {
+    expect camera.observe(flat(0), :infrared).reason == :learning
+  }
+
+  expect camera.frames_to_learn(:infrared) == 32
+}
+
+test "by default, a failed flash is a visitor if under half of the view is lit" {
+  patch = Patch { x: 0, y: 28, width: 8, height: 8, unusual_pixels: 64 }
+  (skip_black_frames, reason, unusual) =
+    each((false, Reason.visitor(patch), 1280), (true, Reason.black, 0))
+  var camera = camera_after(painted(flat(5), (0, 28, 64, 20), 100), Settings { skip_black_frames })
+  expect show(edit camera, flat(5)) == (100, reason, unusual)
 }

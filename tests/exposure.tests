@@ -1,7 +1,7 @@
 // Frames whose exposure varies, through the public interface.
 
 import trailcam { Camera, Patch, Reason, Settings, SetupError, TypicalValue, Verdict }
-import ./frames { camera_after, flat, height, kept_of, painted, width }
+import ./frames { camera_after, flat, height, kept_of, painted, relearning, width }
 
 // A frame with one brightness in its left half, and another in its right.
 fn halves(left: u8, right: u8) -> List<u8> {
@@ -146,6 +146,19 @@ test "an exposure from 67 to 150 is never stuck" {
   expect kept_of(edit camera, flat(each(u8(67), 150)), 200) == 0
 }
 
+test "an exposure that's held at a limit of 150 is never stuck" {
+  var camera = trained_on(flat(100), 150)
+  for _ in 0..100 { expect show(edit camera, flat(160)) == (150, :background, 0) }
+}
+
+test "an exposure that's held at a limit of 151 is stuck in its 64th frame" {
+  var camera = trained_on(flat(100), 151)
+  for number, expected in List.filled(63, Reason.background) + relearning(4) {
+    (exposure, reason, _) = show(edit camera, flat(160))
+    expect reason == expected and exposure == (if number < 64 { 151 } else { 100 })
+  }
+}
+
 test "one outside that is stuck in its 64th frame, whatever frames that don't count come between" {
   var camera = camera_after(flat(100), Settings { exposure_limit: 200, skip_black_frames: true })
   brightness = each(u8(66), 151)
@@ -205,6 +218,15 @@ test "an animal that covers most of a plain view sets the exposure, and one that
 
   var textured = trained_on(halves(80, 160))
   expect textured.observe(halves(60, 60), :infrared).should_keep()
+}
+
+test "an animal that covers all that's lit sets the exposure, however small that is" {
+  lit = (20, 16, 24, 18)
+  patch = Patch { x: 20, y: 16, width: 8, height: 8, unusual_pixels: 64 }
+  (exposure_limit, expected) =
+    each((100, (100, Reason.visitor(patch), 432)), (200, (50, Reason.background, 0)))
+  var camera = trained_on(painted(flat(5), lit, 160), exposure_limit)
+  expect show(edit camera, painted(flat(5), lit, 80)) == expected
 }
 
 test "an animal that leaves the exposure at 150 or less leaves it there for good" {

@@ -1,6 +1,6 @@
 // Frames of 64 by 48 pixels, for the tests that go through the public interface.
 
-import trailcam { Camera, Settings }
+import trailcam { Camera, Reason, Settings }
 
 pub const width = 64
 pub const height = 48
@@ -26,4 +26,16 @@ pub fn kept_of(edit camera: Camera, frame: [u8], times: Int) -> Int {
   var kept = 0
   for _ in 0..times { kept += Int(camera.observe(frame, :infrared).should_keep()) }
   kept
+}
+
+// Shows a frame several times in infrared, and returns the reasons.
+pub fn reasons_of(edit camera: Camera, frame: [u8], times: Int) -> List<Reason> {
+  List.filled_by(times, _ => camera.observe(frame, :infrared).reason)
+}
+
+// The reasons for a lighting change, its 32 frames of learning and this many empty ones after them.
+pub fn relearning(empty_frames: Size) -> List<Reason> {
+  [Reason.lighting_change]
+    + List.filled(32, Reason.learning)
+    + List.filled(empty_frames, Reason.background)
 }

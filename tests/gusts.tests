@@ -60,6 +60,15 @@ test "a second change is a gust if it's within 256 frames, and is kept with the 
   expect kept_of(edit camera, calm, 40) == kept
 }
 
+test "black frames don't count toward the 256 frames between gusts" {
+  var camera = camera_after(calm, Settings { skip_black_frames: true })
+  _ = kept_of(edit camera, gust, 40)
+  (between, values) = each((flat(0), List<u8>() + [160, 100]), (gust, List<u8>()))
+  _ = kept_of(edit camera, between, 300)
+  expect camera.observe(calm, :infrared).reason == :lighting_change
+  expect camera.typical_values(:infrared, 0, 0).map(value => value.brightness) == values
+}
+
 test "a change isn't a gust unless the last one was even, and in the same light" {
   var camera = camera_after(flat(50))
   for frame in [gust, calm, calm] { _ = camera.observe(frame, :daylight) }

@@ -1,7 +1,8 @@
 // Animals that stay at one spot, or keep coming back to it.
 
 import random
-import trailcam { Camera, Light, Settings, TypicalValue }
+import trailcam { Camera, Light, Reason, Settings, TypicalValue }
+import ./frames { camera_after, flat, painted, reasons_of, relearning, spot }
 
 const width = 64
 const height = 48
@@ -92,4 +93,24 @@ test "still_frames outlasts a lighting change" {
   expect camera.observe([200, 200, 200, 200], :infrared).reason == :lighting_change
   for _ in 0..32 { _ = camera.observe(empty, :infrared) }
   expect visit(edit camera, 64, 0) and not visit(edit camera, 1, 0)
+}
+
+// The rest are limits that README.md gives.
+test "an animal that's large enough to be a lighting change is kept for learning_frames + 1" {
+  var camera = camera_after(flat(100), Settings { still_frames: 64 }), other = copy camera
+  reasons = reasons_of(edit camera, painted(flat(100), (0, 0, 31, 48), 30), 100)
+  expect reasons[..64].all(reason => reason is :visitor(_))
+  expect reasons[64..] == List.filled(36, Reason.background)
+
+  expect reasons_of(edit other, painted(flat(100), (0, 0, 32, 48), 30), 100) == relearning(67)
+}
+
+test "during learning, an animal that takes a pixel's first slot drops out of the mask" {
+  var camera = Camera.new(width, height, Settings { visitor_side: 4, learning_frames: 100 })
+  _ = camera.observe(painted(flat(100), spot, 30), :infrared)
+  _ = reasons_of(edit camera, flat(100), 70)
+  for unusual in [100, 0, 0] {
+    verdict = camera.observe(painted(flat(100), spot, 200), :infrared)
+    expect verdict.reason == :learning and verdict.mask.count() == unusual
+  }
 }

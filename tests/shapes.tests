@@ -2,6 +2,7 @@
 
 import random
 import trailcam { Camera, Patch, Reason, Settings }
+import ./frames { camera_after, flat, painted }
 
 // Its left, top, width and height.
 type Rectangle = (Int, Int, Int, Int)
@@ -98,4 +99,15 @@ test "a tie goes to the group that starts first, even if it's found second" {
   trained = trained_on_flat(Camera.new(200, 12, Settings { visitor_side: 12 }))
   hook: List<Rectangle> = [(1, 1, 1, 2), (1, 3, 142, 1)]
   expect reason_from(trained, hook + [(52, 1, 144, 1)]) == visitor((1, 1, 142, 3), 144 + 91)
+}
+
+// This is a limit that README.md gives.
+test "a stem across a thin animal can leave two pieces that are each too small" {
+  var camera = camera_after(flat(100)), other = copy camera
+  animal = painted(flat(100), (10, 20, 31, 1), 30)
+  whole = camera.observe(animal, :infrared)
+  expect whole.reason == visitor((10, 20, 31, 1), 31) and whole.mask.count() == 31
+
+  crossed = other.observe(painted(animal, (25, 20, 1, 1), 100), :infrared)
+  expect crossed.reason == :background and crossed.mask.count() == 30
 }
