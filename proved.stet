@@ -167,9 +167,9 @@ pub fn only_a_gust_spares_the_background(
   spec var previous = 0
   spec var sums: List<Int> = []
   for shot in shots {
-    invariant is_right, if camera.age(light) > 0 { camera.history(light).last_total == previous }
+    invariant is_right, if camera.age(light) > 0 { camera.spell(light).last_total == previous }
     invariant if sums.size > 0 { sums[sums.size - 1] == previous }
-    invariant if camera.history(light).lull is some(lull) {
+    invariant if camera.spell(light).lull is some(lull) {
       sums.size == lull.frames + 1
         and sums.size <= 256
         and sums.has(lull.dimmest)
@@ -179,7 +179,7 @@ pub fn only_a_gust_spares_the_background(
       sums.size == 0 or sums.size > 256
     }
 
-    spec is_overdue = camera.extreme_frames(light) >= 63
+    spec is_overdue = camera.spell(light).extreme_frames >= 63
     verdict = camera.observe(shot.frame, shot.light) catch _ { continue }
     if shot.light == light and not camera.is_black(shot.frame) {
       spec sum = corrected_frame(shot.frame, verdict.exposure).sum()
@@ -262,8 +262,8 @@ pub fn no_exposure_stays_stuck(
 
   var camera = Camera.new(width, height, settings), running = 0
   for shot in shots {
-    invariant (running < 64 and camera.extreme_frames(light) == running)
-      or (camera.age(light) == 0 and camera.extreme_frames(light) == 0 and running <= 64)
+    invariant (running < 64 and camera.spell(light).extreme_frames == running)
+      or (camera.age(light) == 0 and camera.spell(light).extreme_frames == 0 and running <= 64)
 
     verdict = camera.observe(shot.frame, shot.light) catch _ { continue }
     if shot.light == light and not camera.is_black(shot.frame) {
@@ -420,12 +420,12 @@ fn lead_up_to(edit camera: Camera, past: [Shot], shot: Shot) {
   }
 
   claim if succeeds and camera.age(shot.light) > 0 {
-    camera.history(shot.light).last_total == previous_total(shot, past)
+    camera.spell(shot.light).last_total == previous_total(shot, past)
   }
 
   for number, earlier in past {
     invariant if camera.age(shot.light) > 0 {
-      camera.history(shot.light).last_total == previous_total(shot, past[..number])
+      camera.spell(shot.light).last_total == previous_total(shot, past[..number])
     }
 
     invariant every i, seen in shot.seen() {
@@ -731,7 +731,7 @@ pub fn a_clear_change_is_learned(
 
   var camera = Camera.new(width, height, settings)
   lead_up_to(edit camera, past, change)
-  spec was_retrying = camera.history(change.light).is_retrying
+  spec was_retrying = camera.spell(change.light).is_retrying
   spec age = camera.age(change.light)
   prove camera.learning_frames() == settings.learning_frames
   verdict = show(edit camera, change)

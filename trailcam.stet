@@ -3,15 +3,15 @@
 
 pub module
 
-import ./model/background { Background, Stage, StillFrames }
+import ./model/background { Background, StillFrames }
 import ./model/darkness
 import ./model/exposure {
   Exposure, Limit, corrected_frame, normal, plain_exposure, plain_points, total,
 }
 import ./model/group
-import ./model/lighting { Change, History, Lull }
 import ./model/mask
 import ./model/pixel { Pixel }
+import ./model/spell { Change, Lull, Spell, Summary }
 
 pub type Mask = mask.Mask
 pub type Patch = mask.Patch
@@ -105,7 +105,7 @@ pub type Camera {
   daylight: Background,
   infrared: Background,
 }
-  claim @daylight.learning_frames == @infrared.learning_frames
+  claim @daylight.spell.learning_frames == @infrared.spell.learning_frames
   claim @daylight.still_frames == @infrared.still_frames
   claim @daylight.exposure_limit == @infrared.exposure_limit
   claim @visitor_side >= 1
@@ -130,12 +130,8 @@ pub fn Camera.new(width: Int, height: Int, settings: Settings = Settings {}) -> 
       and result.lighting_change_percent == settings.lighting_change_percent
       and result.skip_black_frames == settings.skip_black_frames
       and result.visitor_side == (settings.visitor_side else min(width, height).ceil_div(32))
-      and result.age(:daylight) == 0
-      and result.age(:infrared) == 0
-      and result.extreme_frames(:daylight) == 0
-      and result.extreme_frames(:infrared) == 0
-      and result.history(:daylight) == History {}
-      and result.history(:infrared) == History {}
+      and result.spell(:daylight) == Spell.new(settings.learning_frames)
+      and result.spell(:infrared) == Spell.new(settings.learning_frames)
   }
 
   pixels = width.checked_mul(height) else fail :bad_size
@@ -185,8 +181,8 @@ pub fn Camera.observe(edit self, frame: [u8], light: Light) -> Verdict fails Wro
   // A black frame changes nothing, and has no unusual pixels. It's only kept during learning.
   claim if succeeds and is_black {
     identical(self, old self)
-      and result.reason == (if before.frames_to_learn() > 0 { :learning } else { :black })
-      and result.should_keep() == (before.frames_to_learn() > 0)
+      and result.reason == (if before.spell.frames_to_learn > 0 { :learning } else { :black })
+      and result.should_keep() == (before.spell.frames_to_learn > 0)
       and result.exposure == 100
       and result.mask.width == @width
       and result.mask.height == @height
@@ -205,7 +201,7 @@ pub fn Camera.observe(edit self, frame: [u8], light: Light) -> Verdict fails Wro
   // The exposure is measured against the first frame since the last wipe.
   claim if succeeds and not is_black {
     result.exposure
-      == if before.age == 0 or @exposure_limit() == 100 {
+      == if before.spell.age == 0 or @exposure_limit() == 100 {
         100
       } else {
         plain_exposure(
@@ -218,7 +214,7 @@ pub fn Camera.observe(edit self, frame: [u8], light: Light) -> Verdict fails Wro
 
   claim if succeeds and not is_black and @exposure_limit() > 100 and @age(light) > 0 {
     @reference(light)
-      == if before.age == 0 { plain_points(frame, @width, @height) } else { before.reference }
+      == if before.spell.age == 0 { plain_points(frame, @width, @height) } else { before.reference }
   }
 
   // The mask and the stored values are the plain version's, for the corrected frame. Nothing here
@@ -241,23 +237,23 @@ pub fn Camera.observe(edit self, frame: [u8], light: Light) -> Verdict fails Wro
   claim if succeeds and not is_black {
     changed = result.mask.count_between(0, frame.size)
     sum = corrected_frame(frame, result.exposure).sum()
-    running = if 67 <= result.exposure <= 150 { 0 } else { before.extreme_frames + 1 }
-    is_even = running < 64 and (sum - before.history.last_total).abs() <= 8 * changed
+    running = if 67 <= result.exposure <= 150 { 0 } else { before.spell.extreme_frames + 1 }
+    is_even = running < 64 and (sum - before.spell.last_total).abs() <= 8 * changed
     is_change = running >= 64
-      or (before.age > 0
+      or (before.spell.age > 0
         and changed * 100 >= frame.size * @lighting_change_percent
-        and not (before.history.is_retrying and is_even))
+        and not (before.spell.is_retrying and is_even))
     is_gust = is_even
-      and before.history.lull is some(lull)
+      and before.spell.lull is some(lull)
       and sum - lull.dimmest <= 8 * changed
       and lull.brightest - sum <= 8 * changed
     (result.reason is :lighting_change) == is_change
-      and @age(light) == (if is_change and not is_gust { 0 } else { before.age + 1 })
-      and @extreme_frames(light) == (if @age(light) > 0 { running } else { 0 })
-      and (if @age(light) > 0 { @history(light).last_total == sum })
-      and @history(light).lull
+      and @age(light) == (if is_change and not is_gust { 0 } else { before.spell.age + 1 })
+      and @spell(light).extreme_frames == (if @age(light) > 0 { running } else { 0 })
+      and (if @age(light) > 0 { @spell(light).last_total == sum })
+      and @spell(light).lull
         == if not is_change {
-          before.history.after(sum).lull
+          before.spell.after(result.exposure, sum).lull
         } else if is_even {
           Lull { frames: 0, dimmest: sum, brightest: sum }
         } else {
@@ -266,11 +262,11 @@ pub fn Camera.observe(edit self, frame: [u8], light: Light) -> Verdict fails Wro
   }
 
   claim if succeeds and not is_black {
-    @history(light).is_retrying
+    @spell(light).is_retrying
       == if result.reason is :lighting_change {
-        before.frames_to_learn() > 0
+        before.spell.frames_to_learn > 0
       } else {
-        before.history.is_retrying and @frames_to_learn(light) > 0
+        before.spell.is_retrying and @frames_to_learn(light) > 0
       }
   }
 
@@ -282,11 +278,11 @@ pub fn Camera.observe(edit self, frame: [u8], light: Light) -> Verdict fails Wro
       :background => not result.should_keep()
         and result.mask.no_patch_exceeds(area - 1, @visitor_side)
         and group.all_are_smaller(result.mask, area)
-      :visitor(patch) => before.frames_to_learn() == 0
+      :visitor(patch) => before.spell.frames_to_learn == 0
         and ((result.mask.is_busiest(patch, @visitor_side) and patch.unusual_pixels >= area)
           or (result.mask.no_patch_exceeds(area - 1, @visitor_side)
             and group.is_around_largest(patch, result.mask, area)))
-      :learning => before.frames_to_learn() > 0
+      :learning => before.spell.frames_to_learn > 0
       :lighting_change => true
       :black => false
     }
@@ -295,7 +291,8 @@ pub fn Camera.observe(edit self, frame: [u8], light: Light) -> Verdict fails Wro
   pixels = @width * @height
   if frame.size != pixels { fail WrongFrameSize { expected: pixels, actual: frame.size } }
 
-  stage = @background(light).stage()
+  spell = @background(light).spell
+  stage = spell.stage()
   if @is_black(frame) {
     // No frame is thrown away during learning, even one that teaches nothing.
     return Verdict {
@@ -307,11 +304,9 @@ pub fn Camera.observe(edit self, frame: [u8], light: Light) -> Verdict fails Wro
 
   exposure = @background(light).exposure_of(frame, @width, @height)
 
-  // The reference may have had a large animal in it. Nothing else would ever replace it, since the
-  // corrected frames all look like the background.
-  if @background(light).is_stuck_at(exposure) {
+  if spell.is_stuck_at(exposure) {
     unusual = @background(light).compare(frame, @width, @height, exposure)
-    @background(light).start_again(stage, :uneven)
+    @background(light).start_again(stage, :stuck_exposure)
     return Verdict { reason: :lighting_change, mask: unusual, exposure }
   }
 
@@ -320,13 +315,9 @@ pub fn Camera.observe(edit self, frame: [u8], light: Light) -> Verdict fails Wro
     return Verdict { reason: :lighting_change, mask: changed, exposure }
   }
 
-  history = @background(light).history
   unusual = @background(light).learn(frame, @width, @height, exposure)
-
-  // A blank background finds every pixel unusual, which says nothing about the lighting.
-  if stage is not :blank
-      and @lighting_change(unusual, @background(light).history.last_total, history)
-        is some(change) {
+  if @lighting_change(spell, unusual, exposure, @background(light).spell.last_total)
+      is some(change) {
     @background(light).start_again(stage, change)
     return Verdict { reason: :lighting_change, mask: unusual, exposure }
   }
@@ -338,10 +329,12 @@ pub fn Camera.observe(edit self, frame: [u8], light: Light) -> Verdict fails Wro
   }
 }
 
-pub fn Camera.learning_frames(self) -> Int { @daylight.learning_frames }
+pub fn Camera.learning_frames(self) -> Int { @daylight.spell.learning_frames }
 
 // How many more frames in this light will be kept, whatever they show.
-pub fn Camera.frames_to_learn(self, light: Light) -> Int { @background(light).frames_to_learn() }
+pub fn Camera.frames_to_learn(self, light: Light) -> Int {
+  @background(light).spell.frames_to_learn
+}
 
 // The values that a pixel has stored for this light, of which there are at most four.
 pub fn Camera.typical_values(self, light: Light, x: Int, y: Int) -> List<TypicalValue> {
@@ -359,7 +352,9 @@ internal fn Camera.is_black(self, frame: [u8]) -> Bool {
 }
 
 // Whether nothing has been learned in this light, since the start or the last wipe.
-internal fn Camera.is_blank(self, light: Light) -> Bool { @background(light).stage() is :blank }
+internal fn Camera.is_blank(self, light: Light) -> Bool {
+  @background(light).spell.stage() is :blank
+}
 
 // What the plain version has learned of a pixel, from the frames in this light.
 internal spec fn Camera.plain(self, light: Light, index: Int) -> Pixel {
@@ -367,7 +362,7 @@ internal spec fn Camera.plain(self, light: Light, index: Int) -> Pixel {
 }
 
 // How many frames in this light have been learned, since the start or the last wipe.
-internal spec fn Camera.age(self, light: Light) -> Int { @background(light).age }
+internal spec fn Camera.age(self, light: Light) -> Int { @background(light).spell.age }
 
 internal spec fn Camera.still_frames(self) -> Int { @daylight.still_frames }
 
@@ -375,11 +370,7 @@ internal spec fn Camera.exposure_limit(self) -> Int { @daylight.exposure_limit }
 
 internal spec fn Camera.reference(self, light: Light) -> List<u8> { @background(light).reference }
 
-internal spec fn Camera.extreme_frames(self, light: Light) -> Int {
-  @background(light).extreme_frames
-}
-
-internal spec fn Camera.history(self, light: Light) -> History { @background(light).history }
+internal spec fn Camera.spell(self, light: Light) -> Spell { @background(light).spell }
 
 fn Camera.background(self, light: Light) -> edit Background {
   match light {
@@ -397,13 +388,25 @@ fn Camera.obvious_wipe(self, frame: [u8], light: Light, exposure: Exposure) -> (
   if guess < (@lighting_change_percent + 100) / 2 { return none }
 
   unusual = @background(light).compare(frame, @width, @height, exposure)
-  change = try @lighting_change(unusual, total(frame, exposure), @background(light).history)
-  if change is :gust(_) { none } else { (unusual, change) }
+  change = try @lighting_change(@background(light).spell, unusual, exposure, total(frame, exposure))
+  if change.wipes() { (unusual, change) } else { none }
 }
 
-fn Camera.lighting_change(self, unusual: Mask, frame_total: Int, history: History) -> Change? {
-  if unusual.count() * 100 < @width * @height * @lighting_change_percent { return none }
-  history.change(frame_total, unusual.count())
+fn Camera.lighting_change(
+  self,
+  spell: Spell,
+  unusual: Mask,
+  exposure: Exposure,
+  frame_total: Int,
+) -> Change? {
+  summary = Summary {
+    exposure,
+    total: frame_total,
+    pixels: @width * @height,
+    unusual_pixels: unusual.count(),
+  }
+
+  spell.change(summary, @lighting_change_percent)
 }
 
 fn Camera.judge(self, unusual: Mask) -> Reason {

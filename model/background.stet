@@ -6,12 +6,12 @@ import parallel
 import ./band { Band }
 import ./block { Step, lanes }
 import ./exposure {
-  Exposure, Limit, correct_all, corrected, corrected_frame, is_extreme, measure, normal,
-  plain_exposure, plain_points, points_of, total,
+  Exposure, Limit, correct_all, corrected, corrected_frame, measure, normal, plain_exposure,
+  plain_points, points_of, total,
 }
-import ./lighting { Change, History }
 import ./mask { Mask, Strip }
 import ./pixel { Pace, Pixel }
+import ./spell { Change, FrameCount, Spell, Stage }
 
 // A new brightness joins the background after 4 sightings while learning, and after `still_frames`
 // later on.
@@ -22,49 +22,37 @@ const learning_gain = 32
 const shortest_even_spell = 8
 const head_start = pixel.background_weight + 12
 
-// An exposure is stuck once it has been extreme in this many frames running.
-const frames_until_stuck = 64
-
 const frames_between_tidying = 4
 
-pub type FrameCount = Int where it >= 1
 pub type StillFrames = Int where it is 16 | 32 | 64
-pub type Stage = blank | learning | settled
 
-// `age` counts the frames since the start or the last wipe. The bands are made by the first of
-// them, so a camera that only works at night needs no memory for the day.
+// The bands are made by the first frame since the start or the last wipe, so a camera that only
+// works at night needs no memory for the day.
 pub type Background {
-  pub readonly learning_frames: FrameCount,
   pub readonly still_frames: StillFrames,
   pub readonly exposure_limit: Limit,
-  pub readonly age: Size = 0,
-
-  // The age at which the latest spell of learning began, which is 0 unless a gust began it.
-  pub readonly spell_start: Size = 0,
+  pub readonly spell: Spell,
   steady_weight: u8 = 0,
   bands: List<Band> = [],
 
   // A second copy of 64 scattered pixels, if there's more than one band.
   sample: Band? = none,
 
-  // What the points showed in the first of those frames, unless the limit corrects nothing.
+  // What the points showed in that first frame, unless the limit corrects nothing.
   pub readonly reference: List<u8> = [],
-
-  // In how many of the latest frames running the exposure has been extreme.
-  pub readonly extreme_frames: Size = 0,
-  pub readonly history: History = History {},
 }
-  claim @spell_start <= @age
   claim every each in @bands { each.steady_weight == @steady_weight }
   claim if @sample is some(sample) { sample.steady_weight == @steady_weight }
-  claim if @age > 0 {
-    @steady_weight
-      >= min(first_gain(@learning_frames) + learning_gain * (@age - 1), pixel.background_weight)
+  claim if @spell.age > 0 {
+    @steady_weight >= min(
+      first_gain(@spell.learning_frames) + learning_gain * (@spell.age - 1),
+      pixel.background_weight,
+    )
   }
 
 // What the plain version has learned of a pixel from the same frames.
 pub spec fn Background.plain(self, index: Int) -> Pixel {
-  if @age == 0 { pixel.blank } else { plain_in(@bands, index) }
+  if @spell.age == 0 { pixel.blank } else { plain_in(@bands, index) }
 }
 
 spec fn plain_in(bands: [Band], index: Int) -> Pixel {
@@ -75,7 +63,7 @@ spec fn plain_in(bands: [Band], index: Int) -> Pixel {
 // Whether a mask has just the pixels that the plain version finds unusual.
 pub spec fn Background.finds(self, frame: [u8], unusual: Mask) -> Bool {
   every i, seen in frame {
-    unusual.has(i) == pixel.is_unusual(@plain(i), seen, @frames_to_learn() > 0)
+    unusual.has(i) == pixel.is_unusual(@plain(i), seen, @spell.frames_to_learn > 0)
   }
 }
 
@@ -84,31 +72,20 @@ pub fn Background.new(
   still_frames: StillFrames,
   exposure_limit: Limit = normal,
 ) -> Background {
-  Background { learning_frames, still_frames, exposure_limit }
-}
-
-pub fn Background.frames_to_learn(self) -> Int { max(@learning_frames - (@age - @spell_start), 0) }
-
-pub fn Background.stage(self) -> Stage {
-  if @age == 0 { :blank } else if @frames_to_learn() > 0 { :learning } else { :settled }
+  Background { still_frames, exposure_limit, spell: Spell.new(learning_frames) }
 }
 
 pub fn Background.exposure_of(self, frame: [u8], width: Size, height: Size) -> Exposure {
   require frame.size == width * height, frame.size > 0
   claim result
-    == if @age == 0 or @exposure_limit == 100 {
+    == if @spell.age == 0 or @exposure_limit == 100 {
       100
     } else {
       plain_exposure(@reference, plain_points(frame, width, height), @exposure_limit)
     }
 
-  if @age == 0 or @exposure_limit == normal { return normal }
+  if @spell.age == 0 or @exposure_limit == normal { return normal }
   measure(@reference, points_of(frame, width, height), @exposure_limit)
-}
-
-// Whether the exposure is stuck, if this is the next frame's.
-pub fn Background.is_stuck_at(self, exposure: Exposure) -> Bool {
-  is_extreme(exposure) and @extreme_frames + 1 >= frames_until_stuck
 }
 
 // Learns a frame as corrected for its exposure, and returns the pixels that were unusual before.
@@ -123,38 +100,27 @@ pub fn Background.learn(
   spec shown = corrected_frame(frame, exposure)
 
   require frame.size == width * height
-  proved require @age > 0 or exposure == normal
+  proved require @spell.age > 0 or exposure == normal
   claim result.width == width, result.height == height, (old self).finds(shown, result)
   claim every i, seen in shown {
     @plain(i) == pixel.learn((old self).plain(i), seen, (old self).pace())
   }
 
-  claim @age == old @age + 1,
-    @spell_start == old @spell_start,
-    @learning_frames == old @learning_frames,
-    @still_frames == old @still_frames,
-    @exposure_limit == old @exposure_limit
-  claim @extreme_frames == if is_extreme(exposure) { old @extreme_frames + 1 } else { 0 }
-  claim @history == History {
-    ..(old @history).after(shown.sum()),
-    is_retrying: old @history.is_retrying and @frames_to_learn() > 0,
-  }
-
+  claim @still_frames == old @still_frames, @exposure_limit == old @exposure_limit
+  claim @spell == (old @spell).after(exposure, shown.sum())
   claim if @exposure_limit > 100 {
-    @reference == if old @age == 0 { plain_points(frame, width, height) } else { old @reference }
+    @reference
+      == if old @spell.age == 0 { plain_points(frame, width, height) } else { old @reference }
   }
 
-  if @age == 0 and @exposure_limit > normal { @reference = points_of(frame, width, height) }
-  (strips, frame_total) = if @age == 0 {
+  if @spell.age == 0 and @exposure_limit > normal { @reference = points_of(frame, width, height) }
+  (strips, frame_total) = if @spell.age == 0 {
     @learn_first(frame, @pace().gain)
   } else {
     @learn_next(frame, exposure, @step())
   }
 
-  @age += 1
-  @extreme_frames = if is_extreme(exposure) { @extreme_frames + 1 } else { 0 }
-  @history = @history.after(frame_total)
-  if @frames_to_learn() == 0 { @history.is_retrying = false }
+  @spell = @spell.after(exposure, frame_total)
   mask.from_strips(width, height, strips)
 }
 
@@ -166,7 +132,7 @@ pub fn Background.compare(
   height: Size,
   exposure: Exposure,
 ) -> Mask {
-  require @age > 0, frame.size == width * height
+  require @spell.age > 0, frame.size == width * height
   claim result.width == width,
     result.height == height,
     @finds(corrected_frame(frame, exposure), result)
@@ -207,7 +173,7 @@ fn compare_band(each: Band, pixels: [u8], exposure: Exposure, step: Step) -> Str
 pub fn Background.guess_percent_unusual(self, frame: [u8], exposure: Exposure) -> Int? {
   require frame.size > 0
 
-  if @age == 0 { return none }
+  if @spell.age == 0 { return none }
   sample = try @sample
   sample.compare(sample_of(frame, exposure), @step()).count * 100 / lanes
 }
@@ -222,7 +188,7 @@ fn sample_of(frame: [u8], exposure: Exposure) -> List<u8> {
 
 // This and `learn_next` return the strips of the frame's mask, and its total.
 fn Background.learn_first(edit self, frame: [u8], weight: u8) -> (List<Strip>, Int) {
-  proved require @age == 0
+  proved require @spell.age == 0
   claim every i, seen in frame { plain_in(@bands, i) == pixel.first_seen(seen, weight) }
   claim mask.strips_fit(result.0, frame.size), result.1 == frame.sum()
   claim every i in 0..result.0.size * band.max_pixels {
@@ -300,45 +266,42 @@ fn learn_band(edit each: Band, pixels: [u8], exposure: Exposure, step: Step) -> 
 
 // Starts another spell of learning, after a lighting change that came at this stage.
 pub fn Background.start_again(edit self, stage: Stage, change: Change) {
-  // Values from the old lighting could hide a visitor, as a shadow's would a dark bird in the sun.
-  // But a thicket has to keep its calm values through a gust, or it would never have both.
-  if change is not :gust(_) {
-    self = Background.new(@learning_frames, @still_frames, @exposure_limit)
+  spell = @spell.next(stage, change)
+  if change.wipes() {
+    self = Background { still_frames: @still_frames, exposure_limit: @exposure_limit, spell }
+  } else {
+    @spell = spell
   }
-
-  @spell_start = @age
-  @history.is_retrying = stage is :learning
-  @history.lull = if change is :even(lull) | :gust(lull) { lull } else { none }
 }
 
 // None until a frame has been learned.
 pub fn Background.pixel(self, index: Size) -> Pixel? {
   claim pixel.is_same(result else pixel.blank, @plain(index))
 
-  if @age == 0 { return none }
+  if @spell.age == 0 { return none }
   @bands[index / band.max_pixels].pixel(index % band.max_pixels, @steady_weight)
 }
 
 fn Background.step(self) -> Step {
-  is_tidying = (@age + 1) % frames_between_tidying == 0
+  is_tidying = (@spell.age + 1) % frames_between_tidying == 0
   Step {
     pace: @pace(),
     steady_weight: @steady_weight,
     is_tidying,
-    is_learning: @stage() is not :settled,
+    is_learning: @spell.stage() is not :settled,
   }
 }
 
 // Weights fade on every other frame, so a settled value gains if it's in more than 1 frame in 16,
 // 8 or 4, for a `still_frames` of 16, 32 or 64. It never does in 1 frame in 17, 9 or 5.
 pub fn Background.pace(self) -> Pace {
-  gain: u8 = match @stage() {
-    :blank => first_gain(@learning_frames)
+  gain: u8 = match @spell.stage() {
+    :blank => first_gain(@spell.learning_frames)
     :learning => learning_gain
     :settled => u8(pixel.background_weight / @still_frames)
   }
 
-  Pace { gain, fade: u8(@age % 2) }
+  Pace { gain, fade: u8(@spell.age % 2) }
 }
 
 fn first_gain(learning_frames: Int) -> u8 {

@@ -21,7 +21,7 @@ test "a new brightness takes 4 sightings while learning, and 16 afterward" {
   var background = Background.new(32, 16)
   _ = background.show(50)
   expect background.show(100, 31) == 4
-  expect background.frames_to_learn() == 0
+  expect background.spell.frames_to_learn == 0
   expect background.show(150, 50) == 16
 }
 

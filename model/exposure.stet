@@ -15,9 +15,6 @@ const point_count = points_across * points_across
 // With fewer points than this, their median says too little about the frame.
 const fewest_points = 128
 
-// Whether a frame and its reference are more than a factor of 1.5 apart.
-pub fn is_extreme(exposure: Exposure) -> Bool { exposure > 150 or exposure < 67 }
-
 // What a frame shows at an even grid of points, row by row.
 pub fn points_of(frame: [u8], width: Size, height: Size) -> List<u8> {
   require frame.size == width * height, frame.size > 0
