@@ -5,13 +5,11 @@ pub module
 
 import ./model/background { Background, StillFrames }
 import ./model/darkness
-import ./model/exposure {
-  Exposure, Limit, corrected_frame, normal, plain_exposure, plain_points, total,
-}
+import ./model/exposure { Exposure, Limit, corrected_frame, normal, plain_exposure, plain_points }
 import ./model/group
 import ./model/mask
 import ./model/pixel { Pixel }
-import ./model/spell { Change, Lull, Spell, Summary }
+import ./model/spell { Findings, Lull, Spell }
 
 pub type Mask = mask.Mask
 pub type Patch = mask.Patch
@@ -291,42 +289,25 @@ pub fn Camera.observe(edit self, frame: [u8], light: Light) -> Verdict fails Wro
   pixels = @width * @height
   if frame.size != pixels { fail WrongFrameSize { expected: pixels, actual: frame.size } }
 
+  // The frame is judged by the spell as it stands now, before the frame is learned.
   spell = @background(light).spell
-  stage = spell.stage()
+  is_learning = spell.stage() is not :settled
   if @is_black(frame) {
     // No frame is thrown away during learning, even one that teaches nothing.
-    return Verdict {
-      reason: if stage is :settled { :black } else { :learning },
-      mask: mask.empty(@width, @height),
-      exposure: normal,
-    }
+    reason: Reason = if is_learning { :learning } else { :black }
+    return Verdict { reason, mask: mask.empty(@width, @height), exposure: normal }
   }
 
   exposure = @background(light).exposure_of(frame, @width, @height)
-
-  if spell.is_stuck_at(exposure) {
-    unusual = @background(light).compare(frame, @width, @height, exposure)
-    @background(light).start_again(stage, :stuck_exposure)
-    return Verdict { reason: :lighting_change, mask: unusual, exposure }
+  found = @obvious_wipe(frame, light, exposure)
+    else @background(light).learn(frame, @width, @height, exposure)
+  if spell.change(found, @lighting_change_percent) is some(change) {
+    @background(light).start_again(spell.stage(), change)
+    return Verdict { reason: :lighting_change, mask: found.unusual, exposure }
   }
 
-  if @obvious_wipe(frame, light, exposure) is some((changed, change)) {
-    @background(light).start_again(stage, change)
-    return Verdict { reason: :lighting_change, mask: changed, exposure }
-  }
-
-  unusual = @background(light).learn(frame, @width, @height, exposure)
-  if @lighting_change(spell, unusual, exposure, @background(light).spell.last_total)
-      is some(change) {
-    @background(light).start_again(stage, change)
-    return Verdict { reason: :lighting_change, mask: unusual, exposure }
-  }
-
-  Verdict {
-    reason: if stage is :settled { @judge(unusual) } else { :learning },
-    mask: unusual,
-    exposure,
-  }
+  reason: Reason = if is_learning { :learning } else { @judge(found.unusual) }
+  Verdict { reason, mask: found.unusual, exposure }
 }
 
 pub fn Camera.learning_frames(self) -> Int { @daylight.spell.learning_frames }
@@ -380,33 +361,24 @@ fn Camera.background(self, light: Light) -> edit Background {
 }
 
 // Learning a lighting change would give every pixel another value, only for all of them to be
-// wiped. So to save that memory, a frame that looks like one is first just compared, and its mask
-// is returned if it does wipe them. A wrong guess only costs time or memory, since `observe` checks
-// again.
-fn Camera.obvious_wipe(self, frame: [u8], light: Light, exposure: Exposure) -> (Mask, Change)? {
-  guess = try @background(light).guess_percent_unusual(frame, exposure)
-  if guess < (@lighting_change_percent + 100) / 2 { return none }
+// wiped. So to save that memory, a frame that's likely to wipe them is first just compared, and
+// needn't be learned if it does. A wrong guess only costs time or memory.
+fn Camera.obvious_wipe(self, frame: [u8], light: Light, exposure: Exposure) -> Findings? {
+  if not @is_wipe_likely(frame, light, exposure) { return none }
 
-  unusual = @background(light).compare(frame, @width, @height, exposure)
-  change = try @lighting_change(@background(light).spell, unusual, exposure, total(frame, exposure))
-  if change.wipes() { (unusual, change) } else { none }
+  found = @background(light).compare(frame, @width, @height, exposure)
+  change = try @background(light).spell.change(found, @lighting_change_percent)
+  if change.wipes() { found } else { none }
 }
 
-fn Camera.lighting_change(
-  self,
-  spell: Spell,
-  unusual: Mask,
-  exposure: Exposure,
-  frame_total: Int,
-) -> Change? {
-  summary = Summary {
-    exposure,
-    total: frame_total,
-    pixels: @width * @height,
-    unusual_pixels: unusual.count(),
-  }
+fn Camera.is_wipe_likely(self, frame: [u8], light: Light, exposure: Exposure) -> Bool {
+  if @background(light).spell.is_stuck_at(exposure) { return true }
 
-  spell.change(summary, @lighting_change_percent)
+  // The guess is from only 64 pixels, and a false alarm has the whole frame read twice. So it has
+  // to be halfway from the setting to 100. The changes that this misses take the least memory to
+  // learn.
+  guess = @background(light).guess_percent_unusual(frame, exposure) else return false
+  guess >= (@lighting_change_percent + 100) / 2
 }
 
 fn Camera.judge(self, unusual: Mask) -> Reason {

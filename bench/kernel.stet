@@ -51,7 +51,7 @@ fn versions_agree(site: Site, still_frames: StillFrames) -> Bool {
     gain: u8 = if number < 32 { 32 } else { u8(128 / still_frames) }
 
     start = Clock.monotonic()
-    mask = learned.learn(shots.frame, width, height)
+    mask = learned.learn(shots.frame, width, height).unusual
     middle = Clock.monotonic()
     for i, seen in shots.frame {
       plain_mask[i] = pixel.is_unusual(plain[i], seen, number < 32)

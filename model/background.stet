@@ -11,7 +11,7 @@ import ./exposure {
 }
 import ./mask { Mask, Strip }
 import ./pixel { Pace, Pixel }
-import ./spell { Change, FrameCount, Spell, Stage }
+import ./spell { Change, Findings, FrameCount, Spell, Stage }
 
 // A new brightness joins the background after 4 sightings while learning, and after `still_frames`
 // later on.
@@ -88,7 +88,7 @@ pub fn Background.exposure_of(self, frame: [u8], width: Size, height: Size) -> E
   measure(@reference, points_of(frame, width, height), @exposure_limit)
 }
 
-// Learns a frame as corrected for its exposure, and returns the pixels that were unusual before.
+// Learns a frame as corrected for its exposure, and finds the pixels that were unusual before.
 // Each band is corrected as its turn comes, so that the frame is never copied whole.
 pub fn Background.learn(
   edit self,
@@ -96,12 +96,15 @@ pub fn Background.learn(
   width: Size,
   height: Size,
   exposure: Exposure = normal,
-) -> Mask {
+) -> Findings {
   spec shown = corrected_frame(frame, exposure)
 
   require frame.size == width * height
   proved require @spell.age > 0 or exposure == normal
-  claim result.width == width, result.height == height, (old self).finds(shown, result)
+  claim result.unusual.width == width, result.unusual.height == height
+  claim (old self).finds(shown, result.unusual),
+    result.exposure == exposure,
+    result.total == shown.sum()
   claim every i, seen in shown {
     @plain(i) == pixel.learn((old self).plain(i), seen, (old self).pace())
   }
@@ -121,23 +124,24 @@ pub fn Background.learn(
   }
 
   @spell = @spell.after(exposure, frame_total)
-  mask.from_strips(width, height, strips)
+  Findings { unusual: mask.from_strips(width, height, strips), exposure, total: frame_total }
 }
 
-// Returns the mask that `learn` would, but stores nothing.
+// Finds what `learn` would, but stores nothing.
 pub fn Background.compare(
   self,
   frame: [u8],
   width: Size,
   height: Size,
   exposure: Exposure,
-) -> Mask {
-  require @spell.age > 0, frame.size == width * height
-  claim result.width == width,
-    result.height == height,
-    @finds(corrected_frame(frame, exposure), result)
+) -> Findings {
+  spec shown = corrected_frame(frame, exposure)
 
-  var strips = List.filled(@bands.size, Strip.new(0, []))
+  require @spell.age > 0, frame.size == width * height
+  claim result.unusual.width == width, result.unusual.height == height
+  claim @finds(shown, result.unusual), result.exposure == exposure, result.total == shown.sum()
+
+  var strips = List.filled(@bands.size, Strip.new(0, [])), totals = List.filled(@bands.size, 0)
   parallel.each_index(@bands.size, number => {
     invariant every done in 0..number {
       @bands[done].finds(
@@ -147,26 +151,35 @@ pub fn Background.compare(
       )
     }
 
-    strips[number] =
+    (strips[number], totals[number]) =
       compare_band(@bands[number], frame.chunk_up_to(number, band.max_pixels), exposure, @step())
   })
 
-  prove every i, seen in corrected_frame(frame, exposure) {
+  prove every i, seen in shown {
     seen
       == corrected_frame(frame.chunk_up_to(i / band.max_pixels, band.max_pixels), exposure)[i
         % band.max_pixels]
   }
 
-  mask.from_strips(width, height, strips)
+  prove every number, each in totals { each == part_of(shown, number).sum() } by {
+    prove part_of(shown, number)
+      == corrected_frame(frame.chunk_up_to(number, band.max_pixels), exposure)
+  }
+
+  proof adding_up_bands(shown, totals)
+  Findings { unusual: mask.from_strips(width, height, strips), exposure, total: totals.sum() }
 }
 
-fn compare_band(each: Band, pixels: [u8], exposure: Exposure, step: Step) -> Strip {
+fn compare_band(each: Band, pixels: [u8], exposure: Exposure, step: Step) -> (Strip, Int) {
+  spec shown = corrected_frame(pixels, exposure)
+
   require pixels.size.ceil_div(lanes) == each.blocks()
   proved require step.steady_weight == each.steady_weight, step.is_steady_usual()
-  claim each.finds(corrected_frame(pixels, exposure), step, result)
+  claim each.finds(shown, step, result.0), result.1 == shown.sum()
 
-  if exposure == normal { return each.compare(pixels, step) }
-  each.compare(correct_all(pixels, exposure), step)
+  if exposure == normal { return (each.compare(pixels, step), total(pixels, normal)) }
+  seen = correct_all(pixels, exposure)
+  (each.compare(seen, step), total(seen, normal))
 }
 
 // A quick guess at the percentage of a frame's pixels that are unusual, if there's a sample.

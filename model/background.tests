@@ -1,7 +1,7 @@
 // Shows a background of one pixel the same brightness several times, and counts the unusual ones.
 fn Background.show(edit self, brightness: u8, times: Int = 1) -> Int {
   var unusual = 0
-  for _ in 0..times { unusual += @learn([brightness], 1, 1).count() }
+  for _ in 0..times { unusual += @learn([brightness], 1, 1).unusual.count() }
   unusual
 }
 

@@ -2,6 +2,7 @@
 // with the light's first frame, and another after each lighting change.
 
 import ./exposure { Exposure }
+import ./mask { Mask }
 import ./pixel
 
 // A value that's no longer seen goes stale in this many frames, so what a gust showed wouldn't
@@ -37,8 +38,8 @@ pub type Spell {
 // How many frames have followed a change, and the range of their totals and its own.
 pub data Lull { frames: Int, dimmest: Int, brightest: Int }
 
-// What a frame was like as a whole. Its total is the sum of its corrected pixels.
-pub data Summary { exposure: Exposure, total: Int, pixels: Int, unusual_pixels: Int }
+// What was found in a frame. Its total is the sum of its pixels, once corrected for its exposure.
+pub data Findings { unusual: Mask, exposure: Exposure, total: Int }
 
 // The kinds of lighting change. An even one leaves the frame about as bright as it was. One frame
 // can't tell whether that's the wind or a knocked camera, so it's only taken for a gust if it soon
@@ -58,14 +59,16 @@ pub fn Spell.stage(self) -> Stage {
 }
 
 // The lighting change that the next frame is, if it is one.
-pub fn Spell.change(self, frame: Summary, lighting_change_percent: Int) -> Change? {
+pub fn Spell.change(self, found: Findings, lighting_change_percent: Int) -> Change? {
   // A blank background finds every pixel unusual, which says nothing about the lighting.
   if @stage() is :blank { return none }
-  if @is_stuck_at(frame.exposure) { return :stuck_exposure }
-  if frame.unusual_pixels * 100 < frame.pixels * lighting_change_percent { return none }
+  if @is_stuck_at(found.exposure) { return :stuck_exposure }
+
+  (changed, pixels) = (found.unusual.count(), found.unusual.width * found.unusual.height)
+  if changed * 100 < pixels * lighting_change_percent { return none }
 
   // Ferns and noise darken as much as they brighten, but light moves its pixels the same way.
-  (total, margin) = (frame.total, frame.unusual_pixels * pixel.min_spread)
+  (total, margin) = (found.total, changed * pixel.min_spread)
   if (total - @last_total).abs() > margin { return :uneven }
 
   // Until they've been learned, ferns or noise can make most of a frame unusual, and starting again
