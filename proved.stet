@@ -573,14 +573,14 @@ fn verdict_on_return(edit camera: Camera, past: [Shot], shot: Shot, _coat: Coat)
     }
 
     spec before = camera
+    spec pace = camera.pace(shot.light)
+    prove pace.gain <= 32
     _ = show(edit camera, earlier) catch WrongFrameSize(_) { continue }
     prove if earlier.counts_for(shot) {
       every i in 0..shot.frame.size {
-        camera.plain(shot.light, i) == pixel.blank or any pace: Pace {
-          pace.gain <= 32
-            and camera.plain(shot.light, i)
-              == pixel.learn(before.plain(shot.light, i), earlier.seen()[i], pace)
-        }
+        camera.plain(shot.light, i) == pixel.blank
+          or camera.plain(shot.light, i)
+            == pixel.learn(before.plain(shot.light, i), earlier.seen()[i], pace)
       }
     }
   }

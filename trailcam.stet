@@ -3,13 +3,15 @@
 
 pub module
 
+part claims/observation
+
 import ./model/background { Background, StillFrames }
 import ./model/darkness
 import ./model/exposure { Exposure, Limit, corrected_frame, normal, plain_exposure, plain_points }
 import ./model/group
 import ./model/mask
-import ./model/pixel { Pixel }
-import ./model/spell { Findings, Lull, Spell }
+import ./model/pixel { Pace, Pixel }
+import ./model/spell { Findings, Spell }
 
 pub type Mask = mask.Mask
 pub type Patch = mask.Patch
@@ -160,130 +162,40 @@ pub fn Camera.new(width: Int, height: Int, settings: Settings = Settings {}) -> 
 // learns from it. A frame has one byte of brightness for each pixel, row by row. Give them in the
 // order that they were taken.
 pub fn Camera.observe(edit self, frame: [u8], light: Light) -> Verdict fails WrongFrameSize {
-  spec before = (old self).background(light)
-  spec area = old @visitor_side * old @visitor_side
   spec is_black = old @skip_black_frames and darkness.plain_is_black(frame)
 
   claim fails == (frame.size != @width * @height)
-  claim if fails { identical(self, old self) }
+  claim if fails or is_black { identical(self, old self) }
 
-  // A frame only alters the background for its own light.
+  // A frame only alters the background for its own light, and never a setting.
   claim if light is :infrared { identical(self, Camera { ..old self, infrared: @infrared }) }
   claim if light is :daylight { identical(self, Camera { ..old self, daylight: @daylight }) }
-
   claim @learning_frames() == (old self).learning_frames()
   claim @still_frames() == (old self).still_frames()
   claim @exposure_limit() == (old self).exposure_limit()
+
   claim if succeeds and (old self).frames_to_learn(light) > 0 { result.should_keep() }
-
-  // A black frame changes nothing, and has no unusual pixels. It's only kept during learning.
-  claim if succeeds and is_black {
-    identical(self, old self)
-      and result.reason == (if before.spell.frames_to_learn > 0 { :learning } else { :black })
-      and result.should_keep() == (before.spell.frames_to_learn > 0)
-      and result.exposure == 100
-      and result.mask.width == @width
-      and result.mask.height == @height
-      and every i in 0..frame.size { not result.mask.has(i) }
-  }
-
+  claim if succeeds and is_black { is_black_verdict(result, old self, light) }
   claim if succeeds and not is_black {
-    @frames_to_learn(light)
-      == if result.reason is :lighting_change {
-        @learning_frames()
-      } else {
-        max((old self).frames_to_learn(light) - 1, 0)
-      }
-  }
-
-  // The exposure is measured against the first frame since the last wipe.
-  claim if succeeds and not is_black {
-    result.exposure
-      == if before.spell.age == 0 or @exposure_limit() == 100 {
-        100
-      } else {
-        plain_exposure(
-          before.reference,
-          plain_points(frame, @width, @height),
-          before.exposure_limit,
-        )
-      }
-  }
-
-  claim if succeeds and not is_black and @exposure_limit() > 100 and @age(light) > 0 {
-    @reference(light)
-      == if before.spell.age == 0 { plain_points(frame, @width, @height) } else { before.reference }
-  }
-
-  // The mask and the stored values are the plain version's, for the corrected frame. Nothing here
-  // depends on the sample, so its guess can't alter an answer.
-  claim if succeeds and not is_black {
-    result.mask.width == @width
-      and result.mask.height == @height
-      and before.finds(corrected_frame(frame, result.exposure), result.mask)
-  }
-
-  claim if succeeds and not is_black and @age(light) > 0 {
-    every i, seen in corrected_frame(frame, result.exposure) {
-      @plain(light, i) == pixel.learn(before.plain(i), seen, before.pace())
+    call = Observation {
+      camera: old self,
+      frame,
+      before: (old self).background(light),
+      after: @background(light),
+      reason: result.reason,
+      is_kept: result.should_keep(),
+      mask: result.mask,
+      exposure: result.exposure,
     }
-  }
 
-  // A lighting change is noticed. If it cuts learning short, the retry is only cut short in turn by
-  // a frame that's brighter or darker as a whole. It wipes what was learned, unless it's a gust.
-  // The 64th frame running with an exposure above 150 or below 67 is always one, and is uneven.
-  claim if succeeds and not is_black {
-    changed = result.mask.count_between(0, frame.size)
-    sum = corrected_frame(frame, result.exposure).sum()
-    running = if 67 <= result.exposure <= 150 { 0 } else { before.spell.extreme_frames + 1 }
-    is_even = running < 64 and (sum - before.spell.last_total).abs() <= 8 * changed
-    is_change = running >= 64
-      or (before.spell.age > 0
-        and changed * 100 >= frame.size * @lighting_change_percent
-        and not (before.spell.is_retrying and is_even))
-    is_gust = is_even
-      and before.spell.lull is some(lull)
-      and sum - lull.dimmest <= 8 * changed
-      and lull.brightest - sum <= 8 * changed
-    (result.reason is :lighting_change) == is_change
-      and @age(light) == (if is_change and not is_gust { 0 } else { before.spell.age + 1 })
-      and @spell(light).extreme_frames == (if @age(light) > 0 { running } else { 0 })
-      and (if @age(light) > 0 { @spell(light).last_total == sum })
-      and @spell(light).lull
-        == if not is_change {
-          before.spell.after(result.exposure, sum).lull
-        } else if is_even {
-          Lull { frames: 0, dimmest: sum, brightest: sum }
-        } else {
-          none
-        }
-  }
-
-  claim if succeeds and not is_black {
-    @spell(light).is_retrying
-      == if result.reason is :lighting_change {
-        before.spell.frames_to_learn > 0
-      } else {
-        before.spell.is_retrying and @frames_to_learn(light) > 0
-      }
-  }
-
-  // A frame that isn't black is only thrown away if no patch or group has a visitor's worth of
-  // unusual pixels. Once learning is over, it's only kept for a lighting change or for one that
-  // has. The busiest patch is named if it has enough, and otherwise the largest group.
-  claim if succeeds and not is_black {
-    match result.reason {
-      :background => not result.should_keep()
-        and result.mask.no_patch_exceeds(area - 1, @visitor_side)
-        and group.all_are_smaller(result.mask, area)
-      :visitor(patch) => before.spell.frames_to_learn == 0
-        and ((result.mask.is_busiest(patch, @visitor_side) and patch.unusual_pixels >= area)
-          or (result.mask.no_patch_exceeds(area - 1, @visitor_side)
-            and group.is_around_largest(patch, result.mask, area)))
-      :learning => before.spell.frames_to_learn > 0
-      :lighting_change => true
-      :black => false
-    }
+    call.measures_the_exposure()
+      and call.follows_the_plain_version()
+      and call.reports_a_change()
+      and call.wipes_unless_a_gust()
+      and call.counts_the_spell()
+      and call.remembers_the_frame()
+      and call.follows_the_lull()
+      and call.gives_the_right_reason()
   }
 
   pixels = @width * @height
@@ -350,6 +262,8 @@ internal spec fn Camera.still_frames(self) -> Int { @daylight.still_frames }
 internal spec fn Camera.exposure_limit(self) -> Int { @daylight.exposure_limit }
 
 internal spec fn Camera.reference(self, light: Light) -> List<u8> { @background(light).reference }
+
+internal spec fn Camera.pace(self, light: Light) -> Pace { @background(light).pace() }
 
 internal spec fn Camera.spell(self, light: Light) -> Spell { @background(light).spell }
 

@@ -138,6 +138,7 @@ pub fn Background.compare(
   spec shown = corrected_frame(frame, exposure)
 
   require @spell.age > 0, frame.size == width * height
+  require @bands.size == frame.size.ceil_div(band.max_pixels)
   claim result.unusual.width == width, result.unusual.height == height
   claim @finds(shown, result.unusual), result.exposure == exposure, result.total == shown.sum()
 
@@ -151,6 +152,10 @@ pub fn Background.compare(
       )
     }
 
+    invariant every done in 0..number {
+      totals[done] == corrected_frame(part_of(frame, done), exposure).sum()
+    }
+
     (strips[number], totals[number]) =
       compare_band(@bands[number], frame.chunk_up_to(number, band.max_pixels), exposure, @step())
   })
@@ -161,12 +166,7 @@ pub fn Background.compare(
         % band.max_pixels]
   }
 
-  prove every number, each in totals { each == part_of(shown, number).sum() } by {
-    prove part_of(shown, number)
-      == corrected_frame(frame.chunk_up_to(number, band.max_pixels), exposure)
-  }
-
-  proof adding_up_bands(shown, totals)
+  proof adding_up_corrected_bands(frame, exposure, totals)
   Findings { unusual: mask.from_strips(width, height, strips), exposure, total: totals.sum() }
 }
 
@@ -253,12 +253,7 @@ fn Background.learn_next(
       learn_band(edit bands[number], frame.chunk_up_to(number, band.max_pixels), exposure, step)
   })
 
-  prove every number, each in totals { each == part_of(shown, number).sum() } by {
-    prove part_of(shown, number)
-      == corrected_frame(frame.chunk_up_to(number, band.max_pixels), exposure)
-  }
-
-  proof adding_up_bands(shown, totals)
+  proof adding_up_corrected_bands(frame, exposure, totals)
   @steady_weight = step.next_steady_weight()
   (strips, totals.sum())
 }

@@ -105,6 +105,8 @@ pub fn Spell.after(self, exposure: Exposure, total: Int) -> Spell {
 }
 
 fn Lull.after(self, total: Int) -> Lull? {
+  claim never panics
+
   if @frames >= longest_lull - 1 { return none }
   Lull { frames: @frames + 1, dimmest: min(@dimmest, total), brightest: max(@brightest, total) }
 }

@@ -14,3 +14,20 @@ proof fn adding_up_bands(frame: [u8], totals: [Int]) {
 
   if totals.size > 0 { adding_up_bands(frame, totals[..totals.size - 1]) }
 }
+
+proof fn adding_up_corrected_bands(frame: [u8], exposure: Exposure, totals: [Int]) {
+  spec shown = corrected_frame(frame, exposure)
+
+  require totals.size == frame.size.ceil_div(band.max_pixels)
+  require every number, each in totals {
+    each == corrected_frame(part_of(frame, number), exposure).sum()
+  }
+
+  claim totals.sum() == shown.sum()
+
+  prove every number, each in totals { each == part_of(shown, number).sum() } by {
+    prove part_of(shown, number) == corrected_frame(part_of(frame, number), exposure)
+  }
+
+  adding_up_bands(shown, totals)
+}
