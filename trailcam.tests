@@ -1,10 +1,11 @@
 import random
+import ./tests/frames { flat, trained }
 
+// A frame this small has rows that straddle blocks, and a last block that isn't full.
 const width = 21
 const height = 10
+const pixels = width * height
 const settings = Settings { learning_frames: 5, visitor_side: 3 }
-
-fn flat(brightness: u8) -> List<u8> { List.filled(width * height, brightness) }
 
 // A frame of brightness 100, with the chosen pixels dark.
 fn with_dark(is_dark: fn(Int, Int) -> Bool) -> List<u8> {
@@ -12,12 +13,8 @@ fn with_dark(is_dark: fn(Int, Int) -> Bool) -> List<u8> {
 }
 
 fn trained_camera() -> Camera {
-  var camera = Camera.new(width, height, settings)
-  for light in Light.all {
-    for _ in 0..5 { _ = camera.observe(flat(100), light) }
-  }
-
-  camera
+  by_day = trained(Camera.new(width, height, settings), flat(100, pixels), :daylight)
+  trained(by_day, flat(100, pixels), :infrared)
 }
 
 test "each light's first frames are kept, and then empty ones aren't" {
@@ -26,20 +23,20 @@ test "each light's first frames are kept, and then empty ones aren't" {
     expect camera.typical_values(light, 0, 0) == []
     for seen in 0..5 {
       expect camera.frames_to_learn(light) == 5 - seen
-      verdict = camera.observe(flat(100), light)
+      verdict = camera.observe(flat(100, pixels), light)
       expect verdict.should_keep() and verdict.reason == :learning
     }
 
-    verdict = camera.observe(flat(100), light)
+    verdict = camera.observe(flat(100, pixels), light)
     expect not verdict.should_keep() and verdict.mask.count() == 0
   }
 }
 
 test "the smallest visitor is kept and masked, wherever it is" {
-  trained = trained_camera()
+  ready = trained_camera()
   for left in 0..=width - 3 {
     for top in 0..=height - 3 {
-      var camera = copy trained
+      var camera = copy ready
       frame = with_dark((x, y) => left <= x < left + 3 and top <= y < top + 3)
       verdict = camera.observe(frame, :infrared)
       expect verdict.should_keep() and verdict.reason is :visitor(_)
@@ -59,29 +56,29 @@ test "scattered specks, and a patch that's one pixel too small, aren't visitors"
 
 test "a lighting change is kept, and starts that light's learning again" {
   var camera = trained_camera()
-  change = camera.observe(flat(180), :daylight)
+  change = camera.observe(flat(180, pixels), :daylight)
   expect change.should_keep() and change.reason == :lighting_change
-  expect camera.observe(flat(100), :infrared).reason == :background
+  expect camera.observe(flat(100, pixels), :infrared).reason == :background
 
   for _ in 0..5 {
-    expect camera.observe(flat(180), :daylight).reason == :learning
+    expect camera.observe(flat(180, pixels), :daylight).reason == :learning
   }
 
-  expect camera.observe(flat(180), :daylight).reason == :background
+  expect camera.observe(flat(180, pixels), :daylight).reason == :background
 }
 
 test "a lighting change while learning starts the count again" {
   var camera = Camera.new(width, height, settings)
-  for _ in 0..each(1..5) { _ = camera.observe(flat(100), :daylight) }
-  expect camera.observe(flat(20), :daylight).reason == :lighting_change
+  for _ in 0..each(1..5) { _ = camera.observe(flat(100, pixels), :daylight) }
+  expect camera.observe(flat(20, pixels), :daylight).reason == :lighting_change
   expect camera.frames_to_learn(:daylight) == 5
 }
 
 test "light that keeps changing starts the count again each time" {
   var camera = trained_camera()
   for brightness in [u8(113), 100, 113, 126, 113] {
-    expect camera.observe(flat(brightness), :daylight).reason == :lighting_change
-    expect camera.observe(flat(brightness), :daylight).reason == :learning
+    expect camera.observe(flat(brightness, pixels), :daylight).reason == :lighting_change
+    expect camera.observe(flat(brightness, pixels), :daylight).reason == :learning
   }
 }
 
@@ -137,7 +134,7 @@ test "a short spell of learning is enough for a noisy sensor" {
 test "the old lighting doesn't hide a visitor" {
   var camera = Camera.new(width, height, settings)
   for brightness in [u8(30), 100] {
-    for _ in 0..10 { _ = camera.observe(flat(brightness), :daylight) }
+    for _ in 0..10 { _ = camera.observe(flat(brightness, pixels), :daylight) }
   }
 
   expect camera.observe(with_dark((x, y) => x < 3 and y < 3), :daylight).reason is :visitor(_)
@@ -154,7 +151,7 @@ test "a pixel's values can be read" {
 
 test "night frames leave the daytime model alone" (shades: [u8]) {
   var camera = trained_camera()
-  for shade in shades { _ = camera.observe(flat(shade), :infrared) }
+  for shade in shades { _ = camera.observe(flat(shade, pixels), :infrared) }
   expect camera.daylight == trained_camera().daylight
 }
 
@@ -193,7 +190,7 @@ test "a reason says where to look" {
 test "a frame that's large enough to be sampled is judged by all of its pixels" {
   (percent, changed) = each((50, 60_000), (50, 33_000), (100, 65_999))
   var camera = Camera.new(300, 220, Settings { lighting_change_percent: percent })
-  _ = camera.observe(List.filled(66_000, u8(100)), :daylight)
+  _ = camera.observe(flat(100, 66_000), :daylight)
 
   frame = List.filled_by(66_000, i => if i < changed { u8(200) } else { u8(100) })
   guess = camera.daylight.guess_percent_unusual(frame, 100) else panic("there are two bands")
@@ -212,7 +209,7 @@ test "a frame that's large enough to be sampled is judged by all of its pixels" 
 
 test "a guess that's as wrong as it could be doesn't alter the answer" {
   var camera = Camera.new(300, 220, Settings { learning_frames: 1 })
-  _ = camera.observe(List.filled(66_000, u8(100)), :daylight)
+  _ = camera.observe(flat(100, 66_000), :daylight)
 
   // Either the sampled pixels change and no others, or all of the others do.
   (sampled, others) = each((u8(200), u8(100)), (u8(100), u8(200)))
@@ -232,9 +229,9 @@ test "a guess that's as wrong as it could be doesn't alter the answer" {
 
 test "the sample is corrected too, so a brighter frame doesn't look like a lighting change" {
   var camera = Camera.new(300, 220, Settings { learning_frames: 1, exposure_limit: 200 })
-  _ = camera.observe(List.filled(66_000, u8(100)), :daylight)
+  _ = camera.observe(flat(100, 66_000), :daylight)
 
-  frame = List.filled(66_000, u8(150))
+  frame = flat(150, 66_000)
   for _ in 0..20 {
     expect camera.observe(frame, :daylight).reason == :background
   }

@@ -1,7 +1,10 @@
 // Frames whose exposure varies, through the public interface.
 
-import trailcam { Camera, Patch, Reason, Settings, SetupError, TypicalValue, Verdict }
-import ./frames { camera_after, flat, height, kept_of, painted, relearning, width }
+import trailcam { Camera, Patch, Reason, Settings, SetupError, TypicalValue }
+import ./frames {
+  brightnesses_at_corner, camera_after, flat, height, kept_of, outcome, painted, relearning, show,
+  width,
+}
 
 // A frame with one brightness in its left half, and another in its right.
 fn halves(left: u8, right: u8) -> List<u8> {
@@ -10,19 +13,6 @@ fn halves(left: u8, right: u8) -> List<u8> {
 
 fn trained_on(frame: [u8], exposure_limit: Int = 200) -> Camera {
   camera_after(frame, Settings { exposure_limit })
-}
-
-fn outcome(verdict: Verdict) -> (Int, Reason, Int) {
-  (verdict.exposure, verdict.reason, verdict.mask.count())
-}
-
-// Returns a frame's exposure, its reason and how many of its pixels were unusual.
-fn show(edit camera: Camera, frame: [u8]) -> (Int, Reason, Int) {
-  outcome(camera.observe(frame, :infrared))
-}
-
-fn brightnesses_at_corner(camera: Camera) -> List<u8> {
-  camera.typical_values(:infrared, 0, 0).map(value => value.brightness)
 }
 
 test "a brighter frame is background, unless nothing is corrected" {
@@ -72,8 +62,8 @@ test "when half of the view changes, the darker ratio is the exposure" {
 }
 
 test "an exposure's half is rounded up" {
-  var camera = trained_on(halves(200, 200))
-  expect show(edit camera, halves(201, 201)) == (101, :background, 0)
+  var camera = trained_on(flat(200))
+  expect show(edit camera, flat(201)) == (101, :background, 0)
   expect brightnesses_at_corner(camera) == [199]
 }
 
@@ -85,15 +75,15 @@ test "a blown-out sky is neither measured nor corrected" {
 test "a dark frame is only corrected if 128 points count" {
   patch = Patch { x: 0, y: 0, width: 8, height: 8, unusual_pixels: 56 }
   (lit, expected) = each((8, (150, Reason.background, 0)), (7, (100, Reason.visitor(patch), 336)))
-  var camera = trained_on(painted(halves(10, 10), (0, 0, lit, height), 100))
-  expect show(edit camera, painted(halves(10, 10), (0, 0, lit, height), 150)) == expected
+  var camera = trained_on(painted(flat(10), (0, 0, lit, height), 100))
+  expect show(edit camera, painted(flat(10), (0, 0, lit, height), 150)) == expected
 }
 
 test "each light has its own reference, and a refused frame is never one" {
   var camera = trained_on(halves(80, 160))
   expect camera.observe(List.filled(width * height + 1, u8(100)), :daylight) fails _
-  expect outcome(camera.observe(halves(200, 200), :daylight)) == (100, :learning, 3072)
-  expect outcome(camera.observe(halves(150, 150), :daylight)) == (75, :learning, 0)
+  expect show(edit camera, flat(200), :daylight) == (100, :learning, 3072)
+  expect show(edit camera, flat(150), :daylight) == (75, :learning, 0)
   expect show(edit camera, halves(100, 200)) == (125, :background, 0)
 }
 
@@ -202,22 +192,21 @@ test "a visitor's 24 levels are counted after correction" {
 }
 
 test "bright ground that's sometimes blown out is kept as a visitor" {
-  var camera = trained_on(painted(halves(100, 100), (0, 0, 8, 8), 220))
+  var camera = trained_on(painted(flat(100), (0, 0, 8, 8), 220))
   patch = Patch { x: 0, y: 0, width: 8, height: 8, unusual_pixels: 64 }
-  expect show(edit camera, painted(halves(125, 125), (0, 0, 8, 8), 255))
-    == (125, :visitor(patch), 64)
+  expect show(edit camera, painted(flat(125), (0, 0, 8, 8), 255)) == (125, :visitor(patch), 64)
 }
 
 test "an animal that covers most of a plain view sets the exposure, and one that fills it is lost" {
-  var camera = trained_on(halves(100, 100))
-  expect show(edit camera, halves(60, 60)) == (60, :background, 0)
+  var camera = trained_on(flat(100))
+  expect show(edit camera, flat(60)) == (60, :background, 0)
 
-  verdict = camera.observe(painted(halves(100, 100), (0, 0, 48, height), 60), :infrared)
+  verdict = camera.observe(painted(flat(100), (0, 0, 48, height), 60), :infrared)
   expect verdict.exposure == 60 and verdict.should_keep()
-  expect verdict.mask.to_bytes() == painted(halves(255, 255), (0, 0, 48, height), 0)
+  expect verdict.mask.to_bytes() == painted(flat(255), (0, 0, 48, height), 0)
 
   var textured = trained_on(halves(80, 160))
-  expect textured.observe(halves(60, 60), :infrared).should_keep()
+  expect textured.observe(flat(60), :infrared).should_keep()
 }
 
 test "an animal that covers all that's lit sets the exposure, however small that is" {

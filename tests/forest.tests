@@ -3,12 +3,11 @@
 import trailcam { Camera, Light, Settings }
 import ../bench/card { Card, Site }
 import ../demo/forest { Forest, Scene }
+import ./frames { height, new_camera, width }
 
-const width = 64
-const height = 48
-
-fn trained_camera(edit bush: Forest, scene: Scene, still_frames: Int = 16) -> Camera {
-  var camera = Camera.new(width, height, Settings { visitor_side: 4, still_frames })
+// A camera that has just finished learning a scene.
+fn camera_in(edit bush: Forest, scene: Scene, still_frames: Int = 16) -> Camera {
+  var camera = new_camera(Settings { still_frames })
   for _ in 0..32 { _ = camera.observe(bush.photograph(scene), scene.light) }
   camera
 }
@@ -16,7 +15,7 @@ fn trained_camera(edit bush: Forest, scene: Scene, still_frames: Int = 16) -> Ca
 test "waving ferns are skipped, and every frame with a kiwi is kept" {
   scene = Scene { light: each(Light.all), noise: each(2.0, 5.0) }
   var bush = Forest.new(width, height)
-  var camera = trained_camera(edit bush, scene, each(16, 32, 64))
+  var camera = camera_in(edit bush, scene, each(16, 32, 64))
 
   var false_alarms = 0
   for _ in 0..4 {
@@ -37,7 +36,7 @@ test "waving ferns are skipped, and every frame with a kiwi is kept" {
 
 test "a kiwi that stands still is kept for 16 frames" {
   var bush = Forest.new(width, height)
-  var camera = trained_camera(edit bush, Scene { light: :infrared })
+  var camera = camera_in(edit bush, Scene { light: :infrared })
   for _ in 0..16 {
     frame = bush.photograph(Scene { light: :infrared, kiwi_at: 0.5 })
     expect camera.observe(frame, :infrared).should_keep()
@@ -78,7 +77,7 @@ test "so are ferns that fill the view, and only move in gusts" {
 
 test "a kiwi that set off the camera's first burst is kept when it comes back" {
   (empty, kiwi) = (Scene { light: :infrared }, Scene { light: :infrared, kiwi_at: 0.5 })
-  var camera = Camera.new(width, height, Settings { visitor_side: 4 })
+  var camera = new_camera()
   var bush = Forest.new(width, height)
   burst = each(1..=3)
   for number in 0..32 {
@@ -92,7 +91,7 @@ test "a kiwi that set off the camera's first burst is kept when it comes back" {
 
 test "correcting exposure skips the forest under clouds, and every frame with a kiwi is kept" {
   var bush = Forest.new(width, height), false_alarms = 0
-  var camera = Camera.new(width, height, Settings { visitor_side: 4, exposure_limit: 200 })
+  var camera = new_camera(Settings { exposure_limit: 200 })
   light = each(Light.all)
   for number in 0..200 {
     scene = Scene { light, exposure: [1.0, 0.9, 1.25, 1.1, 0.8][number / 3 % 5] }

@@ -2,7 +2,7 @@
 
 import random
 import trailcam { Camera, Settings }
-import ./frames { camera_after, flat, height, kept_of, painted, spot, width }
+import ./frames { camera_after, flat, kept_of, new_camera, painted, rests, spot, tiny_camera }
 
 // A frame as a sensor gives it, with a deviation of 2.
 fn noisy(frame: [u8], edit rng: random.Rng) -> List<u8> {
@@ -11,7 +11,7 @@ fn noisy(frame: [u8], edit rng: random.Rng) -> List<u8> {
 
 test "a faint frond is learned under ordinary noise, and a visitor in front of it is still kept" {
   set_time_limit(120s)
-  var camera = Camera.new(width, height, Settings { visitor_side: 4 })
+  var camera = new_camera()
   var rng = random.new(1), kept = 0
   (ground, frond) = (flat(100), painted(flat(100), spot, each(u8(88), 92, 110, 112)))
   for _ in 0..32 { _ = camera.observe(noisy(ground, edit rng), :infrared) }
@@ -41,19 +41,9 @@ test "so is a faint frond with two shades" {
   }
 }
 
-// For each `still_frames`, a frond has to pass in more than 1 frame in this many.
-const rarest = [(16, 16), (32, 8), (64, 4)]
-
-// A camera of four pixels is quick enough for thousands of frames. The frond passes the first.
-fn tiny_camera(still_frames: Int, ground: u8, frames: Int) -> Camera {
-  var camera = Camera.new(2, 2, Settings { still_frames })
-  _ = kept_of(edit camera, [ground; 4], frames)
-  camera
-}
-
 test "any shades that take turns often enough are all learned, however close they are" (seed: u32) {
   var rng = random.new(seed)
-  (still_frames, one_in) = rarest[rng.below(3)]
+  (still_frames, one_in) = rests[rng.below(3)]
   (ground, reach) = (u8(rng.between(30, 220)), rng.between(8, 27))
   shades = List.filled_by(rng.between(2, min(4, one_in - 1)), i => {
     if i == 0 { ground } else { u8(ground + rng.between(-reach, reach)) }
@@ -64,7 +54,8 @@ test "any shades that take turns often enough are all learned, however close the
     turns = shades.map(_ => rng.between(1, 12))
   }
 
-  var camera = tiny_camera(still_frames, ground, rng.between(32, 33))
+  var camera = tiny_camera(still_frames, ground)
+  _ = kept_of(edit camera, flat(ground, 4), rng.between(0, 1))
   for round in 0..310 {
     for i, shade in shades {
       kept = kept_of(edit camera, [shade, ground, ground, ground], turns[i])
@@ -74,12 +65,12 @@ test "any shades that take turns often enough are all learned, however close the
 }
 
 test "a frond is learned under ordinary noise, however faint it is" {
-  (still_frames, one_in) = each(rarest)
+  (still_frames, one_in) = each(rests)
   (contrast, period) = (each(-20..=20), one_in / 2)
   var camera = Camera.new(16, 9, Settings { visitor_side: 4, still_frames })
   var rng = random.new(1), kept = 0
-  ground = List.filled(16 * 9, u8(100))
-  frond = List.filled_by(16 * 9, i => u8(100 + if i % 16 < 7 { contrast } else { 0 }))
+  ground = flat(100, 16 * 9)
+  frond = painted(ground, (0, 0, 7, 9), u8(100 + contrast), 16)
   for number in 0..3000 {
     is_frond = number >= 32 and number % period == 0
     frame = noisy(if is_frond { frond[..] } else { ground[..] }, edit rng)
@@ -104,26 +95,27 @@ fn passes(still_frames: Int, first: Int, period: Int) -> Int {
 }
 
 test "a frond in more than 1 frame in 16, 8 or 4 is learned, and one in 17, 9 or 5 never is" {
-  ((still_frames, one_in), first) = (each(rarest), each(32, 33))
+  ((still_frames, one_in), first) = (each(rests), each(32, 33))
   expect passes(still_frames, first, one_in - 1) == 0
   expect passes(still_frames, first, one_in + 1) == 100
 }
 
 // Weights fade on every other frame, so one that's only ever seen between those gains nothing.
 test "in exactly 1 frame in 16, 8 or 4, it depends on which frames those are" {
-  (still_frames, one_in) = each(rarest)
+  (still_frames, one_in) = each(rests)
   expect passes(still_frames, 32, one_in) == 100 and passes(still_frames, 33, one_in) == 0
 }
 
 test "a frond that passes just often enough is learned, whichever frames it's in" (seed: u32) {
   var rng = random.new(seed)
-  (still_frames, one_in) = rarest[rng.below(3)]
+  (still_frames, one_in) = rests[rng.below(3)]
   sightings = rng.between(1, 4)
   var frames =
     List.filled_by(sightings * one_in - 1, i => if i < sightings { u8(160) } else { 100 })
   rng.shuffle(edit frames)
 
-  var camera = tiny_camera(still_frames, 100, rng.between(32, 33))
+  var camera = tiny_camera(still_frames)
+  _ = kept_of(edit camera, flat(100, 4), rng.between(0, 1))
   for round in 0..310 {
     for seen in frames {
       kept = kept_of(edit camera, [seen, 100, 100, 100], 1)
@@ -134,7 +126,7 @@ test "a frond that passes just often enough is learned, whichever frames it's in
 
 // This is a limit that README.md gives. The ground matches 108 just after it has moved up to 100.
 test "a shade that the ground matches only some of the time may never get a value of its own" {
-  var camera = tiny_camera(64, 100, 32), kept = 0
+  var camera = tiny_camera(64), kept = 0
   for round in 0..400 {
     for shade in [u8(99), 100, 108, 99, 108, 100, 99, 108, 99, 100, 100] {
       is_kept = camera.observe([shade, 100, 100, 100], :infrared).should_keep()

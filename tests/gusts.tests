@@ -1,7 +1,10 @@
 // A thicket that fills the view, and that the wind only moves now and then.
 
-import trailcam { Camera, Reason, Settings }
-import ./frames { camera_after, flat, height, kept_of, painted, spot, width }
+import trailcam { Camera, Settings }
+import ./frames {
+  brightnesses_at_corner, camera_after, flat, height, kept_of, painted, reasons_of, relearning,
+  spot, width,
+}
 
 // Upright stripes, 4 pixels wide.
 fn stripes(first: u8, second: u8) -> List<u8> {
@@ -30,11 +33,7 @@ test "a thicket in gusts is learned, and visitors and lighting changes are still
 
 test "a lone change wipes the background, since the camera may have been knocked" {
   var camera = camera_after(calm)
-  reasons = List.filled_by(40, _ => camera.observe(gust, :infrared).reason)
-  expect reasons
-    == [Reason.lighting_change]
-      + List.filled(32, Reason.learning)
-      + List.filled(7, Reason.background)
+  expect reasons_of(edit camera, gust, 40) == relearning(7)
 
   verdict = camera.observe(painted(gust, (20, 20, 4, 4), 160), :infrared)
   expect verdict.reason is :visitor(_) and verdict.mask.count() == 16
@@ -63,10 +62,10 @@ test "a second change is a gust if it's within 256 frames, and is kept with the 
 test "black frames don't count toward the 256 frames between gusts" {
   var camera = camera_after(calm, Settings { skip_black_frames: true })
   _ = kept_of(edit camera, gust, 40)
-  (between, values) = each((flat(0), List<u8>() + [160, 100]), (gust, List<u8>()))
-  _ = kept_of(edit camera, between, 300)
+  is_black = each(true, false)
+  _ = kept_of(edit camera, if is_black { flat(0) } else { copy gust }, 300)
   expect camera.observe(calm, :infrared).reason == :lighting_change
-  expect camera.typical_values(:infrared, 0, 0).map(value => value.brightness) == values
+  expect brightnesses_at_corner(camera) == if is_black { [160, 100] } else { [] }
 }
 
 test "a change isn't a gust unless the last one was even, and in the same light" {

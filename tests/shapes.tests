@@ -2,32 +2,20 @@
 
 import random
 import trailcam { Camera, Patch, Reason, Settings }
-import ./frames { camera_after, flat, painted }
+import ./frames { Rectangle, camera_after, flat, painted, trained }
 
-// Its left, top, width and height.
-type Rectangle = (Int, Int, Int, Int)
-
-fn trained_on_flat(take camera: Camera) -> Camera {
-  frame = List.filled(camera.width * camera.height, u8(100))
-  for _ in 0..32 { _ = camera.observe(frame, :infrared) }
-  camera
+fn camera_for(width: Int, height: Int, visitor_side: Int? = none) -> Camera {
+  trained(Camera.new(width, height, Settings { visitor_side }), flat(100, width * height))
 }
 
-// A camera's reason for a frame of dark shapes on the flat background.
+// A camera's reason for a frame of dark shapes on flat ground.
 fn reason_from(take camera: Camera, shapes: [Rectangle]) -> Reason {
-  var frame = List.filled(camera.width * camera.height, u8(100))
-  for (left, top, width, height) in shapes {
-    for y in top..top + height {
-      for x in left..left + width { frame[y * camera.width + x] = 30 }
-    }
-  }
-
+  var frame = flat(100, camera.width * camera.height)
+  for shape in shapes { frame = painted(frame, shape, 30, camera.width) }
   camera.observe(frame, :infrared).reason
 }
 
-fn reason_for(shapes: [Rectangle]) -> Reason {
-  reason_from(trained_on_flat(Camera.new(64, 48, Settings { visitor_side: 4 })), shapes)
-}
+fn reason_for(shapes: [Rectangle]) -> Reason { reason_from(camera_after(flat(100)), shapes) }
 
 fn visitor(rectangle: Rectangle, unusual_pixels: Int) -> Reason {
   (x, y, width, height) = rectangle
@@ -35,7 +23,7 @@ fn visitor(rectangle: Rectangle, unusual_pixels: Int) -> Reason {
 }
 
 test "a distant stoat is kept by a default camera" {
-  reason = reason_from(trained_on_flat(Camera.new(1920, 1080)), [(900, 500, 120, 16)])
+  reason = reason_from(camera_for(1920, 1080), [(900, 500, 120, 16)])
   expect reason == visitor((900, 500, 120, 16), 1920)
   expect "{reason}" == "a visitor near (960, 508)"
 }
@@ -79,26 +67,26 @@ test "a visitor that's all in one piece is kept, whatever its shape or place" (
     (x, y) = ((x + heading.0).clamp(0, width - 1), (y + heading.1).clamp(0, height - 1))
   }
 
-  camera = trained_on_flat(Camera.new(width, height, Settings { visitor_side: side }))
+  camera = camera_for(width, height, side)
   expect reason_from(camera, shape.keys()) != :background
 }
 
 // The search only starts from every third row here, and every 48th column.
 test "the smallest visitor is found wherever it lies on the search's grid" {
   (width, height) = each((144, 1), (72, 2), (48, 3))
-  trained = trained_on_flat(Camera.new(200, 12, Settings { visitor_side: 12 }))
+  camera = camera_for(200, 12, 12)
   for left in 0..=50 {
     for top in 0..=3 {
       shape = (left, top, width, height)
-      expect reason_from(trained, [shape]) == visitor(shape, 144)
+      expect reason_from(camera, [shape]) == visitor(shape, 144)
     }
   }
 }
 
 test "a tie goes to the group that starts first, even if it's found second" {
-  trained = trained_on_flat(Camera.new(200, 12, Settings { visitor_side: 12 }))
+  camera = camera_for(200, 12, 12)
   hook: List<Rectangle> = [(1, 1, 1, 2), (1, 3, 142, 1)]
-  expect reason_from(trained, hook + [(52, 1, 144, 1)]) == visitor((1, 1, 142, 3), 144 + 91)
+  expect reason_from(camera, hook + [(52, 1, 144, 1)]) == visitor((1, 1, 142, 3), 144 + 91)
 }
 
 // This is a limit that README.md gives.
