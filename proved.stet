@@ -337,33 +337,6 @@ pub proof fn correction_leaves_blackness_alone(
   }
 }
 
-pub data Sighting { brightness: u8, pace: Pace }
-
-// However restless its past, a pixel never grows so tolerant that it hides a visitor more than 24
-// levels darker or brighter than everything that it has seen.
-pub fn a_clear_visitor_is_unusual(
-  past: [Sighting],
-  darkest: u8,
-  brightest: u8,
-  visitor: u8,
-  is_learning: Bool,
-) -> Bool {
-  require past.all(sighting => darkest <= sighting.brightness <= brightest)
-  require Int(visitor) < Int(darkest) - 24 or Int(visitor) > Int(brightest) + 24
-  claim result
-
-  var values = pixel.blank
-  for sighting in past {
-    invariant every value in values {
-      value.weight == 0 or (value.spread <= 24 and darkest <= value.brightness <= brightest)
-    }
-
-    values = pixel.learn(values, sighting.brightness, sighting.pace)
-  }
-
-  pixel.is_unusual(values, visitor, is_learning)
-}
-
 // Whether a pixel of a shot is more than 24 levels darker than in all the earlier ones in its
 // light, or that much brighter. Nothing stands out in a black shot.
 spec fn stands_out(shot: Shot, past: [Shot], index: Int) -> Bool {

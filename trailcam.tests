@@ -67,14 +67,14 @@ test "a lighting change is kept, and starts that light's learning again" {
   expect camera.observe(flat(180, pixels), :daylight).reason == :background
 }
 
-test "a lighting change while learning starts the count again" {
+test "a lighting change while learning starts the learning again" {
   var camera = Camera.new(width, height, settings)
   for _ in 0..each(1..5) { _ = camera.observe(flat(100, pixels), :daylight) }
   expect camera.observe(flat(20, pixels), :daylight).reason == :lighting_change
   expect camera.frames_to_learn(:daylight) == 5
 }
 
-test "light that keeps changing starts the count again each time" {
+test "light that keeps changing starts the learning again each time" {
   var camera = trained_camera()
   for brightness in [u8(113), 100, 113, 126, 113] {
     expect camera.observe(flat(brightness, pixels), :daylight).reason == :lighting_change
@@ -114,7 +114,7 @@ test "heavy noise isn't taken for a lighting change" {
   }
 }
 
-test "noise that's taken for a lighting change only starts the count again once" {
+test "noise that's taken for a lighting change only starts the learning again once" {
   var camera = Camera.new(width, height), rng = random.new(1)
   for _ in 0..34 {
     _ = camera.observe(List.filled_by(width * height, _ => u8(rng.between(70, 130))), :infrared)
@@ -207,7 +207,7 @@ test "a frame that's large enough to be sampled is judged by all of its pixels" 
   }
 }
 
-test "a guess that's as wrong as it could be doesn't alter the answer" {
+test "the sample's guess doesn't alter the answer, even if it's as wrong as it could be" {
   var camera = Camera.new(300, 220, Settings { learning_frames: 1 })
   _ = camera.observe(flat(100, 66_000), :daylight)
 

@@ -46,7 +46,7 @@ test "a slow dawn is followed" {
   for brightness in 0..=255 by 2 { expect background.show(u8(brightness)) == 0 }
 }
 
-test "forgetting is the same as starting again" {
+test "a wiped background is the same as a new one" {
   var background = settled_on(50)
   background.start_again(:settled, :uneven)
   expect background == Background.new(32, 16)

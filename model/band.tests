@@ -39,7 +39,9 @@ test "a band's masks and values match the plain version's" (blocks: BlockCount, 
   _ = compare_with_plain(blocks, 30, seed)
 }
 
-test "they also match across pages" { expect compare_with_plain(130, 16, 1).pages.size > 3 }
+test "a band matches the plain version across pages" {
+  expect compare_with_plain(130, 16, 1).pages.size > 3
+}
 
 test "the memory that a commotion took is given back" {
   flat = List.filled(40 * lanes, u8(100))

@@ -77,21 +77,21 @@ test "a patch is found across two batches of a mask that's large enough for thre
     == Patch { x: 1020, y: 252, width: 8, height: 8, unusual_pixels: 16 }
 }
 
-test "the limit counts a patch that lies across strips, but not one that's far off" {
+test "patch_limit counts a patch that lies across strips, but not one that's far off" {
   top = each(61..=64)  // The second strip starts at row 64.
   mask = draw(1024, 256, (x, y) => x < 4 and (top <= y < top + 4 or y == 255))
   expect patch_limit(mask, 4) == 16
 }
 
 // A wide mask has few rows in a strip, so a patch lies across many. Here that's up to 21.
-test "the limit allows for a visitor of any shape, in a 20-megapixel camera's rows" {
+test "patch_limit allows for a visitor of any shape, in a 20-megapixel camera's rows" {
   (wide, tall, top) = each((114, 114, 11), (57, 228, 0), (57, 228, 114), (228, 57, 113))
   mask = draw(5472, top + tall, (x, y) => x < wide and y >= top)
   expect busiest_patch(mask, 114).unusual_pixels == 114 * 114
   expect patch_limit(mask, 114) == 114 * 114
 }
 
-test "the limit allows for both far corners of a patch, wherever the strips end" {
+test "patch_limit allows for both far corners of a patch, wherever the strips end" {
   (width, side) = each((181, 181), (182, 181), (256, 128), (257, 128))
   top = each(0..3) * side
   right = min(2 * side, width) - 1

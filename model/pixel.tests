@@ -17,7 +17,7 @@ test "a value that's too light isn't background" {
   expect is_unusual(only(value(100, 10, 127)), 100, false)
 }
 
-test "while learning, the first value is background however light it is" {
+test "while learning, the first slot's value is background however light it is" {
   pixel = [value(100, 10, 1), value(30, 10, 127), empty, empty]
   expect not is_unusual(pixel, 100, true) and is_unusual(pixel, 30, true)
 }
@@ -50,7 +50,7 @@ test "a new brightness replaces the stalest value" {
     == [value(10, 8, 199), value(50, 8, 89), value(220, 12, 8), value(130, 8, 139)]
 }
 
-test "a tie goes to the first slot" {
+test "a tie between a pixel's values goes to the first slot" {
   pixel = [value(100, 8, 50); slots]
   expect learn(pixel, 100, pace).map(each => each.weight) == [58, 49, 49, 49]
   expect learn(pixel, 200, pace).map(each => each.brightness) == [200, 100, 100, 100]

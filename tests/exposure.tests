@@ -24,7 +24,7 @@ test "a brighter frame is background, unless nothing is corrected" {
   expect show(edit uncorrected, halves(100, 200)) == (100, :lighting_change, 3072)
 }
 
-test "a limit that's out of range is refused" {
+test "an exposure_limit that's out of range is refused" {
   expect Camera.new(width, height, Settings {
     exposure_limit: each(99, 201),
   }) fails :bad_exposure_limit
@@ -46,7 +46,7 @@ test "a frame that's half as bright is background" {
   expect show(edit camera, halves(40, 80)) == (50, :background, 0)
 }
 
-test "a change beyond the limit is a lighting change, and the next frame is the reference" {
+test "a change beyond exposure_limit is a lighting change, and the next frame is the reference" {
   var camera = trained_on(halves(80, 160), 150)
   expect show(edit camera, halves(40, 80)) == (67, :lighting_change, 3072)
   expect show(edit camera, halves(48, 96)) == (100, :learning, 3072)
@@ -149,7 +149,7 @@ test "an exposure that's held at a limit of 151 is stuck in its 64th frame" {
   }
 }
 
-test "one outside that is stuck in its 64th frame, whatever frames that don't count come between" {
+test "an exposure of 66 or 151 is stuck in its 64th frame, across day, black or refused ones" {
   var camera = camera_after(flat(100), Settings { exposure_limit: 200, skip_black_frames: true })
   brightness = each(u8(66), 151)
   expect kept_of(edit camera, flat(brightness), 30) == 0
@@ -165,7 +165,7 @@ test "one outside that is stuck in its 64th frame, whatever frames that don't co
   expect camera.typical_values(:infrared, 0, 0) == []
 }
 
-test "one ordinary exposure breaks the run" {
+test "one ordinary exposure breaks a run of extreme ones" {
   var camera = trained_on(flat(100))
   for _ in 0..3 {
     expect kept_of(edit camera, flat(190), 63) + kept_of(edit camera, flat(100), 1) == 0

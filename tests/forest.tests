@@ -34,7 +34,7 @@ test "waving ferns are skipped, and every frame with a kiwi is kept" {
   expect false_alarms <= 5
 }
 
-test "a kiwi that stands still is kept for 16 frames" {
+test "a kiwi that stands still among ferns is kept for 16 frames" {
   var bush = Forest.new(width, height)
   var camera = camera_in(edit bush, Scene { light: :infrared })
   for _ in 0..16 {
@@ -43,7 +43,7 @@ test "a kiwi that stands still is kept for 16 frames" {
   }
 }
 
-test "ferns that fill the view are learned too" {
+test "ferns that fill the view are learned" {
   var thicket = Card.new(Site { width, height, fern_reach: 100.0, fern_contrast: 25.0 })
   var camera = Camera.new(width, height, Settings { visitor_side: 8 }), skipped = 0
   for _ in 0..99 {
@@ -56,23 +56,6 @@ test "ferns that fill the view are learned too" {
   // The card's 100th frame has a visitor.
   thicket.advance()
   expect camera.observe(thicket.frame, :daylight).reason is :visitor(_)
-}
-
-test "so are ferns that fill the view, and only move in gusts" {
-  var thicket = Card.new(Site { width, height, fern_reach: 100.0, fern_contrast: 25.0 })
-  poses = List.filled_by(6, _ => {
-    thicket.advance()
-    copy thicket.frame
-  })
-
-  var camera = Camera.new(width, height, Settings { visitor_side: 8 }), kept = 0
-  for number in 0..1000 {
-    pose = if number % 20 < 10 { 0 } else { 1 + number % 5 }
-    verdict = camera.observe(poses[pose], :daylight)
-    if number >= 500 { kept += Int(verdict.should_keep()) }
-  }
-
-  expect kept == 0
 }
 
 test "a kiwi that set off the camera's first burst is kept when it comes back" {

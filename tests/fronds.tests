@@ -1,8 +1,30 @@
-// Fronds that are faint, or that seldom pass.
+// Fronds that keep waving in steady light, even if they're faint or seldom pass.
 
 import random
 import trailcam { Camera, Settings }
 import ./frames { camera_after, flat, kept_of, new_camera, painted, rests, spot, tiny_camera }
+
+type PoseCount = Int where 2 <= it <= 4
+type FramesInPose = Int where 1 <= it <= 5
+
+test "fronds that keep waving are soon ignored, however much of the view they cover" (
+  poses: PoseCount,
+  frames_in_pose: FramesInPose,
+  seed: u32,
+) {
+  var rng = random.new(seed)
+  var camera = Camera.new(16, 4, Settings { still_frames: each(16, 32, 64) })
+  cover = rng.float()
+  scene = List.filled_by(16 * 4, _ => if rng.chance(cover) { 160 } else { 100 })
+  sways = List.filled_by(poses, _ => rng.below(16))
+
+  for number in 0..100 {
+    sway = sways[number / frames_in_pose % poses]
+    frame = List.filled_by(scene.size, i => u8(scene[(i + sway) % scene.size] + rng.below(4)))
+    verdict = camera.observe(frame, :daylight)
+    if number >= 2 * camera.learning_frames() { expect verdict.reason == :background }
+  }
+}
 
 // A frame as a sensor gives it, with a deviation of 2.
 fn noisy(frame: [u8], edit rng: random.Rng) -> List<u8> {
@@ -29,7 +51,7 @@ test "a faint frond is learned under ordinary noise, and a visitor in front of i
   }
 }
 
-test "so is a faint frond with two shades" {
+test "a faint frond with two shades is learned" {
   var camera = camera_after(flat(100))
   for round in 0..500 {
     var kept = kept_of(edit camera, flat(100), 10)
@@ -101,7 +123,7 @@ test "a frond in more than 1 frame in 16, 8 or 4 is learned, and one in 17, 9 or
 }
 
 // Weights fade on every other frame, so one that's only ever seen between those gains nothing.
-test "in exactly 1 frame in 16, 8 or 4, it depends on which frames those are" {
+test "a frond in exactly 1 frame in 16, 8 or 4 is learned or not, by which frames those are" {
   (still_frames, one_in) = each(rests)
   expect passes(still_frames, 32, one_in) == 100 and passes(still_frames, 33, one_in) == 0
 }

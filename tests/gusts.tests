@@ -1,6 +1,8 @@
 // A thicket that fills the view, and that the wind only moves now and then.
 
+import random
 import trailcam { Camera, Settings }
+import ../bench/card { Card, Site }
 import ./frames {
   brightnesses_at_corner, camera_after, flat, height, kept_of, painted, reasons_of, relearning,
   spot, width,
@@ -29,6 +31,55 @@ test "a thicket in gusts is learned, and visitors and lighting changes are still
   }
 
   expect camera.observe(painted(flat(220), spot, 100), :infrared).reason is :visitor(_)
+}
+
+test "the benchmark's thicket is learned when it only moves in gusts" {
+  var thicket = Card.new(Site { width, height, fern_reach: 100.0, fern_contrast: 25.0 })
+  poses = List.filled_by(6, _ => {
+    thicket.advance()
+    copy thicket.frame
+  })
+
+  var camera = Camera.new(width, height, Settings { visitor_side: 8 }), kept = 0
+  for number in 0..1000 {
+    pose = if number % 20 < 10 { 0 } else { 1 + number % 5 }
+    verdict = camera.observe(poses[pose], :daylight)
+    if number >= 500 { kept += Int(verdict.should_keep()) }
+  }
+
+  expect kept == 0
+}
+
+type FramesInGust = Int where 1 <= it <= 200
+
+// The fronds are in each pose often enough for `still_frames`, and no pose is away for so long that
+// it goes stale.
+test "fronds that only move in gusts are learned, however long the gusts and the lulls" (
+  gusty: FramesInGust,
+  seed: u32,
+) {
+  var rng = random.new(seed)
+  (still_frames, rarest) = [(16, 15), (32, 7), (64, 3)][rng.below(3)]
+  learning_frames = [1, 7, 8, 32, 300][rng.below(5)]
+  var camera = Camera.new(16, 4, Settings { learning_frames, still_frames })
+  still = rng.between(gusty, min(gusty * (rarest - 1), 200))
+
+  cover = 0.25 + rng.float() / 2.0
+  at_rest = List.filled_by(16 * 4, _ => if rng.chance(cover) { u8(160) } else { 100 })
+  var blown = copy at_rest
+  rng.shuffle(edit blown)
+
+  for _ in 0..learning_frames + rng.below(300) { _ = camera.observe(at_rest, :daylight) }
+
+  // A gust that's too small for a lighting change is learned at the settled pace. Each round then
+  // adds a gain for each of its frames, and loses 1 for every other frame of the lull.
+  rounds = Int(128).ceil_div(gusty * 128 / still_frames - still.ceil_div(2)) + 6
+  settled = rounds * (gusty + still) + 2 * learning_frames
+  for number in 0..settled + 2 * (gusty + still) {
+    frame = if number % (gusty + still) < gusty { blown[..] } else { at_rest[..] }
+    verdict = camera.observe(frame, :daylight)
+    if number >= settled { expect verdict.reason == :background }
+  }
 }
 
 test "a lone change wipes the background, since the camera may have been knocked" {
@@ -86,7 +137,7 @@ test "light that changes over the whole frame wipes the background, at once or i
   expect was_wiped(camera)
 }
 
-test "so does light that drifts up, and drops back to where it was" {
+test "light that drifts up, and drops back to where it was, wipes the background" {
   var camera = knocked_camera()
   for shift in 0..30 {
     expect kept_of(edit camera, gust.map(seen => u8(seen + shift)), 2) == 0

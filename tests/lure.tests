@@ -22,7 +22,7 @@ test "a kiwi that stands still is kept for still_frames frames" {
   }
 }
 
-test "a regular in 3 frames of every 20 is always kept by the slowest camera" {
+test "a regular in 3 frames of every 20 is always kept with a still_frames of 64" {
   (still_frames, expected) = each((16, 25), (32, 125), (64, 150))
   var camera = camera_after(flat(100), Settings { still_frames }), kept = 0
   for number in 0..1000 {
@@ -53,7 +53,7 @@ test "a regular is never skipped if it stays away for long enough after each vis
   }
 }
 
-test "one that comes back any sooner is skipped in the end" {
+test "a regular that doesn't stay away for long enough is skipped in the end" {
   (still_frames, rest) = each(rests)
   var camera = tiny_camera(still_frames), kept = 0
   while kept < 300 and visit(edit camera, 2, 2 * rest - 1) { kept += 1 }

@@ -37,14 +37,18 @@ test "reasons, masks and stored values match a slow camera's" (
   expect cameras.check_values() succeeds
 }
 
-test "they still match when the ground goes stale, in a frame that needs several pages" {
+test "the slow camera agrees when the ground goes stale, in a frame that needs several pages" {
   expect slow_camera.is_eventful(slow_camera.compare_long_run(101, 61, 7, 1))
 }
 
 type Limit = Int where 100 <= it <= 200
 
 // Some scenes are mostly too dark or too bright to measure, and some exposures are past the limit.
-test "they still match when the exposure varies" (width: Side, exposure_limit: Limit, seed: u32) {
+test "the slow camera agrees when the exposure varies" (
+  width: Side,
+  exposure_limit: Limit,
+  seed: u32,
+) {
   var rng = random.new(seed)
   height = rng.between(1, 40)
   settings = Settings {
@@ -75,7 +79,7 @@ test "they still match when the exposure varies" (width: Side, exposure_limit: L
 
 // Runs of extreme exposures end just either side of 64 frames, at every stage of learning and of a
 // retry, and may have gusts in them.
-test "they still match when the exposure sticks" (seed: u32) {
+test "the slow camera agrees when the exposure sticks" (seed: u32) {
   var rng = random.new(seed)
   var cameras = Comparison.new(4, 3, Settings {
     learning_frames: [1, 8, 100][rng.below(3)],
@@ -101,7 +105,7 @@ test "they still match when the exposure sticks" (seed: u32) {
 
 // The lighting changes often, so black frames come at every stage of learning and of a retry. Some
 // frames are one pixel short of black. A third camera has the setting off, and sees no black ones.
-test "they still match when the flash fails, and so does a card without those frames" (
+test "the slow camera agrees when the flash fails, and so does a card without those frames" (
   width: Side,
   height: Side,
   seed: u32,
@@ -133,7 +137,7 @@ test "they still match when the flash fails, and so does a card without those fr
 
 // Every pose is about as bright, and the light sometimes jumps or fades. Some lulls are just either
 // side of the longest.
-test "they still match in gusts" (percent: Percent, seed: u32) {
+test "the slow camera agrees in gusts" (percent: Percent, seed: u32) {
   var rng = random.new(seed)
   var cameras = Comparison.new(4, 3, Settings {
     learning_frames: rng.between(1, 10),
@@ -158,7 +162,10 @@ test "they still match in gusts" (percent: Percent, seed: u32) {
 type Length = Int where 1 <= it <= 150
 
 // The lines are about as long as a visitor, so they often tie, fall just short or need each other.
-test "they name the same visitor among thin lines and specks" (width: Length, seed: u32) {
+test "the slow camera names the same visitor among thin lines and specks" (
+  width: Length,
+  seed: u32,
+) {
   var rng = random.new(seed)
   height = rng.between(1, 3000 / max(width, 30))
   side = rng.between(1, min(min(width, height), 12))
