@@ -1,6 +1,7 @@
 // Sifts a season's card as a caller would, and times the package's share of the work. The answers
 // go to standard output and the times to the log, so that two builds' answers can be compared.
 
+import cli
 import crc
 import trailcam { Camera, Light, Settings }
 import ./card { Card, Site }
@@ -12,42 +13,43 @@ table Place | noise: F64 | fern_reach: F64 | fern_contrast: F64 | exposure_swing
   dappled   | 3.0        | 0.18            | 40.0               | 0.0
   thicket   | 5.0        | 100.0           | 40.0               | 0.0
   bursts    | 2.0        | 0.18            | 10.0               | 0.05
-  failing   | 2.0        | 0.18            | 10.0               | 0.0
 }
 
-fn main() -> u8 {
-  args = Env.args().map(arg => "{arg}")
-  [some(width), some(height), some(frames), ..] = args.map(arg => arg.to_int()) else return usage()
-  place = Place.from_name(args.get(3) else "forest") else return usage()
-  still_frames = (args.get(4) else "16").to_int() else return usage()
-  exposure_limit = (args.get(5) else "100").to_int() else return usage()
-  skip_black_frames = match args.get(6) else "judge" {
-    "judge" => false
-    "skip" => true
-    else => return usage()
+// Sifts a made-up card, and prints how many frames were kept and a checksum of the answers.
+data Options {
+  width: Size,
+  height: Size,
+  frames: Size,
+  place: Place = :forest,
+  failing_flash: Bool,  // make one frame in 100 black
+  still_frames: Int = 16,
+  exposure_limit: Int = 100,
+  skip_black_frames: Bool,
+}
+
+Options is cli.Cli {
+  width as "WIDTH", height as "HEIGHT", frames as "FRAMES", place as "--place"
+}
+
+fn main() {
+  options = cli.read<Options>("season")
+  site = Site {
+    width: options.width,
+    height: options.height,
+    noise: options.place.noise,
+    fern_reach: options.place.fern_reach,
+    fern_contrast: options.place.fern_contrast,
+    exposure_swing: options.place.exposure_swing,
+    is_flash_failing: options.failing_flash,
   }
 
-  sift(
-    Site {
-      width,
-      height,
-      noise: place.noise,
-      fern_reach: place.fern_reach,
-      fern_contrast: place.fern_contrast,
-      exposure_swing: place.exposure_swing,
-      is_flash_failing: place is :failing,
-    },
-    Settings { still_frames, exposure_limit, skip_black_frames },
-    frames,
-  )
+  settings = Settings {
+    still_frames: options.still_frames,
+    exposure_limit: options.exposure_limit,
+    skip_black_frames: options.skip_black_frames,
+  }
 
-  0
-}
-
-fn usage() -> u8 {
-  places = Place.all.map(place => place.name).join("|")
-  Log.line("usage: season WIDTH HEIGHT FRAMES [{places}] [16|32|64] [EXPOSURE_LIMIT] [judge|skip]")
-  2
+  sift(site, settings, options.frames)
 }
 
 fn sift(site: Site, settings: Settings, frames: Int) {
