@@ -1,5 +1,5 @@
 // Compares a Camera with a slow one, on frames that have several bands and so are sampled. It's run
-// by test/large.sh.
+// by test/slow_camera.sh.
 
 import ./slow_camera
 
