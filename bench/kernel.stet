@@ -30,8 +30,7 @@ fn corrections_agree() -> Bool {
   pixels = List.filled_by(257 * 64 + 31, i => u8(i % 257 % 256))
   for exposure in 50..=200 {
     plain = pixels.map(seen => corrected(seen, exposure))
-    if correct_all(pixels, exposure) != plain
-        or total(pixels, exposure) != plain.sum(seen => Int(seen)) {
+    if correct_all(pixels, exposure) != plain or total(plain) != plain.sum(seen => Int(seen)) {
       Log.line("the versions differ at an exposure of {exposure}")
       return false
     }

@@ -177,9 +177,9 @@ fn compare_band(each: Band, pixels: [u8], exposure: Exposure, step: Step) -> (St
   proved require step.steady_weight == each.steady_weight, step.is_steady_usual()
   claim each.finds(shown, step, result.0), result.1 == shown.sum()
 
-  if exposure == normal { return (each.compare(pixels, step), total(pixels, normal)) }
+  if exposure == normal { return (each.compare(pixels, step), total(pixels)) }
   seen = correct_all(pixels, exposure)
-  (each.compare(seen, step), total(seen, normal))
+  (each.compare(seen, step), total(seen))
 }
 
 // A quick guess at the percentage of a frame's pixels that are unusual, if there's a sample.
@@ -221,7 +221,7 @@ fn Background.learn_first(edit self, frame: [u8], weight: u8) -> (List<Strip>, I
   @steady_weight = weight
   strips =
     List.filled_by(count, number => Strip.full(frame.chunk_up_to(number, band.max_pixels).size))
-  (strips, total(frame, normal))
+  (strips, total(frame))
 }
 
 fn Background.learn_next(
@@ -267,9 +267,9 @@ fn learn_band(edit each: Band, pixels: [u8], exposure: Exposure, step: Step) -> 
   claim (old each).finds(shown, step, result.0), each.follows(old each, shown, step)
   claim result.1 == shown.sum()
 
-  if exposure == normal { return (each.learn(pixels, step), total(pixels, normal)) }
+  if exposure == normal { return (each.learn(pixels, step), total(pixels)) }
   seen = correct_all(pixels, exposure)
-  (each.learn(seen, step), total(seen, normal))
+  (each.learn(seen, step), total(seen))
 }
 
 // Starts another spell of learning, after a lighting change that came at this stage.

@@ -153,13 +153,13 @@ pub inline fn learn(
 
   if depth == calm { return learn_calm(before, edit after, seen, step) }
 
-  matched_weight = match depth {
+  heaviest_match = match depth {
     2 => reinforce<2>(before, edit after, seen, step.pace)
     3 => reinforce<3>(before, edit after, seen, step.pace)
     else => reinforce<4>(before, edit after, seen, step.pace)
   }
 
-  var unusual = masks.bitmask_x64(lane => matched_weight[lane] < pixel.background_weight)
+  var unusual = masks.bitmask_x64(lane => heaviest_match[lane] < pixel.background_weight)
   if unusual == 0 { return (0, depth) }
   if step.is_learning {
     unusual &= masks.bitmask_x64(
@@ -167,8 +167,8 @@ pub inline fn learn(
     )
   }
 
-  if masks.bitmask_x64(lane => matched_weight[lane] == 0) == 0 { return (unusual, depth) }
-  (unusual, replace_stalest(before, edit after, depth, seen, step.pace, matched_weight))
+  if masks.bitmask_x64(lane => heaviest_match[lane] == 0) == 0 { return (unusual, depth) }
+  (unusual, replace_stalest(before, edit after, depth, seen, step.pace, heaviest_match))
 }
 
 // Whether a lane was judged and updated just as the plain version would, or else stayed vacant.
@@ -279,8 +279,8 @@ inline fn learn_calm(before: [Row], edit after: [Row], seen: Row, step: Step) ->
 }
 
 // Updates each lane's best match, and fades its other values. Returns the weight that each lane's
-// heaviest match had. A lane with no match gets 0, and what's written for it is left to
-// replace_stalest to mend.
+// heaviest match had, which may not be the value that got the sighting. A lane with no match gets
+// 0, and what's written for it is left to replace_stalest to mend.
 inline fn reinforce<depth>(before: [Row], edit after: [Row], seen: Row, pace: Pace) -> Row {
   proved require before.size >= max_rows, after.size >= max_rows
   claim every lane in 0..lanes {
@@ -293,7 +293,7 @@ inline fn reinforce<depth>(before: [Row], edit after: [Row], seen: Row, pace: Pa
     )
   }
 
-  var matched_weight: Row = [0; lanes]
+  var heaviest_match: Row = [0; lanes]
   for lane in 0..lanes {
     invariant every done in 0..lane {
       is_reinforced(
@@ -301,7 +301,7 @@ inline fn reinforce<depth>(before: [Row], edit after: [Row], seen: Row, pace: Pa
         pixel_at(after, u8(depth), 0, done),
         seen[done],
         pace,
-        matched_weight[done],
+        heaviest_match[done],
       )
     }
 
@@ -323,10 +323,10 @@ inline fn reinforce<depth>(before: [Row], edit after: [Row], seen: Row, pace: Pa
       store(edit after, 3, lane, either(not d_lost, next, faded(d, pace)))
     }
 
-    matched_weight[lane] = best.heaviest
+    heaviest_match[lane] = best.heaviest
   }
 
-  matched_weight
+  heaviest_match
 }
 
 // Rewrites the lanes that had no match, and returns the depth that the block now needs. It's one
@@ -337,7 +337,7 @@ inline fn replace_stalest(
   depth: Depth,
   seen: Row,
   pace: Pace,
-  matched_weight: Row,
+  heaviest_match: Row,
 ) -> Depth {
   proved require before.size >= max_rows, after.size >= max_rows, depth > calm
   claim result >= depth
@@ -348,7 +348,7 @@ inline fn replace_stalest(
       pixel_at(after, result, 0, lane),
       seen[lane],
       pace,
-      matched_weight[lane],
+      heaviest_match[lane],
     )
   }
 
@@ -356,18 +356,18 @@ inline fn replace_stalest(
   spec first_lightest = stalest
   var next_depth = depth
   if depth < slots
-      and masks.bitmask_x64(lane => (matched_weight[lane] == 0) & (lightest[lane] != 0)) != 0 {
+      and masks.bitmask_x64(lane => (heaviest_match[lane] == 0) & (lightest[lane] != 0)) != 0 {
     next_depth = depth + 1
     for lane in 0..lanes {
       invariant every row in 0..3 * Int(depth) { after[row] == old after[row] }
       invariant every done in 0..lane {
-        is_new = matched_weight[done] == 0 and lightest[done] != 0
+        is_new = heaviest_match[done] == 0 and lightest[done] != 0
         stalest[done] == (if is_new { slots } else { first_lightest[done] })
           and value_at(after, depth, done)
             == first_sighting(seen[done], if is_new { pace.gain } else { 0 })
       }
 
-      needs_slot = (matched_weight[lane] == 0) & (lightest[lane] != 0)
+      needs_slot = (heaviest_match[lane] == 0) & (lightest[lane] != 0)
       stalest[lane] = if needs_slot { slots } else { stalest[lane] }
       store(
         edit after,
@@ -378,7 +378,7 @@ inline fn replace_stalest(
     }
   }
 
-  mend(before, edit after, depth, seen, pace, matched_weight, stalest)
+  mend(before, edit after, depth, seen, pace, heaviest_match, stalest)
   prove every lane in 0..lanes {
     is_mended(
       pixel_at(before, depth, 0, lane),
@@ -386,7 +386,7 @@ inline fn replace_stalest(
       pixel_at(after, next_depth, 0, lane),
       seen[lane],
       pace,
-      matched_weight[lane],
+      heaviest_match[lane],
     )
   } by {
     replacing_is_plain(
@@ -395,7 +395,7 @@ inline fn replace_stalest(
       pixel_at(after, next_depth, 0, lane),
       seen[lane],
       pace,
-      matched_weight[lane],
+      heaviest_match[lane],
       if stalest[lane] == slots { depth } else { stalest[lane] },
     )
   }
@@ -429,7 +429,7 @@ inline fn mend(
   depth: Depth,
   seen: Row,
   pace: Pace,
-  matched_weight: Row,
+  heaviest_match: Row,
   chosen: Row,
 ) {
   proved require before.size >= max_rows, after.size >= max_rows
@@ -437,7 +437,7 @@ inline fn mend(
   claim every slot in 0..Int(depth) {
     every lane in 0..lanes {
       value_at(after, slot, lane)
-        == if matched_weight[lane] == 0 {
+        == if heaviest_match[lane] == 0 {
           replaced(value_at(before, slot, lane), chosen[lane] == slot, seen[lane], pace)
         } else {
           value_at(old after, slot, lane)
@@ -456,7 +456,7 @@ inline fn mend(
 
       invariant every other in 0..lanes {
         value_at(after, slot, other)
-          == if other < lane and matched_weight[other] == 0 {
+          == if other < lane and heaviest_match[other] == 0 {
             replaced(value_at(before, slot, other), chosen[other] == slot, seen[other], pace)
           } else {
             value_at(start, slot, other)
@@ -469,7 +469,7 @@ inline fn mend(
         edit after,
         slot,
         lane,
-        either(matched_weight[lane] == 0, mended, value_at(after, slot, lane)),
+        either(heaviest_match[lane] == 0, mended, value_at(after, slot, lane)),
       )
     }
   }

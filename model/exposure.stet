@@ -148,14 +148,10 @@ pub simd fn correct_all(pixels: [u8], exposure: Exposure) -> List<u8> {
   pixels.map(seen => divisor.correct(seen))
 }
 
-// The sum of the corrected pixels.
-pub simd fn total(pixels: [u8], exposure: Exposure) -> Int {
-  claim result == corrected_frame(pixels, exposure).sum()
+pub simd fn total(pixels: [u8]) -> Int {
+  claim result == pixels.sum()
 
-  if exposure == normal { return pixels.sum(seen => Int(seen)) }
-
-  divisor = Divisor.new(exposure)
-  pixels.sum(seen => Int(divisor.correct(seen)))
+  pixels.sum(seen => Int(seen))
 }
 
 // Vectors can't divide, so they multiply by an exposure's reciprocal, in 16-bit lanes. The shift

@@ -64,6 +64,6 @@ test "the vector code gives the plain version's answer for every brightness and 
   for exposure in 50..=200 {
     expected = pixels.map(seen => corrected(seen, exposure))
     expect correct_all(pixels, exposure) == expected
-    expect total(pixels, exposure) == expected.sum(seen => Int(seen))
+    expect total(expected) == expected.sum(seen => Int(seen))
   }
 }

@@ -383,7 +383,7 @@ fn cell_rows(mask: Mask, first_row: Size, rows: Size, cell_side: Size) -> List<L
 }
 
 // Counts the unusual pixels in one row of cells. An empty cell follows the last, as its neighbor.
-// Most of a mask's words are 0, so this only visits the others.
+// Most of a mask's words are 0, so this finds the others in chunks of 64, and only visits those.
 simd fn cell_counts(mask: Mask, row: Size, cell_side: Size) -> List<Int> {
   require cell_side >= 1
   claim is_cell_row(result, mask, row, cell_side)
@@ -401,18 +401,18 @@ simd fn cell_counts(mask: Mask, row: Size, cell_side: Size) -> List<Int> {
     words = mask.strips[number].words.first_items((end - origin).ceil_div(64))
     prove cells.are_in(words, origin)
     spec var done = max(start - origin, 0) / 64
-    for group in max(start - origin, 0) / 64..words.size by 64 {
-      invariant done == min(group, words.size), cells.are_counted(counts, origin + 64 * done)
+    for chunk in max(start - origin, 0) / 64..words.size by 64 {
+      invariant done == min(chunk, words.size), cells.are_counted(counts, origin + 64 * done)
 
-      var pending = nonzero_words(words[group..])
+      var pending = nonzero_words(words[chunk..])
       while pending != 0 {
-        invariant group <= done <= min(group + 64, words.size),
+        invariant chunk <= done <= min(chunk + 64, words.size),
           cells.are_counted(counts, origin + 64 * done)
         invariant every k in 0..64 {
-          has_bit(pending, k) == (done <= group + k < words.size and words[group + k] != 0)
+          has_bit(pending, k) == (done <= chunk + k < words.size and words[chunk + k] != 0)
         }
 
-        index = group + masks.first_set_bit(pending)
+        index = chunk + masks.first_set_bit(pending)
         proof skipping_words(counts, cells, words, origin, done, index)
         pending = masks.clear_first_set_bit(pending)
         first = origin + index * 64
@@ -423,8 +423,8 @@ simd fn cell_counts(mask: Mask, row: Size, cell_side: Size) -> List<Int> {
         spec done = index + 1
       }
 
-      proof skipping_words(counts, cells, words, origin, done, min(group + 64, words.size))
-      spec done = min(group + 64, words.size)
+      proof skipping_words(counts, cells, words, origin, done, min(chunk + 64, words.size))
+      spec done = min(chunk + 64, words.size)
     }
 
     proof skipping(counts, cells, origin + 64 * done, origin + pixels_in_strip)

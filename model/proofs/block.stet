@@ -20,12 +20,12 @@ spec fn is_reinforced(
   after: Pixel,
   seen: u8,
   pace: Pace,
-  matched_weight: u8,
+  heaviest_match: u8,
 ) -> Bool {
   opaque
 
-  (matched_weight < pixel.background_weight) == pixel.is_unusual(before, seen, false)
-    and if matched_weight == 0 {
+  (heaviest_match < pixel.background_weight) == pixel.is_unusual(before, seen, false)
+    and if heaviest_match == 0 {
       not has_match(before, seen)
     } else {
       follows(before, after, seen, pace)
@@ -53,11 +53,11 @@ spec fn is_mended(
   after: Pixel,
   seen: u8,
   pace: Pace,
-  matched_weight: u8,
+  heaviest_match: u8,
 ) -> Bool {
   opaque
 
-  if is_reinforced(before, reinforced, seen, pace, matched_weight) {
+  if is_reinforced(before, reinforced, seen, pace, heaviest_match) {
     follows(before, after, seen, pace)
   }
 }
@@ -73,17 +73,17 @@ proof fn replacing_is_plain(
   after: Pixel,
   seen: u8,
   pace: Pace,
-  matched_weight: u8,
+  heaviest_match: u8,
   chosen: Int,
 ) {
-  require if matched_weight == 0 {
+  require if heaviest_match == 0 {
     0 <= chosen < slots and is_stalest(before, slots, chosen, before[chosen].weight)
   }
 
   require every slot in 0..slots {
     is_stored_as(
       after[slot],
-      if matched_weight == 0 {
+      if heaviest_match == 0 {
         replaced(before[slot], slot == chosen, seen, pace)
       } else {
         reinforced[slot]
@@ -91,7 +91,7 @@ proof fn replacing_is_plain(
     )
   }
 
-  claim is_mended(before, reinforced, after, seen, pace, matched_weight)
+  claim is_mended(before, reinforced, after, seen, pace, heaviest_match)
 }
 
 pub proof fn keeps_standing_for(before: Pixel, after: Pixel, plain: Pixel, seen: u8, pace: Pace) {
