@@ -7,8 +7,9 @@
 part proofs/band
 
 import masks
+import ./bitset { bit_at }
 import ./block { Depth, Row, Step, calm, lanes, max_rows }
-import ./mask { Strip, bit_at }
+import ./mask { Strip }
 import ./pixel { Pixel }
 import ./stray { Stray, Strays, is_among }
 

@@ -4,7 +4,8 @@
 part proofs/group
 
 import masks
-import ./mask { Mask, Patch, bit_at }
+import ./bitset { bit_at }
+import ./mask { Mask, Patch }
 
 pub spec data Shape { pixels: List<Int> }
 
@@ -166,7 +167,7 @@ fn Search.scan_columns(edit self, y: Size, spacing: Int) {
     invariant every done in 0..column { not bit_at(@unreached, y * @width + done * spacing) }
 
     index = y * @width + column * spacing
-    if mask.is_set(@unreached, index) { @measure(index) }
+    if bitset.is_set(@unreached, index) { @measure(index) }
   }
 }
 
@@ -271,8 +272,8 @@ inline fn reach(index: Int, edit unreached: [u64], edit frontier: Deque<Int>) {
   claim is_reach(index, old unreached, unreached, old frontier.items(), frontier.items())
   claim is_subset(unreached, old unreached), not bit_at(unreached, index)
 
-  if mask.is_set(unreached, index) {
-    mask.clear_bit(edit unreached, index)
+  if bitset.is_set(unreached, index) {
+    bitset.clear_bit(edit unreached, index)
     frontier.push_back(index)
   }
 }

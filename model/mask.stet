@@ -4,6 +4,7 @@ part proofs/mask, proofs/cells, proofs/patches
 
 import masks
 import parallel
+import ./bitset { bit_at }
 
 // Rows of cells are counted in batches, so that tiny cells don't need much memory.
 const rows_in_batch = 64
@@ -39,42 +40,16 @@ pub spec fn strips_fit(strips: [Strip], pixels: Int) -> Bool {
   }
 }
 
-pub spec fn bit_at(words: [u64], index: Int) -> Bool {
-  0 <= index < 64 * words.size and has_bit(words[index / 64], index % 64)
-}
-
-pub inline fn set_bit(edit words: [u64], index: Size) {
-  claim every other in 0..64 * words.size {
-    bit_at(words, other) == (other == index or bit_at(old words, other))
-  }
-
-  words[index / 64] |= u64(1) << (index % 64)
-}
-
-pub inline fn clear_bit(edit words: [u64], index: Size) {
-  claim every other in 0..64 * words.size {
-    bit_at(words, other) == (other != index and bit_at(old words, other))
-  }
-
-  words[index / 64] &= ~(u64(1) << (index % 64))
-}
-
-pub inline fn is_set(words: [u64], index: Int) -> Bool {
-  claim result == bit_at(words, index)
-
-  0 <= index < 64 * words.size and (words[index / 64] >> (index % 64)) & 1 == 1
-}
-
 // Any bits after the last pixel are ignored.
 pub simd fn Strip.new(pixels: Size, take words: List<u64>) -> Strip {
   require pixels <= pixels_in_strip, words.size == pixels.ceil_div(64)
   claim result.fits(pixels)
   claim every i in 0..pixels_in_strip { result.has(i) == (i < pixels and bit_at(words, i)) }
 
-  if pixels % 64 > 0 { words[words.size - 1] &= low_bits(pixels % 64) }
+  if pixels % 64 > 0 { words[words.size - 1] &= bitset.low_bits(pixels % 64) }
   var count = 0
   for word in words { count += word.count_ones() }
-  proof counting_words(words, words.size)
+  proof bitset.counting_words(words, words.size)
   proof range_list_join(0, 64 * words.size, pixels_in_strip)
   Strip { words, count }
 }
@@ -189,24 +164,11 @@ pub simd fn Mask.to_bytes(self) -> List<u8> {
     for index, word in strip.words {
       invariant bytes.size == number * pixels_in_strip + 64 * index
 
-      bytes.extend(unpacked(word))
+      bytes.extend(bitset.unpacked(word))
     }
   }
 
   bytes.truncate(@width * @height)
-  bytes
-}
-
-inline fn unpacked(word: u64) -> [u8; 64] {
-  claim every bit in 0..64 {
-    result[bit] == if has_bit(word, bit) { 255 } else { 0 }
-  }
-
-  var bytes = [u8(0); 64]
-  for bit in 0..64 {
-    bytes[bit] = if (word >> bit) & 1 == 1 { 255 } else { 0 }
-  }
-
   bytes
 }
 
@@ -254,7 +216,7 @@ inline fn count_run(mask: Mask, from: Size, to: Size) -> Int {
     word = mask.strips[at / pixels_in_strip].words[at / 64 % words_in_strip]
     origin = at / 64 * 64
     end = min(origin + 64, to)
-    part = bits_between(word, at - origin, end - origin)
+    part = bitset.bits_between(word, at - origin, end - origin)
     proof counting_part_of_a_word(mask, part, origin, at, end)
     count += part.count_ones()
     at = end
@@ -404,7 +366,7 @@ simd fn cell_counts(mask: Mask, row: Size, cell_side: Size) -> List<Int> {
     for chunk in max(start - origin, 0) / 64..words.size by 64 {
       invariant done == min(chunk, words.size), cells.are_counted(counts, origin + 64 * done)
 
-      var pending = nonzero_words(words[chunk..])
+      var pending = bitset.nonzero_words(words[chunk..])
       while pending != 0 {
         invariant chunk <= done <= min(chunk + 64, words.size),
           cells.are_counted(counts, origin + 64 * done)
@@ -416,7 +378,7 @@ simd fn cell_counts(mask: Mask, row: Size, cell_side: Size) -> List<Int> {
         proof skipping_words(counts, cells, words, origin, done, index)
         pending = masks.clear_first_set_bit(pending)
         first = origin + index * 64
-        word = bits_between(words[index], max(start - first, 0), min(end - first, 64))
+        word = bitset.bits_between(words[index], max(start - first, 0), min(end - first, 64))
         spec earlier = counts
         add_word(edit counts, word, first, mask.width, cell_side)
         proof adding_a_word(earlier, counts, cells, words, origin, index, word)
@@ -434,18 +396,6 @@ simd fn cell_counts(mask: Mask, row: Size, cell_side: Size) -> List<Int> {
   counts
 }
 
-// A bit for each of the first 64 words that isn't 0.
-inline fn nonzero_words(words: [u64]) -> u64 {
-  claim every k in 0..64 { has_bit(result, k) == (k < words.size and words[k] != 0) }
-
-  if words.size >= 64 { return masks.bitmask_x64(index => words[index] != 0) }
-
-  var found: u64 = 0
-  for index, word in words { found |= u64(Int(word != 0)) << index }
-
-  found
-}
-
 // How many pixels are left in a cell's row.
 type Run = Int where it >= 1
 
@@ -460,7 +410,7 @@ inline fn add_word(edit counts: [Int], word: u64, start: Size, width: Size, cell
   var bits = word >> word.trailing_zeros(), x = (start + word.trailing_zeros()) % width
   var column = x / cell_side, remaining = bits.bit_width()
   spec var done = word.trailing_zeros()
-  proof shifting(word, done)
+  proof bitset.shifting(word, done)
   loop {
     decreases remaining
     invariant done >= 0, remaining >= 0, done + remaining <= 64, width > 0, cell_side > 0
@@ -474,7 +424,7 @@ inline fn add_word(edit counts: [Int], word: u64, start: Size, width: Size, cell
     proof crossing_a_cell(start + done, width, cell_side)
     if run >= remaining { break }
     spec earlier = counts
-    part = bits_between(bits, 0, run)
+    part = bitset.bits_between(bits, 0, run)
     counts[column] += part.count_ones()
     proof adding_a_run(placed, old counts, earlier, counts, done, run, part, column)
     spec done += run
@@ -485,16 +435,4 @@ inline fn add_word(edit counts: [Int], word: u64, start: Size, width: Size, cell
   spec earlier = counts
   counts[column] += bits.count_ones()
   proof adding_a_run(placed, old counts, earlier, counts, done, 64 - done, bits, column)
-}
-
-inline fn bits_between(word: u64, from: Int, to: Int) -> u64 {
-  claim every k in 0..64 { has_bit(result, k) == (from <= k < to and has_bit(word, k)) }
-
-  word & low_bits(to) & ~low_bits(from)
-}
-
-fn low_bits(count: Int) -> u64 {
-  require 0 <= count <= 64
-
-  if count == 64 { u64.max_value() } else { (u64(1) << count) - 1 }
 }

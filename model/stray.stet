@@ -2,8 +2,8 @@
 // value, and keeping it here saves its 63 neighbors from storing another slot.
 
 import masks
+import ./bitset { bit_at }
 import ./block { Depth, Lane, Row, Step, lanes, max_rows }
-import ./mask { bit_at }
 import ./pixel { Pixel, slots }
 
 // How many blocks ahead of their use they're fetched into the cache.
@@ -145,7 +145,7 @@ inline fn mark(positions: [u16], number: Size, chosen: u64, edit unusual: [u64])
 
     // The last block's unused lanes hold leftovers.
     position = positions.get(number * lanes + masks.first_set_bit(bits)) else break
-    mask.set_bit(edit unusual, position)
+    bitset.set_bit(edit unusual, position)
     spec from = masks.first_set_bit(bits) + 1
     bits = masks.clear_first_set_bit(bits)
   }

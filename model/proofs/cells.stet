@@ -49,12 +49,6 @@ spec fn PlacedWord.is_added(self, before: [Int], counts: [Int], bits: Int) -> Bo
   }
 }
 
-proof fn shifting(word: u64, shift: Int) {
-  require 0 <= shift < 64
-  claim every k in 0..64 { has_bit(word >> shift, k) == has_bit(word, shift + k) }
-  claim (word >> shift).bit_width() + shift <= 64
-}
-
 proof fn adding_a_run(
   placed: PlacedWord,
   before: [Int],
@@ -82,7 +76,7 @@ proof fn adding_a_run(
   require counts == earlier.with_item_at(column, earlier[column] + part.count_ones())
   claim placed.is_added(before, counts, done + run)
 
-  counting_bits(part)
+  bitset.counting_bits(part)
   range_list_join(0, run, 64)
   range_list_join(0, done, done + run)
   prove part.count_ones() == range_list(0, run).count(k => has_bit(part, k))
@@ -90,7 +84,7 @@ proof fn adding_a_run(
     range_list(done, done + run).count(bit => placed.counts_for(other, bit))
       == if other == column { part.count_ones() } else { 0 }
   } by {
-    shifted_count(
+    bitset.shifted_count(
       0,
       run,
       done,
@@ -174,7 +168,7 @@ proof fn adding_a_word(
     range_list(0, 64).count(bit => placed.counts_for(column, bit))
       == cells.tally(column, first, first + 64)
   } by {
-    shifted_count(
+    bitset.shifted_count(
       0,
       64,
       first,
