@@ -11,7 +11,7 @@ import ./model/exposure {
   ratio_at, ratios_of,
 }
 import ./model/group { Shape }
-import ./model/mask
+import ./model/patches
 import ./model/pixel { Pace, Pixel }
 import ./trailcam { Camera, Light, Settings, Verdict, WrongFrameSize }
 

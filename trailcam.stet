@@ -10,6 +10,7 @@ import ./model/darkness
 import ./model/exposure { Exposure, Limit, corrected_frame, normal, plain_exposure, plain_points }
 import ./model/group
 import ./model/mask
+import ./model/patches
 import ./model/pixel { Pace, Pixel }
 import ./model/spell { Findings, Spell }
 
@@ -298,8 +299,8 @@ fn Camera.is_wipe_likely(self, frame: [u8], light: Light, exposure: Exposure) ->
 fn Camera.judge(self, unusual: Mask) -> Reason {
   // Noise and the tips of fronds are scattered, but a visitor's pixels are close together.
   visitor_pixels = @visitor_side * @visitor_side
-  if mask.patch_limit(unusual, @visitor_side) >= visitor_pixels {
-    patch = mask.busiest_patch(unusual, @visitor_side)
+  if patches.patch_limit(unusual, @visitor_side) >= visitor_pixels {
+    patch = patches.busiest_patch(unusual, @visitor_side)
     if patch.unusual_pixels >= visitor_pixels { return :visitor(patch) }
   }
 

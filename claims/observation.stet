@@ -147,11 +147,13 @@ spec fn Observation.gives_the_right_reason(self) -> Bool {
   side = @camera.visitor_side
   area = side * side
   match @reason {
-    :background =>
-      not @is_kept and @mask.no_patch_exceeds(area - 1, side) and group.all_are_smaller(@mask, area)
+    :background => not @is_kept
+      and patches.no_patch_exceeds(@mask, area - 1, side)
+      and group.all_are_smaller(@mask, area)
     :visitor(patch) => @before.spell.frames_to_learn == 0
-      and ((@mask.is_busiest(patch, side) and patch.unusual_pixels >= area)
-        or (@mask.no_patch_exceeds(area - 1, side) and group.is_around_largest(patch, @mask, area)))
+      and ((patches.is_busiest(@mask, patch, side) and patch.unusual_pixels >= area)
+        or (patches.no_patch_exceeds(@mask, area - 1, side)
+          and group.is_around_largest(patch, @mask, area)))
     :learning => @before.spell.frames_to_learn > 0
     :lighting_change => true
     :black => false

@@ -33,7 +33,7 @@ pub fn a_clear_visitor_is_kept(
 
   prove if shot.is_black { not stands_out(shot, past, top * width + left) }
   proof if verdict.mask.has_square(left, top, side) {
-    mask.a_patch_covers_a_square(verdict.mask, left, top, side)
+    patches.a_patch_covers_a_square(verdict.mask, left, top, side)
   }
 
   verdict.should_keep()

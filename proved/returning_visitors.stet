@@ -115,7 +115,7 @@ pub fn a_returning_visitor_is_kept(
   var camera = Camera.new(width, height, settings)
   verdict = verdict_on_return(edit camera, past, shot, coat)
   proof if verdict.mask.has_square(left, top, side) {
-    mask.a_patch_covers_a_square(verdict.mask, left, top, side)
+    patches.a_patch_covers_a_square(verdict.mask, left, top, side)
   }
 
   verdict.should_keep()

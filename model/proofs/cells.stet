@@ -1,6 +1,6 @@
 // Why `cell_counts` counts each unusual pixel once, in its own cell.
 
-part of mask
+part of patches
 
 spec fn is_cell_row(counts: [Int], mask: Mask, row: Int, side: Int) -> Bool {
   side >= 1

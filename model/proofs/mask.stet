@@ -2,7 +2,7 @@
 
 part of mask
 
-proof fn counting_strips(mask: Mask, start: Int, end: Int) {
+pub proof fn counting_strips(mask: Mask, start: Int, end: Int) {
   require 0 <= start <= end <= mask.strips.size
   claim mask.strips[start..end].sum(strip => strip.count)
     == mask.count_between(start * pixels_in_strip, end * pixels_in_strip)

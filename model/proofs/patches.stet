@@ -1,6 +1,6 @@
 // Why the search, and the limit that can skip it, miss no patch, and the patches miss no square.
 
-part of mask
+part of patches
 
 proof fn splitting_rows(mask: Mask, top: Int, middle: Int, bottom: Int, left: Int, right: Int) {
   require top <= middle <= bottom
@@ -23,7 +23,7 @@ proof fn splitting_columns(mask: Mask, top: Int, bottom: Int, left: Int, middle:
 
 proof fn a_patch_is_four_cells(mask: Mask, column: Int, row: Int, side: Int) {
   require side >= 1
-  claim mask.count_in_patch(column, row, side)
+  claim count_in_patch(mask, column, row, side)
     == cell_count(mask, column, row, side)
       + cell_count(mask, column + 1, row, side)
       + cell_count(mask, column, row + 1, side)
@@ -43,7 +43,9 @@ proof fn a_patch_is_four_cells(mask: Mask, column: Int, row: Int, side: Int) {
 
 spec fn rows_are_within(mask: Mask, rows: Int, side: Int, limit: Int) -> Bool {
   side >= 1 and every row in 0..rows {
-    every column in 0..mask.width.ceil_div(side) { mask.count_in_patch(column, row, side) <= limit }
+    every column in 0..mask.width.ceil_div(side) {
+      count_in_patch(mask, column, row, side) <= limit
+    }
   }
 }
 
@@ -55,10 +57,10 @@ spec fn is_candidate(mask: Mask, left: Int, top: Int, side: Int, count: Int) -> 
 }
 
 proof fn the_last_candidate_is_counted(mask: Mask, left: Int, top: Int, side: Int, count: Int) {
-  require is_candidate(mask, left, top, side, count), mask.no_patch_exceeds(count, side)
+  require is_candidate(mask, left, top, side, count), no_patch_exceeds(mask, count, side)
   claim count == mask.count_in(left, top, 2 * side, 2 * side)
 
-  if mask.width > 0 and mask.height > 0 { prove mask.count_in_patch(0, 0, side) <= count }
+  if mask.width > 0 and mask.height > 0 { prove count_in_patch(mask, 0, 0, side) <= count }
 }
 
 // The limit.
@@ -104,7 +106,7 @@ proof fn a_window_covers_a_patch(
     (size - 1) * pixels_in_strip >= 2 * side * mask.width,
     size >= 1
   require every end in 0..=mask.strips.size { window_count(mask, end, size) <= limit }
-  claim mask.count_in_patch(column, row, side) <= limit
+  claim count_in_patch(mask, column, row, side) <= limit
 
   (top, bottom) = (min(row * side, mask.height), min(row * side + 2 * side, mask.height))
   (from, to) = (top * mask.width, bottom * mask.width)
@@ -126,10 +128,12 @@ proof fn a_window_covers_a_patch(
 proof fn windows_cover_patches(mask: Mask, side: Int, size: Int, limit: Int) {
   require side >= 1, (size - 1) * pixels_in_strip >= 2 * side * mask.width, size >= 1
   require every end in 0..=mask.strips.size { window_count(mask, end, size) <= limit }
-  claim mask.no_patch_exceeds(limit, side)
+  claim no_patch_exceeds(mask, limit, side)
 
   prove every row in 0..mask.height.ceil_div(side) {
-    every column in 0..mask.width.ceil_div(side) { mask.count_in_patch(column, row, side) <= limit }
+    every column in 0..mask.width.ceil_div(side) {
+      count_in_patch(mask, column, row, side) <= limit
+    }
   } by {
     a_window_covers_a_patch(mask, column, row, side, size, limit)
   }
@@ -159,7 +163,7 @@ proof fn counting_a_square(mask: Mask, left: Int, top: Int, side: Int, rows: Int
 // Wherever a square the size of a cell is, some patch has all of it.
 pub proof fn a_patch_covers_a_square(mask: Mask, left: Int, top: Int, side: Int) {
   require mask.has_square(left, top, side), side >= 1
-  claim not mask.no_patch_exceeds(side * side - 1, side)
+  claim not no_patch_exceeds(mask, side * side - 1, side)
 
   (x, y) = (left / side * side, top / side * side)
   (right, bottom) = (min(x + 2 * side, mask.width), min(y + 2 * side, mask.height))
@@ -168,5 +172,5 @@ pub proof fn a_patch_covers_a_square(mask: Mask, left: Int, top: Int, side: Int)
   splitting_columns(mask, top, top + side, x, left + side, right)
   splitting_rows(mask, y, top, top + side, x, right)
   splitting_rows(mask, y, top + side, bottom, x, right)
-  prove mask.count_in_patch(left / side, top / side, side) >= side * side
+  prove count_in_patch(mask, left / side, top / side, side) >= side * side
 }
