@@ -38,7 +38,7 @@ pub type Background {
   // A second copy of 64 scattered pixels, if there's more than one band.
   sample: Band? = none,
 
-  // What the points showed in that first frame, unless the limit corrects nothing.
+  // What the points showed in the frame that made the bands, unless the limit corrects nothing.
   pub readonly reference: List<u8> = [],
 }
   claim every each in @bands { each.steady_weight == @steady_weight }
@@ -138,36 +138,41 @@ pub fn Background.compare(
   spec shown = corrected_frame(frame, exposure)
 
   require @spell.age > 0, frame.size == width * height
-  require @bands.size == frame.size.ceil_div(band.max_pixels)
   claim result.unusual.width == width, result.unusual.height == height
   claim @finds(shown, result.unusual), result.exposure == exposure, result.total == shown.sum()
 
-  var strips = List.filled(@bands.size, Strip.new(0, [])), totals = List.filled(@bands.size, 0)
-  parallel.each_index(@bands.size, number => {
-    invariant every done in 0..number {
-      @bands[done].finds(
-        corrected_frame(frame.chunk_up_to(done, band.max_pixels), exposure),
-        @step(),
-        strips[done],
-      )
-    }
-
-    invariant every done in 0..number {
-      totals[done] == corrected_frame(part_of(frame, done), exposure).sum()
-    }
-
-    (strips[number], totals[number]) =
-      compare_band(@bands[number], frame.chunk_up_to(number, band.max_pixels), exposure, @step())
-  })
-
+  (strips, frame_total) = compare_bands(@bands, frame, exposure, @step())
   prove every i, seen in shown {
     seen
       == corrected_frame(frame.chunk_up_to(i / band.max_pixels, band.max_pixels), exposure)[i
         % band.max_pixels]
   }
 
+  Findings { unusual: mask.from_strips(width, height, strips), exposure, total: frame_total }
+}
+
+// Returns the strips of the frame's mask, and its total.
+fn compare_bands(bands: [Band], frame: [u8], exposure: Exposure, step: Step) -> (List<Strip>, Int) {
+  require bands.size == frame.size.ceil_div(band.max_pixels)
+  proved require step.is_steady_usual(),
+    every each in bands { each.steady_weight == step.steady_weight }
+  claim result.0.size == bands.size, result.1 == corrected_frame(frame, exposure).sum()
+  claim every number, each in bands {
+    each.finds(
+      corrected_frame(frame.chunk_up_to(number, band.max_pixels), exposure),
+      step,
+      result.0[number],
+    )
+  }
+
+  var strips = List.filled(bands.size, Strip.new(0, [])), totals = List.filled(bands.size, 0)
+  parallel.each_index(bands.size, number => {
+    (strips[number], totals[number]) =
+      compare_band(bands[number], frame.chunk_up_to(number, band.max_pixels), exposure, step)
+  })
+
   proof adding_up_corrected_bands(frame, exposure, totals)
-  Findings { unusual: mask.from_strips(width, height, strips), exposure, total: totals.sum() }
+  (strips, totals.sum())
 }
 
 fn compare_band(each: Band, pixels: [u8], exposure: Exposure, step: Step) -> (Strip, Int) {
