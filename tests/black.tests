@@ -123,3 +123,11 @@ test "by default, a failed flash is a visitor if under half of the view is lit" 
   var camera = camera_after(painted(flat(5), (0, 28, 64, 20), 100), Settings { skip_black_frames })
   expect show(edit camera, flat(5)) == (100, reason, unusual)
 }
+
+test "by default, failed flashes that are learned can hide a dark animal" {
+  skip_black_frames = each(false, true)
+  view = painted(flat(5), (0, 28, 64, 20), 100)
+  var camera = camera_after(view, Settings { skip_black_frames })
+  _ = kept_of(edit camera, flat(5), 20) + kept_of(edit camera, view, 1)
+  expect kept_of(edit camera, painted(view, (20, 30, 10, 10), 10), 1) == Int(skip_black_frames)
+}

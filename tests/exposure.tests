@@ -223,3 +223,11 @@ test "an animal that leaves the exposure at 150 or less leaves it there for good
   _ = kept_of(edit camera, flat(100), 1000)
   expect show(edit camera, painted(flat(100), (48, 20, 10, 10), 89)) == (149, :background, 0)
 }
+
+test "correction can lose a pale animal on ground that was once blown out" {
+  (exposure_limit, kept) = each((100, 1), (200, 0))
+  var camera = trained_on(painted(flat(160), (0, 32, 64, 16), 255), exposure_limit)
+  dimmed = painted(flat(96), (0, 32, 64, 16), 160)
+  _ = kept_of(edit camera, dimmed, 40)
+  expect kept_of(edit camera, painted(dimmed, (20, 34, 10, 10), 240), 1) == kept
+}

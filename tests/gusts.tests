@@ -4,8 +4,8 @@ import random
 import trailcam { Camera, Settings }
 import ../bench/card { Card, Site }
 import ./frames {
-  brightnesses_at_corner, camera_after, flat, height, kept_of, painted, reasons_of, relearning,
-  spot, width,
+  brightnesses_at_corner, camera_after, flat, height, kept_of, new_camera, painted, reasons_of,
+  relearning, spot, width,
 }
 
 // Upright stripes, 4 pixels wide.
@@ -167,4 +167,16 @@ test "correcting exposure takes a gust in regular stripes for a change of light"
     expect verdict.exposure == 63 and verdict.reason == :lighting_change and was_wiped(camera)
     _ = kept_of(edit camera, frame, 39)
   }
+}
+
+test "correcting exposure keeps every frame of stripes that swap in steady light" {
+  (exposure_limit, expected) = each((100, 0), (200, 120))
+  var camera = new_camera(Settings { exposure_limit }), kept = 0
+  turn = each(1, 3)
+  for start in 0..240 by 2 * turn {
+    in_round = kept_of(edit camera, calm, turn) + kept_of(edit camera, gust, turn)
+    if start >= 120 { kept += in_round }
+  }
+
+  expect kept == expected
 }

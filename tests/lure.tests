@@ -86,3 +86,44 @@ test "during learning, an animal that takes a pixel's first slot drops out of th
     expect verdict.reason == :learning and verdict.mask.count() == unusual
   }
 }
+
+test "an animal that stayed can hide the next, after 200 empty frames" {
+  var camera = camera_after(flat(100), Settings { still_frames: each(16, 64) })
+  _ = kept_of(edit camera, kiwi, 300) + kept_of(edit camera, flat(100), 200)
+  expect kept_of(edit camera, painted(flat(100), (22, 22, 6, 6), 35), 1) == 0
+}
+
+test "an animal that's in six frames of learning is skipped when it comes back" {
+  var camera = new_camera()
+  for (frame, times) in [(flat(100), 10), (copy kiwi, 6), (flat(100), 100)] {
+    _ = kept_of(edit camera, frame, times)
+  }
+
+  expect kept_of(edit camera, kiwi, 1) == 0
+}
+
+test "with learning_frames under 8, an animal in the first frame is background at once" {
+  (learning_frames, kept) = each((7, 0), (8, 1))
+  var camera = new_camera(Settings { learning_frames })
+  _ = kept_of(edit camera, kiwi, 1) + kept_of(edit camera, flat(100), learning_frames - 1)
+  expect kept_of(edit camera, kiwi, 1) == kept
+}
+
+test "shade that has gone can hide a kiwi, until it goes stale" {
+  (absence, kept) = each((250, 0), (260, 1))
+  var camera = camera_after(painted(flat(160), (0, 0, 28, 48), 40))
+  _ = kept_of(edit camera, flat(160), absence)
+  expect kept_of(edit camera, painted(flat(160), (10, 20, 10, 10), 40), 1) == kept
+}
+
+test "a retry that carries on learns both lightings, and the old one can hide a kiwi" {
+  var camera = new_camera()
+  is_retry = each(true, false)
+  if is_retry {
+    _ = kept_of(edit camera, flat(100), 3) + kept_of(edit camera, flat(200), 1)
+  }
+
+  (before, after) = (painted(flat(160), (0, 0, 32, 48), 40), painted(flat(40), (0, 0, 32, 48), 160))
+  _ = kept_of(edit camera, before, 8) + kept_of(edit camera, after, 200)
+  expect kept_of(edit camera, painted(after, (10, 20, 10, 10), 40), 1) == Int(not is_retry)
+}
