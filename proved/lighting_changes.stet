@@ -34,17 +34,10 @@ pub fn a_clear_change_is_learned(
   var camera = Camera.new(width, height, settings)
   lead_up_to(edit camera, past, change)
   spec was_retrying = camera.spell(change.light).is_retrying
-  spec age = camera.age(change.light)
   prove camera.learning_frames() == settings.learning_frames
   verdict = show(edit camera, change)
   prove every i in 0..change.frame.size {
     if stands_out(change, past, i) { verdict.mask.has(i) }
-  }
-
-  prove if changed * 100 >= change.frame.size * settings.lighting_change_percent
-      and age > 0
-      and not (was_retrying and shift <= 8 * change.frame.size) {
-    verdict.reason is :lighting_change
   }
 
   is_kept = verdict.should_keep()

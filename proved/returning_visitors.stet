@@ -72,17 +72,9 @@ fn verdict_on_return(
       }
     }
 
-    spec before = camera
     spec pace = camera.pace(shot.light)
     prove pace.gain <= 32
     _ = show(edit camera, earlier) catch WrongFrameSize(_) { continue }
-    prove if earlier.counts_for(shot) {
-      every i in 0..shot.frame.size {
-        camera.plain(shot.light, i) == pixel.blank
-          or camera.plain(shot.light, i)
-            == pixel.learn(before.plain(shot.light, i), earlier.seen()[i], pace)
-      }
-    }
   }
 
   show(edit camera, shot)

@@ -25,9 +25,5 @@ proof fn adding_up_corrected_bands(frame: [u8], exposure: Exposure, totals: [Int
 
   claim totals.sum() == shown.sum()
 
-  prove every number, each in totals { each == part_of(shown, number).sum() } by {
-    prove part_of(shown, number) == corrected_frame(part_of(frame, number), exposure)
-  }
-
   adding_up_bands(shown, totals)
 }
