@@ -51,6 +51,8 @@ pub type Change = stuck_exposure | uneven | even(Lull) | gust(Lull)
 pub fn Change.wipes(self) -> Bool { self is not :gust(_) }
 
 pub fn Spell.new(learning_frames: FrameCount) -> Spell {
+  claim result.age == 0, result.extreme_frames == 0, not result.is_retrying, result.lull is none
+
   Spell { learning_frames, frames_to_learn: learning_frames }
 }
 
